@@ -1,0 +1,37 @@
+// The carpets' designs. Each is drawn as its top left quarter, in the letters of its dyes, and the
+// last row and column of the drawing are the carpet's two axes.
+import ./carpet { Pattern }
+import ./dye { Dye }
+import ./grid { cell_count, column_of, columns, row_of, rows }
+
+fn mirrored(quarter: Str) -> Pattern {
+  lines = quarter.lines()
+  List.filled_by(cell_count, cell => {
+    (column, row) = (column_of(cell), row_of(cell))
+    letter = lines[min(row, rows - 1 - row)][min(column, columns - 1 - column)]
+    Dye.all.first_where(dye => dye.letter == letter) else panic("no dye has that letter")
+  })
+}
+
+pub const medallion = mirrored("""
+  wwwwwwwwww
+  wgiigiigii
+  wivvvvvvvv
+  wivttimmmm
+  wgvtimmmmg
+  wivimmmmmm
+  wivmmmmmmi
+  wgvmmrmmiv
+  wivmmmmivt
+  wivmmmivtt
+  wgvmmivttg
+  wivmivttgg
+  wivmivtggw
+  wgvivttgwr
+  """)
+
+test "a design is mirrored from its quarter" {
+  expect medallion[0..3] == [Dye.walnut, :walnut, :walnut]
+  expect medallion[20] == :gold and medallion[36] == :gold and medallion[256] == :rose
+  expect medallion == medallion.reversed()
+}

@@ -1,0 +1,61 @@
+// A run is the order in which one thread undoes the weave: back and forth, inward from one edge.
+import ./carpet { Carpet }
+import ./grid { Cell, cell_count, column_of, columns, row_of, rows }
+
+pub table Edge | label: Str {
+  nose         | "nose"
+  tail         | "tail"
+  left         | "left edge"
+  right        | "right edge"
+}
+
+// It climbs a lane that has `reach` stitches on each side of `start`, like a ladder in a stocking.
+// Once that's gone, it takes the lanes beside it.
+pub data Run { edge: Edge, start: Cell, reach: Reach }
+type Reach = Int where 0 <= it <= rows
+
+// The gate's lane is as wide as the carpet, so it takes whole rows.
+pub const gate_run = Run { edge: :tail, start: cell_count - 1, reach: columns }
+
+pub fn spire_run(edge: Edge, start: Cell) -> Run { Run { edge, start, reach: 2 } }
+
+// How far a cell is along an edge, and how far in from it.
+fn Edge.locate(self, cell: Cell) -> (Int, Int) {
+  (column, row) = (column_of(cell), row_of(cell))
+  match self {
+    :nose => (column, row)
+    :tail => (column, rows - 1 - row)
+    :left => (row, column)
+    :right => (row, columns - 1 - column)
+  }
+}
+
+// A cell with a lower rank goes sooner.
+pub fn Run.rank(self, cell: Cell) -> Int {
+  (along, depth) = @edge.locate(cell)
+  aside = along - @edge.locate(@start).0
+  lanes_away = (aside.abs() + @reach) / (2 * @reach + 1)
+  lane = if aside < 0 { 2 * lanes_away } else { max(2 * lanes_away - 1, 0) }
+  step = if depth % 2 == 0 { along } else { rows - 1 - along }
+  (lane * rows + depth) * rows + step
+}
+
+// The stitch that this run takes next. It passes over the one under the rider.
+pub fn Run.next(self, carpet: Carpet) -> Cell? {
+  claim if result is some(cell) { carpet.is_woven(cell) and cell != carpet.seat }
+  claim (result is none) == every cell: Cell { cell == carpet.seat or not carpet.is_woven(cell) }
+  claim if result is some(first) {
+    every cell: Cell {
+      if carpet.is_woven(cell) and cell != carpet.seat { @rank(first) <= @rank(cell) }
+    }
+  }
+
+  var first: Cell? = none
+  for cell in 0..cell_count {
+    if not carpet.is_woven(cell) or cell == carpet.seat { continue }
+    if first is some(earliest) and @rank(earliest) <= @rank(cell) { continue }
+    first = cell
+  }
+
+  first
+}

@@ -1,0 +1,39 @@
+import ./dye { Dye }
+import ./grid { cell_at }
+
+fn at(column: Int, row: Int) -> Cell { cell_at(column, row) else panic("that's off the carpet") }
+
+// The column and row of each stitch that the run takes, in order.
+fn taken(run: Run, count: Int, seat: Cell = 0) -> List<(Int, Int)> {
+  var carpet = Carpet(List.filled(cell_count, Dye.madder), seat)
+  for _ in 0..count {
+    if run.next(carpet) is some(cell) { carpet.pull(cell, 0, 1) }
+  }
+
+  carpet.loose.map(stitch => (column_of(stitch.cell), row_of(stitch.cell)))
+}
+
+test "the gate takes the last row, and comes back along the one before it" {
+  cells = taken(gate_run, 39)
+  expect cells[..19] == List.filled_by(19, column => (column, 26))
+  expect cells[19..38] == List.filled_by(19, step => (18 - step, 25))
+  expect cells[38] == (0, 24)
+}
+
+test "a spire's run starts on the edge that was brushed" {
+  expect taken(spire_run(:left, at(0, 10)), 6)
+    == [(0, 8), (0, 9), (0, 10), (0, 11), (0, 12), (1, 12)]
+  expect taken(spire_run(:right, at(18, 10)), 2) == [(18, 8), (18, 9)]
+  expect taken(spire_run(:nose, at(6, 0)), 2) == [(4, 0), (5, 0)]
+  expect taken(spire_run(:tail, at(6, 26)), 2) == [(4, 26), (5, 26)]
+}
+
+test "a spire's run cuts right across before it widens" {
+  cells = taken(spire_run(:left, at(0, 10)), 96)
+  expect cells[..95].all(((_, row)) => 8 <= row <= 12)
+  expect cells[95] == (0, 13)
+}
+
+test "a run takes everything in the end, but for the seat" {
+  expect taken(gate_run, 600, seat: at(3, 26)).size == 512
+}
