@@ -1,0 +1,133 @@
+// The carpet together with the threads that trail from it.
+//
+// All the threads lie along the path that was flown, which is kept as knots a yard apart. Each yard
+// takes one stitch into each thread. So flying back along the path meets the stitches in exactly
+// the reverse of the order in which they left, even when several threads took them by turns.
+import ./carpet { Carpet, Loose }
+import ./grid { Cell, cell_count, neighbors }
+import ./run { Run, gate_run }
+import ./vector { Vector }
+
+// The last knot stays within this many yards of the carpet. That's also how closely a pilot has to
+// keep to a thread to weave it in.
+pub const slack = 4.0
+
+// A yard is only wound in when there's this much to spare, or it would go in and out by turns.
+const margin = 0.2
+
+pub type Snag = gate | spire(index: Int)
+
+// It joins the path at the knot numbered `first_yard`.
+pub data Thread { snag: Snag, run: Run, first_yard: Int }
+
+pub type Trail {
+  pub readonly carpet: Carpet,
+  pub readonly knots: List<Vector>,
+  pub readonly threads: List<Thread>,
+}
+  // The gate's thread never comes free.
+  claim @threads.size > 0 and @threads[0].first_yard == 0
+  claim every thread in @threads { 0 <= thread.first_yard < @knots.size }
+  // Every stitch that's out of the carpet is on a yard of a thread that's still trailing.
+  claim every stitch in @carpet.loose {
+    0 <= stitch.thread < @threads.size
+      and @threads[stitch.thread].first_yard <= stitch.yard < @knots.size
+  }
+  // Stitches and threads lie along the path in the order in which they came.
+  claim every later in 0..@carpet.loose.size {
+    every earlier in 0..later { @carpet.loose[earlier].yard <= @carpet.loose[later].yard }
+  }
+  claim every later in 0..@threads.size {
+    every earlier in 0..later { @threads[earlier].first_yard <= @threads[later].first_yard }
+  }
+
+pub fn Trail.new(take carpet: Carpet, gate: Vector) -> Trail {
+  require carpet.loose.is_empty()
+
+  Trail { carpet, knots: [gate], threads: [Thread { snag: :gate, run: gate_run, first_yard: 0 }] }
+}
+
+pub fn Trail.yards(self) -> Int { @knots.size - 1 }
+pub fn Trail.last_knot(self) -> Vector { @knots[@yards()] }
+pub fn Trail.is_caught_on(self, snag: Snag) -> Bool { @threads.any(thread => thread.snag == snag) }
+
+pub fn Trail.sit(edit self, cell: Cell) {
+  claim @carpet.loose == old @carpet.loose and @carpet.pattern == old @carpet.pattern
+
+  @carpet.sit(cell)
+}
+
+// Pays out a yard or winds one in, if a carpet at `position` calls for it.
+pub fn Trail.follow(edit self, position: Vector) {
+  claim @carpet.loose.starts_with(old @carpet.loose)
+    or (old @carpet.loose).starts_with(@carpet.loose)
+
+  last = @last_knot()
+  if @yards() > 0 and @knots[@yards() - 1].distance_to(position) < slack - margin {
+    @wind_in()
+  } else if last.distance_to(position) > slack {
+    @pay_out(last + (position - last).unit())
+  }
+}
+
+fn Trail.pay_out(edit self, knot: Vector) {
+  claim @knots.size == old @knots.size + 1 and @threads == old @threads
+  claim @carpet.loose.starts_with(old @carpet.loose)
+
+  // A yard costs a stitch for each thread, for as long as there's any but the seat left to take.
+  claim @carpet.loose.size == min(old @carpet.loose.size + @threads.size, cell_count - 1)
+
+  @knots.push(knot)
+  for number, thread in @threads {
+    invariant @carpet.loose.size == min(old @carpet.loose.size + number, cell_count - 1)
+
+    unravel(edit @carpet, thread.run, number, @knots.size - 1)
+  }
+}
+
+fn Trail.wind_in(edit self) {
+  require @yards() > 0
+  spec yard = old @yards()
+  claim @knots.size == yard
+
+  // The last yard's stitches come back and no others, and a thread that began there comes free.
+  claim (old @carpet.loose).starts_with(@carpet.loose)
+  claim every stitch in (old @carpet.loose)[@carpet.loose.size..] { stitch.yard == yard }
+  claim (old @threads).starts_with(@threads)
+  claim every thread in (old @threads)[@threads.size..] { thread.first_yard == yard }
+
+  last = @yards()
+  while @carpet.loose.last() is some(stitch) and stitch.yard == last { @carpet.weave_back() }
+  while @threads.last() is some(thread) and thread.first_yard == last { _ = @threads.pop() }
+  @knots.truncate(last)
+}
+
+// Starts a new thread, which takes its first stitch at once. A spire holds only one.
+pub fn Trail.catch_on(edit self, snag: Snag, run: Run) {
+  claim @is_caught_on(snag) and @carpet.loose.starts_with(old @carpet.loose)
+  claim if old @is_caught_on(snag) {
+    @threads == old @threads and @carpet == old @carpet
+  } else {
+    @threads == old @threads + [Thread { snag, run, first_yard: @yards() }]
+  }
+
+  if @is_caught_on(snag) { return }
+  yard = @yards()
+  @threads.push(Thread { snag, run, first_yard: yard })
+  unravel(edit @carpet, run, @threads.size - 1, yard)
+}
+
+fn unravel(edit carpet: Carpet, run: Run, thread: Int, yard: Int) {
+  claim carpet.loose.size == min(old carpet.loose.size + 1, cell_count - 1)
+
+  step_aside(edit carpet, run)
+  if run.next(carpet) is some(cell) { carpet.pull(cell, thread, yard) }
+}
+
+// A rider who's next in a run's way scrambles to the stitch beside him that will last longest.
+fn step_aside(edit carpet: Carpet, run: Run) {
+  next = run.next(carpet) else return
+  if run.rank(next) < run.rank(carpet.seat) { return }
+  refuges = neighbors(carpet.seat).filter(cell => carpet.is_woven(cell))
+  if refuges.max_by(cell => run.rank(cell)) is some(refuge) { carpet.sit(refuge) }
+}
