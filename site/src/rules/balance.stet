@@ -1,0 +1,45 @@
+// Places on the carpet, and how it leans. A spot is measured in stitches from the middle of the
+// carpet as it was woven.
+import ./carpet { Carpet }
+import ./grid { Cell, cell_count, column_of, columns, row_of, rows }
+import ./piece { Lift }
+import ./vector { Vector }
+
+// The width of a stitch in the weave, in yards.
+pub const stitch_size = 0.25
+
+// The lift that it takes to keep the rider in the air.
+pub const rider_weight = 190
+
+pub const middle_cell: Cell = cell_count / 2
+const middle = Vector { x: F64(columns - 1) / 2.0, y: F64(rows - 1) / 2.0 }
+
+// Within this many stitches of the center of lift, the carpet flies level.
+const level_zone = 0.6
+
+pub fn spot_of(cell: Cell) -> Vector {
+  Vector { x: F64(column_of(cell)), y: F64(row_of(cell)) } - middle
+}
+
+pub fn center_of(lift: Lift) -> Vector {
+  Vector { x: F64(lift.column_moment), y: F64(lift.row_moment) } / F64(lift.strength) - middle
+}
+
+// The middle of all the cloth that's left, connected or not. Unlike the center of lift, this
+// doesn't jump when the carpet is cut in two, so it's what the threads and the camera follow.
+pub fn middle_of_cloth(carpet: Carpet) -> Vector {
+  var total = Vector {}
+  for cell in 0..cell_count {
+    if carpet.is_woven(cell) { total += spot_of(cell) }
+  }
+
+  total / F64(cell_count - carpet.loose.size)
+}
+
+// Which way the rider's weight tips the carpet, with a length from 0 to 1. A small piece tips more
+// easily than a large one.
+pub fn lean(lift: Lift, rider: Vector) -> Vector {
+  offset = rider - center_of(lift)
+  full_lean = max(0.34 * F64(lift.stitches).sqrt(), 1.0)
+  offset.unit() * ((offset.length() - level_zone) / full_lean).clamp(0.0, 1.0)
+}

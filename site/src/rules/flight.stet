@@ -1,0 +1,117 @@
+// One flight, from the gate to wherever it comes down. It knows nothing about the page.
+import ./balance { center_of, middle_cell, middle_of_cloth, rider_weight, spot_of, stitch_size }
+import ./carpet { Carpet, Pattern }
+import ./course { Course, terrace_radius }
+import ./grid { cell_at, column_of, row_of }
+import ./piece { Lift, lift_of }
+import ./trail { Trail, slack }
+import ./vector { Vector }
+
+// A flight moves on by this many seconds at a time, whatever the screen's rate.
+pub const tick = 1.0 / 60.0
+
+const top_speed = 8.5  // In yards a second.
+const landing_speed = 3.0
+const agility = 2.6         // How quickly the carpet takes up the speed that its lean asks for.
+const shuffle_speed = 20.0  // In stitches a second.
+const lantern_reach = 3.0
+
+// All that the player can do is to move the rider.
+pub type Steering = sit_still | shuffle(direction: Vector) | head_for(spot: Vector) | level_out
+
+pub type Ending = on_terrace | in_the_streets
+
+pub type Flight {
+  pub readonly course: Course,
+  pub readonly trail: Trail,
+  // Where the middle of the carpet would be if it were whole.
+  pub readonly position: Vector,
+  pub readonly velocity: Vector = Vector {},
+  // This is 0 on the ground, and 1 at the most.
+  pub readonly altitude: F64 = 1.0,
+  // Where the rider is within the stitch that he sits on.
+  perch: Vector = Vector {},
+  pub readonly lanterns_left: List<Vector>,
+  pub readonly seconds: F64 = 0.0,
+  pub readonly ending: Ending? = none,
+}
+
+pub fn Flight.new(course: Course, pattern: Pattern) -> Flight {
+  Flight {
+    course,
+    trail: Trail(Carpet(pattern, middle_cell), course.gate),
+    position: course.gate - Vector { y: slack - 0.05 },
+    lanterns_left: course.lanterns,
+  }
+}
+
+pub fn Flight.lift(self) -> Lift { lift_of(@trail.carpet) }
+pub fn Flight.rider(self) -> Vector { spot_of(@trail.carpet.seat) + @perch }
+pub fn Flight.place_of(self, spot: Vector) -> Vector { @position + spot * stitch_size }
+pub fn Flight.place(self) -> Vector { @place_of(middle_of_cloth(@trail.carpet)) }
+pub fn Flight.lanterns_held(self) -> Int { @course.lanterns.size - @lanterns_left.size }
+
+pub fn Flight.is_over_terrace(self) -> Bool {
+  @place().distance_to(@course.terrace) < terrace_radius
+}
+
+pub fn Flight.advance(edit self, steering: Steering) {
+  if @ending is not none { return }
+  lift = @lift()
+  @move_rider(steering, center_of(lift))
+  @glide(lift)
+
+  place = @place()
+  @trail.follow(place)
+  @lanterns_left.retain(lantern => lantern.distance_to(place) > lantern_reach)
+  @rise_or_sink(lift.strength)
+  @seconds += tick
+}
+
+fn Flight.move_rider(edit self, steering: Steering, center: Vector) {
+  stride = shuffle_speed * tick
+  step = match steering {
+    :sit_still => Vector {}
+    :shuffle(direction) => direction.unit() * stride
+    :head_for(spot) => (spot - @rider()).at_most(stride)
+    :level_out => (center - @rider()).at_most(stride)
+  }
+
+  // Taking the two axes in turn lets him slide along an edge, and keeps him from hopping a corner.
+  @step_rider(Vector { x: step.x })
+  @step_rider(Vector { y: step.y })
+}
+
+fn Flight.step_rider(edit self, step: Vector) {
+  seat = @trail.carpet.seat
+  goal = @perch + step
+  column = column_of(seat) + goal.x.round().to_int_clamped(-1, 1)
+  row = row_of(seat) + goal.y.round().to_int_clamped(-1, 1)
+  cell = cell_at(column, row) else return
+  if not @trail.carpet.is_woven(cell) { return }
+  @trail.sit(cell)
+  @perch = goal + spot_of(seat) - spot_of(cell)
+}
+
+// The carpet slides the way that it leans, and the wind carries it along.
+fn Flight.glide(edit self, lift: Lift) {
+  wanted = balance.lean(lift, @rider()) * top_speed + @course.wind_at(@place())
+  @velocity = @velocity.toward(wanted, agility * tick)
+  @position += @velocity * tick
+}
+
+fn Flight.rise_or_sink(edit self, strength: Int) {
+  spare_lift = F64(strength - rider_weight) / F64(rider_weight)
+  climb = if @is_over_terrace() and @velocity.length() < landing_speed {
+    -0.7
+  } else if spare_lift < 0.0 {
+    -0.1 + 0.15 * spare_lift
+  } else {
+    (min(0.5 + 0.22 * spare_lift, 1.0) - @altitude).clamp(-0.1, 0.4)
+  }
+
+  @altitude = max(@altitude + climb * tick, 0.0)
+  if @altitude == 0.0 {
+    @ending = if @is_over_terrace() { :on_terrace } else { :in_the_streets }
+  }
+}

@@ -1,0 +1,84 @@
+import ./pattern
+
+const north = Steering.shuffle(Vector { y: -1.0 })
+const south = Steering.shuffle(Vector { y: 1.0 })
+const east = Steering.shuffle(Vector { x: 1.0 })
+
+fn over(chart: Str) -> Flight { Flight(Course.from_chart(chart), pattern.medallion) }
+fn open_sky() -> Flight { over("T.........G") }
+
+fn Flight.fly(edit self, steering: Steering, seconds: F64) {
+  for _ in 0..(seconds * 60.0).to_int_clamped() { @advance(steering) }
+}
+
+test "a rider on the center of lift hovers, and loses nothing" {
+  var flight = open_sky()
+  flight.fly(:sit_still, 3.0)
+  expect flight.position == open_sky().position and flight.lift().stitches == 513
+}
+
+test "the carpet slides toward the rider's side, and stops when he levels out" {
+  var flight = open_sky()
+  flight.fly(east, 3.0)
+  expect column_of(flight.trail.carpet.seat) == 18 and flight.velocity.x > 8.0
+  flight.fly(:level_out, 3.0)
+  expect flight.velocity.length() < 0.1
+}
+
+test "a rider who keeps his seat is overtaken by the center of lift, and the carpet stalls" {
+  var flight = open_sky()
+  flight.fly(:head_for(Vector { y: -3.0 }), 3.0)
+  expect flight.velocity.y < -2.0
+  flight.fly(:sit_still, 90.0)
+  expect flight.velocity.length() < 0.3 and flight.ending is none
+}
+
+test "flying back to the gate makes the carpet whole" {
+  var flight = open_sky()
+  flight.fly(north, 8.0)
+  expect flight.trail.carpet.loose.size > 55
+  while flight.place().y < -3.0 { flight.advance(south) }
+  expect flight.trail.carpet.cells == open_sky().trail.carpet.cells
+}
+
+test "the wind carries a level carpet" {
+  var flight = over("T....>>\n.....G.")
+  flight.fly(:sit_still, 1.5)
+  expect flight.velocity.x > 3.5
+}
+
+test "when there's too little left to lift the rider, he comes down, and the flight is over" {
+  var flight = open_sky()
+  while flight.lift().strength >= rider_weight { flight.advance(north) }
+  expect flight.altitude > 0.45
+  flight.fly(north, 6.0)
+  expect flight.ending == some(:in_the_streets)
+  landed = copy flight
+  flight.fly(south, 1.0)
+  expect flight == landed
+}
+
+test "a sinking carpet is saved by turning back in time" {
+  var flight = open_sky()
+  while flight.lift().strength >= rider_weight { flight.advance(north) }
+  flight.fly(south, 8.0)
+  expect flight.ending is none and flight.altitude > 0.5
+}
+
+test "a lantern is picked up once, and is kept on the way back" {
+  var flight = over("T*.*\n....\n....\n...G")
+  flight.fly(north, 3.0)
+  flight.fly(south, 3.0)
+  expect flight.lanterns_held() == 1 and flight.lanterns_left == [Vector { x: 5.0 }]
+}
+
+test "the carpet lands on the terrace only if it slows down there" {
+  var hasty = over("T\n.\n.\n.\n.\nG")
+  var careful = copy hasty
+  hasty.fly(north, 6.0)
+  expect hasty.ending is none and hasty.place().y < -10.0
+
+  while not careful.is_over_terrace() { careful.advance(north) }
+  careful.fly(:level_out, 4.0)
+  expect careful.ending == some(:on_terrace)
+}
