@@ -1,9 +1,11 @@
 // One flight, from the gate to wherever it comes down. It knows nothing about the page.
 import ./balance { center_of, middle_cell, middle_of_cloth, rider_weight, spot_of, stitch_size }
 import ./carpet { Carpet, Pattern }
+import ./contact { Contact }
 import ./course { Course, terrace_radius }
 import ./grid { cell_at, column_of, row_of }
 import ./piece { Lift, lift_of }
+import ./run { spire_run }
 import ./trail { Trail, slack }
 import ./vector { Vector }
 
@@ -60,6 +62,7 @@ pub fn Flight.advance(edit self, steering: Steering) {
   lift = @lift()
   @move_rider(steering, center_of(lift))
   @glide(lift)
+  @brush_spires()
 
   place = @place()
   @trail.follow(place)
@@ -98,6 +101,20 @@ fn Flight.glide(edit self, lift: Lift) {
   wanted = balance.lean(lift, @rider()) * top_speed + @course.wind_at(@place())
   @velocity = @velocity.toward(wanted, agility * tick)
   @position += @velocity * tick
+}
+
+fn Flight.brush_spires(edit self) {
+  for index, spire in @course.spires {
+    contact = Contact.between(@trail.carpet, @position, spire) else continue
+    @trail.catch_on(:spire(index), spire_run(contact.edge(), contact.cell))
+
+    // The carpet can't go through the dome, so it slides round it.
+    overlap = spire.core() - contact.offset.length()
+    if overlap <= 0.0 { continue }
+    inward = contact.offset.unit()
+    @position -= inward * overlap
+    @velocity -= inward * max(@velocity.dot(inward), 0.0)
+  }
 }
 
 fn Flight.rise_or_sink(edit self, strength: Int) {

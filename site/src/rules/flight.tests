@@ -82,3 +82,47 @@ test "the carpet lands on the terrace only if it slows down there" {
   careful.fly(:level_out, 4.0)
   expect careful.ending == some(:on_terrace)
 }
+
+fn edges_running(flight: Flight) -> List<Text> {
+  flight.trail.threads.map(thread => thread.run.edge.name)
+}
+
+fn edges_after_flying(direction: Vector) -> List<Text> {
+  var flight = over("T..o...\n.......\n.......\no.....o\n...G...\n.......\n...o...")
+  flight.fly(:shuffle(direction), 2.5)
+  edges_running(flight)
+}
+
+test "a spire starts a run from the edge that brushes it" {
+  expect edges_after_flying(Vector { x: -1.0 }) == ["tail", "left"]
+  expect edges_after_flying(Vector { x: 1.0 }) == ["tail", "right"]
+  expect edges_after_flying(Vector { y: -1.0 }) == ["tail", "nose"]
+  expect edges_after_flying(Vector { y: 1.0 }) == ["tail", "tail"]
+}
+
+test "a spire that's passed with room to spare starts nothing" {
+  var flight = over("To.o\n....\n....\n..G.")
+  flight.fly(north, 4.0)
+  expect flight.place().y < -5.0 and edges_running(flight) == ["tail"]
+}
+
+test "a spire stops a carpet that flies straight at it, and backing away frees its thread" {
+  var flight = over("TO\n..\n..\n..\n.G")
+  flight.fly(north, 6.0)
+  expect flight.place().y > 3.0 and flight.trail.threads.size == 2
+  flight.fly(south, 2.5)
+  expect flight.trail.threads.size == 1
+}
+
+test "when a run cuts the carpet in two, the part behind the rider stops counting" {
+  var flight = open_sky()
+  flight.trail.catch_on(:spire(0), spire_run(:left, 14 * 19))
+  while flight.trail.yards() < 89 { flight.advance(north) }
+  joined = flight.lift()
+  while flight.trail.yards() < 90 { flight.advance(north) }
+
+  // The run has taken rows 12 to 16 of 18 columns, and its first stitch from the last one cuts it.
+  expect joined.stitches == 513 - 89 - 90
+  expect flight.lift().stitches == 12 * 19
+  expect center_of(flight.lift()).y < center_of(joined).y - 3.0
+}
