@@ -30,6 +30,91 @@ pub const medallion = mirrored("""
   wgvivttgwr
   """)
 
+pub const garden = mirrored("""
+  iiiiiiiiii
+  irvrvrvrvr
+  ivgwwwwwww
+  irweeeeeet
+  ivweereeet
+  irwergreet
+  ivweereeet
+  irweeeeeet
+  ivwevevevt
+  irweeeeeet
+  ivweemeetv
+  irwemgmtvg
+  ivweeetvgm
+  irwttttgmv
+  """)
+
+pub const star = mirrored("""
+  mmmmmmmmmm
+  mvwvwvwvwv
+  mwmmmmmmmm
+  mvmggiiiii
+  mwmgiiiiiv
+  mvmiiitiii
+  mwmiiiiiig
+  mvmiviiigv
+  mwmiiiigvt
+  mvmiiggvtt
+  mwmiigvttm
+  mvmiigvtmg
+  mwmigvtmgv
+  mvmgvtmgvg
+  """)
+
+pub const kilim = mirrored("""
+  vwvwvwvwvw
+  wwwwwwwwww
+  mmgmmmgmmm
+  mgvgmgvgmg
+  mmgmmmgmmm
+  wwwwwwwwww
+  tvvtvvtvvt
+  iiiiiiiiim
+  iiriiiiimv
+  iiiiiiimvg
+  iiiiiimvgw
+  itiiimvgww
+  tvtimvgwwt
+  itimvgwwtv
+  """)
+
+pub const maze = mirrored("""
+  eeeeeeeeee
+  egvgvgvgvg
+  evwwwwwwww
+  egwttttttt
+  evwtiiiiii
+  egwtivvvvi
+  evwtiviivi
+  egwtivivvi
+  evwtiviiii
+  egwtivvvvg
+  evwtiiiigm
+  egwtttigmr
+  evwwwtgmrg
+  egwttgmrgv
+  """)
+
+pub const sunrise = mirrored("""
+  wwwwwwwwww
+  wrmrmrmrmr
+  wmgvvvvvvv
+  wrviiiiiii
+  wmviviiiig
+  wrviiiimim
+  wmviiimmmr
+  wrviimmrrr
+  wmvimmrrvv
+  wrvimrrvvg
+  wmvmmrvvgg
+  wrvmrrvggg
+  wmvmrvvggg
+  wrgmrvgggm
+  """)
+
 test "a design is mirrored from its quarter" {
   expect medallion[0..3] == [Dye.walnut, :walnut, :walnut]
   expect medallion[20] == :gold and medallion[36] == :gold and medallion[256] == :rose

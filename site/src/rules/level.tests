@@ -1,0 +1,67 @@
+import ./balance { center_of }
+import ./course { tile }
+import ./vector { Vector }
+
+// A route through each chart, as columns and rows. The pilot flies straight from each to the next.
+fn route(level: Level) -> List<(Int, Int)> {
+  match level {
+    :palace_gate => [(5, 17), (3, 12), (7, 6), (5, 1)]
+    :alleys => [
+      (9, 17), (2, 17), (9, 17), (9, 13), (13, 13), (16, 12), (16, 9), (16, 12), (13, 13), (9, 13),
+      (9, 6), (1, 6), (9, 6), (10, 5), (9, 1),
+    ]
+    :needle => [(7, 21), (12, 21), (7, 21), (7, 16), (6, 11), (9, 6), (7, 1)]
+    :simoom => [
+      (8, 20), (1, 20), (8, 20), (8, 17), (9, 14), (15, 14), (9, 14), (9, 8), (5, 9), (1, 7),
+      (5, 9), (9, 8), (9, 1),
+    ]
+    :labyrinth => [
+      (8, 14), (14, 14), (14, 17), (14, 14), (10, 14), (10, 10), (14, 10), (10, 10), (10, 14),
+      (2, 14), (2, 10), (2, 6), (2, 10), (6, 10), (6, 6), (7, 5), (7, 2), (2, 2), (7, 2), (7, 5),
+      (7, 6), (10, 6), (14, 6), (10, 6), (9, 5), (10, 2), (14, 2),
+    ]
+    :dawn => [
+      (5, 27), (9, 26), (15, 25), (9, 26), (5, 27), (4, 22), (3, 18), (12, 17), (12, 14), (15, 12),
+      (12, 14), (12, 13), (6, 10), (6, 7), (2, 6), (6, 7), (12, 1),
+    ]
+  }
+}
+
+// Sits wherever will bring the carpet to `goal`, allowing for the wind and for its own speed.
+fn steer(edit flight: Flight, goal: Vector) {
+  place = flight.place()
+  wanted = ((goal - place) * 1.5).at_most(6.0)
+  push = wanted * 2.0 - flight.velocity - flight.course.wind_at(place)
+  flight.advance(:head_for(center_of(flight.lift()) + push))
+}
+
+fn flown(level: Level) -> Flight {
+  var flight = level.take_off()
+  for stop in route(level) {
+    goal = Vector { x: F64(stop.0), y: F64(stop.1) } * tile
+    while flight.place().distance_to(goal) > 2.0
+        and flight.ending is none
+        and flight.seconds < 200.0 {
+      steer(edit flight, goal)
+    }
+  }
+
+  for _ in 0..300 { steer(edit flight, flight.course.terrace) }
+  flight
+}
+
+test "each flight can be finished with every lantern, and above par" {
+  set_time_limit(120s)
+  level = each(Level.all)
+  flight = flown(level)
+  expect flight.ending == some(:on_terrace) and flight.lanterns_left.is_empty()
+  expect flight.lift().stitches >= level.par
+}
+
+test "each carpet starts whole, balanced and clear of the spires" {
+  level = each(Level.all)
+  var flight = level.take_off()
+  for _ in 0..60 { flight.advance(:sit_still) }
+  expect flight.lift().stitches == 513 and flight.velocity == Vector {}
+  expect flight.trail.threads.size == 1
+}
