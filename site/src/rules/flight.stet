@@ -9,7 +9,7 @@ import ./run { spire_run }
 import ./trail { Trail, slack }
 import ./vector { Vector }
 
-// A flight moves on by this many seconds at a time, whatever the screen's rate.
+// A flight should be moved on by about this many seconds at a time, or fewer.
 pub const tick = 1.0 / 60.0
 
 const top_speed = 8.5  // In yards a second.
@@ -57,22 +57,21 @@ pub fn Flight.is_over_terrace(self) -> Bool {
   @place().distance_to(@course.terrace) < terrace_radius
 }
 
-pub fn Flight.advance(edit self, steering: Steering) {
+pub fn Flight.advance(edit self, steering: Steering, seconds: F64 = tick) {
   if @ending is not none { return }
   lift = @lift()
-  @move_rider(steering, center_of(lift))
-  @glide(lift)
+  @move_rider(steering, center_of(lift), shuffle_speed * seconds)
+  @glide(lift, seconds)
   @brush_spires()
 
   place = @place()
   @trail.follow(place)
   @lanterns_left.retain(lantern => lantern.distance_to(place) > lantern_reach)
-  @rise_or_sink(lift.strength)
-  @seconds += tick
+  @rise_or_sink(lift.strength, seconds)
+  @seconds += seconds
 }
 
-fn Flight.move_rider(edit self, steering: Steering, center: Vector) {
-  stride = shuffle_speed * tick
+fn Flight.move_rider(edit self, steering: Steering, center: Vector, stride: F64) {
   step = match steering {
     :sit_still => Vector {}
     :shuffle(direction) => direction.unit() * stride
@@ -97,10 +96,10 @@ fn Flight.step_rider(edit self, step: Vector) {
 }
 
 // The carpet slides the way that it leans, and the wind carries it along.
-fn Flight.glide(edit self, lift: Lift) {
+fn Flight.glide(edit self, lift: Lift, seconds: F64) {
   wanted = balance.lean(lift, @rider()) * top_speed + @course.wind_at(@place())
-  @velocity = @velocity.toward(wanted, agility * tick)
-  @position += @velocity * tick
+  @velocity = @velocity.toward(wanted, agility * seconds)
+  @position += @velocity * seconds
 }
 
 fn Flight.brush_spires(edit self) {
@@ -117,7 +116,7 @@ fn Flight.brush_spires(edit self) {
   }
 }
 
-fn Flight.rise_or_sink(edit self, strength: Int) {
+fn Flight.rise_or_sink(edit self, strength: Int, seconds: F64) {
   spare_lift = F64(strength - rider_weight) / F64(rider_weight)
   climb = if @is_over_terrace() and @velocity.length() < landing_speed {
     -0.7
@@ -127,7 +126,7 @@ fn Flight.rise_or_sink(edit self, strength: Int) {
     (min(0.5 + 0.22 * spare_lift, 1.0) - @altitude).clamp(-0.1, 0.4)
   }
 
-  @altitude = max(@altitude + climb * tick, 0.0)
+  @altitude = max(@altitude + climb * seconds, 0.0)
   if @altitude == 0.0 {
     @ending = if @is_over_terrace() { :on_terrace } else { :in_the_streets }
   }

@@ -1,0 +1,31 @@
+// What the page tests share.
+import test_tabs { BrowserTab, TestColor, css, open_blank_tab, wait }
+
+pub const gold = TestColor { r: 0xf5, g: 0xb7, b: 0x31, a: 255 }
+pub const walnut = TestColor { r: 0x4a, g: 0x1d, b: 0x2e, a: 255 }
+pub const madder = TestColor { r: 0xb3, g: 0x26, b: 0x3a, a: 255 }
+pub const indigo = TestColor { r: 0x27, g: 0x40, b: 0x8f, a: 255 }
+
+// In this window a yard is 24 pixels and a stitch is 6, the middle of the cloth is at 456 across
+// and 511 down, and nothing ripples.
+pub fn open_game() -> BrowserTab {
+  tab = open_blank_tab()
+  tab.resize(912, 912)
+  tab.set_reduced_motion(true)
+  tab.set_frame_rate(10)
+  tab.visit("/")
+  wait(300ms)
+  tab
+}
+
+// The sky's color at this many stitches from the middle of the cloth. It looks just above that
+// point, where a stitch has no shading.
+pub fn color_near_carpet(tab: BrowserTab, x: F64, y: F64) -> TestColor {
+  tab.color_at(css(".sky"), 456.0 + x * 6.0, 510.0 + y * 6.0)
+}
+
+pub fn hold(tab: BrowserTab, key: Str, time: Duration) {
+  tab.key_down(key)
+  wait(time)
+  tab.key_up(key)
+}

@@ -1,0 +1,32 @@
+// The canvas that the flight is shown on, and the loop that keeps it moving.
+import browser
+import ./game
+import ./paint/camera { Camera }
+import ./paint/pen { fresh_pen, size_of }
+import ./paint/scene { paint_scene }
+
+// A hidden tab gets no frames, so a longer gap than this many seconds counts as this many.
+const longest_frame = 0.1
+
+fn animate(canvas: HTMLCanvasElement) {
+  is_calm = Window.matches_media("(prefers-reduced-motion: reduce)")
+  var last_frame = await Window.next_frame()
+  loop {
+    now = await Window.next_frame()
+    game.advance(min((now - last_frame) / 1000.0, longest_frame))
+    last_frame = now
+
+    pen = fresh_pen(canvas) else return
+    camera = Camera { focus: game.flight.place(), screen: size_of(canvas) }
+    paint_scene(pen, camera, game.flight, if is_calm { none } else { now / 1000.0 })
+  }
+}
+
+pub view Sky() {
+  <canvas
+    class="sky"
+    role="img"
+    aria-label="The carpet over the city"
+    on.mount={await animate(element)}
+  ></canvas>
+}
