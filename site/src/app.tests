@@ -20,3 +20,12 @@ test "flying away takes the tail off the carpet, and flying back draws it in aga
   test_tabs.wait(2s)
   expect color_near_carpet(tab, -8.0, 12.0) == gold and color_near_carpet(tab, -8.0, 13.0) == walnut
 }
+
+test "a spire is drawn where the chart puts it" {
+  tab = open_game()
+
+  // It's 10 yards west of the carpet and 11 north, and its glaze is turquoise.
+  dome = color_near_carpet(tab, -40.0, -42.0)
+  beside = color_near_carpet(tab, -48.0, -42.0)
+  expect dome.g > dome.r + 80 and beside.g < beside.r
+}

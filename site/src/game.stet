@@ -3,6 +3,7 @@ import ./controls
 import ./rules/flight { tick }
 import ./rules/level { Level }
 
+pub var level = Level.palace_gate
 pub var flight = Level.palace_gate.take_off()
 
 // Moves the flight on by one frame, in steps of no more than a tick.

@@ -2,6 +2,7 @@
 import browser
 import ./game
 import ./paint/camera { Camera }
+import ./paint/light { light_of }
 import ./paint/pen { fresh_pen, size_of }
 import ./paint/scene { paint_scene }
 
@@ -18,7 +19,8 @@ fn animate(canvas: HTMLCanvasElement) {
 
     pen = fresh_pen(canvas) else return
     camera = Camera { focus: game.flight.place(), screen: size_of(canvas) }
-    paint_scene(pen, camera, game.flight, if is_calm { none } else { now / 1000.0 })
+    clock = if is_calm { none } else { some(now / 1000.0) }
+    paint_scene(pen, camera, game.flight, light_of(game.level), clock)
   }
 }
 

@@ -4,18 +4,24 @@ import ../rules/balance { center_of, lean, stitch_size }
 import ../rules/flight { Flight }
 import ../rules/piece { seat_piece }
 import ../rules/vector { Vector }
+import ./air { paint_gust, paint_lantern }
 import ./camera { Camera }
-import ./pen { Pen, at, box }
+import ./city { paint_city }
+import ./light { Light }
+import ./pen { Pen, at }
 import ./rider { paint_center_of_lift, paint_rider }
 import ./rug { Ripple, fill_cells, paint_rug }
 import ./threads { paint_threads }
+import ./towers { Outlook, paint_gate, paint_spire, paint_terrace }
 
 // `clock` is in seconds, and only moves the ornaments. Without one, they keep still.
-pub fn paint_scene(pen: Pen, camera: Camera, flight: Flight, clock: F64?) {
+pub fn paint_scene(pen: Pen, camera: Camera, flight: Flight, light: Light, clock: F64?) {
   time = clock else 0.0
-  box(pen, "#2a1f4a", 0.0, 0.0, camera.screen.x, camera.screen.y)
+  paint_city(pen, camera, light, 0.9 - 0.2 * flight.altitude)
   at(pen, camera.to_pixel(Vector {}), () => {
     pen.scale(camera.zoom(), camera.zoom())
+    paint_towers(pen, camera, flight, light, time)
+    paint_air(pen, camera, flight, time)
     ripple = Ripple {
       phase: time * 5.0,
       height: if clock is none { 0.0 } else { 0.3 * flight.altitude },
@@ -25,6 +31,36 @@ pub fn paint_scene(pen: Pen, camera: Camera, flight: Flight, clock: F64?) {
     paint_threads(pen, flight, time)
     paint_carpet(pen, flight, ripple)
   })
+}
+
+// These go from north to south, so that nearer towers stand in front.
+fn paint_towers(pen: Pen, camera: Camera, flight: Flight, light: Light, time: F64) {
+  course = flight.course
+  if camera.sees(course.terrace, 14.0) {
+    paint_terrace(pen, course.terrace, outlook_on(course.terrace, camera, light), time)
+  }
+
+  for index, spire in course.spires {
+    if not camera.sees(spire.place, 11.0) { continue }
+    is_caught = flight.trail.is_caught_on(:spire(index))
+    paint_spire(pen, spire, outlook_on(spire.place, camera, light), is_caught)
+  }
+
+  if camera.sees(course.gate, 16.0) {
+    paint_gate(pen, course.gate, outlook_on(course.gate, camera, light))
+  }
+}
+
+fn outlook_on(place: Vector, camera: Camera, light: Light) -> Outlook {
+  Outlook { light, slant: (camera.focus.x - place.x) * 0.009 }
+}
+
+fn paint_air(pen: Pen, camera: Camera, flight: Flight, time: F64) {
+  for gust in flight.course.gusts {
+    if camera.sees(gust.place, 5.0) { paint_gust(pen, gust, time) }
+  }
+
+  for lantern in flight.lanterns_left { paint_lantern(pen, lantern, time) }
 }
 
 // The shadow closes in on the carpet as it comes down.
