@@ -2,8 +2,26 @@
 
 @palette { color: #f5b731; gray: cool }
 
-body { overflow: hidden; background: #17112e }
+:root {
+  --font-heading: "Iowan Old Style", "Palatino Linotype", Palatino, Georgia, serif;
+  --gold: #f5b731;
+  --ivory: #f6ead0;
+  --faded: #cdbfdc;
+  --night: #1b1233;
+  --hairline: rgb(246 234 208 / 0.18);
+  --edge: clamp(0.5rem, 1.6vmin, 1rem);
+}
 
-main { position: fixed; inset: 0; outline: none }
+body { overflow: hidden; background: var(--night) }
 
-.sky { display: block; width: 100%; height: 100% }
+main { position: fixed; inset: 0; outline: none; color: var(--ivory); user-select: none }
+
+.sky { display: block; width: 100%; height: 100%; touch-action: none; cursor: crosshair }
+
+/* Steering goes on through a panel, so that a drag can start anywhere. */
+.panel {
+  border: 1px solid var(--hairline);
+  border-radius: 0.8rem;
+  background: rgb(27 18 51 / 0.86);
+  pointer-events: none;
+}

@@ -1,5 +1,7 @@
 import test_tabs
-import ./helpers { color_near_carpet, gold, hold, indigo, madder, open_game, walnut }
+import ./helpers {
+  color_near_carpet, gold, hold_until, indigo, madder, open_game, stitches_under_rider, walnut,
+}
 
 with test_tabs
 
@@ -13,12 +15,12 @@ test "the carpet is drawn in its own colors" {
 
 test "flying away takes the tail off the carpet, and flying back draws it in again" {
   tab = open_game()
-  hold(tab, "up", 6s)
-  expect color_near_carpet(tab, -8.0, 13.0) != gold and color_near_carpet(tab, -8.0, 13.0) != walnut
-  hold(tab, "down", 6800ms)
-  tab.press("space")
-  test_tabs.wait(2s)
-  expect color_near_carpet(tab, -8.0, 12.0) == gold and color_near_carpet(tab, -8.0, 13.0) == walnut
+  hold_until(tab, "up", () => stitches_under_rider(tab) < 470)
+  expect color_near_carpet(tab, -8.0, 13.0) != gold
+  expect color_near_carpet(tab, -8.0, 13.0) != walnut
+  hold_until(tab, "down", () => stitches_under_rider(tab) == 513)
+  expect color_near_carpet(tab, -8.0, 12.0) == gold
+  expect color_near_carpet(tab, -8.0, 13.0) == walnut
 }
 
 test "a spire is drawn where the chart puts it" {

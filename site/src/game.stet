@@ -2,14 +2,29 @@
 import ./controls
 import ./rules/flight { tick }
 import ./rules/level { Level }
+import ./rules/news { News, Reading, news_between }
 
 pub var level = Level.palace_gate
 pub var flight = Level.palace_gate.take_off()
+pub var latest_news: News? = none
 
-// Moves the flight on by one frame, in steps of no more than a tick.
+pub live reading = Reading.of(@flight)
+
+// Moves the flight on by one frame, in steps of about a tick.
 pub fn advance(seconds: F64) {
+  before = copy @reading
   steps = (seconds / tick).round().to_int_clamped(1)
   for _ in 0..steps {
     @flight.advance(controls.steering(), seconds: seconds / F64(steps))
   }
+
+  if news_between(before, @reading).first() is some(news) { announce(news) }
+}
+
+action announce(news: News) {
+  restart if running
+
+  @latest_news = news
+  await sleep(4s)
+  @latest_news = none
 }

@@ -1,5 +1,5 @@
 // What the page tests share.
-import test_tabs { BrowserTab, TestColor, css, open_blank_tab, wait }
+import test_tabs { BrowserTab, TestColor, becomes_true, css, open_blank_tab, role, wait }
 
 pub const gold = TestColor { r: 0xf5, g: 0xb7, b: 0x31, a: 255 }
 pub const walnut = TestColor { r: 0x4a, g: 0x1d, b: 0x2e, a: 255 }
@@ -29,3 +29,21 @@ pub fn hold(tab: BrowserTab, key: Str, time: Duration) {
   wait(time)
   tab.key_up(key)
 }
+
+// Holds a key until something happens, which it has to within a minute.
+pub fn hold_until(tab: BrowserTab, key: Str, has_happened: fn() -> Bool) {
+  tab.key_down(key)
+  expect becomes_true(60s, has_happened)
+  tab.key_up(key)
+}
+
+pub fn gauges(tab: BrowserTab) -> List<Text> {
+  (names, values) = (tab.texts(css(".gauges dt")), tab.texts(css(".gauges dd")))
+  List.filled_by(names.size, i => "{names[i]}: {values[i]}")
+}
+
+pub fn stitches_under_rider(tab: BrowserTab) -> Int {
+  tab.texts(css(".gauges dd"))[0].to_int() else panic("the first gauge isn't a number")
+}
+
+pub fn hint(tab: BrowserTab) -> Text { tab.texts(role(:status)).join("") }

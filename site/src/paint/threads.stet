@@ -5,6 +5,7 @@ import ../rules/dye { Dye }
 import ../rules/flight { Flight }
 import ../rules/vector { Vector }
 import ./pen { Pen, line, stroke }
+import ./towers { finial_of }
 
 // A spire's thread takes about this many yards to fall in beside the gate's.
 const joining_yards = 6.0
@@ -15,7 +16,7 @@ fn point(flight: Flight, number: Int, yard: Int, time: F64) -> Vector {
   knots = flight.trail.knots
   snag = match thread.snag {
     :gate => flight.course.gate
-    :spire(index) => flight.course.spires[index].place
+    :spire(index) => finial_of(flight.course.spires[index])
   }
 
   if yard <= thread.first_yard { return snag }

@@ -54,6 +54,8 @@ pub fn paint_spire(pen: Pen, spire: Spire, outlook: Outlook, is_caught: Bool) {
   })
 }
 
+pub fn finial_of(spire: Spire) -> Vector { spire.place - Vector { y: 1.3 * spire.radius } }
+
 fn paint_dome(pen: Pen, radius: F64, color: Str) {
   pen.save()
   pen.scale(radius, radius)

@@ -16,7 +16,7 @@ const top_speed = 8.5  // In yards a second.
 const landing_speed = 3.0
 const agility = 2.6         // How quickly the carpet takes up the speed that its lean asks for.
 const shuffle_speed = 20.0  // In stitches a second.
-const lantern_reach = 3.0
+const lantern_reach = 3.8
 
 // All that the player can do is to move the rider.
 pub type Steering = sit_still | shuffle(direction: Vector) | head_for(spot: Vector) | level_out

@@ -1,0 +1,41 @@
+.gauges { position: absolute; top: var(--edge); left: var(--edge); width: 13.5rem; padding: 0.8rem 1rem }
+h1 { margin: 0 0 0.6rem; font-size: 1.05rem; color: var(--gold) }
+
+dl { display: grid; grid-template-columns: 1fr auto; align-items: baseline; gap: 0.1rem 0.5rem; margin: 0.5rem 0 0 }
+dl + dl { padding-top: 0.5rem; border-top: 1px solid var(--hairline) }
+dt { color: var(--faded); font-weight: 400 }
+dd { margin: 0; text-align: right; font-weight: 600; font-variant-numeric: tabular-nums }
+dd.low { color: #ff9a8c }
+
+.connected { --wool: var(--gold) }
+.cut-off { --wool: #8d84a8 }
+.in-threads { --wool: #e8606f }
+.tally { display: flex; height: 0.5rem; border-radius: 1rem; overflow: hidden }
+.tally span { background: var(--wool) }
+dt[class]::before { content: "●"; margin-right: 0.4em; color: var(--wool, transparent) }
+
+.map { position: absolute; top: var(--edge); right: var(--edge); width: 10.5rem; height: 14rem }
+
+.hint {
+  position: absolute; top: var(--edge); left: 50%; translate: -50%;
+  width: max-content; max-width: min(30rem, 100vw - 32rem); margin: 0; padding: 0.6rem 1.1rem;
+  border-radius: 1.3rem; background: var(--ivory); color: #2b1433;
+  font-weight: 500; text-align: center; text-wrap: balance; pointer-events: none;
+}
+.hint:empty { opacity: 0 }
+.hint.alarm { background: #c2233a; color: white }
+
+@media (max-width: 52rem), (max-height: 30rem) {
+  .gauges { width: 11rem; padding: 0.5rem 0.7rem; font-size: 0.8rem; line-height: 1.25 }
+  h1 { margin-bottom: 0.4rem; font-size: 0.85rem }
+  .map { width: 6.6rem; height: 8.8rem }
+  .hint { font-size: 0.85rem }
+}
+
+@media (max-width: 40rem) {
+  .hint { top: auto; bottom: 4.6rem; max-width: calc(100vw - 2 * var(--edge)) }
+}
+
+@media (min-width: 40.01rem) and (max-width: 52rem) {
+  .hint { max-width: calc(100vw - 25rem) }
+}

@@ -1,0 +1,79 @@
+// What's shown over the sky during a flight.
+import browser
+import ./game
+import ./paint/map { paint_map }
+import ./paint/pen { fresh_pen, size_of }
+import ./rules/balance { rider_weight }
+import ./rules/level { advice }
+import ./rules/news { News }
+
+pub view Instruments() {
+  <Gauges/>
+  <canvas
+    class="panel map"
+    role="img"
+    aria-label="Map of the course"
+    on.mount={await follow_on_map(element)}
+  ></canvas>
+  <p class="hint" class.alarm={game.reading.is_sinking()} role="status">{what_to_say()}</p>
+}
+
+fn follow_on_map(canvas: HTMLCanvasElement) {
+  loop {
+    _ = await Window.next_frame()
+    pen = fresh_pen(canvas) else return
+    paint_map(pen, size_of(canvas), game.flight)
+  }
+}
+
+view Gauges() {
+  tally = game.reading.tally
+  threads = game.reading.running_edges.size
+
+  <section class="panel gauges" aria-label="Instruments">
+    <h1>{game.level.title}</h1>
+    <div class="tally" aria-hidden="true">
+      <span class="connected" style.flex-grow={tally.connected}></span>
+      <span class="cut-off" style.flex-grow={tally.cut_off}></span>
+      <span class="in-threads" style.flex-grow={tally.in_threads}></span>
+    </div>
+    <dl>
+      <dt class="connected">"Under you"</dt>
+      <dd>{tally.connected}</dd>
+      if tally.cut_off > 0 {
+        <dt class="cut-off">"Cut off"</dt>
+        <dd>{tally.cut_off}</dd>
+      }
+      <dt class="in-threads">"In {threads.with_noun("thread", "threads")}"</dt>
+      <dd>{tally.in_threads}</dd>
+    </dl>
+    <dl>
+      <dt>"Lift"</dt>
+      <dd class.low={game.reading.strength < rider_weight * 3 / 2}>
+        "{game.reading.strength * 100 / rider_weight}%"
+      </dd>
+      <dt>"Lanterns"</dt>
+      <dd>"{game.reading.lanterns} of {game.flight.course.lanterns.size}"</dd>
+    </dl>
+  </section>
+}
+
+fn what_to_say() -> Text {
+  if game.reading.is_over_terrace { return "Level out over the terrace to land." }
+  if game.reading.is_sinking() { return "You're sinking! Fly back along the thread." }
+  if game.latest_news is some(news) { return describe(news) }
+  if game.flight.trail.yards() < 25 { advice(game.level) } else { "" }
+}
+
+fn describe(news: News) -> Text {
+  match news {
+    :cut(stitches) => "Cut in two! {stitches} stitches no longer hold you up."
+    :mended(stitches) => "Mended. {stitches} stitches are lifting again."
+    :brushed(edge) => "A spire has caught the {edge.label}. Fly back to unhook it."
+    :freed => "The thread is off the spire."
+    :lantern => match game.flight.lanterns_left.size {
+      0 => "That's every lantern. Now for the terrace."
+      left => "A lantern! {left} to go."
+    }
+  }
+}

@@ -1,0 +1,56 @@
+import test_tabs { TestColor, css, wait }
+import ./helpers { gauges, hint, hold, hold_until, open_game, stitches_under_rider }
+
+with test_tabs
+
+test "the gauges start from a whole carpet" {
+  tab = open_game()
+
+  // The first design has 46 gold stitches, so it lifts 513 + 2 × 46 = 605, and the rider is 190.
+  expect gauges(tab) == ["Under you: 513", "In 1 thread: 0", "Lift: 318%", "Lanterns: 0 of 3"]
+  expect hint(tab).starts_with("Gather the lanterns")
+}
+
+test "what the carpet loses shows up in the thread, and a lantern is counted" {
+  tab = open_game()
+  hold_until(tab, "up", () => hint(tab) == "A lantern! 2 to go.")
+  left = stitches_under_rider(tab)
+
+  // The lantern is 30 yards from the gate and is picked up from 3.8, and 4 yards are slack.
+  expect 489 <= left <= 490
+  expect gauges(tab)[1] == "In 1 thread: {513 - left}" and gauges(tab)[3] == "Lanterns: 1 of 3"
+}
+
+test "a brush is reported, and flying back unhooks it as the hint says" {
+  tab = open_game()
+
+  // Due north of the gate, the way passes just east of a great dome.
+  hold_until(tab, "up", () => hint(tab).starts_with("A spire has caught the left edge."))
+  expect gauges(tab)[1].starts_with("In 2 threads")
+  hold_until(tab, "down", () => hint(tab) == "The thread is off the spire.")
+  expect gauges(tab)[1].starts_with("In 1 thread:")
+  tab.press("space")
+  wait(5s)
+  expect hint(tab) == ""
+}
+
+test "the warning comes as lift falls under 100%" {
+  tab = open_game()
+  hold_until(tab, "left", () => hint(tab).starts_with("You're sinking!"))
+  expect gauges(tab)[2] is "Lift: 99%" | "Lift: 98%"
+}
+
+test "the map shows the carpet, the thread and the lanterns that are left" {
+  tab = open_game()
+
+  // The chart is 50 yards by 115, so a yard is 222 / 127 pixels, and its middle is at (84, 112).
+  orange = TestColor { r: 0xff, g: 0xb0, b: 0x3c, a: 255 }
+  red = TestColor { r: 0xe0, g: 0x31, b: 0x4b, a: 255 }
+  expect tab.color_at(css(".map"), 84.0, 206.0) == red
+  expect tab.color_at(css(".map"), 87.0, 160.0) == orange
+  expect tab.color_at(css(".map"), 84.0, 180.0).a == 0
+
+  hold(tab, "up", 6s)
+  expect tab.color_at(css(".map"), 87.0, 160.0).a == 0
+  expect tab.color_at(css(".map"), 84.0, 180.0).a > 100
+}

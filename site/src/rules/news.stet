@@ -1,0 +1,61 @@
+// What the instruments say about a flight, and what's worth telling the player when that changes.
+import ./balance { rider_weight }
+import ./carpet { Carpet }
+import ./flight { Flight }
+import ./grid { cell_count }
+import ./piece { lift_of }
+import ./run { Edge }
+
+// Where the stitches are.
+pub data Tally { connected: Int, cut_off: Int, in_threads: Int }
+
+pub fn tally_of(carpet: Carpet) -> Tally {
+  claim result.connected == lift_of(carpet).stitches and result.in_threads == carpet.loose.size
+  claim result.connected + result.cut_off == carpet.cells.count(dye => dye is not none)
+  claim result.connected + result.cut_off + result.in_threads == cell_count
+
+  connected = lift_of(carpet).stitches
+  woven = carpet.cells.count(dye => dye is not none)
+  Tally { connected, cut_off: woven - connected, in_threads: carpet.loose.size }
+}
+
+pub data Reading {
+  tally: Tally,
+  strength: Int,
+  // There's one of these for each thread, with the gate's first.
+  running_edges: List<Edge>,
+  lanterns: Int,
+  is_over_terrace: Bool,
+}
+
+pub fn Reading.of(flight: Flight) -> Reading {
+  Reading {
+    tally: tally_of(flight.trail.carpet),
+    strength: flight.lift().strength,
+    running_edges: flight.trail.threads.map(thread => thread.run.edge),
+    lanterns: flight.lanterns_held(),
+    is_over_terrace: flight.is_over_terrace(),
+  }
+}
+
+pub fn Reading.is_sinking(self) -> Bool { @strength < rider_weight }
+
+pub type News = cut(stitches: Int) | mended(stitches: Int) | brushed(Edge) | freed | lantern
+
+// A stitch or two comes and goes at a frayed edge all the time, which isn't news.
+const notable_stitches = 8
+
+// The most important comes first.
+pub fn news_between(before: Reading, after: Reading) -> List<News> {
+  var news = List<News>()
+  lost = before.tally.connected - after.tally.connected
+  newly_cut = after.tally.cut_off - before.tally.cut_off
+  if min(lost, newly_cut) >= notable_stitches { news.push(:cut(newly_cut)) }
+  if min(-lost, -newly_cut) >= notable_stitches { news.push(:mended(-newly_cut)) }
+
+  new_threads = after.running_edges.size - before.running_edges.size
+  if new_threads > 0 and after.running_edges.last() is some(edge) { news.push(:brushed(edge)) }
+  if new_threads < 0 { news.push(:freed) }
+  if after.lanterns > before.lanterns { news.push(:lantern) }
+  news
+}
