@@ -1,12 +1,53 @@
-// Turns the player's keys into steering.
-import ./rules/flight { Steering }
+// Turns the player's keys, mouse and finger into steering.
+import ./paint/camera { Camera }
+import ./rules/balance { stitch_size }
+import ./rules/flight { Flight, Steering }
 import ./rules/vector { Vector }
+
+// A finger slides this many pixels to move the rider by a stitch.
+const pixels_per_stitch = 7.0
+
+// A mouse points at where the rider should sit. A finger would hide him, so it drags him from
+// anywhere on the screen.
+type Grip = mouse(id: Int, pixel: Vector, screen: Vector) | finger(id: Int, goal: Vector)
+
+var grip: Grip? = none
 
 // These are physical keys, so W, A, S and D work on any layout, and with Shift held.
 var held_keys = Set<Text>()
 
 // What the rider goes on doing while nothing is held.
 var standing_order = Steering.sit_still
+
+pub fn steering(flight: Flight) -> Steering {
+  if @grip is some(grip) { return :head_for(goal_of(grip, flight)) }
+  if @held_keys.is_empty() { return @standing_order }
+  var direction = Vector {}
+  for code in @held_keys { direction += direction_of(code) else Vector {} }
+  :shuffle(direction)
+}
+
+fn goal_of(grip: Grip, flight: Flight) -> Vector {
+  match grip {
+    :finger(_, goal) => flight.seat_toward(goal)
+    :mouse(_, pixel, screen) => {
+      place = Camera { focus: flight.place(), screen }.to_place(pixel)
+      flight.seat_toward((place - flight.position) / stitch_size)
+    }
+  }
+}
+
+pub fn level_out() {
+  @grip = none
+  @standing_order = :level_out
+}
+
+// A key or a button that's let go in another window is never reported.
+pub fn let_go() {
+  @grip = none
+  @held_keys = Set<Text>()
+  @standing_order = :sit_still
+}
 
 fn direction_of(code: Str) -> Vector? {
   match code {
@@ -16,13 +57,6 @@ fn direction_of(code: Str) -> Vector? {
     "ArrowRight" | "KeyD" => Vector { x: 1.0 }
     else => none
   }
-}
-
-pub fn steering() -> Steering {
-  if @held_keys.is_empty() { return @standing_order }
-  var direction = Vector {}
-  for code in @held_keys { direction += direction_of(code) else Vector {} }
-  :shuffle(direction)
 }
 
 pub fn press(key: KeyEvent) {
@@ -39,4 +73,33 @@ pub fn press(key: KeyEvent) {
 
 pub fn release(key: KeyEvent) { @held_keys.swap_remove(key.code) }
 
-pub fn level_out() { @standing_order = :level_out }
+// Only the first pointer to come down steers.
+pub fn grab(pointer: PointerEvent, flight: Flight) {
+  if @grip is not none or pointer.button != 0 { return }
+  @grip = if pointer.touch { :finger(pointer.id, flight.rider()) } else { mouse_at(pointer) }
+}
+
+pub fn drag(pointer: PointerEvent, flight: Flight) {
+  match @grip {
+    some(:mouse(id, _, _)) if id == pointer.id => @grip = mouse_at(pointer)
+    some(:finger(id, goal)) if id == pointer.id => {
+      slide = Vector { x: pointer.dx, y: pointer.dy } / pixels_per_stitch
+      @grip = :finger(id, flight.seat_toward(goal + slide))
+    }
+    else => return
+  }
+}
+
+// The rider goes on to where he was last sent, so a click is enough to move him.
+pub fn drop(pointer: PointerEvent, flight: Flight) {
+  held = @grip else return
+  if held is :mouse(id, _, _) | :finger(id, _) and id == pointer.id {
+    @standing_order = :head_for(goal_of(held, flight))
+    @grip = none
+  }
+}
+
+fn mouse_at(pointer: PointerEvent) -> Grip {
+  screen = Vector { x: pointer.width, y: pointer.height }
+  :mouse(pointer.id, Vector { x: pointer.x, y: pointer.y }, screen)
+}

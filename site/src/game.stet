@@ -13,10 +13,9 @@ pub live reading = Reading.of(@flight)
 // Moves the flight on by one frame, in steps of about a tick.
 pub fn advance(seconds: F64) {
   before = copy @reading
+  steering = controls.steering(@flight)
   steps = (seconds / tick).round().to_int_clamped(1)
-  for _ in 0..steps {
-    @flight.advance(controls.steering(), seconds: seconds / F64(steps))
-  }
+  for _ in 0..steps { @flight.advance(steering, seconds: seconds / F64(steps)) }
 
   if news_between(before, @reading).first() is some(news) { announce(news) }
 }

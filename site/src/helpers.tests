@@ -8,8 +8,9 @@ pub const indigo = TestColor { r: 0x27, g: 0x40, b: 0x8f, a: 255 }
 
 // In this window a yard is 24 pixels and a stitch is 6, the middle of the cloth is at 456 across
 // and 511 down, and nothing ripples.
-pub fn open_game() -> BrowserTab {
+pub fn open_game(has_touch: Bool = false) -> BrowserTab {
   tab = open_blank_tab()
+  if has_touch { tab.add_touch_screen() }
   tab.resize(912, 912)
   tab.set_reduced_motion(true)
   tab.set_frame_rate(10)
@@ -47,3 +48,9 @@ pub fn stitches_under_rider(tab: BrowserTab) -> Int {
 }
 
 pub fn hint(tab: BrowserTab) -> Text { tab.texts(role(:status)).join("") }
+
+// Whether the rider is sitting this many stitches from the middle of the cloth. It looks for his
+// purple trousers.
+pub fn is_rider_at(tab: BrowserTab, x: F64, y: F64) -> Bool {
+  color_near_carpet(tab, x, y + 0.7) == TestColor { r: 0x7b, g: 0x3f, b: 0xa0, a: 255 }
+}

@@ -1,5 +1,7 @@
 // What's shown over the sky during a flight.
 import browser
+import icons { Icon }
+import ./controls
 import ./game
 import ./paint/map { paint_map }
 import ./paint/pen { fresh_pen, size_of }
@@ -16,6 +18,9 @@ pub view Instruments() {
     on.mount={await follow_on_map(element)}
   ></canvas>
   <p class="hint" class.alarm={game.reading.is_sinking()} role="status">{what_to_say()}</p>
+  <footer>
+    <button on.click={controls.level_out()}><Icon name={icons.crosshair}/>"Level out"</button>
+  </footer>
 }
 
 fn follow_on_map(canvas: HTMLCanvasElement) {

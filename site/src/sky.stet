@@ -1,5 +1,6 @@
 // The canvas that the flight is shown on, and the loop that keeps it moving.
 import browser
+import ./controls
 import ./game
 import ./paint/camera { Camera }
 import ./paint/light { light_of }
@@ -29,6 +30,10 @@ pub view Sky() {
     class="sky"
     role="img"
     aria-label="The carpet over the city"
+    on.pointerdown={controls.grab(event, game.flight)}
+    on.pointermove={controls.drag(event, game.flight)}
+    on.pointerup={controls.drop(event, game.flight)}
+    on.pointercancel={controls.drop(event, game.flight)}
     on.mount={await animate(element)}
   ></canvas>
 }

@@ -1,7 +1,7 @@
 // Places on the carpet, and how it leans. A spot is measured in stitches from the middle of the
 // carpet as it was woven.
 import ./carpet { Carpet }
-import ./grid { Cell, cell_count, column_of, columns, row_of, rows }
+import ./grid { Cell, cell_at, cell_count, column_of, columns, row_of, rows }
 import ./piece { Lift }
 import ./vector { Vector }
 
@@ -19,6 +19,12 @@ const level_zone = 0.6
 
 pub fn spot_of(cell: Cell) -> Vector {
   Vector { x: F64(column_of(cell)), y: F64(row_of(cell)) } - middle
+}
+
+pub fn is_on_cloth(carpet: Carpet, spot: Vector) -> Bool {
+  (column, row) = ((spot.x + middle.x).round(), (spot.y + middle.y).round())
+  cell = cell_at(column.to_int_clamped(), row.to_int_clamped()) else return false
+  carpet.is_woven(cell)
 }
 
 pub fn center_of(lift: Lift) -> Vector {

@@ -3,7 +3,7 @@ import ./balance { center_of, middle_cell, middle_of_cloth, rider_weight, spot_o
 import ./carpet { Carpet, Pattern }
 import ./contact { Contact }
 import ./course { Course, terrace_radius }
-import ./grid { cell_at, column_of, row_of }
+import ./grid { cell_at, column_of, row_of, rows }
 import ./piece { Lift, lift_of }
 import ./run { spire_run }
 import ./trail { Trail, slack }
@@ -55,6 +55,19 @@ pub fn Flight.lanterns_held(self) -> Int { @course.lanterns.size - @lanterns_lef
 
 pub fn Flight.is_over_terrace(self) -> Bool {
   @place().distance_to(@course.terrace) < terrace_radius
+}
+
+// The spot itself if there's cloth there. Otherwise it's the last cloth on the way to it from the
+// center of lift, so that pointing far off still leans the carpet in just that direction.
+pub fn Flight.seat_toward(self, spot: Vector) -> Vector {
+  center = center_of(@lift())
+  reach = (spot - center).at_most(F64(rows))
+  for step in reverse 1..=100 {
+    candidate = center + reach * (F64(step) / 100.0)
+    if balance.is_on_cloth(@trail.carpet, candidate) { return candidate }
+  }
+
+  @rider()
 }
 
 pub fn Flight.advance(edit self, steering: Steering, seconds: F64 = tick) {

@@ -126,3 +126,10 @@ test "when a run cuts the carpet in two, the part behind the rider stops countin
   expect flight.lift().stitches == 12 * 19
   expect center_of(flight.lift()).y < center_of(joined).y - 3.0
 }
+
+test "pointing off the carpet picks the edge in that direction" {
+  flight = open_sky()
+  expect flight.seat_toward(Vector { x: 3.0, y: -4.0 }) == Vector { x: 3.0, y: -4.0 }
+  edge = flight.seat_toward(Vector { x: 200.0, y: -100.0 })
+  expect 9.0 < edge.x < 9.5 and edge.y.is_near(edge.x / -2.0, 0.001)
+}

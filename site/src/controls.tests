@@ -1,0 +1,76 @@
+import test_tabs { BrowserTab, css, wait }
+import ./helpers { hold, is_rider_at, open_game, stitches_under_rider }
+
+with test_tabs
+
+fn is_hovering(tab: BrowserTab) -> Bool {
+  wait(3s)
+  before = stitches_under_rider(tab)
+  wait(3s)
+  stitches_under_rider(tab) == before
+}
+
+test "a key moves the rider, who stays put when it's let go, until Space levels him out" {
+  tab = open_game()
+  expect is_rider_at(tab, 0.0, 0.0)
+  hold(tab, "d", 300ms)
+  expect is_rider_at(tab, 6.0, 0.0) and not is_rider_at(tab, 0.0, 0.0)
+  expect not is_hovering(tab)
+  tab.press("space")
+  expect is_hovering(tab)
+}
+
+test "opposite keys cancel, and a browser shortcut doesn't steer" {
+  tab = open_game()
+  tab.key_down("left")
+  hold(tab, "right", 1s)
+  tab.key_up("left")
+  tab.key_down("ctrl")
+  hold(tab, "d", 1s)
+  expect is_rider_at(tab, 0.0, 0.0)
+}
+
+test "a click sends the rider to that stitch, and the button levels him out" {
+  tab = open_game()
+  tab.point_at(css(".sky"), 456.0 - 5.0 * 6.0, 511.0 - 4.0 * 6.0)
+  wait(500ms)
+  expect is_rider_at(tab, 0.0, 0.0)
+  tab.pointer_down()
+  tab.pointer_up()
+  wait(500ms)
+  expect is_rider_at(tab, -5.0, -4.0)
+  tab.click("Level out")
+  expect is_hovering(tab)
+}
+
+test "the rider follows a held mouse as far as the carpet's edge" {
+  tab = open_game()
+  tab.point_at(css(".sky"), 456.0, 511.0)
+  tab.pointer_down()
+  tab.point_at(css(".sky"), 850.0, 511.0)
+  wait(600ms)
+  expect is_rider_at(tab, 9.0, 0.0)
+}
+
+test "a finger drags the rider from anywhere, and a second finger is ignored" {
+  tab = open_game(has_touch: true)
+  tab.finger_down(css(".sky"), 200.0, 700.0)
+  wait(300ms)
+  expect is_rider_at(tab, 0.0, 0.0)
+  tab.finger_down(css(".sky"), 700.0, 700.0, finger: 2)
+  tab.finger_move(css(".sky"), 700.0, 600.0, finger: 2)
+  tab.finger_up(finger: 2)
+  tab.finger_move(css(".sky"), 235.0, 700.0)
+  wait(400ms)
+  expect is_rider_at(tab, 5.0, 0.0)
+}
+
+test "a touch that's interrupted doesn't keep the next one out" {
+  tab = open_game(has_touch: true)
+  tab.finger_down(css(".sky"), 200.0, 700.0)
+  tab.cancel_touch()
+  tab.finger_down(css(".sky"), 600.0, 700.0)
+  tab.finger_move(css(".sky"), 565.0, 700.0)
+  wait(400ms)
+  expect is_rider_at(tab, -5.0, 0.0)
+}
