@@ -25,3 +25,11 @@ main { position: fixed; inset: 0; outline: none; color: var(--ivory); user-selec
   background: rgb(27 18 51 / 0.86);
   pointer-events: none;
 }
+
+dialog { border: 1px solid var(--hairline); border-radius: 1rem; background: var(--night); color: var(--ivory) }
+dialog::backdrop { background: rgb(12 6 28 / 0.45); backdrop-filter: none }
+
+.eyebrow { color: var(--gold); font-size: 0.8rem; font-weight: 600; letter-spacing: 0.12em; text-transform: uppercase }
+
+button:not(.primary, .plain) { border: 1px solid var(--hairline); background: #33245a; color: var(--ivory) }
+button:not(.primary, .plain):hover { background: #443278 }

@@ -10,6 +10,14 @@ pub var latest_news: News? = none
 
 pub live reading = Reading.of(@flight)
 
+pub fn take_off(chosen: Level) {
+  @level = chosen
+  @flight = chosen.take_off()
+  announce.stop()
+  @latest_news = none
+  controls.let_go()
+}
+
 // Moves the flight on by one frame, in steps of about a tick.
 pub fn advance(seconds: F64) {
   before = copy @reading

@@ -26,7 +26,7 @@ dt[class]::before { content: "●"; margin-right: 0.4em; color: var(--wool, tran
 .hint.alarm { background: #c2233a; color: white }
 
 footer { position: absolute; right: var(--edge); bottom: var(--edge); display: flex; gap: 0.4rem }
-footer button { min-height: 2.75rem; background: rgb(27 18 51 / 0.86); color: var(--ivory) }
+footer button { min-height: 2.75rem; min-width: 2.75rem }
 
 @media (max-width: 52rem), (max-height: 30rem) {
   .gauges { width: 11rem; padding: 0.5rem 0.7rem; font-size: 0.8rem; line-height: 1.25 }

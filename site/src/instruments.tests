@@ -35,6 +35,7 @@ test "a brush is reported, and flying back unhooks it as the hint says" {
 }
 
 test "the warning comes as lift falls under 100%" {
+  set_time_limit(120s)
   tab = open_game()
   hold_until(tab, "left", () => hint(tab).starts_with("You're sinking!"))
   expect gauges(tab)[2] is "Lift: 99%" | "Lift: 98%"

@@ -1,7 +1,7 @@
 // Paints the carpet, stitch by stitch. The pen counts in stitches from the carpet's middle.
 import browser
 import ../rules/balance { spot_of }
-import ../rules/carpet { Carpet }
+import ../rules/carpet { Carpet, Pattern }
 import ../rules/dye { Dye }
 import ../rules/grid { Cell, cell_at, cell_count, column_of, columns, row_of, rows }
 import ../rules/piece { seat_piece }
@@ -21,30 +21,38 @@ pub fn Ripple.spot(self, cell: Cell) -> Vector {
   spot_of(cell) + Vector { x: @angle(cell).cos() * 0.5, y: @angle(cell).sin() } * @height
 }
 
-// The stitches that are in the carpet, but no longer connected to the rider's seat.
-pub fn cut_off(carpet: Carpet) -> List<Cell> {
-  connected = Set.of(seat_piece(carpet))
-  var cells = List<Cell>()
+// What there is to paint. The cells that are `cut_off` aren't connected to the rider's seat.
+pub data Cloth { pattern: Pattern, connected: List<Cell>, cut_off: List<Cell> = [] }
+
+pub fn Cloth.of(carpet: Carpet) -> Cloth {
+  connected = seat_piece(carpet)
+  is_connected = marks(connected)
+  var cut_off = List<Cell>()
   for cell in 0..cell_count {
-    if carpet.is_woven(cell) and not connected.has(cell) { cells.push(cell) }
+    if carpet.is_woven(cell) and not is_connected[cell] { cut_off.push(cell) }
   }
 
-  cells
+  Cloth { pattern: carpet.pattern, connected, cut_off }
+}
+
+fn marks(cells: [Cell]) -> List<Bool> {
+  var is_marked = List.filled(cell_count, false)
+  for cell in cells { is_marked[cell] = true }
+  is_marked
 }
 
 // A piece that's been cut off still hangs from the warp, but its magic has gone out.
-pub fn paint_rug(pen: Pen, carpet: Carpet, ripple: Ripple) {
+pub fn paint_rug(pen: Pen, cloth: Cloth, ripple: Ripple) {
   paint_warp(pen, ripple)
   pen.global_alpha = 0.3
-  paint_stitches(pen, carpet, cut_off(carpet), ripple)
+  paint_stitches(pen, cloth.pattern, cloth.cut_off, ripple)
   pen.global_alpha = 1.0
-  connected = seat_piece(carpet)
-  paint_fringe(pen, carpet, connected, ripple)
+  paint_fringe(pen, cloth.connected, ripple)
 
   // A pale hem keeps a dark border from being lost against the night.
   pen.fill_style = undyed
-  fill_cells(pen, connected, ripple, spread: 0.2)
-  paint_stitches(pen, carpet, connected, ripple)
+  fill_cells(pen, cloth.connected, ripple, spread: 0.2)
+  paint_stitches(pen, cloth.pattern, cloth.connected, ripple)
 }
 
 // The bare warp shows how large the carpet used to be.
@@ -60,12 +68,13 @@ fn paint_warp(pen: Pen, ripple: Ripple) {
   stroke(pen, "rgb(255 240 210 / 0.16)", 0.1)
 }
 
-fn paint_fringe(pen: Pen, carpet: Carpet, cells: [Cell], ripple: Ripple) {
+fn paint_fringe(pen: Pen, cells: [Cell], ripple: Ripple) {
+  is_woven = marks(cells)
   pen.begin_path()
   for cell in cells {
     for side in [-1, 1] {
       beyond = cell_at(column_of(cell), row_of(cell) + side)
-      if beyond is some(next) and carpet.is_woven(next) { continue }
+      if beyond is some(next) and is_woven[next] { continue }
       spot = ripple.spot(cell)
       sway = (F64(cell) * 1.7 + ripple.phase * 1.5).sin() * (0.15 + ripple.height)
       pen.move_to(spot.x, spot.y)
@@ -76,10 +85,10 @@ fn paint_fringe(pen: Pen, carpet: Carpet, cells: [Cell], ripple: Ripple) {
   stroke(pen, undyed, 0.26)
 }
 
-fn paint_stitches(pen: Pen, carpet: Carpet, cells: [Cell], ripple: Ripple) {
+fn paint_stitches(pen: Pen, pattern: Pattern, cells: [Cell], ripple: Ripple) {
   for dye in Dye.all {
     pen.fill_style = dye.color
-    fill_cells(pen, cells.filter(cell => carpet.cells[cell] == some(dye)), ripple)
+    fill_cells(pen, cells.filter(cell => pattern[cell] == dye), ripple)
   }
 
   // A shadow in the shape of a V under each stitch makes the squares look like wool.

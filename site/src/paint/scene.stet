@@ -10,7 +10,7 @@ import ./city { paint_city }
 import ./light { Light }
 import ./pen { Pen, at }
 import ./rider { paint_center_of_lift, paint_rider }
-import ./rug { Ripple, fill_cells, paint_rug }
+import ./rug { Cloth, Ripple, fill_cells, paint_rug }
 import ./threads { paint_threads }
 import ./towers { Outlook, paint_gate, paint_spire, paint_terrace }
 
@@ -77,7 +77,7 @@ fn paint_carpet(pen: Pen, flight: Flight, ripple: Ripple) {
   lift = flight.lift()
   at(pen, flight.position, () => {
     pen.scale(stitch_size, stitch_size)
-    paint_rug(pen, flight.trail.carpet, ripple)
+    paint_rug(pen, Cloth.of(flight.trail.carpet), ripple)
     paint_center_of_lift(pen, center_of(lift), flight.rider())
     paint_rider(pen, flight.rider(), lean(lift, flight.rider()), flight.velocity / -8.0)
   })

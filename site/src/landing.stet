@@ -1,0 +1,98 @@
+// What's shown when the carpet is down: the rug that's left, and how the flight went.
+import browser
+import icons { Icon }
+import widgets/dialog
+import ./game
+import ./paint/portrait { paint_portrait }
+import ./paint/rug { Cloth }
+import ./rules/grid { cell_count }
+import ./rules/score { Score }
+
+pub view Landing() {
+  carpet = game.flight.trail.carpet
+  score = Score.of(game.flight, game.level.par)
+
+  <dialog.AlertDialog
+    class="landing"
+    aria-labelledby="verdict"
+    on.close={game.take_off(game.level)}
+  >
+    <canvas
+      id="rug"
+      width="780"
+      height="1020"
+      role="img"
+      aria-label="What's left of the rug"
+      on.mount={paint_portrait(element, Cloth.of(carpet), carpet.loose)}
+    ></canvas>
+    <div class="report">
+      <p class="eyebrow">{game.level.title}</p>
+      // The heading has the focus, so a Space that was meant for landing presses no button.
+      <h2 id="verdict" tabindex="-1" autofocus>
+        if score.is_home { "Safe on the terrace" } else { "Down in the streets" }
+      </h2>
+      <Account/>
+      if score.is_home {
+        <Goals score={score}/>
+      } else {
+        <p>
+          "Too little was left to carry you. Fly back along the thread sooner, and sit on the larger piece."
+        </p>
+      }
+      <Choices is_home={score.is_home}/>
+    </div>
+  </dialog.AlertDialog>
+}
+
+view Account() {
+  tally = game.reading.tally
+  threads = game.reading.running_edges.size
+
+  <p class="share">
+    <strong>"{tally.connected * 100 / cell_count}%"</strong>" of the rug is still under you"
+  </p>
+  <dl>
+    <div><dt>"Under you"</dt><dd>{tally.connected}</dd></div>
+    <div><dt>"Cut off"</dt><dd>{tally.cut_off}</dd></div>
+    <div><dt>"In {threads.with_noun("thread", "threads")}"</dt><dd>{tally.in_threads}</dd></div>
+  </dl>
+}
+
+view Goals(score: Score) {
+  lanterns = game.flight.course.lanterns.size
+
+  <ul>
+    <Goal is_met={score.is_home}>"Reach the terrace"</Goal>
+    <Goal is_met={score.has_every_lantern}>
+      "Bring every lantern ({game.reading.lanterns} of {lanterns})"
+    </Goal>
+    <Goal is_met={score.meets_par}>"Keep {game.level.par} stitches under you"</Goal>
+  </ul>
+}
+
+view Goal(is_met: Bool, children: view()) {
+  <li class.met={is_met}>
+    <span role="img" aria-label={if is_met { "Done" } else { "Missed" }}>
+      <Icon name={icons.star}/>
+    </span>
+    children()
+  </li>
+}
+
+view Choices(is_home: Bool) {
+  next = if is_home { game.level.next() } else { none }
+
+  <div class="row">
+    if next is some(level) {
+      <button class="primary" on.click={game.take_off(level)}>"Next flight"</button>
+    }
+    <button class.primary={next is none} on.click={game.take_off(game.level)}>"Fly again"</button>
+    <button on.click={await save_picture()}><Icon name={icons.download}/>"Save the rug"</button>
+  </div>
+}
+
+fn save_picture() {
+  canvas = document.element("canvas#rug")
+  picture = await canvas.blob("image/png") else return
+  Files.download(File([picture], "what-was-left.png", type: "image/png"))
+}

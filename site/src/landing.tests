@@ -1,0 +1,51 @@
+import test_tabs { BrowserTab, TestColor, css, wait }
+import ./helpers { gauges, gold, hold_until, is_rider_at, land_on_terrace, madder, open_game }
+
+with test_tabs
+
+fn figures(tab: BrowserTab) -> List<Int> {
+  tab.texts(css(".landing dd")).map(text => text.to_int() else panic("that isn't a number"))
+}
+
+// The picture is 26 stitches wide and 34 high, and the rug is in its middle.
+fn rug_color(tab: BrowserTab, column: Int, row: Int) -> TestColor {
+  stitch = tab.bounding_box(css("#rug")).height / 34.0
+  tab.color_at(css("#rug"), (F64(column) + 4.0) * stitch, (F64(row) + 3.8) * stitch)
+}
+
+test "the landing shows the rug that's left, and accounts for every stitch" {
+  set_time_limit(120s)
+  tab = open_game()
+  land_on_terrace(tab)
+
+  // The gate's thread is about 106 yards long, and the dome's about 32.
+  [under, cut_off, in_threads] = figures(tab) else panic("there should be three figures")
+  expect 132 <= in_threads <= 144 and cut_off == 0 and under + in_threads == 513
+  expect tab.texts(css(".share")) == ["{under * 100 / 513}% of the rug is still under you"]
+  expect tab.texts(css(".landing li.met")) == ["Reach the terrace"]
+  expect tab.is_visible("Bring every lantern (1 of 3)")
+
+  // The whole rug has gold in all four corners, but the tail has gone and so has the dome's corner.
+  expect rug_color(tab, 17, 1) == gold and rug_color(tab, 5, 18) == madder
+  expect rug_color(tab, 1, 25) != gold and rug_color(tab, 1, 1) != gold
+
+  tab.press("space")
+  tab.click("Save the rug")
+  wait(1s)
+  expect tab.downloads().map(file => file.name) == ["what-was-left.png"]
+
+  tab.click("Next flight")
+  expect tab.is_visible("Lamp Sellers' Alleys") and gauges(tab)[0] == "Under you: 513"
+}
+
+test "a fall earns nothing, and the next try starts whole and still, whatever keys were down" {
+  set_time_limit(120s)
+  tab = open_game()
+  hold_until(tab, "left", () => tab.is_visible("Down in the streets"))
+  expect figures(tab).sum() == 513 and figures(tab)[0] < 190
+  expect tab.count(css(".landing li")) == 0 and not tab.is_visible("Next flight")
+
+  tab.click("Fly again")
+  wait(1s)
+  expect is_rider_at(tab, 0.0, 0.0) and gauges(tab)[0] == "Under you: 513"
+}
