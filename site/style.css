@@ -27,6 +27,7 @@ main { position: fixed; inset: 0; outline: none; color: var(--ivory); user-selec
 }
 
 dialog { border: 1px solid var(--hairline); border-radius: 1rem; background: var(--night); color: var(--ivory) }
+dialog h2 { font-family: var(--font-heading) }
 dialog::backdrop { background: rgb(12 6 28 / 0.45); backdrop-filter: none }
 
 .eyebrow { color: var(--gold); font-size: 0.8rem; font-weight: 600; letter-spacing: 0.12em; text-transform: uppercase }

@@ -42,7 +42,6 @@ pub fn level_out() {
   @standing_order = :level_out
 }
 
-// A key or a button that's let go in another window is never reported.
 pub fn let_go() {
   @grip = none
   @held_keys = Set<Text>()
@@ -60,15 +59,10 @@ fn direction_of(code: Str) -> Vector? {
 }
 
 pub fn press(key: KeyEvent) {
-  if key.ctrl or key.meta or key.alt { return }
-  if key.code == "Space" {
-    key.prevent_default()
-    level_out()
-  } else if direction_of(key.code) is not none {
-    key.prevent_default()
-    @held_keys.add(key.code)
-    @standing_order = :sit_still
-  }
+  if key.ctrl or key.meta or key.alt or direction_of(key.code) is none { return }
+  key.prevent_default()
+  @held_keys.add(key.code)
+  @standing_order = :sit_still
 }
 
 pub fn release(key: KeyEvent) { @held_keys.swap_remove(key.code) }

@@ -1,9 +1,13 @@
 // The flight that's under way.
 import ./controls
-import ./rules/flight { tick }
+import ./rules/flight { Steering, tick }
 import ./rules/level { Level }
 import ./rules/news { News, Reading, news_between }
+import ./rules/pilot
 
+pub type Phase = title | flying | paused | landed
+
+pub var phase = Phase.title
 pub var level = Level.palace_gate
 pub var flight = Level.palace_gate.take_off()
 pub var latest_news: News? = none
@@ -11,6 +15,7 @@ pub var latest_news: News? = none
 pub live reading = Reading.of(@flight)
 
 pub fn take_off(chosen: Level) {
+  @phase = :flying
   @level = chosen
   @flight = chosen.take_off()
   announce.stop()
@@ -18,14 +23,38 @@ pub fn take_off(chosen: Level) {
   controls.let_go()
 }
 
-// Moves the flight on by one frame, in steps of about a tick.
+pub fn go_to_title() {
+  take_off(:palace_gate)
+  @phase = :title
+}
+
+pub fn pause() {
+  if @phase != :flying { return }
+  @phase = :paused
+  controls.let_go()
+}
+
+pub fn resume() { @phase = :flying }
+
+// Moves the game on by one frame.
 pub fn advance(seconds: F64) {
+  match @phase {
+    :title => fly(pilot.show_off(@flight), seconds)
+    :flying => play(seconds)
+    :paused | :landed => return
+  }
+}
+
+fn play(seconds: F64) {
   before = copy @reading
-  steering = controls.steering(@flight)
+  fly(controls.steering(@flight), seconds)
+  if news_between(before, @reading).first() is some(news) { announce(news) }
+  if @flight.ending is not none { @phase = :landed }
+}
+
+fn fly(steering: Steering, seconds: F64) {
   steps = (seconds / tick).round().to_int_clamped(1)
   for _ in 0..steps { @flight.advance(steering, seconds: seconds / F64(steps)) }
-
-  if news_between(before, @reading).first() is some(news) { announce(news) }
 }
 
 action announce(news: News) {

@@ -15,6 +15,7 @@ pub fn open_game(has_touch: Bool = false) -> BrowserTab {
   tab.set_reduced_motion(true)
   tab.set_frame_rate(10)
   tab.visit("/")
+  tab.click("Take off")
   wait(300ms)
   tab
 }

@@ -20,6 +20,7 @@ pub view Instruments() {
   <p class="hint" class.alarm={game.reading.is_sinking()} role="status">{what_to_say()}</p>
   <footer>
     <button on.click={controls.level_out()}><Icon name={icons.crosshair}/>"Level out"</button>
+    <button aria-label="Pause" on.click={game.pause()}><Icon name={icons.pause}/></button>
   </footer>
 }
 

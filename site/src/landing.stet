@@ -12,11 +12,7 @@ pub view Landing() {
   carpet = game.flight.trail.carpet
   score = Score.of(game.flight, game.level.par)
 
-  <dialog.AlertDialog
-    class="landing"
-    aria-labelledby="verdict"
-    on.close={game.take_off(game.level)}
-  >
+  <dialog.AlertDialog class="landing" aria-labelledby="verdict" on.close={game.go_to_title()}>
     <canvas
       id="rug"
       width="780"
@@ -87,6 +83,7 @@ view Choices(is_home: Bool) {
       <button class="primary" on.click={game.take_off(level)}>"Next flight"</button>
     }
     <button class.primary={next is none} on.click={game.take_off(game.level)}>"Fly again"</button>
+    <button on.click={game.go_to_title()}>"All flights"</button>
     <button on.click={await save_picture()}><Icon name={icons.download}/>"Save the rug"</button>
   </div>
 }

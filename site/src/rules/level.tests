@@ -1,5 +1,5 @@
-import ./balance { center_of }
 import ./course { tile }
+import ./pilot { show_off, steer_to }
 import ./vector { Vector }
 
 // A route through each chart, as columns and rows. The pilot flies straight from each to the next.
@@ -27,14 +27,6 @@ fn route(level: Level) -> List<(Int, Int)> {
   }
 }
 
-// Sits wherever will bring the carpet to `goal`, allowing for the wind and for its own speed.
-fn steer(edit flight: Flight, goal: Vector) {
-  place = flight.place()
-  wanted = ((goal - place) * 1.5).at_most(6.0)
-  push = wanted * 2.0 - flight.velocity - flight.course.wind_at(place)
-  flight.advance(:head_for(center_of(flight.lift()) + push))
-}
-
 fn flown(level: Level) -> Flight {
   var flight = level.take_off()
   for stop in route(level) {
@@ -42,11 +34,11 @@ fn flown(level: Level) -> Flight {
     while flight.place().distance_to(goal) > 2.0
         and flight.ending is none
         and flight.seconds < 200.0 {
-      steer(edit flight, goal)
+      flight.advance(steer_to(flight, goal))
     }
   }
 
-  for _ in 0..300 { steer(edit flight, flight.course.terrace) }
+  for _ in 0..300 { flight.advance(steer_to(flight, flight.course.terrace)) }
   flight
 }
 
@@ -64,4 +56,13 @@ test "each carpet starts whole, balanced and clear of the spires" {
   for _ in 0..60 { flight.advance(:sit_still) }
   expect flight.lift().stitches == 513 and flight.velocity == Vector {}
   expect flight.trail.threads.size == 1
+}
+
+test "the flight behind the title unravels and mends the carpet, and never comes down" {
+  var flight = Level.palace_gate.take_off()
+  for _ in 0..3 {
+    while flight.trail.yards() < 55 { flight.advance(show_off(flight)) }
+    while flight.trail.yards() > 0 and flight.seconds < 120.0 { flight.advance(show_off(flight)) }
+    expect flight.lift().stitches == 513 and flight.ending is none
+  }
 }

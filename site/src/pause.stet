@@ -1,0 +1,42 @@
+// The flight can be paused, and the keys that aren't for steering are listed here.
+import widgets/dialog
+import widgets/shortcuts { Command }
+import ./controls
+import ./game
+import ./rules/level { advice }
+
+pub type Shortcut = level_out | pause
+
+pub const commands: List<Command<Shortcut>> = [
+  Command { id: Shortcut.level_out, label: "Level out", keys: "space" },
+  Command { id: Shortcut.pause, label: "Pause", keys: "escape" },
+]
+
+pub fn run(shortcut: Shortcut) {
+  match shortcut {
+    :level_out => controls.level_out()
+    :pause => game.pause()
+  }
+}
+
+// A key that's let go in another window is never reported, so leaving this one pauses the flight.
+task pause_when_away {
+  loop {
+    await Window.wait_for(["blur"])
+    game.pause()
+  }
+}
+
+pub view Pause() {
+  <dialog.Dialog aria-labelledby="paused" on.close={game.resume()}>
+    <h2 id="paused">"Paused"</h2>
+    <p>{advice(game.level)}</p>
+    <p>"Move the rider with the arrow keys, W A S D, the mouse or a finger."</p>
+    <shortcuts.Sheet commands={commands}/>
+    <div class="row">
+      <button class="primary" autofocus on.click={game.resume()}>"Resume"</button>
+      <button on.click={game.take_off(game.level)}>"Start over"</button>
+      <button on.click={game.go_to_title()}>"All flights"</button>
+    </div>
+  </dialog.Dialog>
+}

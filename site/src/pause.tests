@@ -1,0 +1,48 @@
+import test_tabs { css, wait }
+import ./helpers { gauges, hold, is_rider_at, open_game, stitches_under_rider }
+
+with test_tabs
+
+test "nothing unravels while the game is paused" {
+  tab = open_game()
+  hold(tab, "up", 3s)
+  before = stitches_under_rider(tab)
+  tab.press("escape")
+  wait(5s)
+  expect tab.is_visible("Paused")
+  tab.press("escape")
+  expect stitches_under_rider(tab) == before
+  wait(1s)
+  expect stitches_under_rider(tab) < before
+}
+
+test "leaving the window pauses, and forgets a key that was down" {
+  tab = open_game()
+  tab.key_down("right")
+  tab.hide()
+  tab.show()
+  tab.click("Resume")
+  wait(1s)
+  expect is_rider_at(tab, 0.0, 0.0)
+}
+
+test "starting over gives a whole carpet, and puts the lanterns back" {
+  tab = open_game()
+  hold(tab, "up", 5s)
+  expect gauges(tab)[3] == "Lanterns: 1 of 3"
+  tab.click("Pause")
+  tab.click("Start over")
+  expect gauges(tab) == ["Under you: 513", "In 1 thread: 0", "Lift: 318%", "Lanterns: 0 of 3"]
+  expect tab.texts(css(".hint"))[0].starts_with("Gather the lanterns")
+}
+
+test "the flight behind the title leaves nothing in the player's, and Space takes off" {
+  tab = open_game()
+  tab.click("Pause")
+  tab.click("All flights")
+  wait(9s)
+  tab.press("space")
+  expect gauges(tab) == ["Under you: 513", "In 1 thread: 0", "Lift: 318%", "Lanterns: 0 of 3"]
+  hold(tab, "left", 300ms)
+  expect is_rider_at(tab, -6.0, 0.0)
+}
