@@ -18,12 +18,10 @@ main { position: fixed; inset: 0; outline: none; color: var(--ivory); user-selec
 
 .sky { display: block; width: 100%; height: 100%; touch-action: none; cursor: crosshair }
 
-/* Steering goes on through a panel, so that a drag can start anywhere. */
 .panel {
   border: 1px solid var(--hairline);
   border-radius: 0.8rem;
-  background: rgb(27 18 51 / 0.86);
-  pointer-events: none;
+  background: rgb(27 18 51 / 0.92);
 }
 
 dialog { border: 1px solid var(--hairline); border-radius: 1rem; background: var(--night); color: var(--ivory) }

@@ -1,9 +1,13 @@
-// The flight that's under way.
+// The flight that's under way, and what's kept of earlier ones.
+import storage
 import ./controls
 import ./rules/flight { Steering, tick }
+import ./rules/gallery { Gallery, Rug }
 import ./rules/level { Level }
 import ./rules/news { News, Reading, news_between }
+import ./rules/piece { seat_piece }
 import ./rules/pilot
+import ./rules/score { Score }
 
 pub type Phase = title | flying | paused | landed
 
@@ -13,6 +17,10 @@ pub var flight = Level.palace_gate.take_off()
 pub var latest_news: News? = none
 
 pub live reading = Reading.of(@flight)
+pub live score = Score.of(@flight, @level.par)
+
+live saved = storage.slot("gallery", Gallery {})
+pub live gallery = @saved.value
 
 pub fn take_off(chosen: Level) {
   @phase = :flying
@@ -49,7 +57,13 @@ fn play(seconds: F64) {
   before = copy @reading
   fly(controls.steering(@flight), seconds)
   if news_between(before, @reading).first() is some(news) { announce(news) }
-  if @flight.ending is not none { @phase = :landed }
+  if @flight.ending is not none { land() }
+}
+
+fn land() {
+  @phase = :landed
+  (flown, rug) = (@level, Rug { stars: @score.stars(), cells: seat_piece(@flight.trail.carpet) })
+  @saved.change(it => it.keep_if_best(flown, rug))
 }
 
 fn fly(steering: Steering, seconds: F64) {

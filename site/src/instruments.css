@@ -1,3 +1,6 @@
+/* Steering goes on through these, so that a drag can start anywhere. */
+.panel, .hint { pointer-events: none }
+
 .gauges { position: absolute; top: var(--edge); left: var(--edge); width: 13.5rem; padding: 0.8rem 1rem }
 h1 { margin: 0 0 0.6rem; font-size: 1.05rem; color: var(--gold) }
 
@@ -20,7 +23,7 @@ dt[class]::before { content: "●"; margin-right: 0.4em; color: var(--wool, tran
   position: absolute; top: var(--edge); left: 50%; translate: -50%;
   width: max-content; max-width: min(30rem, 100vw - 32rem); margin: 0; padding: 0.6rem 1.1rem;
   border-radius: 1.3rem; background: var(--ivory); color: #2b1433;
-  font-weight: 500; text-align: center; text-wrap: balance; pointer-events: none;
+  font-weight: 500; text-align: center; text-wrap: balance;
 }
 .hint:empty { opacity: 0 }
 .hint.alarm { background: #c2233a; color: white }

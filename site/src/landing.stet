@@ -5,12 +5,12 @@ import widgets/dialog
 import ./game
 import ./paint/portrait { paint_portrait }
 import ./paint/rug { Cloth }
-import ./rules/grid { cell_count }
+import ./rules/grid { percent_of_carpet }
 import ./rules/score { Score }
 
 pub view Landing() {
   carpet = game.flight.trail.carpet
-  score = Score.of(game.flight, game.level.par)
+  score = game.score
 
   <dialog.AlertDialog class="landing" aria-labelledby="verdict" on.close={game.go_to_title()}>
     <canvas
@@ -45,7 +45,7 @@ view Account() {
   threads = game.reading.running_edges.size
 
   <p class="share">
-    <strong>"{tally.connected * 100 / cell_count}%"</strong>" of the rug is still under you"
+    <strong>"{percent_of_carpet(tally.connected)}%"</strong>" of the rug is still under you"
   </p>
   <dl>
     <div><dt>"Under you"</dt><dd>{tally.connected}</dd></div>

@@ -1,7 +1,7 @@
 // The first screen. It explains the game, while a carpet flies out and back behind it.
 import icons { Icon }
+import ./flights { Flights }
 import ./game
-import ./rules/level { Level }
 
 pub view Title() {
   <div class="title">
@@ -11,7 +11,9 @@ pub view Title() {
       <p class="lede">
         "A thread has caught on the palace gate, and every yard you fly pulls out another stitch."
       </p>
-      <button class="primary" autofocus on.click={game.take_off(:palace_gate)}>"Take off"</button>
+      <button class="primary" autofocus on.click={game.take_off(game.gallery.suggestion())}>
+        "Take off"
+      </button>
       <ul>
         <li>
           <Icon name={icons.move}/>
@@ -38,10 +40,6 @@ pub view Title() {
         </li>
       </ul>
     </section>
-    <nav class="panel" aria-label="Flights">
-      for level in Level.all {
-        <button on.click={game.take_off(level)}>{level.title}</button>
-      }
-    </nav>
+    <Flights/>
   </div>
 }

@@ -10,6 +10,9 @@ pub type Cell = Int where 0 <= it < cell_count
 pub fn column_of(cell: Cell) -> Int { cell % columns }
 pub fn row_of(cell: Cell) -> Int { cell / columns }
 
+// It rounds down, so only a whole carpet is 100%.
+pub fn percent_of_carpet(stitches: Int) -> Int { stitches * 100 / cell_count }
+
 pub fn cell_at(column: Int, row: Int) -> Cell? {
   claim (result is none) == not (0 <= column < columns and 0 <= row < rows)
   claim if result is some(cell) { column_of(cell) == column and row_of(cell) == row }
