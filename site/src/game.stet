@@ -1,6 +1,7 @@
 // The flight that's under way, and what's kept of earlier ones.
 import storage
 import ./controls
+import ./effects
 import ./rules/flight { Steering, tick }
 import ./rules/gallery { Gallery, Rug }
 import ./rules/level { Level }
@@ -8,6 +9,7 @@ import ./rules/news { News, Reading, news_between }
 import ./rules/piece { seat_piece }
 import ./rules/pilot
 import ./rules/score { Score }
+import ./sound
 
 pub type Phase = title | flying | paused | landed
 
@@ -29,6 +31,8 @@ pub fn take_off(chosen: Level) {
   announce.stop()
   @latest_news = none
   controls.let_go()
+  effects.clear()
+  sound.wake()
 }
 
 pub fn go_to_title() {
@@ -46,6 +50,7 @@ pub fn resume() { @phase = :flying }
 
 // Moves the game on by one frame.
 pub fn advance(seconds: F64) {
+  effects.advance(seconds)
   match @phase {
     :title => fly(pilot.show_off(@flight), seconds)
     :flying => play(seconds)
@@ -56,12 +61,15 @@ pub fn advance(seconds: F64) {
 fn play(seconds: F64) {
   before = copy @reading
   fly(controls.steering(@flight), seconds)
-  if news_between(before, @reading).first() is some(news) { announce(news) }
+  all_news = news_between(before, @reading)
+  for news in all_news { effects.mark(news, @flight) }
+  if all_news.first_where(news => news.is_headline()) is some(headline) { announce(headline) }
   if @flight.ending is not none { land() }
 }
 
 fn land() {
   @phase = :landed
+  sound.play_landing(@score.is_home)
   (flown, rug) = (@level, Rug { stars: @score.stars(), cells: seat_piece(@flight.trail.carpet) })
   @saved.change(it => it.keep_if_best(flown, rug))
 }

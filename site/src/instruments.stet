@@ -8,6 +8,7 @@ import ./paint/pen { fresh_pen, size_of }
 import ./rules/balance { rider_weight }
 import ./rules/level { advice }
 import ./rules/news { News }
+import ./sound
 
 pub view Instruments() {
   <Gauges/>
@@ -20,6 +21,12 @@ pub view Instruments() {
   <p class="hint" class.alarm={game.reading.is_sinking()} role="status">{what_to_say()}</p>
   <footer>
     <button on.click={controls.level_out()}><Icon name={icons.crosshair}/>"Level out"</button>
+    <button
+      aria-label={if sound.is_muted { "Turn sound on" } else { "Turn sound off" }}
+      on.click={sound.toggle()}
+    >
+      <Icon name={if sound.is_muted { icons.volume_x } else { icons.volume_2 }}/>
+    </button>
     <button aria-label="Pause" on.click={game.pause()}><Icon name={icons.pause}/></button>
   </footer>
 }
@@ -34,7 +41,7 @@ fn follow_on_map(canvas: HTMLCanvasElement) {
 
 view Gauges() {
   tally = game.reading.tally
-  threads = game.reading.running_edges.size
+  threads = game.reading.runs.size
 
   <section class="panel gauges" aria-label="Instruments">
     <h1>{game.level.title}</h1>
@@ -75,11 +82,12 @@ fn describe(news: News) -> Text {
   match news {
     :cut(stitches) => "Cut in two! {stitches} stitches no longer hold you up."
     :mended(stitches) => "Mended. {stitches} stitches are lifting again."
-    :brushed(edge) => "A spire has caught the {edge.label}. Fly back to unhook it."
+    :brushed(run) => "A spire has caught the {run.edge.label}. Fly back to unhook it."
     :freed => "The thread is off the spire."
     :lantern => match game.flight.lanterns_left.size {
       0 => "That's every lantern. Now for the terrace."
       left => "A lantern! {left} to go."
     }
+    :pulled(_) | :woven(_) => ""
   }
 }

@@ -42,7 +42,7 @@ pub view Landing() {
 
 view Account() {
   tally = game.reading.tally
-  threads = game.reading.running_edges.size
+  threads = game.reading.runs.size
 
   <p class="share">
     <strong>"{percent_of_carpet(tally.connected)}%"</strong>" of the rug is still under you"

@@ -4,17 +4,20 @@ import widgets/shortcuts { Command }
 import ./controls
 import ./game
 import ./rules/level { advice }
+import ./sound
 
-pub type Shortcut = level_out | pause
+pub type Shortcut = level_out | mute | pause
 
 pub const commands: List<Command<Shortcut>> = [
   Command { id: Shortcut.level_out, label: "Level out", keys: "space" },
+  Command { id: Shortcut.mute, label: "Sound on or off", keys: "m" },
   Command { id: Shortcut.pause, label: "Pause", keys: "escape" },
 ]
 
 pub fn run(shortcut: Shortcut) {
   match shortcut {
     :level_out => controls.level_out()
+    :mute => sound.toggle()
     :pause => game.pause()
   }
 }

@@ -46,3 +46,13 @@ test "the flight behind the title leaves nothing in the player's, and Space take
   hold(tab, "left", 300ms)
   expect is_rider_at(tab, -6.0, 0.0)
 }
+
+test "the sound is turned off by its button or by M, and stays that way" {
+  tab = open_game()
+  tab.click("Turn sound off")
+  tab.reload()
+  tab.click("Take off")
+  expect tab.is_visible("Turn sound on")
+  tab.press("m")
+  expect tab.is_visible("Turn sound off")
+}

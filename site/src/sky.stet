@@ -1,6 +1,7 @@
 // The canvas that the flight is shown on, and the loop that keeps it moving.
 import browser
 import ./controls
+import ./effects
 import ./game
 import ./paint/camera { Camera }
 import ./paint/light { light_of }
@@ -21,7 +22,7 @@ fn animate(canvas: HTMLCanvasElement) {
     pen = fresh_pen(canvas) else return
     camera = Camera { focus: game.flight.place(), screen: size_of(canvas) }
     clock = if is_calm { none } else { some(now / 1000.0) }
-    paint_scene(pen, camera, game.flight, light_of(game.level), clock)
+    paint_scene(pen, camera, game.flight, light_of(game.level), effects.sparks, clock)
   }
 }
 

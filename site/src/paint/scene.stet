@@ -11,11 +11,20 @@ import ./light { Light }
 import ./pen { Pen, at }
 import ./rider { paint_center_of_lift, paint_rider }
 import ./rug { Cloth, Ripple, fill_cells, paint_rug }
+import ./sparks { Sparks }
 import ./threads { paint_threads }
 import ./towers { Outlook, paint_gate, paint_spire, paint_terrace }
 
-// `clock` is in seconds, and only moves the ornaments. Without one, they keep still.
-pub fn paint_scene(pen: Pen, camera: Camera, flight: Flight, light: Light, clock: F64?) {
+// `clock` is in seconds, and only moves the ornaments. Without one they keep still, and there are
+// no sparks.
+pub fn paint_scene(
+  pen: Pen,
+  camera: Camera,
+  flight: Flight,
+  light: Light,
+  sparks: Sparks,
+  clock: F64?,
+) {
   time = clock else 0.0
   paint_city(pen, camera, light, 0.9 - 0.2 * flight.altitude)
   at(pen, camera.to_pixel(Vector {}), () => {
@@ -30,6 +39,7 @@ pub fn paint_scene(pen: Pen, camera: Camera, flight: Flight, light: Light, clock
     paint_shadow(pen, flight, ripple)
     paint_threads(pen, flight, time)
     paint_carpet(pen, flight, ripple)
+    if clock is not none { sparks.paint(pen) }
   })
 }
 

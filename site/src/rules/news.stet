@@ -2,9 +2,9 @@
 import ./balance { rider_weight }
 import ./carpet { Carpet }
 import ./flight { Flight }
-import ./grid { cell_count }
+import ./grid { Cell, cell_count }
 import ./piece { lift_of }
-import ./run { Edge }
+import ./run { Run }
 
 // Where the stitches are.
 pub data Tally { connected: Int, cut_off: Int, in_threads: Int }
@@ -23,7 +23,8 @@ pub data Reading {
   tally: Tally,
   strength: Int,
   // There's one of these for each thread, with the gate's first.
-  running_edges: List<Edge>,
+  runs: List<Run>,
+  latest_hole: Cell?,
   lanterns: Int,
   is_over_terrace: Bool,
 }
@@ -32,7 +33,8 @@ pub fn Reading.of(flight: Flight) -> Reading {
   Reading {
     tally: tally_of(flight.trail.carpet),
     strength: flight.lift().strength,
-    running_edges: flight.trail.threads.map(thread => thread.run.edge),
+    runs: flight.trail.threads.map(thread => thread.run),
+    latest_hole: flight.trail.carpet.loose.last()?.cell,
     lanterns: flight.lanterns_held(),
     is_over_terrace: flight.is_over_terrace(),
   }
@@ -40,9 +42,19 @@ pub fn Reading.of(flight: Flight) -> Reading {
 
 pub fn Reading.is_sinking(self) -> Bool { @strength < rider_weight }
 
-pub type News = cut(stitches: Int) | mended(stitches: Int) | brushed(Edge) | freed | lantern
+pub type News =
+  | cut(stitches: Int)
+  | mended(stitches: Int)
+  | brushed(Run)
+  | freed
+  | lantern
+  | pulled(Cell)
+  | woven(Cell)
 
-// A stitch or two comes and goes at a frayed edge all the time, which isn't news.
+// Stitches come and go all the time, so they get a sound but no words.
+pub fn News.is_headline(self) -> Bool { self is not :pulled(_) | :woven(_) }
+
+// A stitch or two is cut off at a frayed edge all the time, which isn't news.
 const notable_stitches = 8
 
 // The most important comes first.
@@ -53,9 +65,13 @@ pub fn news_between(before: Reading, after: Reading) -> List<News> {
   if min(lost, newly_cut) >= notable_stitches { news.push(:cut(newly_cut)) }
   if min(-lost, -newly_cut) >= notable_stitches { news.push(:mended(-newly_cut)) }
 
-  new_threads = after.running_edges.size - before.running_edges.size
-  if new_threads > 0 and after.running_edges.last() is some(edge) { news.push(:brushed(edge)) }
+  new_threads = after.runs.size - before.runs.size
+  if new_threads > 0 and after.runs.last() is some(run) { news.push(:brushed(run)) }
   if new_threads < 0 { news.push(:freed) }
   if after.lanterns > before.lanterns { news.push(:lantern) }
+
+  pulled = after.tally.in_threads - before.tally.in_threads
+  if pulled > 0 and after.latest_hole is some(cell) { news.push(:pulled(cell)) }
+  if pulled < 0 and before.latest_hole is some(cell) { news.push(:woven(cell)) }
   news
 }

@@ -1,26 +1,36 @@
-fn reading(connected: Int, cut_off: Int, running_edges: [Edge], lanterns: Int = 0) -> Reading {
+import ./run { gate_run, spire_run }
+
+const snag = spire_run(:right, 18)
+
+// The latest hole is numbered by how many stitches are out, which tells two readings' apart.
+fn reading(connected: Int, cut_off: Int, runs: [Run], lanterns: Int = 0) -> Reading {
+  in_threads = cell_count - connected - cut_off
   Reading {
-    tally: Tally { connected, cut_off, in_threads: cell_count - connected - cut_off },
+    tally: Tally { connected, cut_off, in_threads },
     strength: connected,
-    running_edges,
+    runs,
+    latest_hole: Cell.of(in_threads),
     lanterns,
     is_over_terrace: false,
   }
 }
 
-test "plain unraveling isn't news, even of a piece that's been cut off" {
-  expect news_between(reading(400, 0, [:tail]), reading(399, 0, [:tail])).is_empty()
-  expect news_between(reading(200, 90, [:tail]), reading(200, 80, [:tail])).is_empty()
+test "plain unraveling is no headline, even of a piece that's been cut off" {
+  (before, after) = (reading(400, 0, [gate_run]), reading(399, 0, [gate_run]))
+  expect news_between(before, after) == [News.pulled(114)]
+  expect news_between(after, before) == [News.woven(114)]
+  expect news_between(before, before).is_empty()
+  expect not news_between(reading(200, 90, []), reading(200, 80, [])).any(it => it.is_headline())
 }
 
 test "a cut is news, and so is its mending" {
-  (joined, cut) = (reading(330, 0, [:tail, :left]), reading(228, 100, [:tail, :left]))
-  expect news_between(joined, cut) == [News.cut(100)]
-  expect news_between(cut, joined) == [News.mended(100)]
+  (joined, cut) = (reading(330, 0, [gate_run, snag]), reading(228, 100, [gate_run, snag]))
+  expect news_between(joined, cut) == [News.cut(100), :pulled(185)]
+  expect news_between(cut, joined) == [News.mended(100), :woven(185)]
 }
 
-test "a brush names its edge, and comes before a lantern" {
-  (clear, caught) = (reading(400, 0, [:tail]), reading(399, 0, [:tail, :right], lanterns: 1))
-  expect news_between(clear, caught) == [News.brushed(:right), :lantern]
-  expect news_between(caught, clear) == [News.freed]
+test "a brush names its run, and comes before a lantern" {
+  (clear, caught) = (reading(400, 0, [gate_run]), reading(399, 0, [gate_run, snag], lanterns: 1))
+  expect news_between(clear, caught) == [News.brushed(snag), :lantern, :pulled(114)]
+  expect news_between(caught, clear) == [News.freed, :woven(114)]
 }
