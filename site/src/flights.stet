@@ -5,10 +5,8 @@ import ./game
 import ./paint/portrait { paint_portrait }
 import ./paint/rug { Cloth }
 import ./rules/gallery { Rug }
-import ./rules/grid { Cell, cell_count, percent_of_carpet }
+import ./rules/grid { all_cells, percent_of_carpet }
 import ./rules/level { Level }
-
-const every_cell: List<Cell> = List.filled_by(cell_count, cell => cell)
 
 pub view Flights() {
   <nav class="panel" aria-label="Flights">
@@ -19,7 +17,7 @@ pub view Flights() {
 }
 
 view Card(level: Level, best: Rug?) {
-  cloth = Cloth { pattern: level.design(), connected: best?.cells else every_cell }
+  cloth = Cloth { pattern: level.design(), connected: best?.cells else all_cells }
 
   <button class="plain" on.click={game.take_off(level)}>
     // Another tab may land a better rug, and then the key has this painted again.

@@ -43,7 +43,7 @@ test "a rug that's landed in another tab is shown, with just the stitches that i
   stitch = tab.bounding_box(first_rug).width / 26.0
   expect tab.color_at(first_rug, 4.0 * stitch, 25.8 * stitch) == walnut
 
-  tab.store(:local, "gallery", saved_with(:palace_gate, Rug { stars: 2, cells: every_cell[..257] }))
+  tab.store(:local, "gallery", saved_with(:palace_gate, Rug { stars: 2, cells: all_cells[..257] }))
   wait(200ms)
   expect notes(tab)[0] == "50%" and tab.count(css(".won")) == 2
   expect tab.color_at(first_rug, 4.0 * stitch, 25.8 * stitch) != walnut

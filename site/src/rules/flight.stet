@@ -3,7 +3,7 @@ import ./balance { center_of, middle_cell, middle_of_cloth, rider_weight, spot_o
 import ./carpet { Carpet, Pattern }
 import ./contact { Contact }
 import ./course { Course, terrace_radius }
-import ./grid { cell_at, column_of, row_of, rows }
+import ./grid { all_cells, cell_at, column_of, row_of, rows }
 import ./piece { Lift, lift_of }
 import ./run { spire_run }
 import ./trail { Trail, slack }
@@ -17,6 +17,9 @@ const landing_speed = 3.0
 const agility = 2.6         // How quickly the carpet takes up the speed that its lean asks for.
 const shuffle_speed = 20.0  // In stitches a second.
 const lantern_reach = 3.8
+
+// On a piece with fewer stitches than this, there's no room to lean.
+const smallest_piece = 30
 
 // All that the player can do is to move the rider.
 pub type Steering = sit_still | shuffle(direction: Vector) | head_for(spot: Vector) | level_out
@@ -75,10 +78,12 @@ pub fn Flight.advance(edit self, steering: Steering, seconds: F64 = tick) {
   lift = @lift()
   @move_rider(steering, center_of(lift), shuffle_speed * seconds)
   @glide(lift, seconds)
-  @brush_spires()
 
+  // The spires come second, so one that's still being touched keeps hold of a carpet that backs up.
   place = @place()
   @trail.follow(place)
+  @brush_spires()
+  if @lift().stitches < smallest_piece { @leap_off_scrap() }
   @lanterns_left.retain(lantern => lantern.distance_to(place) > lantern_reach)
   @rise_or_sink(lift.strength, seconds)
   @seconds += seconds
@@ -127,6 +132,19 @@ fn Flight.brush_spires(edit self) {
     @position -= inward * overlap
     @velocity -= inward * max(@velocity.dot(inward), 0.0)
   }
+}
+
+// A rider who's marooned on a scrap couldn't steer back to mend it, so he leaps to the nearest
+// piece that's worth sitting on, if there is one.
+fn Flight.leap_off_scrap(edit self) {
+  (seat, rider) = (@trail.carpet.seat, @rider())
+  for cell in all_cells.sorted_by(cell => spot_of(cell).distance_to(rider).ordered_bits()) {
+    if not @trail.carpet.is_woven(cell) { continue }
+    @trail.sit(cell)
+    if @lift().stitches >= smallest_piece { return }
+  }
+
+  @trail.sit(seat)
 }
 
 fn Flight.rise_or_sink(edit self, strength: Int, seconds: F64) {

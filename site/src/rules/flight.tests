@@ -133,3 +133,34 @@ test "pointing off the carpet picks the edge in that direction" {
   edge = flight.seat_toward(Vector { x: 200.0, y: -100.0 })
   expect 9.0 < edge.x < 9.5 and edge.y.is_near(edge.x / -2.0, 0.001)
 }
+
+test "a rider who's marooned on a scrap leaps clear" {
+  // The two domes start runs from both corners of the nose, which meet where he's sitting.
+  var flight = over("TO.O\n....\n....\n..G.")
+  for _ in 0..600 {
+    flight.advance(north)
+    woven = 513 - flight.trail.carpet.loose.size
+    expect flight.lift().stitches > woven - smallest_piece
+  }
+
+  expect edges_running(flight) == ["tail", "left", "right"]
+}
+
+test "a rider on a piece that's too weak, but not a scrap, stays on it and sinks" {
+  var flight = open_sky()
+  flight.trail.catch_on(:spire(0), spire_run(:left, 7 * 19))
+  flight.fly(north, 20.0)
+  expect flight.ending == some(:in_the_streets) and flight.lift().stitches == 5 * 19
+}
+
+test "backing past a spire holds its thread until the carpet is clear, and then lets go once" {
+  var flight = over("T...\n....\n.O..\n....\n....\n..G.")
+  flight.fly(north, 3.0)
+  var counts: List<Int> = [flight.trail.threads.size]
+  while flight.trail.yards() > 0 {
+    flight.advance(south)
+    if counts.last() != some(flight.trail.threads.size) { counts.push(flight.trail.threads.size) }
+  }
+
+  expect counts == [2, 1]
+}

@@ -7,6 +7,8 @@ pub const cell_count = columns * rows
 // A place in the grid, counted row by row.
 pub type Cell = Int where 0 <= it < cell_count
 
+pub const all_cells: List<Cell> = List.filled_by(cell_count, cell => cell)
+
 pub fn column_of(cell: Cell) -> Int { cell % columns }
 pub fn row_of(cell: Cell) -> Int { cell / columns }
 
