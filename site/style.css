@@ -12,9 +12,9 @@
   --edge: clamp(0.5rem, 1.6vmin, 1rem);
 }
 
-body { overflow: hidden; background: var(--night) }
+body { overflow: hidden }
 
-main { position: fixed; inset: 0; outline: none; color: var(--ivory); user-select: none }
+main { position: fixed; inset: 0; outline: none; background: var(--night); color: var(--ivory); user-select: none }
 
 .sky { display: block; width: 100%; height: 100%; touch-action: none; cursor: crosshair }
 

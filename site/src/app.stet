@@ -13,7 +13,10 @@ var listener = shortcuts.Listener()
 // Outside a flight, the keys are left to the buttons.
 fn press(key: KeyEvent) {
   if game.phase != :flying { return }
-  if @listener.press(key, pause.commands) is some(shortcut) { pause.run(shortcut) }
+  if @listener.press(key, pause.commands) is some(shortcut) and not key.repeat {
+    pause.run(shortcut)
+  }
+
   controls.press(key)
 }
 

@@ -9,7 +9,8 @@ const pixels_per_stitch = 7.0
 
 // A mouse points at where the rider should sit. A finger would hide him, so it drags him from
 // anywhere on the screen.
-type Grip = mouse(id: Int, pixel: Vector, screen: Vector) | finger(id: Int, goal: Vector)
+type Aim = mouse(pixel: Vector, screen: Vector) | finger(goal: Vector)
+data Grip { pointer_id: Int, aim: Aim }
 
 var grip: Grip? = none
 
@@ -20,17 +21,17 @@ var held_keys = Set<Text>()
 var standing_order = Steering.sit_still
 
 pub fn steering(flight: Flight) -> Steering {
-  if @grip is some(grip) { return :head_for(goal_of(grip, flight)) }
+  if @grip is some(grip) { return :head_for(goal_of(grip.aim, flight)) }
   if @held_keys.is_empty() { return @standing_order }
   var direction = Vector {}
   for code in @held_keys { direction += direction_of(code) else Vector {} }
   :shuffle(direction)
 }
 
-fn goal_of(grip: Grip, flight: Flight) -> Vector {
-  match grip {
-    :finger(_, goal) => flight.seat_toward(goal)
-    :mouse(_, pixel, screen) => {
+fn goal_of(aim: Aim, flight: Flight) -> Vector {
+  match aim {
+    :finger(goal) => flight.seat_toward(goal)
+    :mouse(pixel, screen) => {
       place = Camera { focus: flight.place(), screen }.to_place(pixel)
       flight.seat_toward((place - flight.position) / stitch_size)
     }
@@ -70,30 +71,32 @@ pub fn release(key: KeyEvent) { @held_keys.swap_remove(key.code) }
 // Only the first pointer to come down steers.
 pub fn grab(pointer: PointerEvent, flight: Flight) {
   if @grip is not none or pointer.button != 0 { return }
-  @grip = if pointer.touch { :finger(pointer.id, flight.rider()) } else { mouse_at(pointer) }
+  aim = if pointer.touch { Aim.finger(flight.rider()) } else { mouse_at(pointer) }
+  @grip = Grip { pointer_id: pointer.id, aim }
 }
 
 pub fn drag(pointer: PointerEvent, flight: Flight) {
-  match @grip {
-    some(:mouse(id, _, _)) if id == pointer.id => @grip = mouse_at(pointer)
-    some(:finger(id, goal)) if id == pointer.id => {
-      slide = Vector { x: pointer.dx, y: pointer.dy } / pixels_per_stitch
-      @grip = :finger(id, flight.seat_toward(goal + slide))
-    }
-    else => return
+  slide = Vector { x: pointer.dx, y: pointer.dy } / pixels_per_stitch
+  aim = match aim_of(pointer) {
+    some(:mouse(_, _)) => mouse_at(pointer)
+    some(:finger(goal)) => Aim.finger(flight.seat_toward(goal + slide))
+    none => return
   }
+
+  @grip = Grip { pointer_id: pointer.id, aim }
 }
 
 // The rider goes on to where he was last sent, so a click is enough to move him.
 pub fn drop(pointer: PointerEvent, flight: Flight) {
-  held = @grip else return
-  if held is :mouse(id, _, _) | :finger(id, _) and id == pointer.id {
-    @standing_order = :head_for(goal_of(held, flight))
-    @grip = none
-  }
+  aim = aim_of(pointer) else return
+  @standing_order = :head_for(goal_of(aim, flight))
+  @grip = none
 }
 
-fn mouse_at(pointer: PointerEvent) -> Grip {
-  screen = Vector { x: pointer.width, y: pointer.height }
-  :mouse(pointer.id, Vector { x: pointer.x, y: pointer.y }, screen)
+fn aim_of(pointer: PointerEvent) -> Aim? {
+  if @grip is some(grip) and grip.pointer_id == pointer.id { grip.aim } else { none }
+}
+
+fn mouse_at(pointer: PointerEvent) -> Aim {
+  :mouse(Vector { x: pointer.x, y: pointer.y }, Vector { x: pointer.width, y: pointer.height })
 }

@@ -18,7 +18,9 @@ pub fn paint_map(pen: Pen, size: Vector, flight: Flight) {
   pen.scale(zoom, zoom)
 
   for gust in course.gusts {
-    box(pen, "#3d3760", gust.place.x - tile / 2.0, gust.place.y - tile / 2.0, tile, tile)
+    // The squares overlap, so that no seams show.
+    side = tile + 1.0
+    box(pen, "#3d3760", gust.place.x - side / 2.0, gust.place.y - side / 2.0, side, side)
   }
 
   for spire in course.spires {

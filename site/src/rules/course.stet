@@ -31,7 +31,13 @@ pub fn Course.from_chart(chart: Str) -> Course {
   var course = Course { size: Vector { x: F64(lines[0].size - 1), y: F64(lines.size - 1) } * tile }
   for row, line in lines {
     for column, letter in line.bytes {
-      course.add(letter, Vector { x: F64(column), y: F64(row) } * tile)
+      place = Vector { x: F64(column), y: F64(row) } * tile
+      course.add(letter, place)
+
+      // A crosswind blows on past whatever stands in it.
+      if letter is 'o' | 'O' | '*' and column > 0 and line[column - 1] is '<' | '>' {
+        course.add(line[column - 1], place)
+      }
     }
   }
 
@@ -70,4 +76,8 @@ test "a chart is read a square at a time" {
   expect course.spires.map(spire => (spire.place.x, spire.radius)) == [(10.0, 2.9), (0.0, 1.5)]
   expect course.wind_at(Vector { x: 7.0, y: 3.0 }) == Vector { x: 4.0 }
   expect course.wind_at(Vector { x: 8.0, y: 3.0 }) == Vector {}
+}
+
+test "a spire gives no shelter from a crosswind" {
+  expect Course.from_chart("<o<").wind_at(Vector { x: 5.0 }) == Vector { x: -4.0 }
 }
