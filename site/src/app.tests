@@ -1,6 +1,7 @@
-import test_tabs
+import test_tabs { BrowserTab, TestColor, css, open_tab, wait }
 import ./helpers {
-  color_near_carpet, gold, hold_until, indigo, madder, open_game, stitches_under_rider, walnut,
+  color_near_carpet, gauges, gold, hold, hold_until, indigo, ivory, madder, open_game,
+  stitches_under_rider, walnut,
 }
 
 with test_tabs
@@ -30,4 +31,66 @@ test "a spire is drawn where the chart puts it" {
   dome = color_near_carpet(tab, -40.0, -42.0)
   beside = color_near_carpet(tab, -48.0, -42.0)
   expect dome.g > dome.r + 80 and beside.g < beside.r
+}
+
+// Whether the thread has this color where it passes 8 yards behind the carpet.
+fn is_thread(tab: BrowserTab, color: TestColor) -> Bool {
+  any pixel in -6..=6 { color_near_carpet(tab, F64(pixel) / 6.0, 32.0) == color }
+}
+
+test "the thread has the colors of the stitches that it took" {
+  tab = open_game()
+
+  // The last row is all walnut, and the third from last is ivory between its borders.
+  hold_until(tab, "up", () => stitches_under_rider(tab) <= 500)
+  expect is_thread(tab, walnut) and not is_thread(tab, ivory)
+  hold_until(tab, "up", () => stitches_under_rider(tab) <= 463)
+  expect is_thread(tab, ivory) and not is_thread(tab, walnut)
+}
+
+// Looks down a whole stitch of the field, since part of each one is in shadow.
+fn is_nose_bright(tab: BrowserTab) -> Bool {
+  any pixel in 0..6 {
+    color_near_carpet(tab, 0.0, -6.0 - F64(pixel) / 6.0) == madder
+  }
+}
+
+fn number_in(gauge: Str) -> Int {
+  digits = gauge.split(' ').list().last() else ""
+  digits.replace("%", "").to_int() else panic("that gauge has no number")
+}
+
+test "a piece that's cut off is counted apart, fades, and takes its lift with it" {
+  set_time_limit(120s)
+  tab = open_game()
+
+  // Drift sideways into the first spire, so that its run starts halfway down the left edge.
+  hold(tab, "up", 1s)
+  tab.press("space")
+  wait(3s)
+  hold_until(tab, "left", () => gauges(tab)[1].starts_with("In 2 threads"))
+  hold_until(tab, "down", () => stitches_under_rider(tab) < 350)
+  lift_before = number_in(gauges(tab)[2])
+  expect is_nose_bright(tab)
+
+  hold_until(tab, "down", () => gauges(tab)[1].starts_with("Cut off"))
+  [under, cut_off, in_threads, lift, _] =
+    gauges(tab).map(number_in) else panic("a gauge is missing")
+  expect cut_off > 150 and under + cut_off + in_threads == 513
+  expect lift < lift_before / 2
+  expect not is_nose_bright(tab)
+}
+
+test "the title and the instruments fit a phone" {
+  tab = open_tab("/")
+  tab.resize(360, 640)
+  expect not tab.overflows_horizontally(css(".title"))
+  tab.click("Take off")
+  (left, right) = (tab.bounding_box(css(".gauges")), tab.bounding_box(css(".map")))
+  expect left.x + left.width < right.x and right.x + right.width <= 360.0
+}
+
+test "clicking and typing at random breaks nothing" {
+  set_time_limit(120s)
+  open_game().run_random_steps(40)
 }

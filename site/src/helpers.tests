@@ -3,6 +3,7 @@ import test_tabs { BrowserTab, TestColor, becomes_true, css, open_blank_tab, rol
 
 pub const gold = TestColor { r: 0xf5, g: 0xb7, b: 0x31, a: 255 }
 pub const walnut = TestColor { r: 0x4a, g: 0x1d, b: 0x2e, a: 255 }
+pub const ivory = TestColor { r: 0xf6, g: 0xea, b: 0xd0, a: 255 }
 pub const madder = TestColor { r: 0xb3, g: 0x26, b: 0x3a, a: 255 }
 pub const indigo = TestColor { r: 0x27, g: 0x40, b: 0x8f, a: 255 }
 

@@ -10,26 +10,36 @@ import ./vector { Vector }
 // No corner of the carpet is this many yards from its middle.
 const carpet_radius = 4.2
 
-// `offset` goes from the stitch to the middle of the spire.
-pub data Contact { cell: Cell, offset: Vector }
+// `cell` is the stitch that's nearest the middle of the spire, which is `distance` yards from it.
+// `inward` points from the carpet into the spire.
+pub data Contact { cell: Cell, distance: F64, inward: Vector }
 
-// Finds the stitch that's deepest in the spire, for a carpet whose middle is at `position`. A piece
-// that's been cut off hangs too low to touch anything.
+// This is for a carpet whose middle is at `position`. A piece that's been cut off hangs too low to
+// touch anything.
 pub fn Contact.between(carpet: Carpet, position: Vector, spire: Spire) -> Contact? {
   if position.distance_to(spire.place) > carpet_radius + spire.radius { return none }
-  contacts = seat_piece(carpet).map(cell => {
-    Contact { cell, offset: spire.place - (position + spot_of(cell) * stitch_size) }
+  center = (spire.place - position) / stitch_size
+  touching = seat_piece(carpet).filter(cell => {
+    spot_of(cell).distance_to(center) * stitch_size < spire.radius
   })
 
-  nearest = try contacts.min_by(contact => contact.offset.length())
-  if nearest.offset.length() < spire.radius { nearest } else { none }
+  nearest = try touching.min_by(cell => spot_of(cell).distance_to(center))
+
+  // Going by all of these stitches keeps a spire from lodging in the notch that its own run makes.
+  var inward = Vector {}
+  for cell in touching { inward += center - spot_of(cell) }
+  Contact {
+    cell: nearest,
+    distance: spot_of(nearest).distance_to(center) * stitch_size,
+    inward: inward.unit(),
+  }
 }
 
 // The edge that faces the spire.
 pub fn Contact.edge(self) -> Edge {
-  if @offset.x.abs() > @offset.y.abs() {
-    if @offset.x < 0.0 { :left } else { :right }
+  if @inward.x.abs() > @inward.y.abs() {
+    if @inward.x < 0.0 { :left } else { :right }
   } else {
-    if @offset.y < 0.0 { :nose } else { :tail }
+    if @inward.y < 0.0 { :nose } else { :tail }
   }
 }

@@ -74,6 +74,9 @@ pub fn Flight.seat_toward(self, spot: Vector) -> Vector {
 }
 
 pub fn Flight.advance(edit self, steering: Steering, seconds: F64 = tick) {
+  // The colors that the carpet is held to are those that it took off with.
+  claim @trail.carpet.pattern == old @trail.carpet.pattern
+
   if @ending is not none { return }
   lift = @lift()
   @move_rider(steering, center_of(lift), shuffle_speed * seconds)
@@ -126,11 +129,10 @@ fn Flight.brush_spires(edit self) {
     @trail.catch_on(:spire(index), spire_run(contact.edge(), contact.cell))
 
     // The carpet can't go through the dome, so it slides round it.
-    overlap = spire.core() - contact.offset.length()
+    overlap = spire.core() - contact.distance
     if overlap <= 0.0 { continue }
-    inward = contact.offset.unit()
-    @position -= inward * overlap
-    @velocity -= inward * max(@velocity.dot(inward), 0.0)
+    @position -= contact.inward * overlap
+    @velocity -= contact.inward * max(@velocity.dot(contact.inward), 0.0)
   }
 }
 

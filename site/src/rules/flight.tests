@@ -164,3 +164,17 @@ test "backing past a spire holds its thread until the carpet is clear, and then 
 
   expect counts == [2, 1]
 }
+
+test "a carpet that's pressed against a spire slides off it, and isn't held by its own notch" {
+  var flight = over("T...\no...\n...G")
+  while flight.trail.threads.size == 1 { flight.advance(:shuffle(Vector { x: -1.0 })) }
+  flight.fly(south, 5.0)
+  expect flight.trail.threads.size == 2 and flight.place().y > 20.0
+}
+
+test "a row of spires is a wall, wherever it's flown into" {
+  var flight = over("T......\nooooooo\n.......\n.......\n...G...")
+  flight.position += Vector { x: each(0.0, 1.0, 2.0, 2.5) }
+  flight.fly(north, 8.0)
+  expect flight.place().y > 5.0
+}

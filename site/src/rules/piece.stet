@@ -11,6 +11,8 @@ spec fn grows_from_first(cells: [Cell]) -> Bool {
 
 // Lists the stitches that can be reached from the seat without crossing a hole.
 pub fn seat_piece(carpet: Carpet) -> List<Cell> {
+  claim terminates
+  claim never panics
   claim result.size > 0 and result[0] == carpet.seat
   claim every cell in result { carpet.is_woven(cell) }
   claim grows_from_first(result)
@@ -31,6 +33,9 @@ pub fn seat_piece(carpet: Carpet) -> List<Cell> {
   is_found[carpet.seat] = true
   var done = 0
   while done < found.size {
+    invariant found.size == is_found.count(mark => mark)
+    decreases cell_count - done
+
     for next in neighbors(found[done]) {
       if carpet.is_woven(next) and not is_found[next] {
         is_found[next] = true
