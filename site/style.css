@@ -25,7 +25,7 @@ main { position: fixed; inset: 0; outline: none; background: var(--night); color
 }
 
 dialog { border: 1px solid var(--hairline); border-radius: 1rem; background: var(--night); color: var(--ivory) }
-dialog h2 { font-family: var(--font-heading) }
+dialog h2 { font: 700 1.5rem var(--font-heading) }
 dialog::backdrop { background: rgb(12 6 28 / 0.45); backdrop-filter: none }
 
 .eyebrow { color: var(--gold); font-size: 0.8rem; font-weight: 600; letter-spacing: 0.12em; text-transform: uppercase }

@@ -75,7 +75,11 @@ fn what_to_say() -> Text {
   if game.reading.is_over_terrace { return "Level out over the terrace to land." }
   if game.reading.is_sinking() { return "You're sinking! Fly back along the thread." }
   if game.latest_news is some(news) { return describe(news) }
-  if game.flight.trail.yards() < 25 { advice(game.level) } else { "" }
+  match game.flight.trail.yards() {
+    0 if game.level == :palace_gate => "Move the rider toward the top of the carpet to set off."
+    0..=25 => advice(game.level)
+    else => ""
+  }
 }
 
 fn describe(news: News) -> Text {

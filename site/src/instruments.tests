@@ -8,7 +8,9 @@ test "the gauges start from a whole carpet" {
 
   // The first design has 46 gold stitches, so it lifts 513 + 2 × 46 = 605, and the rider is 190.
   expect gauges(tab) == ["Under you: 513", "In 1 thread: 0", "Lift: 318%", "Lanterns: 0 of 3"]
-  expect hint(tab).starts_with("Gather the lanterns")
+  expect hint(tab) == "Move the rider toward the top of the carpet to set off."
+  hold(tab, "up", 1s)
+  expect hint(tab) == "Gather the lanterns, and land on the terrace to the north."
 }
 
 test "what the carpet loses shows up in the thread, and a lantern is counted" {

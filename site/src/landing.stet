@@ -30,9 +30,13 @@ pub view Landing() {
       <Account/>
       if score.is_home {
         <Goals score={score}/>
+      } else if game.reading.tally.cut_off > game.reading.tally.connected {
+        <p>
+          "A run cut you off from the larger piece. Next time, move across before it goes through."
+        </p>
       } else {
         <p>
-          "Too little was left to carry you. Fly back along the thread sooner, and sit on the larger piece."
+          "Too little was left to carry you. Flying back along the thread brings the lift back."
         </p>
       }
       <Choices is_home={score.is_home}/>

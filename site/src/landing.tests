@@ -43,6 +43,7 @@ test "a fall earns nothing, and the next try starts whole and still, whatever ke
   tab = open_game()
   hold_until(tab, "left", () => tab.is_visible("Down in the streets"))
   expect figures(tab).sum() == 513 and figures(tab)[0] < 190
+  expect tab.has_text(css(".landing"), "Too little was left to carry you.")
   expect tab.count(css(".landing li")) == 0 and not tab.is_visible("Next flight")
 
   tab.click("Fly again")

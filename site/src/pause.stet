@@ -34,7 +34,10 @@ pub view Pause() {
   <dialog.Dialog aria-labelledby="paused" on.close={game.resume()}>
     <h2 id="paused">"Paused"</h2>
     <p>{advice(game.level)}</p>
-    <p>"Move the rider with the arrow keys, W A S D, the mouse or a finger."</p>
+    <p>
+      "Move the rider with the arrow keys, W A S D, the mouse or a finger. "
+      "He sinks when the lift is under 100%."
+    </p>
     <shortcuts.Sheet commands={commands}/>
     <div class="row">
       <button class="primary" autofocus on.click={game.resume()}>"Resume"</button>

@@ -33,7 +33,7 @@ test "starting over gives a whole carpet, and puts the lanterns back" {
   tab.click("Pause")
   tab.click("Start over")
   expect gauges(tab) == ["Under you: 513", "In 1 thread: 0", "Lift: 318%", "Lanterns: 0 of 3"]
-  expect tab.texts(css(".hint"))[0].starts_with("Gather the lanterns")
+  expect tab.texts(css(".hint"))[0].starts_with("Move the rider")
 }
 
 test "the flight behind the title leaves nothing in the player's, and Space takes off" {

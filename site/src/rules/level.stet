@@ -16,7 +16,7 @@ pub table Level | title: Str             | par: Int {
 }
 
 pub table advice(level: Level) -> Str {
-  :palace_gate => "Gather the lanterns, and land on the terrace to the north. Move the rider up to go."
+  :palace_gate => "Gather the lanterns, and land on the terrace to the north."
   :alleys      => "The lanterns hang in dead ends. Fly back along your thread, and the trip is free."
   :needle      => "The gap is narrower than the carpet. Choose which edge to give up, or go round."
   :simoom      => "Sit into the wind, or it will blow you off your own thread."
