@@ -33,6 +33,22 @@ test "a spire is drawn where the chart puts it" {
   expect dome.g > dome.r + 80 and beside.g < beside.r
 }
 
+// Whether the orange rim of a lantern is in line with the carpet, between these distances below it.
+fn is_lantern_between(tab: BrowserTab, from: Int, to: Int) -> Bool {
+  orange = TestColor { r: 0xff, g: 0x9d, b: 0x3c, a: 255 }
+  any y in from..to { color_near_carpet(tab, 2.4, F64(y)) == orange }
+}
+
+test "a lantern hangs in the sky until it's picked up" {
+  tab = open_game()
+
+  // It's 30 yards from the gate, so it's 10 yards ahead at first, and then 7 behind.
+  hold_until(tab, "up", () => stitches_under_rider(tab) <= 496)
+  expect is_lantern_between(tab, -46, -30)
+  hold_until(tab, "up", () => stitches_under_rider(tab) <= 479)
+  expect not is_lantern_between(tab, 18, 40)
+}
+
 // Whether the thread has this color where it passes 8 yards behind the carpet.
 fn is_thread(tab: BrowserTab, color: TestColor) -> Bool {
   any pixel in -6..=6 { color_near_carpet(tab, F64(pixel) / 6.0, 32.0) == color }
@@ -53,6 +69,11 @@ fn is_nose_bright(tab: BrowserTab) -> Bool {
   any pixel in 0..6 {
     color_near_carpet(tab, 0.0, -6.0 - F64(pixel) / 6.0) == madder
   }
+}
+
+// Whether the white ring's right side is between these distances below the middle of the cloth.
+fn is_ring_between(tab: BrowserTab, from: Int, to: Int) -> Bool {
+  any pixel in from * 6..to * 6 { color_near_carpet(tab, 1.2, F64(pixel) / 6.0).b > 240 }
 }
 
 fn number_in(gauge: Str) -> Int {
@@ -79,6 +100,13 @@ test "a piece that's cut off is counted apart, fades, and takes its lift with it
   expect cut_off > 150 and under + cut_off + in_threads == 513
   expect lift < lift_before / 2
   expect not is_nose_bright(tab)
+
+  // The ring has gone to the middle of the tail piece, and the bar has the gauges' proportions.
+  expect is_ring_between(tab, 4, 8) and not is_ring_between(tab, -2, 3)
+  widths = tab.bounding_boxes(css(".tally span")).map(part => part.width)
+  for index, stitches in [under, cut_off, in_threads] {
+    expect (widths[index] / widths.sum() * 513.0).is_near(F64(stitches), 3.0)
+  }
 }
 
 test "the title and the instruments fit a phone" {

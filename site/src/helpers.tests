@@ -57,7 +57,7 @@ pub fn is_rider_at(tab: BrowserTab, x: F64, y: F64) -> Bool {
   color_near_carpet(tab, x, y + 0.7) == TestColor { r: 0x7b, g: 0x3f, b: 0xa0, a: 255 }
 }
 
-// Flies the first course due north. That picks up one lantern and brushes one dome.
+// Flies due north. On the first course, that picks up one lantern and brushes one dome.
 pub fn land_on_terrace(tab: BrowserTab) {
   hold_until(tab, "up", () => hint(tab) == "Level out over the terrace to land.")
   tab.press("space")

@@ -1,5 +1,5 @@
-import test_tabs { BrowserTab, TestColor, css, wait }
-import ./helpers { gauges, gold, hold_until, is_rider_at, land_on_terrace, madder, open_game }
+import test_tabs { BrowserTab, TestColor, becomes_true, css, wait }
+import ./helpers { gauges, gold, is_rider_at, land_on_terrace, madder, open_game, walnut }
 
 with test_tabs
 
@@ -29,6 +29,9 @@ test "the landing shows the rug that's left, and accounts for every stitch" {
   expect rug_color(tab, 17, 1) == gold and rug_color(tab, 5, 18) == madder
   expect rug_color(tab, 1, 25) != gold and rug_color(tab, 1, 1) != gold
 
+  // The coil lies where the tail was, and has the walnut of the last row at its heart.
+  expect rug_color(tab, 16, 26) == walnut
+
   tab.press("space")
   tab.click("Save the rug")
   wait(1s)
@@ -41,7 +44,8 @@ test "the landing shows the rug that's left, and accounts for every stitch" {
 test "a fall earns nothing, and the next try starts whole and still, whatever keys were down" {
   set_time_limit(120s)
   tab = open_game()
-  hold_until(tab, "left", () => tab.is_visible("Down in the streets"))
+  tab.key_down("left")
+  expect becomes_true(70s, () => tab.is_visible("Down in the streets"))
   expect figures(tab).sum() == 513 and figures(tab)[0] < 190
   expect tab.has_text(css(".landing"), "Too little was left to carry you.")
   expect tab.count(css(".landing li")) == 0 and not tab.is_visible("Next flight")
@@ -49,4 +53,16 @@ test "a fall earns nothing, and the next try starts whole and still, whatever ke
   tab.click("Fly again")
   wait(1s)
   expect is_rider_at(tab, 0.0, 0.0) and gauges(tab)[0] == "Under you: 513"
+}
+
+test "a straight flight through the alleys makes par, but misses the lanterns" {
+  set_time_limit(120s)
+  tab = open_game()
+  tab.click("Pause")
+  tab.click("All flights")
+  tab.click(css("nav strong", text: "Lamp Sellers' Alleys"))
+  land_on_terrace(tab)
+  expect tab.texts(css(".landing li.met")) == ["Reach the terrace", "Keep 380 stitches under you"]
+  tab.press("escape")
+  expect tab.count(css(".won")) == 2
 }

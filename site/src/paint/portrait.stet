@@ -27,8 +27,14 @@ pub fn paint_portrait(canvas: HTMLCanvasElement, cloth: Cloth, loose: [Loose]) {
     fill_cells(pen, cloth.connected, Ripple {})
   })
 
-  paint_coil(pen, cloth, loose)
+  // The thread's end goes under the rug, and the coil lies on top of the bare warp.
+  coil = coil_points(cloth, loose.size)
+  if loose.last() is some(latest) {
+    line(pen, "#e9d9b4", 0.14, [spot_of(latest.cell), coil[loose.size]])
+  }
+
   paint_rug(pen, cloth, Ripple {})
+  paint_coil(pen, coil, loose)
 }
 
 fn paint_floor(pen: Pen) {
@@ -47,17 +53,19 @@ fn paint_floor(pen: Pen) {
 }
 
 // The stitch that left first is in the middle.
-fn paint_coil(pen: Pen, cloth: Cloth, loose: [Loose]) {
-  latest = loose.last() else return
-  radius = coil_point(loose.size).length()
-  hem = spot_of((cloth.connected + cloth.cut_off).max() else latest.cell).y
-  center = Vector { x: 10.5 - radius, y: min(hem + 3.0 + radius, height / 2.0 - 0.8 - radius) }
-  points = List.filled_by(loose.size + 1, index => center + coil_point(index))
-  line(pen, "#e9d9b4", 0.14, [spot_of(latest.cell), points[loose.size]])
-  line(pen, "#120a24", pitch + 0.2, points)
+fn paint_coil(pen: Pen, coil: [Vector], loose: [Loose]) {
+  line(pen, "#120a24", pitch + 0.2, coil)
   for index, stitch in loose {
-    line(pen, stitch.dye.color, pitch * 0.75, points[index..index + 2])
+    line(pen, stitch.dye.color, pitch * 0.75, coil[index..index + 2])
   }
+}
+
+// The coil lies just below the rug, as far as there's room.
+fn coil_points(cloth: Cloth, stitches: Int) -> List<Vector> {
+  radius = coil_point(stitches).length()
+  hem = spot_of((cloth.connected + cloth.cut_off).max() else 0).y
+  center = Vector { x: 10.5 - radius, y: min(hem + 3.0 + radius, height / 2.0 - 0.8 - radius) }
+  List.filled_by(stitches + 1, index => center + coil_point(index))
 }
 
 fn coil_point(index: Int) -> Vector {

@@ -13,6 +13,7 @@ pub fn tally_of(carpet: Carpet) -> Tally {
   claim result.connected == lift_of(carpet).stitches and result.in_threads == carpet.loose.size
   claim result.connected + result.cut_off == carpet.cells.count(dye => dye is not none)
   claim result.connected + result.cut_off + result.in_threads == cell_count
+  claim result.cut_off >= 0
 
   connected = lift_of(carpet).stitches
   woven = carpet.cells.count(dye => dye is not none)

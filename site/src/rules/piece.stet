@@ -15,6 +15,7 @@ pub fn seat_piece(carpet: Carpet) -> List<Cell> {
   claim never panics
   claim result.size > 0 and result[0] == carpet.seat
   claim every cell in result { carpet.is_woven(cell) }
+  claim result.size <= carpet.cells.count(dye => dye is not none)
   claim grows_from_first(result)
 
   // No stitch that's connected is left out, and none is listed twice.
