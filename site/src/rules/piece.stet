@@ -35,7 +35,10 @@ pub fn seat_piece(carpet: Carpet) -> List<Cell> {
   var done = 0
   while done < found.size {
     invariant found.size == is_found.count(mark => mark)
-    invariant every cell: Cell { if is_found[cell] { carpet.is_woven(cell) } }
+    invariant every cell: Cell {
+      if is_found[cell] { carpet.is_woven(cell) }
+    }
+
     decreases cell_count - done
 
     for next in neighbors(found[done]) {
