@@ -1,4 +1,4 @@
-.landing { width: min(52rem, 100vw - 1rem); max-width: none; padding: 1.25rem; grid-template-columns: auto 1fr; gap: 2rem; align-items: center }
+.landing { width: min(57rem, 100vw - 1rem); max-width: none; padding: 1.25rem; grid-template-columns: auto 1fr; gap: 2rem; align-items: center }
 .landing[open] { display: grid }
 
 canvas { height: min(33rem, 100dvh - 6rem); margin: 0; border-radius: 0.5rem }
@@ -6,7 +6,7 @@ canvas { height: min(33rem, 100dvh - 6rem); margin: 0; border-radius: 0.5rem }
 .report { display: grid; gap: 1rem; margin: 0 }
 .report > * { margin: 0 }
 .report > .eyebrow { margin-bottom: -0.8rem }
-h2 { font: 700 2.1rem / 1.2 var(--font-heading); outline: none }
+.report h2 { font: 700 2.1rem / 1.2 var(--font-heading); outline: none }
 
 .share { color: var(--faded) }
 .share strong { font: 700 3.4rem / 1 var(--font-heading); color: var(--gold) }
@@ -30,6 +30,6 @@ li.met :global(svg) { color: var(--gold); fill: var(--gold) }
 @media (max-width: 44rem), (max-height: 30rem) {
   .report { gap: 0.6rem }
   .report > .eyebrow { margin-bottom: -0.5rem }
-  h2 { font-size: 1.5rem }
+  .report h2 { font-size: 1.5rem }
   .share strong { font-size: 2.2rem }
 }

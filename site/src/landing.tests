@@ -30,7 +30,7 @@ test "the landing shows the rug that's left, and accounts for every stitch" {
   expect rug_color(tab, 1, 25) != gold and rug_color(tab, 1, 1) != gold
 
   // The coil lies where the tail was, and has the walnut of the last row at its heart.
-  expect rug_color(tab, 16, 26) == walnut
+  expect rug_color(tab, 17, 26) == walnut
 
   tab.press("space")
   tab.click("Save the rug")

@@ -12,7 +12,7 @@ const width = 26.0
 const height = 34.0
 
 // In the coil, each stitch is this long, and each turn is this far outside the last.
-const coiled_length = 0.55
+const coiled_length = 0.4
 const pitch = 0.42
 
 pub fn paint_portrait(canvas: HTMLCanvasElement, cloth: Cloth, loose: [Loose]) {
