@@ -1,5 +1,5 @@
 import test_tabs { BrowserTab, css, wait }
-import ./helpers { hold, is_rider_at, open_game, stitches_under_rider }
+import ./helpers { gauges, hold, hold_until, is_rider_at, open_game, stitches_under_rider }
 
 with test_tabs
 
@@ -73,4 +73,20 @@ test "a touch that's interrupted doesn't keep the next one out" {
   tab.finger_move(css(".sky"), 565.0, 700.0)
   wait(400ms)
   expect is_rider_at(tab, -5.0, 0.0)
+}
+
+test "Space stops the carpet when a gap lies between the rider and the ring" {
+  set_time_limit(120s)
+  tab = open_game()
+  hold(tab, "up", 1s)
+  tab.press("space")
+  wait(3s)
+  hold_until(tab, "left", () => gauges(tab)[1].starts_with("In 2 threads"))
+  tab.press("space")
+  wait(2s)
+  hold_until(tab, "up", () => stitches_under_rider(tab) < 400)
+  tab.press("space")
+  wait(8s)
+  expect stitches_under_rider(tab) > 360
+  expect tab.is_visible("Level out") and not gauges(tab).any(gauge => gauge.starts_with("Cut off"))
 }

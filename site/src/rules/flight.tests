@@ -1,4 +1,5 @@
 import ./pattern
+import ./run { Edge }
 
 const north = Steering.shuffle(Vector { y: -1.0 })
 const south = Steering.shuffle(Vector { y: 1.0 })
@@ -177,4 +178,41 @@ test "a row of spires is a wall, wherever it's flown into" {
   flight.position += Vector { x: each(0.0, 1.0, 2.0, 2.5) }
   flight.fly(north, 8.0)
   expect flight.place().y > 5.0
+}
+
+// A carpet that has flown north for this many yards, with a run from `edge` since it took off.
+// Rows are counted from 1 at the nose.
+fn with_run(edge: Edge, row: Int, yards: Int) -> Flight {
+  var flight = open_sky()
+  flight.trail.catch_on(:spire(0), spire_run(edge, (row - 1) * 19))
+  while flight.trail.yards() < yards { flight.advance(north) }
+  flight
+}
+
+fn Flight.ring(self) -> Vector { center_of(@lift()) }
+fn Flight.is_on_ring(self) -> Bool { @rider().distance_to(@ring()) < 0.001 }
+
+// Levels out for three seconds, and lists the columns in which he was as he passed row 7.
+fn Flight.level_out_past_row_seven(edit self) -> List<Int> {
+  var passed = List<Int>()
+  for _ in 0..180 {
+    @advance(:level_out)
+    if row_of(@trail.carpet.seat) == 6 { passed.push(column_of(@trail.carpet.seat)) }
+  }
+
+  passed
+}
+
+test "leveling out goes round the right end of a gap from the left edge" {
+  var flight = with_run(:left, 7, 50)
+  passed = flight.level_out_past_row_seven()
+  expect flight.is_on_ring() and flight.velocity.length() < 0.5 and flight.trail.yards() <= 65
+  expect not passed.is_empty() and passed.all(column => column > 9)
+}
+
+test "leveling out goes round the left end of a gap from the right edge" {
+  var flight = with_run(:right, 7, 60)
+  passed = flight.level_out_past_row_seven()
+  expect flight.is_on_ring() and flight.trail.yards() <= 75
+  expect not passed.is_empty() and passed.all(column => column < 9)
 }
