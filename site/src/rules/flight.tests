@@ -1,3 +1,5 @@
+import random
+import ./grid { Cell, columns }
 import ./pattern
 import ./run { Edge }
 
@@ -215,4 +217,107 @@ test "leveling out goes round the left end of a gap from the right edge" {
   passed = flight.level_out_past_row_seven()
   expect flight.is_on_ring() and flight.trail.yards() <= 75
   expect not passed.is_empty() and passed.all(column => column < 9)
+}
+
+// A rider anywhere on a carpet that's riddled with holes and slits. These make dead ends, winding
+// ways, stitches that meet only at a corner, and pieces that are cut off.
+fn tattered(edit rng: random.Rng) -> Flight {
+  var holes = List.filled_by(rng.below(200), _ => Cell(rng.below(513)))
+  for _ in 0..rng.below(10) {
+    (column, row) = (rng.below(columns), rng.below(rows))
+    (across, down) = (rng.below(3) - 1, rng.below(3) - 1)
+    for step in 0..rng.below(rows) {
+      if cell_at(column + across * step, row + down * step) is some(cell) { holes.push(cell) }
+    }
+  }
+
+  Flight {
+    ..open_sky(),
+    trail: trail.with_holes(rng.below(513), holes),
+    perch: Vector { x: rng.float() - 0.5, y: rng.float() - 0.5 },
+  }
+}
+
+// Half of these are at the middle, an edge or a corner of a stitch, which makes for ties.
+fn spot_in(cell: Cell, edit rng: random.Rng) -> Vector {
+  spot_of(cell)
+    + if rng.chance(0.5) {
+      Vector { x: F64(rng.below(3) - 1), y: F64(rng.below(3) - 1) } / 2.0
+    } else {
+      Vector { x: rng.float() - 0.5, y: rng.float() - 0.5 }
+    }
+}
+
+// The fewest steps, side by side over cloth, from the seat to each stitch that can be reached.
+fn steps_from_seat(carpet: Carpet) -> Map<Cell, Int> {
+  var steps = Map<Cell, Int>(), front: List<Cell> = [carpet.seat], count = 0
+  while not front.is_empty() {
+    for cell in front { steps[cell] = count }
+    front = all_cells.filter(cell => {
+      carpet.is_woven(cell)
+        and not steps.has(cell)
+        and grid.neighbors(cell).any(it => steps.has(it))
+    })
+
+    count += 1
+  }
+
+  steps
+}
+
+fn distance_to_stitch(spot: Vector, cell: Cell) -> F64 {
+  away = spot - spot_of(cell)
+  Vector { x: max(away.x.abs() - 0.5, 0.0), y: max(away.y.abs() - 0.5, 0.0) }.length()
+}
+
+// Levels out toward `ring` for one step, which has to be over cloth and no longer than `stride`.
+fn Flight.take_fair_step(edit self, ring: Vector, stride: F64) {
+  (seat, from) = (@trail.carpet.seat, @rider())
+  @move_rider(:level_out, ring, stride)
+  expect from.distance_to(@rider()) <= stride + 1e-9
+  for tenth in 1..=10 {
+    expect balance.is_on_cloth(@trail.carpet, from.toward(@rider(), F64(tenth) / 10.0))
+  }
+
+  beside = grid.neighbors(seat).filter(cell => @trail.carpet.is_woven(cell))
+  expect @trail.carpet.seat == seat
+    or beside.any(
+      cell => cell == @trail.carpet.seat or grid.neighbors(cell).has(@trail.carpet.seat)
+    )
+}
+
+// He has to end up as near to the ring as his piece allows, no later than if he'd taken the
+// shortest way stitch by stitch, and then keep still.
+fn Flight.expect_to_level_out(edit self, ring: Vector, stride: F64) {
+  steps = steps_from_seat(@trail.carpet)
+  distances = steps.keys().map(cell => distance_to_stitch(ring, cell))
+  least = distances.min() else panic("the seat is always listed")
+  nearest = steps.keys().filter(cell => distance_to_stitch(ring, cell) < least + 0.001)
+  way = nearest.filter_map(cell => steps.get(cell)).max() else panic("one of them is nearest")
+
+  for _ in 0..(F64(way + 2) / stride).to_int_clamped() { @take_fair_step(ring, stride) }
+  expect @rider().distance_to(ring).is_near(least, 0.001)
+  arrival = @rider()
+  for _ in 0..10 {
+    @take_fair_step(ring, stride)
+    expect @rider().distance_to(arrival) < 1e-9
+  }
+}
+
+// These are his strides at 144, 80, 60 and 40 frames a second. The last is the longest there is.
+fn any_stride(edit rng: random.Rng) -> F64 {
+  shuffle_speed / [144.0, 80.0, 60.0, 40.0][rng.below(4)]
+}
+
+test "leveling out reaches a ring on his own piece, whatever its shape" (seed: u64) {
+  var rng = random.new(seed)
+  var flight = tattered(edit rng)
+  own = steps_from_seat(flight.trail.carpet).keys()
+  flight.expect_to_level_out(spot_in(own[rng.below(own.size)], edit rng), any_stride(edit rng))
+}
+
+test "leveling out ends as near to the ring as his piece allows, wherever that is" (seed: u64) {
+  var rng = random.new(seed)
+  var flight = tattered(edit rng)
+  flight.expect_to_level_out(spot_in(rng.below(513), edit rng), any_stride(edit rng))
 }

@@ -104,3 +104,10 @@ test "whatever happens, the stitches are all there, and winding in restores the 
   while trail.yards() > 0 { trail.wind_in() }
   expect trail.carpet.cells == fresh().carpet.cells and trail.threads.size == 1
 }
+
+// A trail whose carpet has any shape at all, for other files' tests.
+pub fn with_holes(seat: Cell, holes: [Cell]) -> Trail {
+  var trail = fresh(seat: seat)
+  for cell in holes { trail.carpet.pull(cell, 0, 0) }
+  trail
+}
