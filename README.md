@@ -15,7 +15,10 @@ It's written in Stet, whose pages are experimental. It has only been tried in Ch
 - **Move the rider** with the arrow keys or W A S D, by pointing with the mouse button down, or by
   dragging a finger anywhere. The carpet slides toward his side of the white ring, which is the
   center of lift. That moves as the carpet unravels, so he has to as well.
-- **Level out** with Space. Slow down over the terrace to land. Escape pauses, and M mutes.
+- **Level out** with Space or the button. The rider walks to the ring, round any gap, and follows it
+  until you steer again. Slow down over the terrace to land. Escape pauses, and M mutes.
+- **You can't always level out.** If the ring is over a hole, or over a piece that's cut off, he
+  goes to the nearest place on his own piece, and the carpet may still lean.
 - **Fly back along the thread,** within about four yards of it, to weave it in again. It's woven in
   from its near end only, so crossing an old stretch does nothing.
 - **A spire that you brush** starts another run from that edge, and each run costs a stitch a yard.

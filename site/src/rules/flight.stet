@@ -8,6 +8,7 @@ import ./piece { Lift, lift_of }
 import ./run { spire_run }
 import ./trail { Trail, slack }
 import ./vector { Vector }
+import ./way { Way }
 
 // A flight should be moved on by about this many seconds at a time, or fewer.
 pub const tick = 1.0 / 60.0
@@ -97,7 +98,7 @@ fn Flight.move_rider(edit self, steering: Steering, center: Vector, stride: F64)
     :sit_still => Vector {}
     :shuffle(direction) => direction.unit() * stride
     :head_for(spot) => (spot - @rider()).at_most(stride)
-    :level_out => (center - @rider()).at_most(stride)
+    :level_out => (Way.toward(@trail.carpet, @rider(), center).next - @rider()).at_most(stride)
   }
 
   // Taking the two axes in turn lets him slide along an edge, and keeps him from hopping a corner.

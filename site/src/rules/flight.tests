@@ -219,6 +219,56 @@ test "leveling out goes round the left end of a gap from the right edge" {
   expect not passed.is_empty() and passed.all(column => column < 9)
 }
 
+test "with the ring over a gap, he goes to its nearer side, and the carpet creeps on" {
+  // The gap takes rows 11 to 15, and the ring is over row 12.
+  var flight = with_run(:left, 13, 60)
+  expect (flight.ring().y - spot_of(11 * 19).y).abs() < 0.5
+  flight.fly(:level_out, 0.5)
+  for _ in 0..300 {
+    flight.advance(:level_out)
+    expect row_of(flight.trail.carpet.seat) == 9 and flight.velocity.y < 0.0
+  }
+
+  // The edge of row 10 is 1.4 stitches from the ring, which is an eighth of a full lean.
+  expect flight.rider().distance_to(Vector { x: flight.ring().x, y: -3.5 }) < 0.1
+  expect flight.velocity.length().is_near(top_speed / 8.0, 0.1)
+}
+
+test "a key ends the walk round a gap, and he sits still once it's let go" {
+  var flight = with_run(:left, 7, 50)
+  flight.fly(:level_out, 0.2)
+  turned = flight.rider()
+  flight.fly(:shuffle(Vector { x: -1.0 }), 0.05)
+  flight.fly(:sit_still, 1.0)
+  expect flight.rider().distance_to(turned - Vector { x: 1.0 }) < 1e-9
+}
+
+test "after a cut, he levels out on his own piece, and never sets foot on the larger one" {
+  var flight = with_run(:left, 7, 50)
+  while flight.lift().stitches > 200 { flight.advance(north) }
+  for _ in 0..120 {
+    flight.advance(:level_out)
+    expect row_of(flight.trail.carpet.seat) < 4
+  }
+
+  expect flight.lift().stitches == 4 * 19 and flight.is_on_ring()
+}
+
+// He has to keep to the straight line, at full pace all the way.
+fn Flight.expect_straight_to(edit self, ring: Vector, stride: F64) {
+  start = @rider()
+  for step in 1..=(start.distance_to(ring) / stride).to_int_clamped() + 1 {
+    @move_rider(:level_out, ring, stride)
+    expect @rider().distance_to(start + (ring - start).at_most(F64(step) * stride)) < 0.001
+  }
+}
+
+test "from a corner of a whole carpet, he goes straight to the ring" {
+  var flight = open_sky()
+  flight.trail.sit(each(0, 18, 494, 512))
+  flight.expect_straight_to(flight.ring(), shuffle_speed * tick)
+}
+
 // A rider anywhere on a carpet that's riddled with holes and slits. These make dead ends, winding
 // ways, stitches that meet only at a corner, and pieces that are cut off.
 fn tattered(edit rng: random.Rng) -> Flight {
@@ -320,4 +370,24 @@ test "leveling out ends as near to the ring as his piece allows, wherever that i
   var rng = random.new(seed)
   var flight = tattered(edit rng)
   flight.expect_to_level_out(spot_in(rng.below(513), edit rng), any_stride(edit rng))
+}
+
+test "holes that aren't in his way don't turn him from the straight line" (seed: u64) {
+  var rng = random.new(seed)
+  (seat, ring) = (Cell(rng.below(513)), spot_in(rng.below(513), edit rng))
+  holes = all_cells.filter(cell => {
+    every step in 0..=100 {
+      distance_to_stitch(spot_of(seat).toward(ring, F64(step) / 100.0), cell) > 0.5
+    }
+  })
+
+  var flight = Flight { ..open_sky(), trail: trail.with_holes(seat, holes) }
+  flight.expect_straight_to(ring, any_stride(edit rng))
+}
+
+test "of two places that are equally near the ring, he picks one and stays there" {
+  // The ring is in the middle of a slit, which he has to go round to change sides.
+  slit = all_cells.filter(cell => row_of(cell) == 13 and column_of(cell) < 16)
+  var flight = Flight { ..open_sky(), trail: trail.with_holes(each(0, 265, 494), slit) }
+  flight.expect_to_level_out(Vector {}, shuffle_speed * tick)
 }
