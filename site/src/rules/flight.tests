@@ -391,3 +391,15 @@ test "of two places that are equally near the ring, he picks one and stays there
   var flight = Flight { ..open_sky(), trail: trail.with_holes(each(0, 265, 494), slit) }
   flight.expect_to_level_out(Vector {}, shuffle_speed * tick)
 }
+
+test "a rider on the very edge of a stitch doesn't hop across its corner" {
+  // Stitches 1 and 19 are gone, so the first one meets the rest only at a corner.
+  var flight = Flight {
+    ..open_sky(),
+    trail: trail.with_holes(0, [1, 19]),
+    perch: each(Vector { x: 0.5, y: 0.4 }, Vector { x: 0.4, y: 0.5 }, Vector { x: 0.5, y: 0.5 }),
+  }
+
+  flight.move_rider(each(south, east, Steering.level_out), flight.ring(), shuffle_speed * tick)
+  expect flight.trail.carpet.seat == 0
+}
