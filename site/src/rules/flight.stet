@@ -3,7 +3,7 @@ import ./balance { center_of, middle_cell, middle_of_cloth, rider_weight, spot_o
 import ./carpet { Carpet, Pattern }
 import ./contact { Contact }
 import ./course { Course, terrace_radius }
-import ./grid { all_cells, cell_at, column_of, row_of, rows }
+import ./grid { Cell, all_cells, cell_at, column_of, row_of, rows, touches }
 import ./piece { Lift, lift_of }
 import ./run { spire_run }
 import ./trail { Trail, slack }
@@ -94,6 +94,16 @@ pub fn Flight.advance(edit self, steering: Steering, seconds: F64 = tick) {
 }
 
 fn Flight.move_rider(edit self, steering: Steering, center: Vector, stride: F64) {
+  // He only goes from a stitch to one beside it, so never over a hole or across a corner.
+  spec from = old @trail.carpet.seat
+  claim @trail.carpet.seat == from or any via: Cell {
+    @trail.carpet.is_woven(via)
+      and touches(from, via)
+      and (via == @trail.carpet.seat or touches(via, @trail.carpet.seat))
+  }
+
+  claim @trail.carpet.cells == old @trail.carpet.cells
+
   step = match steering {
     :sit_still => Vector {}
     :shuffle(direction) => direction.unit() * stride

@@ -1,5 +1,5 @@
 import random
-import ./grid { Cell, columns }
+import ./grid { columns }
 import ./pattern
 import ./run { Edge }
 
@@ -281,11 +281,9 @@ fn tattered(edit rng: random.Rng) -> Flight {
     }
   }
 
-  Flight {
-    ..open_sky(),
-    trail: trail.with_holes(rng.below(513), holes),
-    perch: Vector { x: rng.float() - 0.5, y: rng.float() - 0.5 },
-  }
+  seat = Cell(rng.below(513))
+  perch = spot_in(seat, edit rng) - spot_of(seat)
+  Flight { ..open_sky(), trail: trail.with_holes(seat, holes), perch }
 }
 
 // Half of these are at the middle, an edge or a corner of a stitch, which makes for ties.
