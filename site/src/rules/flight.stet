@@ -117,11 +117,17 @@ fn Flight.move_rider(edit self, steering: Steering, center: Vector, stride: F64)
 }
 
 fn Flight.step_rider(edit self, step: Vector) {
+  require step.x == 0.0 or step.y == 0.0
+  claim @trail.carpet.seat == old @trail.carpet.seat
+    or touches(old @trail.carpet.seat, @trail.carpet.seat)
+
   seat = @trail.carpet.seat
   goal = @perch + step
-  column = column_of(seat) + goal.x.round().to_int_clamped(-1, 1)
-  row = row_of(seat) + goal.y.round().to_int_clamped(-1, 1)
-  cell = cell_at(column, row) else return
+
+  // Only the axis that he's moving along counts, or sitting right on an edge would round him over.
+  across = if step.x == 0.0 { 0 } else { goal.x.round().to_int_clamped(-1, 1) }
+  down = if step.y == 0.0 { 0 } else { goal.y.round().to_int_clamped(-1, 1) }
+  cell = cell_at(column_of(seat) + across, row_of(seat) + down) else return
   if not @trail.carpet.is_woven(cell) { return }
   @trail.sit(cell)
   @perch = goal + spot_of(seat) - spot_of(cell)
