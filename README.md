@@ -18,7 +18,8 @@ It's written in Stet, whose pages are experimental. It has only been tried in Ch
 - **Level out** with Space or the button. The rider walks to the ring, round any gap, and follows it
   until you steer again. Slow down over the terrace to land. Escape pauses, and M mutes.
 - **You can't always level out.** If the ring is over a hole, or over a piece that's cut off, he
-  goes to the nearest place on his own piece, and the carpet may still lean.
+  goes to the nearest place on his own piece, and the carpet may still lean. The line of advice then
+  says so, until the carpet is level or you steer again. Fly back to mend it.
 - **Fly back along the thread,** within about four yards of it, to weave it in again. It's woven in
   from its near end only, so crossing an old stretch does nothing.
 - **A spire that you brush** starts another run from that edge, and each run costs a stitch a yard.
@@ -60,6 +61,8 @@ to three stars. The sounds are run in the tests, but nothing checks how they sou
   It lifts nothing, touches no spire, and doesn't count toward the score.
 - The rider can't cross a gap. But if he's left on fewer than 30 stitches, where he couldn't steer,
   he leaps to the nearest larger piece that has that many.
+- A pause ends Level out, as it does all steering. The line about a hole goes with it. That line also
+  goes once there's a place on his piece where he could level out, even if he has yet to get there.
 - The thread has four yards of slack, and moving about within that costs nothing.
 
 ## The code

@@ -1,7 +1,7 @@
 import test_tabs { BrowserTab, TestColor, css, open_tab, wait }
 import ./helpers {
-  color_near_carpet, gauges, gold, hold, hold_until, indigo, ivory, madder, open_game,
-  stitches_under_rider, walnut,
+  brush_first_spire, color_near_carpet, gauges, gold, hold, hold_until, indigo, ivory, madder,
+  open_game, stitches_under_rider, walnut,
 }
 
 with test_tabs
@@ -84,12 +84,7 @@ fn number_in(gauge: Str) -> Int {
 test "a piece that's cut off is counted apart, fades, and takes its lift with it" {
   set_time_limit(120s)
   tab = open_game()
-
-  // Drift sideways into the first spire, so that its run starts halfway down the left edge.
-  hold(tab, "up", 1s)
-  tab.press("space")
-  wait(3s)
-  hold_until(tab, "left", () => gauges(tab)[1].starts_with("In 2 threads"))
+  brush_first_spire(tab)
   hold_until(tab, "down", () => stitches_under_rider(tab) < 350)
   lift_before = number_in(gauges(tab)[2])
   expect is_nose_bright(tab)

@@ -1,5 +1,7 @@
 import test_tabs { BrowserTab, css, wait }
-import ./helpers { gauges, hold, hold_until, is_rider_at, open_game, stitches_under_rider }
+import ./helpers {
+  brush_first_spire, gauges, hold, hold_until, is_rider_at, open_game, stitches_under_rider,
+}
 
 with test_tabs
 
@@ -78,10 +80,7 @@ test "a touch that's interrupted doesn't keep the next one out" {
 test "Space stops the carpet when a gap lies between the rider and the ring" {
   set_time_limit(120s)
   tab = open_game()
-  hold(tab, "up", 1s)
-  tab.press("space")
-  wait(3s)
-  hold_until(tab, "left", () => gauges(tab)[1].starts_with("In 2 threads"))
+  brush_first_spire(tab)
   tab.press("space")
   wait(2s)
   hold_until(tab, "up", () => stitches_under_rider(tab) < 400)

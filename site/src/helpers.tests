@@ -63,3 +63,11 @@ pub fn land_on_terrace(tab: BrowserTab) {
   tab.press("space")
   expect becomes_true(10s, () => tab.is_visible("Safe on the terrace"))
 }
+
+// Drifts sideways into the first spire, so that its run starts halfway down the left edge.
+pub fn brush_first_spire(tab: BrowserTab) {
+  hold(tab, "up", 1s)
+  tab.press("space")
+  wait(3s)
+  hold_until(tab, "left", () => gauges(tab)[1].starts_with("In 2 threads"))
+}

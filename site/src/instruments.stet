@@ -7,7 +7,7 @@ import ./paint/map { paint_map }
 import ./paint/pen { fresh_pen, size_of }
 import ./rules/balance { rider_weight }
 import ./rules/level { advice }
-import ./rules/news { News }
+import ./rules/news { News, Reading }
 import ./sound
 
 pub view Instruments() {
@@ -18,7 +18,9 @@ pub view Instruments() {
     aria-label="Map of the course"
     on.mount={await follow_on_map(element)}
   ></canvas>
-  <p class="hint" class.alarm={game.reading.is_sinking()} role="status">{what_to_say()}</p>
+  <p class="hint" class.alarm={game.reading.is_sinking()} role="status">
+    {what_to_say(game.reading, game.latest_news)}
+  </p>
   <footer>
     <button on.click={controls.level_out()}><Icon name={icons.crosshair}/>"Level out"</button>
     <button
@@ -71,10 +73,15 @@ view Gauges() {
   </section>
 }
 
-fn what_to_say() -> Text {
-  if game.reading.is_over_terrace { return "Level out over the terrace to land." }
-  if game.reading.is_sinking() { return "You're sinking! Fly back along the thread." }
-  if game.latest_news is some(news) { return describe(news) }
+// The most urgent comes first.
+fn what_to_say(reading: Reading, latest_news: News?) -> Text {
+  if reading.is_over_terrace { return "Level out over the terrace to land." }
+  if reading.is_sinking() { return "You're sinking! Fly back along the thread." }
+  if latest_news is some(news) { return describe(news) }
+  if reading.cannot_level_out {
+    return "The ring is over a hole, so you can't level out. Fly back to mend it."
+  }
+
   match game.flight.trail.yards() {
     0 if game.level == :palace_gate => "Move the rider toward the top of the carpet to set off."
     0..=25 => advice(game.level)

@@ -1,5 +1,8 @@
 import test_tabs { TestColor, css, wait }
-import ./helpers { gauges, hint, hold, hold_until, open_game, stitches_under_rider }
+import ./helpers {
+  brush_first_spire, gauges, hint, hold, hold_until, is_rider_at, open_game, stitches_under_rider,
+}
+import ./rules/level { Level }
 
 with test_tabs
 
@@ -41,6 +44,52 @@ test "the warning comes as lift falls under 100%" {
   tab = open_game()
   hold_until(tab, "left", () => hint(tab).starts_with("You're sinking!"))
   expect gauges(tab)[2] is "Lift: 99%" | "Lift: 98%"
+}
+
+const over_a_hole = "The ring is over a hole, so you can't level out. Fly back to mend it."
+
+test "the advice says when the ring is over a hole, until the player steers again" {
+  set_time_limit(120s)
+  tab = open_game()
+  brush_first_spire(tab)
+  hold_until(tab, "down", () => stitches_under_rider(tab) < 400)
+  expect hint(tab) == ""
+  tab.click("Level out")
+  wait(2s)
+
+  // The carpet creeps on and the ring moves, but the line stays.
+  before = stitches_under_rider(tab)
+  always(() => hint(tab) == over_a_hole, () => wait(2s))
+  expect stitches_under_rider(tab) < before
+
+  tab.press("left")
+  wait(200ms)
+  expect hint(tab) == ""
+  tab.press("space")
+  wait(200ms)
+  expect hint(tab) == over_a_hole
+  tab.point_at(css(".sky"), 456.0, 560.0)
+  tab.pointer_down()
+  wait(200ms)
+  expect hint(tab) == ""
+}
+
+test "the terrace, sinking and news all come before the line about a hole" {
+  stuck = Reading { ..Reading.of(Level.palace_gate.take_off()), cannot_level_out: true }
+  expect what_to_say(stuck, none) == over_a_hole
+  expect what_to_say(stuck, News.freed) == "The thread is off the spire."
+  expect what_to_say(Reading { ..stuck, strength: 189 }, none).starts_with("You're sinking!")
+  expect what_to_say(Reading { ..stuck, is_over_terrace: true }, none).starts_with("Level out over")
+}
+
+test "leveling out from a corner of a whole carpet says nothing of a hole" {
+  tab = open_game()
+  tab.key_down("right")
+  hold(tab, "down", 1s)
+  tab.key_up("right")
+  tab.press("space")
+  always(() => hint(tab) != over_a_hole, () => wait(2s))
+  expect is_rider_at(tab, 0.0, 0.0)
 }
 
 test "the map shows the carpet, the thread and the lanterns that are left" {

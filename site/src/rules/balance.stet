@@ -15,7 +15,7 @@ pub const middle_cell: Cell = cell_count / 2
 const middle = Vector { x: F64(columns - 1) / 2.0, y: F64(rows - 1) / 2.0 }
 
 // Within this many stitches of the center of lift, the carpet flies level.
-const level_zone = 0.6
+pub const level_zone = 0.6
 
 pub fn spot_of(cell: Cell) -> Vector {
   Vector { x: F64(column_of(cell)), y: F64(row_of(cell)) } - middle

@@ -1,5 +1,7 @@
 // One flight, from the gate to wherever it comes down. It knows nothing about the page.
-import ./balance { center_of, middle_cell, middle_of_cloth, rider_weight, spot_of, stitch_size }
+import ./balance {
+  center_of, level_zone, middle_cell, middle_of_cloth, rider_weight, spot_of, stitch_size,
+}
 import ./carpet { Carpet, Pattern }
 import ./contact { Contact }
 import ./course { Course, terrace_radius }
@@ -37,6 +39,8 @@ pub type Flight {
   pub readonly altitude: F64 = 1.0,
   // Where the rider is within the stitch that he sits on.
   perch: Vector = Vector {},
+  // Leveling out took him as near to the center of lift as he could get, and that isn't enough.
+  pub readonly cannot_level_out: Bool = false,
   pub readonly lanterns_left: List<Vector>,
   pub readonly seconds: F64 = 0.0,
   pub readonly ending: Ending? = none,
@@ -104,16 +108,26 @@ fn Flight.move_rider(edit self, steering: Steering, center: Vector, stride: F64)
 
   claim @trail.carpet.cells == old @trail.carpet.cells
 
+  if steering is not :level_out { @cannot_level_out = false }
   step = match steering {
     :sit_still => Vector {}
     :shuffle(direction) => direction.unit() * stride
     :head_for(spot) => (spot - @rider()).at_most(stride)
-    :level_out => (Way.toward(@trail.carpet, @rider(), center).next - @rider()).at_most(stride)
+    :level_out => @plan_to_level_out(center, stride)
   }
 
   // Taking the two axes in turn lets him slide along an edge, and keeps him from hopping a corner.
   @step_rider(Vector { x: step.x })
   @step_rider(Vector { y: step.y })
+}
+
+// Returns his next step. Once he's found that he can't level out, that stands even while he walks
+// after a center that has moved, so that the advice doesn't flicker.
+fn Flight.plan_to_level_out(edit self, center: Vector, stride: F64) -> Vector {
+  way = Way.toward(@trail.carpet, @rider(), center)
+  is_there = way.next == way.end and @rider().distance_to(way.end) <= stride
+  @cannot_level_out = (is_there or @cannot_level_out) and way.end.distance_to(center) > level_zone
+  (way.next - @rider()).at_most(stride)
 }
 
 fn Flight.step_rider(edit self, step: Vector) {

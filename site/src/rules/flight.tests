@@ -234,6 +234,59 @@ test "with the ring over a gap, he goes to its nearer side, and the carpet creep
   expect flight.velocity.length().is_near(top_speed / 8.0, 0.1)
 }
 
+test "he can't level out from when he gets to the gap's side until the carpet is level" {
+  var flight = with_run(:left, 14, 50)
+  while flight.rider().y < -2.6 {
+    expect not flight.cannot_level_out
+    flight.advance(:level_out)
+  }
+
+  // The ring comes toward him as the tail unravels.
+  flight.advance(:level_out)
+  while balance.lean(flight.lift(), flight.rider()) != Vector {} and flight.ending is none {
+    expect flight.cannot_level_out
+    flight.advance(:level_out)
+  }
+
+  flight.advance(:level_out)
+  expect flight.ending is none and not flight.cannot_level_out
+}
+
+test "he can level out again once a cut puts the ring on his own piece" {
+  var flight = with_run(:left, 13, 60)
+  flight.fly(:level_out, 0.5)
+  while flight.lift().stitches > 200 {
+    expect flight.cannot_level_out
+    flight.advance(:level_out)
+  }
+
+  flight.advance(:level_out)
+  expect not flight.cannot_level_out
+}
+
+test "any steering ends the finding that he can't level out" {
+  var flight = with_run(:left, 13, 60)
+  flight.fly(:level_out, 2.0)
+  expect flight.cannot_level_out
+  flight.advance(each(south, Steering.sit_still, Steering.head_for(flight.rider())))
+  expect not flight.cannot_level_out
+}
+
+test "he still can't level out while he follows the ring to the gap's other side" {
+  slit = all_cells.filter(cell => 12 <= row_of(cell) <= 14 and column_of(cell) < 16)
+  var flight = Flight { ..open_sky(), trail: trail.with_holes(0, slit) }
+  for _ in 0..120 {
+    flight.move_rider(:level_out, Vector { y: -0.1 }, shuffle_speed * tick)
+  }
+
+  for _ in 0..120 {
+    flight.move_rider(:level_out, Vector { y: 0.1 }, shuffle_speed * tick)
+    expect flight.cannot_level_out
+  }
+
+  expect row_of(flight.trail.carpet.seat) == 15
+}
+
 test "a key ends the walk round a gap, and he sits still once it's let go" {
   var flight = with_run(:left, 7, 50)
   flight.fly(:level_out, 0.2)
@@ -260,6 +313,7 @@ fn Flight.expect_straight_to(edit self, ring: Vector, stride: F64) {
   for step in 1..=(start.distance_to(ring) / stride).to_int_clamped() + 1 {
     @move_rider(:level_out, ring, stride)
     expect @rider().distance_to(start + (ring - start).at_most(F64(step) * stride)) < 0.001
+    expect not @cannot_level_out
   }
 }
 
@@ -335,7 +389,8 @@ fn Flight.take_fair_step(edit self, ring: Vector, stride: F64) {
 }
 
 // He has to end up as near to the ring as his piece allows, no later than if he'd taken the
-// shortest way stitch by stitch, and then keep still.
+// shortest way stitch by stitch, and then keep still. Only then may he find that he can't level
+// out.
 fn Flight.expect_to_level_out(edit self, ring: Vector, stride: F64) {
   steps = steps_from_seat(@trail.carpet)
   distances = steps.keys().map(cell => distance_to_stitch(ring, cell))
@@ -343,8 +398,13 @@ fn Flight.expect_to_level_out(edit self, ring: Vector, stride: F64) {
   nearest = steps.keys().filter(cell => distance_to_stitch(ring, cell) < least + 0.001)
   way = nearest.filter_map(cell => steps.get(cell)).max() else panic("one of them is nearest")
 
-  for _ in 0..(F64(way + 2) / stride).to_int_clamped() { @take_fair_step(ring, stride) }
+  for _ in 0..(F64(way + 2) / stride).to_int_clamped() {
+    @take_fair_step(ring, stride)
+    if @cannot_level_out { expect @rider().distance_to(ring).is_near(least, 0.001) }
+  }
+
   expect @rider().distance_to(ring).is_near(least, 0.001)
+  expect @cannot_level_out == (@rider().distance_to(ring) > level_zone)
   arrival = @rider()
   for _ in 0..10 {
     @take_fair_step(ring, stride)

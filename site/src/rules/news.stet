@@ -28,6 +28,7 @@ pub data Reading {
   latest_hole: Cell?,
   lanterns: Int,
   is_over_terrace: Bool,
+  cannot_level_out: Bool,
 }
 
 pub fn Reading.of(flight: Flight) -> Reading {
@@ -38,6 +39,7 @@ pub fn Reading.of(flight: Flight) -> Reading {
     latest_hole: flight.trail.carpet.loose.last()?.cell,
     lanterns: flight.lanterns_held(),
     is_over_terrace: flight.is_over_terrace(),
+    cannot_level_out: flight.cannot_level_out,
   }
 }
 

@@ -12,6 +12,7 @@ fn reading(connected: Int, cut_off: Int, runs: [Run], lanterns: Int = 0) -> Read
     latest_hole: Cell.of(in_threads),
     lanterns,
     is_over_terrace: false,
+    cannot_level_out: false,
   }
 }
 
