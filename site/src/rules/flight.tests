@@ -461,3 +461,12 @@ test "a rider on the very edge of a stitch doesn't hop across its corner" {
   flight.move_rider(each(south, east, Steering.level_out), flight.ring(), shuffle_speed * tick)
   expect flight.trail.carpet.seat == 0
 }
+
+test "leveling out follows a way that winds to and fro down the whole carpet" {
+  walls = all_cells.filter(cell => {
+    row_of(cell) % 2 == 1 and column_of(cell) != if row_of(cell) % 4 == 1 { 18 } else { 0 }
+  })
+
+  var flight = Flight { ..open_sky(), trail: trail.with_holes(0, walls) }
+  flight.expect_to_level_out(spot_of(494), shuffle_speed * tick)
+}
