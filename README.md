@@ -50,7 +50,12 @@ thread until only his own is left, that winding a yard in returns that yard's st
 others, that the three counts of stitches add up to 513, that only a landing on the terrace earns
 stars, and that a worse flight never replaces a better rug in the gallery.
 
-These are only tested: when a yard is paid out or wound in, the shape of a run, steering, winds,
+However he's steered, it's proved that the rider walks only from a stitch to one beside it, so never
+over a hole or across a corner (`Flight.move_rider`), and that Level out finds a route over cloth to
+any stitch of his own piece (`route_from`). That he picks the place nearest the ring, gets there by
+a short way, and goes no faster than the keys move him is only tested, on carpets of random shapes.
+
+These are only tested too: when a yard is paid out or wound in, the shape of a run, steering, winds,
 meeting a spire, landing, saving, and what the page draws and says. A test pilot flies each course
 to three stars. The sounds are run in the tests, but nothing checks how they sound.
 
@@ -68,7 +73,8 @@ to three stars. The sounds are run in the tests, but nothing checks how they sou
 ## The code
 
 - `site/src/rules/` has no vars or views. Read `carpet`, `piece` and `trail` for the three rules,
-  and `flight` for the physics. The courses are in `charts`, and the designs in `pattern`.
+  `flight` for the physics, and `way` for the walk to the ring. The courses are in `charts`, and the
+  designs in `pattern`.
 - `site/src/paint/` draws on canvases, and changes nothing in the game.
 - `site/src/` has the state (`game`, `controls`) and a file for each screen.
 
