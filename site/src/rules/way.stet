@@ -50,7 +50,7 @@ fn route_from(carpet: Carpet, goal: Cell) -> List<Cell> {
     decreases at
 
     beside = neighbors(piece[at])
-    at = piece.find_where(cell => beside.has(cell)) else panic("the piece is connected")
+    at = piece[..at].find_where(cell => beside.has(cell)) else panic("the piece is connected")
     route.push(piece[at])
   }
 
