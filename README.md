@@ -66,8 +66,8 @@ to three stars. The sounds are run in the tests, but nothing checks how they sou
   It lifts nothing, touches no spire, and doesn't count toward the score.
 - The rider can't cross a gap. But if he's left on fewer than 30 stitches, where he couldn't steer,
   he leaps to the nearest larger piece that has that many.
-- A pause ends Level out, as it does all steering. The line about a hole goes with it. That line also
-  goes once there's a place on his piece where he could level out, even if he has yet to get there.
+- A pause ends Level out, as it does all steering, and the line about a hole goes with it. That line
+  also goes once there's a place on his piece where he'd be level, even before he gets there.
 - The thread has four yards of slack, and moving about within that costs nothing.
 
 ## The code
