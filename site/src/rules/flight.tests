@@ -470,3 +470,98 @@ test "leveling out follows a way that winds to and fro down the whole carpet" {
   var flight = Flight { ..open_sky(), trail: trail.with_holes(0, walls) }
   flight.expect_to_level_out(spot_of(494), shuffle_speed * tick)
 }
+
+// A flight whose carpet has lost the whole of one row. Rows and columns are counted from 0.
+fn cut_across(row: Int, seat: Cell) -> Flight {
+  Flight {
+    ..open_sky(),
+    trail: trail.with_holes(seat, all_cells.filter(cell => row_of(cell) == row)),
+  }
+}
+
+// The first four rows have 76 stitches, and six in row 1 are gold. So they lift 88, and their
+// center of lift is 126 / 88 rows from the nose.
+const nose_center = Vector { y: 126.0 / 88.0 - 13.0 }
+
+// He's this many stitches to the right of that center, and the other 418 stitches are cut off.
+fn on_cut_nose(stitches: Int) -> Flight {
+  Flight { ..cut_across(4, 19 + 9 + stitches), perch: Vector { y: nose_center.y + 12.0 } }
+}
+
+test "after a cut, a rider on his own piece's center of lift doesn't lean" {
+  var flight = on_cut_nose(0)
+  expect flight.rider().distance_to(nose_center) < 1e-9
+  flight.advance(:sit_still)
+  expect flight.velocity == Vector {}
+}
+
+test "after a cut, the carpet tips as easily as a piece of that size does" {
+  var flight = on_cut_nose(3)
+  flight.advance(:sit_still)
+
+  // He's 2.4 stitches out of the level zone, and 0.34 × √76 = 2.964 would be a full lean. That asks
+  // for 0.8097 × 8.5 yards a second, of which a step takes up 2.6 / 60.
+  expect flight.velocity.distance_to(Vector { x: 0.29824 }) < 1e-5
+}
+
+test "after a cut, the carpet sinks as fast as that piece's lift lets it" {
+  var flight = on_cut_nose(0)
+  flight.advance(:sit_still)
+
+  // It's 102 short of 190, so it sinks by 0.1 + 0.15 × 102 / 190 a second.
+  expect flight.altitude.is_near(1.0 - 0.180526 / 60.0, 1e-7)
+}
+
+test "after a cut, pointing off the carpet goes by the direction from his own piece's center" {
+  edge = on_cut_nose(0).seat_toward(nose_center + Vector { x: 200.0 })
+  expect 9.0 < edge.x < 9.5 and edge.y.is_near(nose_center.y, 1e-9)
+}
+
+test "a piece that's cut off touches no spire" {
+  // The spire overlaps the last two rows, and nothing else.
+  (nose, tail) = (cut_across(4, 0).trail.carpet, cut_across(4, 512).trail.carpet)
+  spire = course.Spire { place: Vector { y: 4.4 }, radius: 1.5 }
+  expect Contact.between(tail, Vector {}, spire)?.cell == some(26 * 19 + 9)
+  expect Contact.between(nose, Vector {}, spire) is none
+}
+
+// A tattered carpet that has also lost a whole row, so that much of it is usually cut off.
+fn tattered_and_cut(edit rng: random.Rng) -> Flight {
+  flight = tattered(edit rng)
+  carpet = flight.trail.carpet
+  cut = (row_of(carpet.seat) + 1 + rng.below(rows - 1)) % rows
+  holes = all_cells.filter(cell => not carpet.is_woven(cell) or row_of(cell) == cut)
+  Flight { ..flight, trail: trail.with_holes(carpet.seat, holes) }
+}
+
+test "the lean agrees with a plain model that knows only the rider's piece" (seed: u64) {
+  var rng = random.new(seed)
+  var flight = tattered_and_cut(edit rng)
+  own = steps_from_seat(flight.trail.carpet).keys()
+  var total = Vector {}, strength = 0.0
+  for cell in own {
+    lift = if pattern.medallion[cell] == :gold { 3.0 } else { 1.0 }
+    total += Vector { x: F64(cell % 19 - 9), y: F64(cell / 19 - 13) } * lift
+    strength += lift
+  }
+
+  offset = flight.rider() - total / strength
+  share = ((offset.length() - 0.6) / max(0.34 * F64(own.size).sqrt(), 1.0)).clamp(0.0, 1.0)
+  flight.advance(:sit_still)
+  expect flight.velocity.distance_to(offset.unit() * (share * 8.5 * 2.6 / 60.0)) < 1e-9
+}
+
+test "a step goes just the same if all that's cut off is taken away" (seed: u64) {
+  var rng = random.new(seed)
+  var flight = Flight { ..tattered_and_cut(edit rng), altitude: 0.05 + 0.9 * rng.float() }
+  own = steps_from_seat(flight.trail.carpet)
+  holes = all_cells.filter(cell => not own.has(cell))
+  var bare = Flight { ..flight, trail: trail.with_holes(flight.trail.carpet.seat, holes) }
+
+  spot = spot_in(rng.below(513), edit rng)
+  steering = [Steering.sit_still, :level_out, :shuffle(spot), :head_for(spot)][rng.below(4)]
+  flight.advance(steering)
+  bare.advance(steering)
+  expect flight.velocity == bare.velocity and flight.position == bare.position
+  expect flight.altitude == bare.altitude and flight.cannot_level_out == bare.cannot_level_out
+}
