@@ -21,10 +21,9 @@ pub fn spot_of(cell: Cell) -> Vector {
   Vector { x: F64(column_of(cell)), y: F64(row_of(cell)) } - middle
 }
 
-pub fn is_on_cloth(carpet: Carpet, spot: Vector) -> Bool {
+pub fn cell_under(spot: Vector) -> Cell? {
   (column, row) = ((spot.x + middle.x).round(), (spot.y + middle.y).round())
-  cell = cell_at(column.to_int_clamped(), row.to_int_clamped()) else return false
-  carpet.is_woven(cell)
+  cell_at(column.to_int_clamped(), row.to_int_clamped())
 }
 
 pub fn center_of(lift: Lift) -> Vector {

@@ -6,7 +6,7 @@ import ./carpet { Carpet, Pattern }
 import ./contact { Contact }
 import ./course { Course, terrace_radius }
 import ./grid { Cell, all_cells, cell_at, column_of, row_of, rows, touches }
-import ./piece { Lift, lift_of }
+import ./piece { Lift, lift_of, seat_piece }
 import ./run { spire_run }
 import ./trail { Trail, slack }
 import ./vector { Vector }
@@ -65,14 +65,15 @@ pub fn Flight.is_over_terrace(self) -> Bool {
   @place().distance_to(@course.terrace) < terrace_radius
 }
 
-// The spot itself if there's cloth there. Otherwise it's the last cloth on the way to it from the
-// center of lift, so that pointing far off still leans the carpet in just that direction.
+// The spot itself if it's on the rider's piece. Otherwise it's the last of that piece on the way to
+// it from the center of lift, so that pointing far off still leans the carpet in just that
+// direction.
 pub fn Flight.seat_toward(self, spot: Vector) -> Vector {
-  center = center_of(@lift())
+  (piece, center) = (seat_piece(@trail.carpet), center_of(@lift()))
   reach = (spot - center).at_most(F64(rows))
   for step in reverse 1..=100 {
     candidate = center + reach * (F64(step) / 100.0)
-    if balance.is_on_cloth(@trail.carpet, candidate) { return candidate }
+    if balance.cell_under(candidate) is some(cell) and piece.has(cell) { return candidate }
   }
 
   @rider()

@@ -378,7 +378,8 @@ fn Flight.take_fair_step(edit self, ring: Vector, stride: F64) {
   @move_rider(:level_out, ring, stride)
   expect from.distance_to(@rider()) <= stride + 1e-9
   for tenth in 1..=10 {
-    expect balance.is_on_cloth(@trail.carpet, from.toward(@rider(), F64(tenth) / 10.0))
+    passed = balance.cell_under(from.toward(@rider(), F64(tenth) / 10.0))
+    expect passed is some(cell) and @trail.carpet.is_woven(cell)
   }
 
   beside = grid.neighbors(seat).filter(cell => @trail.carpet.is_woven(cell))
@@ -517,6 +518,17 @@ test "after a cut, pointing off the carpet goes by the direction from his own pi
   expect 9.0 < edge.x < 9.5 and edge.y.is_near(nose_center.y, 1e-9)
 }
 
+test "pointing across a cut leans the carpet that way, and not along the cut" {
+  var flight = on_cut_nose(0)
+  pointer = nose_center + Vector { x: 1.0, y: 1.0 } * each(8.0, 200.0)
+  for _ in 0..60 {
+    flight.move_rider(:head_for(flight.seat_toward(pointer)), nose_center, shuffle_speed * tick)
+  }
+
+  lean = balance.lean(flight.lift(), flight.rider())
+  expect lean.y > 0.5 and lean.x.is_near(lean.y, 1e-9)
+}
+
 test "a piece that's cut off touches no spire" {
   // The spire overlaps the last two rows, and nothing else.
   (nose, tail) = (cut_across(4, 0).trail.carpet, cut_across(4, 512).trail.carpet)
@@ -559,6 +571,7 @@ test "a step goes just the same if all that's cut off is taken away" (seed: u64)
   var bare = Flight { ..flight, trail: trail.with_holes(flight.trail.carpet.seat, holes) }
 
   spot = spot_in(rng.below(513), edit rng)
+  expect flight.seat_toward(spot) == bare.seat_toward(spot)
   steering = [Steering.sit_still, :level_out, :shuffle(spot), :head_for(spot)][rng.below(4)]
   flight.advance(steering)
   bare.advance(steering)
