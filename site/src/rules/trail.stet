@@ -4,7 +4,7 @@
 // takes one stitch into each thread. So flying back along the path meets the stitches in exactly
 // the reverse of the order in which they left, even when several threads took them by turns.
 import ./carpet { Carpet, Loose }
-import ./grid { Cell, cell_count, neighbors }
+import ./grid { Cell, cell_count, neighbors, touches }
 import ./run { Run, gate_run }
 import ./vector { Vector }
 
@@ -40,6 +40,24 @@ pub type Trail {
   claim every later in 0..@threads.size {
     every earlier in 0..later { @threads[earlier].first_yard <= @threads[later].first_yard }
   }
+
+// Whether a run has to pass over this stitch: the rider is on it, and has nowhere to scramble to.
+spec fn is_held_down(carpet: Carpet, cell: Cell) -> Bool {
+  cell == carpet.seat
+    and every other: Cell { not (touches(cell, other) and carpet.is_woven(other)) }
+}
+
+// Whether the loose stitch at this place in the order was the next one in `run` when it left. So it
+// comes before those that have left since, and before those that are still in the carpet.
+spec fn was_next_in(run: Run, carpet: Carpet, at: Int) -> Bool {
+  require 0 <= at < carpet.loose.size
+
+  rank = run.rank(carpet.loose[at].cell)
+  (every later in at + 1..carpet.loose.size { rank <= run.rank(carpet.loose[later].cell) })
+    and every cell: Cell {
+      if carpet.is_woven(cell) and not is_held_down(carpet, cell) { rank <= run.rank(cell) }
+    }
+}
 
 pub fn Trail.new(take carpet: Carpet, gate: Vector) -> Trail {
   require carpet.loose.is_empty()
@@ -77,9 +95,24 @@ fn Trail.pay_out(edit self, knot: Vector) {
   // A yard costs a stitch for each thread, for as long as there's any but the seat left to take.
   claim @carpet.loose.size == min(old @carpet.loose.size + @threads.size, cell_count - 1)
 
+  // The threads take turns, and each gets the next stitch of its own run, at the new yard.
+  spec kept = old @carpet.loose.size
+  claim every at in kept..@carpet.loose.size {
+    @carpet.loose[at].thread == at - kept
+      and @carpet.loose[at].yard == @yards()
+      and was_next_in(@threads[at - kept].run, @carpet, at)
+  }
+
   @knots.push(knot)
   for number, thread in @threads {
-    invariant @carpet.loose.size == min(old @carpet.loose.size + number, cell_count - 1)
+    invariant @carpet.loose.size == min(kept + number, cell_count - 1)
+    invariant every at in kept..@carpet.loose.size {
+      @carpet.loose[at].thread == at - kept and @carpet.loose[at].yard == @knots.size - 1
+    }
+
+    invariant every at in kept..@carpet.loose.size {
+      was_next_in(@threads[at - kept].run, @carpet, at)
+    }
 
     unravel(edit @carpet, thread.run, number, @knots.size - 1)
   }
@@ -109,6 +142,13 @@ pub fn Trail.catch_on(edit self, snag: Snag, run: Run) {
     @threads == old @threads and @carpet == old @carpet
   } else {
     @threads == old @threads + [Thread { snag, run, first_yard: @yards() }]
+      and @carpet.loose.size == min(old @carpet.loose.size + 1, cell_count - 1)
+  }
+
+  claim every at in old @carpet.loose.size..@carpet.loose.size {
+    @carpet.loose[at].thread == old @threads.size
+      and @carpet.loose[at].yard == @yards()
+      and was_next_in(run, @carpet, at)
   }
 
   if @is_caught_on(snag) { return }
@@ -118,7 +158,17 @@ pub fn Trail.catch_on(edit self, snag: Snag, run: Run) {
 }
 
 fn unravel(edit carpet: Carpet, run: Run, thread: Int, yard: Int) {
-  claim carpet.loose.size == min(old carpet.loose.size + 1, cell_count - 1)
+  spec at = old carpet.loose.size
+  claim carpet.loose.size == min(at + 1, cell_count - 1)
+  claim carpet.loose.starts_with(old carpet.loose) and carpet.pattern == old carpet.pattern
+  claim if carpet.loose.get(at) is some(stitch) {
+    stitch.thread == thread
+      and stitch.yard == yard
+      and carpet.cells == (old carpet.cells).with_item_at(stitch.cell, none)
+      and was_next_in(run, carpet, at)
+  } else {
+    identical(carpet, old carpet)
+  }
 
   step_aside(edit carpet, run)
   if run.next(carpet) is some(cell) { carpet.pull(cell, thread, yard) }
@@ -126,6 +176,21 @@ fn unravel(edit carpet: Carpet, run: Run, thread: Int, yard: Int) {
 
 // A rider who's next in a run's way scrambles to the stitch beside him that will last longest.
 fn step_aside(edit carpet: Carpet, run: Run) {
+  spec from = old carpet.seat
+  claim carpet.cells == old carpet.cells and carpet.loose == old carpet.loose
+  claim carpet.pattern == old carpet.pattern
+
+  // He moves only when he has to, and then by just one stitch.
+  claim carpet.seat == from
+    or (touches(from, carpet.seat) and every cell: Cell {
+      if carpet.is_woven(cell) { run.rank(from) <= run.rank(cell) }
+    })
+
+  // The run then passes over him only if he had nowhere to go.
+  claim is_held_down(carpet, carpet.seat) or any cell: Cell {
+    cell != carpet.seat and carpet.is_woven(cell) and run.rank(cell) <= run.rank(carpet.seat)
+  }
+
   next = run.next(carpet) else return
   if run.rank(next) < run.rank(carpet.seat) { return }
   refuges = neighbors(carpet.seat).filter(cell => carpet.is_woven(cell))

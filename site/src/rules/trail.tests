@@ -58,6 +58,21 @@ test "a spire's thread doubles the cost, until it's flown back to and comes free
   expect not trail.is_caught_on(:spire(3)) and trail.carpet.loose.size == 9
 }
 
+test "each thread takes its own run's next stitch at each yard, and the gate's goes first" {
+  var trail = fresh()
+  fly(edit trail, (0.0, 0.0), (0.0, -4.5))
+  trail.catch_on(:spire(0), spire_run(:right, 10 * 19 + 18))
+  fly(edit trail, (0.0, -4.5), (0.0, -5.5))
+  trail.catch_on(:spire(1), spire_run(:nose, 6))
+  fly(edit trail, (0.0, -5.5), (0.0, -6.5))
+
+  // These are each stitch's yard, thread, column and row.
+  taken = trail.carpet.loose.map(it => (it.yard, it.thread, it.cell % 19, it.cell / 19))
+  expect taken[..2] == [(1, 0, 0, 26), (1, 1, 18, 8)]
+  expect taken[2..5] == [(2, 0, 1, 26), (2, 1, 18, 9), (2, 2, 4, 0)]
+  expect taken[5..] == [(3, 0, 2, 26), (3, 1, 18, 10), (3, 2, 5, 0)]
+}
+
 fn center_column(trail: Trail) -> F64 {
   lift = lift_of(trail.carpet)
   F64(lift.column_moment) / F64(lift.strength)
