@@ -26,6 +26,15 @@ pub type Carpet {
   claim every stitch in @loose { stitch.dye == @pattern[stitch.cell] }
   // The rider never sits on a hole.
   claim @cells[@seat] is not none
+  // This covers a method that's added later too.
+  claim every method { @follows(old self) }
+
+// Whether a carpet has the design that it had before, and its stitches have only left after those
+// that were out, or come back from the end of that order.
+pub spec fn Carpet.follows(self, before: Carpet) -> Bool {
+  @pattern == before.pattern
+    and (@loose.starts_with(before.loose) or before.loose.starts_with(@loose))
+}
 
 pub fn Carpet.new(pattern: Pattern, seat: Cell) -> Carpet {
   claim result.pattern == pattern and result.seat == seat and result.loose.is_empty()

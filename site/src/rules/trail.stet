@@ -25,8 +25,11 @@ pub type Trail {
   pub readonly knots: List<Vector>,
   pub readonly threads: List<Thread>,
 }
-  // The gate's thread never comes free.
-  claim @threads.size > 0 and @threads[0].first_yard == 0
+  // The gate's thread never comes free, and nothing holds two.
+  claim @threads.size > 0 and @threads[0] == Thread { snag: :gate, run: gate_run, first_yard: 0 }
+  claim every later in 0..@threads.size {
+    every earlier in 0..later { @threads[earlier].snag != @threads[later].snag }
+  }
   claim every thread in @threads { 0 <= thread.first_yard < @knots.size }
   // Every stitch that's out of the carpet is on a yard of a thread that's still trailing.
   claim every stitch in @carpet.loose {
@@ -40,6 +43,8 @@ pub type Trail {
   claim every later in 0..@threads.size {
     every earlier in 0..later { @threads[earlier].first_yard <= @threads[later].first_yard }
   }
+  // No method, even one that's added later, swaps the carpet or takes a stitch back out of turn.
+  claim every method { @carpet.follows(old @carpet) }
 
 // Whether a run has to pass over this stitch: the rider is on it, and has nowhere to scramble to.
 spec fn is_held_down(carpet: Carpet, cell: Cell) -> Bool {
@@ -61,6 +66,7 @@ spec fn was_next_in(run: Run, carpet: Carpet, at: Int) -> Bool {
 
 pub fn Trail.new(take carpet: Carpet, gate: Vector) -> Trail {
   require carpet.loose.is_empty()
+  claim identical(result.carpet, carpet) and result.yards() == 0 and result.threads.size == 1
 
   Trail { carpet, knots: [gate], threads: [Thread { snag: :gate, run: gate_run, first_yard: 0 }] }
 }
@@ -71,14 +77,25 @@ pub fn Trail.is_caught_on(self, snag: Snag) -> Bool { @threads.any(thread => thr
 
 pub fn Trail.sit(edit self, cell: Cell) {
   claim @carpet.loose == old @carpet.loose and @carpet.pattern == old @carpet.pattern
+  claim @carpet.seat == if @carpet.is_woven(cell) { cell } else { old @carpet.seat }
 
   @carpet.sit(cell)
 }
 
 // Pays out a yard or winds one in, if a carpet at `position` calls for it.
 pub fn Trail.follow(edit self, position: Vector) {
-  claim @carpet.loose.starts_with(old @carpet.loose)
-    or (old @carpet.loose).starts_with(@carpet.loose)
+  claim match @yards() - old @yards() {
+    1 => @has_paid_out(old self)
+    -1 => @has_wound_in(old self)
+    else => identical(self, old self)
+  }
+
+  // Flying back beside the thread winds it in, and any other flying past the slack pays it out.
+  spec before = old self
+  spec is_back =
+    before.yards() > 0 and before.knots[before.yards() - 1].distance_to(position) < slack - margin
+  spec is_past_slack = before.last_knot().distance_to(position) > slack
+  claim @yards() - before.yards() == if is_back { -1 } else if is_past_slack { 1 } else { 0 }
 
   last = @last_knot()
   if @yards() > 0 and @knots[@yards() - 1].distance_to(position) < slack - margin {
@@ -88,21 +105,25 @@ pub fn Trail.follow(edit self, position: Vector) {
   }
 }
 
+// A yard costs a stitch for each thread, for as long as there's any but the seat left to take. The
+// threads take turns, and each gets the next stitch of its own run, at the new yard.
+pub spec fn Trail.has_paid_out(self, before: Trail) -> Bool {
+  kept = before.carpet.loose.size
+  @yards() == before.yards() + 1
+    and @threads == before.threads
+    and @carpet.loose.starts_with(before.carpet.loose)
+    and @carpet.loose.size == min(kept + @threads.size, cell_count - 1)
+    and every at in kept..@carpet.loose.size {
+      @carpet.loose[at].thread == at - kept
+        and @carpet.loose[at].yard == @yards()
+        and was_next_in(@threads[at - kept].run, @carpet, at)
+    }
+}
+
 fn Trail.pay_out(edit self, knot: Vector) {
-  claim @knots.size == old @knots.size + 1 and @threads == old @threads
-  claim @carpet.loose.starts_with(old @carpet.loose)
+  claim @has_paid_out(old self) and identical(@knots, old @knots + [knot])
 
-  // A yard costs a stitch for each thread, for as long as there's any but the seat left to take.
-  claim @carpet.loose.size == min(old @carpet.loose.size + @threads.size, cell_count - 1)
-
-  // The threads take turns, and each gets the next stitch of its own run, at the new yard.
-  spec kept = old @carpet.loose.size
-  claim every at in kept..@carpet.loose.size {
-    @carpet.loose[at].thread == at - kept
-      and @carpet.loose[at].yard == @yards()
-      and was_next_in(@threads[at - kept].run, @carpet, at)
-  }
-
+  spec kept = @carpet.loose.size
   @knots.push(knot)
   for number, thread in @threads {
     invariant @carpet.loose.size == min(kept + number, cell_count - 1)
@@ -118,16 +139,20 @@ fn Trail.pay_out(edit self, knot: Vector) {
   }
 }
 
+// The last yard's stitches come back and no others, and a thread that began there comes free.
+pub spec fn Trail.has_wound_in(self, before: Trail) -> Bool {
+  yard = before.yards()
+  @yards() == yard - 1
+    and before.carpet.loose.starts_with(@carpet.loose)
+    and before.carpet.loose[@carpet.loose.size..].all(stitch => stitch.yard == yard)
+    and before.threads.starts_with(@threads)
+    and before.threads[@threads.size..].all(thread => thread.first_yard == yard)
+    and @carpet.seat == before.carpet.seat
+}
+
 fn Trail.wind_in(edit self) {
   require @yards() > 0
-  spec yard = old @yards()
-  claim @knots.size == yard
-
-  // The last yard's stitches come back and no others, and a thread that began there comes free.
-  claim (old @carpet.loose).starts_with(@carpet.loose)
-  claim every stitch in (old @carpet.loose)[@carpet.loose.size..] { stitch.yard == yard }
-  claim (old @threads).starts_with(@threads)
-  claim every thread in (old @threads)[@threads.size..] { thread.first_yard == yard }
+  claim @has_wound_in(old self) and identical(@knots, (old @knots)[..@knots.size])
 
   last = @yards()
   while @carpet.loose.last() is some(stitch) and stitch.yard == last { @carpet.weave_back() }
