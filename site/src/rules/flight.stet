@@ -45,8 +45,16 @@ pub type Flight {
   pub readonly seconds: F64 = 0.0,
   pub readonly ending: Ending? = none,
 }
+  claim @lanterns_left.size <= @course.lanterns.size
+  // The colors that the carpet is held to are those that it took off with.
+  claim every method {
+    @trail.carpet.pattern == old @trail.carpet.pattern and identical(@course, old @course)
+  }
 
 pub fn Flight.new(course: Course, pattern: Pattern) -> Flight {
+  claim result.trail.carpet.pattern == pattern and result.trail.carpet.loose.is_empty()
+  claim result.lanterns_held() == 0 and result.ending is none
+
   Flight {
     course,
     trail: Trail(Carpet(pattern, middle_cell), course.gate),
@@ -79,9 +87,27 @@ pub fn Flight.seat_toward(self, spot: Vector) -> Vector {
   @rider()
 }
 
+// All that a step may do to the stitches. It winds in a yard, pays one out or does neither, and
+// then spires may start threads. What's on the yards that are left stays as it was. A new yard
+// gives each thread a stitch, and otherwise only a new thread gets one.
+spec fn is_one_step(before: Trail, after: Trail) -> Bool {
+  kept = before.stitches_up_to(after.yards())
+  held = before.threads_up_to(after.yards())
+  (after.yards() - before.yards()).abs() <= 1
+    and after.threads.starts_with(held)
+    and after.has_dealt(kept, if after.yards() > before.yards() { 0 } else { held.size })
+}
+
 pub fn Flight.advance(edit self, steering: Steering, seconds: F64 = tick) {
-  // The colors that the carpet is held to are those that it took off with.
-  claim @trail.carpet.pattern == old @trail.carpet.pattern
+  claim is_one_step(old @trail, @trail)
+
+  // A flight that's over stays as it ended, and only one that's over the terrace ends on it.
+  claim if old @ending is not none { identical(self, old self) }
+  claim if old @ending is none and @ending is some(ending) {
+    @altitude == 0.0 and (ending == :on_terrace) == @is_over_terrace()
+  }
+
+  claim @lanterns_held() >= old @lanterns_held()
 
   if @ending is not none { return }
   lift = @lift()
@@ -107,7 +133,7 @@ fn Flight.move_rider(edit self, steering: Steering, center: Vector, stride: F64)
       and (via == @trail.carpet.seat or touches(via, @trail.carpet.seat))
   }
 
-  claim @trail.carpet.cells == old @trail.carpet.cells
+  claim @trail.is_same_but_for_seat(old @trail)
 
   if steering is not :level_out { @cannot_level_out = false }
   step = match steering {
@@ -156,6 +182,9 @@ fn Flight.glide(edit self, lift: Lift, seconds: F64) {
 }
 
 fn Flight.brush_spires(edit self) {
+  claim @trail.yards() == old @trail.yards() and @trail.threads.starts_with(old @trail.threads)
+  claim @trail.has_dealt(old @trail.carpet.loose, old @trail.threads.size)
+
   for index, spire in @course.spires {
     contact = Contact.between(@trail.carpet, @position, spire) else continue
     @trail.catch_on(:spire(index), spire_run(contact.edge(), contact.cell))
@@ -171,6 +200,10 @@ fn Flight.brush_spires(edit self) {
 // A rider who's marooned on a scrap couldn't steer back to mend it, so he leaps to the nearest
 // piece that's worth sitting on, if there is one.
 fn Flight.leap_off_scrap(edit self) {
+  proved require @lift().stitches < smallest_piece
+  claim @trail.is_same_but_for_seat(old @trail)
+  claim @trail.carpet.seat == old @trail.carpet.seat or @lift().stitches >= smallest_piece
+
   (seat, rider) = (@trail.carpet.seat, @rider())
   for cell in all_cells.sorted_by(cell => spot_of(cell).distance_to(rider).ordered_bits()) {
     if not @trail.carpet.is_woven(cell) { continue }
@@ -182,6 +215,8 @@ fn Flight.leap_off_scrap(edit self) {
 }
 
 fn Flight.rise_or_sink(edit self, strength: Int, seconds: F64) {
+  claim identical(self, Flight { ..old self, altitude: @altitude, ending: @ending })
+
   spare_lift = F64(strength - rider_weight) / F64(rider_weight)
   climb = if @is_over_terrace() and @velocity.length() < landing_speed {
     -0.7

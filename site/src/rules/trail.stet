@@ -64,6 +64,32 @@ spec fn was_next_in(run: Run, carpet: Carpet, at: Int) -> Bool {
     }
 }
 
+pub spec fn Trail.stitches_up_to(self, yard: Int) -> [Loose] {
+  @carpet.loose.filter(stitch => stitch.yard <= yard)
+}
+
+pub spec fn Trail.threads_up_to(self, yard: Int) -> [Thread] {
+  @threads.filter(thread => thread.first_yard <= yard)
+}
+
+// Whether what's out is `kept`, and then one stitch at the last yard for each thread from `first`
+// on, in turn, for as long as there's any but the seat left to take.
+pub spec fn Trail.has_dealt(self, kept: [Loose], first: Int) -> Bool {
+  loose = @carpet.loose
+  loose.starts_with(kept)
+    and loose.size == min(kept.size + @threads.size - first, cell_count - 1)
+    and every at in kept.size..loose.size {
+      loose[at].thread == first + at - kept.size and loose[at].yard == @yards()
+    }
+}
+
+pub spec fn Trail.is_same_but_for_seat(self, before: Trail) -> Bool {
+  identical(@knots, before.knots)
+    and @threads == before.threads
+    and @carpet.loose == before.carpet.loose
+    and @carpet.cells == before.carpet.cells
+}
+
 pub fn Trail.new(take carpet: Carpet, gate: Vector) -> Trail {
   require carpet.loose.is_empty()
   claim identical(result.carpet, carpet) and result.yards() == 0 and result.threads.size == 1
@@ -76,7 +102,7 @@ pub fn Trail.last_knot(self) -> Vector { @knots[@yards()] }
 pub fn Trail.is_caught_on(self, snag: Snag) -> Bool { @threads.any(thread => thread.snag == snag) }
 
 pub fn Trail.sit(edit self, cell: Cell) {
-  claim @carpet.loose == old @carpet.loose and @carpet.pattern == old @carpet.pattern
+  claim @is_same_but_for_seat(old self)
   claim @carpet.seat == if @carpet.is_woven(cell) { cell } else { old @carpet.seat }
 
   @carpet.sit(cell)
@@ -88,6 +114,11 @@ pub fn Trail.follow(edit self, position: Vector) {
     1 => @has_paid_out(old self)
     -1 => @has_wound_in(old self)
     else => identical(self, old self)
+  }
+
+  claim if @yards() < old @yards() {
+    @carpet.loose == (old self).stitches_up_to(@yards())
+      and @threads == (old self).threads_up_to(@yards())
   }
 
   // Flying back beside the thread winds it in, and any other flying past the slack pays it out.
@@ -105,18 +136,13 @@ pub fn Trail.follow(edit self, position: Vector) {
   }
 }
 
-// A yard costs a stitch for each thread, for as long as there's any but the seat left to take. The
-// threads take turns, and each gets the next stitch of its own run, at the new yard.
-pub spec fn Trail.has_paid_out(self, before: Trail) -> Bool {
-  kept = before.carpet.loose.size
+// A new yard gives each thread the next stitch of its own run.
+spec fn Trail.has_paid_out(self, before: Trail) -> Bool {
   @yards() == before.yards() + 1
     and @threads == before.threads
-    and @carpet.loose.starts_with(before.carpet.loose)
-    and @carpet.loose.size == min(kept + @threads.size, cell_count - 1)
-    and every at in kept..@carpet.loose.size {
-      @carpet.loose[at].thread == at - kept
-        and @carpet.loose[at].yard == @yards()
-        and was_next_in(@threads[at - kept].run, @carpet, at)
+    and @has_dealt(before.carpet.loose, 0)
+    and every at in before.carpet.loose.size..@carpet.loose.size {
+      was_next_in(@threads[@carpet.loose[at].thread].run, @carpet, at)
     }
 }
 
@@ -140,7 +166,7 @@ fn Trail.pay_out(edit self, knot: Vector) {
 }
 
 // The last yard's stitches come back and no others, and a thread that began there comes free.
-pub spec fn Trail.has_wound_in(self, before: Trail) -> Bool {
+spec fn Trail.has_wound_in(self, before: Trail) -> Bool {
   yard = before.yards()
   @yards() == yard - 1
     and before.carpet.loose.starts_with(@carpet.loose)
@@ -162,19 +188,15 @@ fn Trail.wind_in(edit self) {
 
 // Starts a new thread, which takes its first stitch at once. A spire holds only one.
 pub fn Trail.catch_on(edit self, snag: Snag, run: Run) {
-  claim @is_caught_on(snag) and @carpet.loose.starts_with(old @carpet.loose)
+  claim @is_caught_on(snag) and identical(@knots, old @knots)
   claim if old @is_caught_on(snag) {
     @threads == old @threads and @carpet == old @carpet
   } else {
     @threads == old @threads + [Thread { snag, run, first_yard: @yards() }]
-      and @carpet.loose.size == min(old @carpet.loose.size + 1, cell_count - 1)
   }
 
-  claim every at in old @carpet.loose.size..@carpet.loose.size {
-    @carpet.loose[at].thread == old @threads.size
-      and @carpet.loose[at].yard == @yards()
-      and was_next_in(run, @carpet, at)
-  }
+  claim @has_dealt(old @carpet.loose, old @threads.size)
+  claim every at in old @carpet.loose.size..@carpet.loose.size { was_next_in(run, @carpet, at) }
 
   if @is_caught_on(snag) { return }
   yard = @yards()
