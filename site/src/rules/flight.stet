@@ -6,7 +6,7 @@ import ./carpet { Carpet, Pattern }
 import ./contact { Contact }
 import ./course { Course, terrace_radius }
 import ./grid { Cell, all_cells, cell_at, column_of, row_of, rows, touches }
-import ./piece { Lift, lift_of, seat_piece }
+import ./piece { Lift, lift_of, only_the_piece_lifts, seat_piece }
 import ./run { spire_run }
 import ./trail { Trail, slack }
 import ./vector { Vector }
@@ -133,7 +133,7 @@ fn Flight.move_rider(edit self, steering: Steering, center: Vector, stride: F64)
       and (via == @trail.carpet.seat or touches(via, @trail.carpet.seat))
   }
 
-  claim @trail.is_same_but_for_seat(old @trail)
+  claim @trail.is_same_but_for_seat(old @trail) and @lift() == old @lift()
 
   if steering is not :level_out { @cannot_level_out = false }
   step = match steering {
@@ -146,6 +146,7 @@ fn Flight.move_rider(edit self, steering: Steering, center: Vector, stride: F64)
   // Taking the two axes in turn lets him slide along an edge, and keeps him from hopping a corner.
   @step_rider(Vector { x: step.x })
   @step_rider(Vector { y: step.y })
+  proof only_the_piece_lifts(old @trail.carpet, @trail.carpet)
 }
 
 // Returns his next step. Once he's found that he can't level out, that stands even while he walks
@@ -176,6 +177,13 @@ fn Flight.step_rider(edit self, step: Vector) {
 
 // The carpet slides the way that it leans, and the wind carries it along.
 fn Flight.glide(edit self, lift: Lift, seconds: F64) {
+  proved require lift == @lift()
+
+  // The lean is given nothing but the rider's place and the lift of his piece.
+  spec heading = old (balance.lean(@lift(), @rider()) * top_speed + @course.wind_at(@place()))
+  claim identical(@velocity, (old @velocity).toward(heading, agility * seconds))
+  claim identical(self, Flight { ..old self, velocity: @velocity, position: @position })
+
   wanted = balance.lean(lift, @rider()) * top_speed + @course.wind_at(@place())
   @velocity = @velocity.toward(wanted, agility * seconds)
   @position += @velocity * seconds

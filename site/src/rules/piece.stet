@@ -2,6 +2,8 @@
 import ./carpet { Carpet }
 import ./grid { Cell, cell_count, column_of, neighbors, row_of, touches }
 
+part proofs/piece
+
 // Each cell but the first touches an earlier one, so all of them are connected to the first.
 spec fn grows_from_first(cells: [Cell]) -> Bool {
   every later in 1..cells.size {
@@ -88,4 +90,38 @@ pub proof fn nothing_lifts_across_a_cut(carpet: Carpet, far_side: Set<Cell>) {
   }
 
   claim every cell in seat_piece(carpet) { not far_side.has(cell) }
+}
+
+// Whether `other` has the same design and all of the rider's piece, with nothing more joined to it,
+// and its own rider is somewhere on that piece. Whatever is cut off may differ.
+pub spec fn has_same_piece(carpet: Carpet, other: Carpet) -> Bool {
+  piece = seat_piece(carpet)
+  identical(other.pattern, carpet.pattern) and piece.has(other.seat) and every cell in piece {
+    other.is_woven(cell) and every next: Cell {
+      if touches(cell, next) and other.is_woven(next) { carpet.is_woven(next) }
+    }
+  }
+}
+
+// Lift and its center depend on nothing that's cut off, nor on where the rider is on his piece.
+pub proof fn only_the_piece_lifts(carpet: Carpet, other: Carpet) {
+  require has_same_piece(carpet, other)
+  claim lift_of(other) == lift_of(carpet)
+
+  (piece, same) = (seat_piece(carpet), seat_piece(other))
+  prove every at in 0..same.size { piece.has(same[at]) }
+  prove every at in 0..piece.size { same.has(piece[at]) == same.has(piece[0]) } by {
+    is_all_in_or_out(piece, same, at)
+  }
+
+  prove every cell: Cell { piece.has(cell) == same.has(cell) }
+  prove every cell: Cell { piece.count_of(cell) == same.count_of(cell) } by {
+    is_listed_once(piece, cell)
+    is_listed_once(same, cell)
+  }
+
+  prove is_permutation(piece, same)
+  permutation_sum(piece, same, cell => carpet.pattern[cell].lift)
+  permutation_sum(piece, same, cell => carpet.pattern[cell].lift * column_of(cell))
+  permutation_sum(piece, same, cell => carpet.pattern[cell].lift * row_of(cell))
 }
