@@ -16,7 +16,7 @@ fn animate(canvas: HTMLCanvasElement) {
   var last_frame = await Window.next_frame()
   loop {
     now = await Window.next_frame()
-    game.advance(min((now - last_frame) / 1000.0, longest_frame))
+    game.advance(((now - last_frame) / 1000.0).clamp(0.0, longest_frame))
     last_frame = now
 
     pen = fresh_pen(canvas) else return

@@ -14,6 +14,7 @@ import ./way { Way }
 
 // A flight should be moved on by about this many seconds at a time, or fewer.
 pub const tick = 1.0 / 60.0
+type Step = F64 where 0.0 <= it <= 0.1
 
 const top_speed = 8.5  // In yards a second.
 const landing_speed = 3.0
@@ -45,6 +46,7 @@ pub type Flight {
   pub readonly seconds: F64 = 0.0,
   pub readonly ending: Ending? = none,
 }
+  claim 0.0 <= @altitude <= 1.0 and (@altitude == 0.0) == (@ending is not none)
   claim @lanterns_left.size <= @course.lanterns.size
   // The colors that the carpet is held to are those that it took off with.
   claim every method {
@@ -98,13 +100,22 @@ spec fn is_one_step(before: Trail, after: Trail) -> Bool {
     and after.has_dealt(kept, if after.yards() > before.yards() { 0 } else { held.size })
 }
 
-pub fn Flight.advance(edit self, steering: Steering, seconds: F64 = tick) {
+pub fn Flight.advance(edit self, steering: Steering, seconds: Step = tick) {
   claim is_one_step(old @trail, @trail)
 
   // A flight that's over stays as it ended, and only one that's over the terrace ends on it.
   claim if old @ending is not none { identical(self, old self) }
   claim if old @ending is none and @ending is some(ending) {
-    @altitude == 0.0 and (ending == :on_terrace) == @is_over_terrace()
+    (ending == :on_terrace) == @is_over_terrace()
+  }
+
+  // A piece that can't carry the rider sinks, whatever is cut off. One that can never drops him.
+  claim if old @ending is none {
+    if old @lift().strength < rider_weight {
+      has_sunk(old @altitude, @altitude, seconds)
+    } else {
+      @ending != some(:in_the_streets)
+    }
   }
 
   claim @lanterns_held() >= old @lanterns_held()
@@ -222,20 +233,46 @@ fn Flight.leap_off_scrap(edit self) {
   @trail.sit(seat)
 }
 
-fn Flight.rise_or_sink(edit self, strength: Int, seconds: F64) {
+fn Flight.rise_or_sink(edit self, strength: Int, seconds: Step) {
+  proved require @ending is none
   claim identical(self, Flight { ..old self, altitude: @altitude, ending: @ending })
+  claim if @ending is some(ending) { (ending == :on_terrace) == old @is_over_terrace() }
+  claim if strength < rider_weight {
+    has_sunk(old @altitude, @altitude, seconds)
+  } else {
+    @ending != some(:in_the_streets)
+  }
+
+  is_over_terrace = @is_over_terrace()
+  is_landing = is_over_terrace and @velocity.length() < landing_speed
+  @altitude = altitude_after(@altitude, strength, is_landing, seconds)
+  if @altitude == 0.0 {
+    @ending = if is_over_terrace { :on_terrace } else { :in_the_streets }
+  }
+}
+
+// Whether it has lost at least a tenth of the full height a second, give or take a rounding.
+spec fn has_sunk(before: F64, after: F64, seconds: F64) -> Bool {
+  after == 0.0 or after <= before - 0.1 * seconds + 1e-12
+}
+
+fn altitude_after(altitude: F64, strength: Int, is_landing: Bool, seconds: Step) -> F64 {
+  proved require 0.0 < altitude <= 1.0
+  claim 0.0 <= result <= 1.0
+  claim if is_landing or strength < rider_weight {
+    has_sunk(altitude, result, seconds)
+  } else {
+    result > 0.0
+  }
 
   spare_lift = F64(strength - rider_weight) / F64(rider_weight)
-  climb = if @is_over_terrace() and @velocity.length() < landing_speed {
+  climb = if is_landing {
     -0.7
   } else if spare_lift < 0.0 {
     -0.1 + 0.15 * spare_lift
   } else {
-    (min(0.5 + 0.22 * spare_lift, 1.0) - @altitude).clamp(-0.1, 0.4)
+    (min(0.5 + 0.22 * spare_lift, 1.0) - altitude).clamp(-0.1, 0.4)
   }
 
-  @altitude = max(@altitude + climb * seconds, 0.0)
-  if @altitude == 0.0 {
-    @ending = if @is_over_terrace() { :on_terrace } else { :in_the_streets }
-  }
+  (altitude + climb * seconds).clamp(0.0, 1.0)
 }
