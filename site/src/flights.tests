@@ -35,6 +35,15 @@ test "a landed rug outlasts a reload, and Take off goes on to the next flight" {
   expect tab.texts(css("h1")) == ["Lamp Sellers' Alleys"]
 }
 
+test "a worse landing leaves the gallery as it was, even if another tab has just filled it" {
+  set_time_limit(120s)
+  tab = open_game()
+  best = saved_with(:palace_gate, Rug { stars: 2, cells: all_cells[..257] })
+  tab.store(:local, "gallery", best)
+  land_on_terrace(tab)
+  expect tab.count(css(".landing li.met")) == 1 and tab.stored(:local, "gallery") == some(best)
+}
+
 test "a rug that's landed in another tab is shown, with just the stitches that it kept" {
   tab = open_game()
   tab.click("Pause")

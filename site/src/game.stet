@@ -6,7 +6,6 @@ import ./rules/flight { Steering, tick }
 import ./rules/gallery { Gallery, Rug }
 import ./rules/level { Level }
 import ./rules/news { News, Reading, news_between }
-import ./rules/piece { seat_piece }
 import ./rules/pilot
 import ./rules/score { Score }
 import ./sound
@@ -70,7 +69,7 @@ fn play(seconds: F64) {
 fn land() {
   @phase = :landed
   sound.play_landing(@score.is_home)
-  (flown, rug) = (@level, Rug { stars: @score.stars(), cells: seat_piece(@flight.trail.carpet) })
+  (flown, rug) = (@level, Rug.of(@flight, @level.par))
   @saved.change(it => it.keep_if_best(flown, rug))
 }
 

@@ -71,3 +71,16 @@ pub fn brush_first_spire(tab: BrowserTab) {
   wait(3s)
   hold_until(tab, "left", () => gauges(tab)[1].starts_with("In 2 threads"))
 }
+
+// Brushes the first spire, and flies on to the terrace east of the dome. The spire's run cuts the
+// carpet on the way, and leaves the rider on its first eight rows.
+pub fn land_on_cut_carpet(tab: BrowserTab) {
+  brush_first_spire(tab)
+  tab.key_down("up")
+  wait(700ms)
+  hold(tab, "right", 800ms)
+  expect becomes_true(20s, () => stitches_under_rider(tab) < 350)
+  hold(tab, "left", 200ms)
+  tab.key_up("up")
+  land_on_terrace(tab)
+}

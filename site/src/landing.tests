@@ -1,5 +1,11 @@
+import json
 import test_tabs { BrowserTab, TestColor, becomes_true, css, wait }
-import ./helpers { gauges, gold, is_rider_at, land_on_terrace, madder, open_game, walnut }
+import ./helpers {
+  brush_first_spire, gauges, gold, is_rider_at, land_on_cut_carpet, land_on_terrace, madder,
+  open_game, walnut,
+}
+import ./rules/gallery { Gallery }
+import ./rules/grid { all_cells }
 
 with test_tabs
 
@@ -65,4 +71,38 @@ test "a straight flight through the alleys makes par, but misses the lanterns" {
   expect tab.texts(css(".landing li.met")) == ["Reach the terrace", "Keep 380 stitches under you"]
   tab.press("escape")
   expect tab.count(css(".won")) == 2
+}
+
+test "a piece that's cut off isn't in the landing's share, or in the rug that's kept" {
+  set_time_limit(120s)
+  tab = open_game()
+  land_on_cut_carpet(tab)
+
+  // Eight rows are 152 stitches, or 29.6% of 513.
+  [under, cut_off, in_threads] = figures(tab) else panic("there should be three figures")
+  expect under == 152 and cut_off > 100 and under + cut_off + in_threads == 513
+  expect tab.texts(css(".share")) == ["29% of the rug is still under you"]
+
+  // Both of these are madder in the design, but the second is cut off, and has faded.
+  expect rug_color(tab, 13, 6) == madder and rug_color(tab, 13, 18) != madder
+
+  saved = json.decode<Gallery>(tab.stored(:local, "gallery") else "")
+  expect saved.rugs.size == 1
+    and saved.rugs.get(:palace_gate) is some(rug)
+    and rug.stars == 1
+    and rug.cells.sorted() == all_cells[..152]
+  tab.click("All flights")
+  expect tab.texts(css("nav small"))[0] == "29%"
+}
+
+test "a fall after a cut says so, and leaves nothing in the gallery" {
+  set_time_limit(120s)
+  tab = open_game()
+  brush_first_spire(tab)
+  tab.key_down("up")
+  expect becomes_true(60s, () => tab.is_visible("Down in the streets"))
+  expect figures(tab)[1] > figures(tab)[0]
+  expect tab.has_text(css(".landing"), "A run cut you off from the larger piece.")
+  tab.click("All flights")
+  expect tab.texts(css("nav small")) == List.filled(6, "Not landed yet")
 }

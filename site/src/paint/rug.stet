@@ -25,6 +25,11 @@ pub fn Ripple.spot(self, cell: Cell) -> Vector {
 pub data Cloth { pattern: Pattern, connected: List<Cell>, cut_off: List<Cell> = [] }
 
 pub fn Cloth.of(carpet: Carpet) -> Cloth {
+  claim result.pattern == carpet.pattern and result.connected == seat_piece(carpet)
+  claim every cell: Cell {
+    result.cut_off.has(cell) == (carpet.is_woven(cell) and not result.connected.has(cell))
+  }
+
   connected = seat_piece(carpet)
   is_connected = marks(connected)
   var cut_off = List<Cell>()
@@ -36,6 +41,8 @@ pub fn Cloth.of(carpet: Carpet) -> Cloth {
 }
 
 fn marks(cells: [Cell]) -> List<Bool> {
+  claim result.size == cell_count and every cell: Cell { result[cell] == cells.has(cell) }
+
   var is_marked = List.filled(cell_count, false)
   for cell in cells { is_marked[cell] = true }
   is_marked

@@ -489,6 +489,11 @@ fn on_cut_nose(stitches: Int) -> Flight {
   Flight { ..cut_across(4, 19 + 9 + stitches), perch: Vector { y: nose_center.y + 12.0 } }
 }
 
+// For other files' tests.
+pub fn landed_on_cut_nose() -> Flight {
+  Flight { ..on_cut_nose(0), altitude: 0.0, ending: :on_terrace }
+}
+
 test "after a cut, a rider on his own piece's center of lift doesn't lean" {
   var flight = on_cut_nose(0)
   expect flight.rider().distance_to(nose_center) < 1e-9

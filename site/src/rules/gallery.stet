@@ -1,12 +1,22 @@
 // The best rug that the player has brought home from each flight.
 import json { Json }
+import ./flight { Flight }
 import ./grid { Cell, cell_count }
 import ./level { Level }
-import ./score { Stars }
+import ./piece { seat_piece }
+import ./score { Score, Stars }
 
 // `cells` are the stitches that were under the rider.
 pub data Rug { stars: Stars, cells: List<Cell> } where cells.size <= cell_count
 pub Rug is Json
+
+// What a flight brings home. Anything that's been cut off is left behind.
+pub fn Rug.of(flight: Flight, par: Int) -> Rug {
+  claim result.cells == seat_piece(flight.trail.carpet)
+  claim result.stars == Score.of(flight, par).stars()
+
+  Rug { stars: Score.of(flight, par).stars(), cells: seat_piece(flight.trail.carpet) }
+}
 
 pub data Gallery { rugs: Map<Level, Rug> = Map() }
 pub Gallery is Json
@@ -16,6 +26,18 @@ fn Rug.rank(self) -> (Int, Int) { (@stars, @cells.size) }
 
 pub fn Gallery.keep_if_best(edit self, level: Level, rug: Rug) {
   claim if rug.stars > 0 { @rugs.get(level) is some(best) and best.rank() >= rug.rank() }
+
+  // It's kept just when it has a star and beats the one before. No other course gets a rug.
+  spec is_best = rug.stars > 0
+    and if (old @rugs).get(level) is some(best) {
+      rug.stars > best.stars or (rug.stars == best.stars and rug.cells.size > best.cells.size)
+    } else {
+      true
+    }
+
+  claim every other: Level {
+    @rugs.get(other) == if is_best and other == level { some(rug) } else { (old @rugs).get(other) }
+  }
 
   // A worse flight never costs the player a rug or a star, here or on another course.
   claim every other, before in old @rugs {

@@ -13,7 +13,13 @@ pub fn column_of(cell: Cell) -> Int { cell % columns }
 pub fn row_of(cell: Cell) -> Int { cell / columns }
 
 // It rounds down, so only a whole carpet is 100%.
-pub fn percent_of_carpet(stitches: Int) -> Int { stitches * 100 / cell_count }
+pub fn percent_of_carpet(stitches: Int) -> Int {
+  claim if stitches >= 0 {
+    result * cell_count <= stitches * 100 < (result + 1) * cell_count
+  }
+
+  stitches * 100 / cell_count
+}
 
 pub fn cell_at(column: Int, row: Int) -> Cell? {
   claim (result is none) == not (0 <= column < columns and 0 <= row < rows)

@@ -32,6 +32,10 @@ pub data Reading {
 }
 
 pub fn Reading.of(flight: Flight) -> Reading {
+  claim result.tally == tally_of(flight.trail.carpet)
+  claim result.strength == lift_of(flight.trail.carpet).strength
+  claim result.runs.size == flight.trail.threads.size and result.lanterns == flight.lanterns_held()
+
   Reading {
     tally: tally_of(flight.trail.carpet),
     strength: flight.lift().strength,

@@ -26,3 +26,8 @@ test "a lantern that's left behind costs its star" {
 test "coming down in the streets earns nothing, even with every lantern" {
   expect Score.of(landed("...T\n*...\n....\nG..."), 0).stars() == 0
 }
+
+test "stitches that are cut off don't count toward par" {
+  landed = flight.landed_on_cut_nose()
+  expect Score.of(landed, 76).meets_par and not Score.of(landed, 77).meets_par
+}
