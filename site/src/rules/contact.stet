@@ -17,6 +17,8 @@ pub data Contact { cell: Cell, distance: F64, inward: Vector }
 // This is for a carpet whose middle is at `position`. A piece that's been cut off hangs too low to
 // touch anything.
 pub fn Contact.between(carpet: Carpet, position: Vector, spire: Spire) -> Contact? {
+  claim if result is some(contact) { seat_piece(carpet).has(contact.cell) }
+
   if position.distance_to(spire.place) > carpet_radius + spire.radius { return none }
   center = (spire.place - position) / stitch_size
   touching = seat_piece(carpet).filter(cell => {

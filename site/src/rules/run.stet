@@ -59,3 +59,34 @@ pub fn Run.next(self, carpet: Carpet) -> Cell? {
 
   first
 }
+
+// The gate takes the carpet row by row from the tail, whichever way it goes along each one.
+pub proof fn gate_goes_row_by_row(a: Cell, b: Cell) {
+  claim if row_of(a) > row_of(b) { gate_run.rank(a) < gate_run.rank(b) }
+}
+
+// A spire's run takes the five lines of stitches around the one that was brushed before any others,
+// and takes those from the edge that was brushed inward.
+pub proof fn spire_goes_in_from_its_edge(edge: Edge, start: Cell, a: Cell, b: Cell) {
+  spec run = spire_run(edge, start)
+  claim if is_in_lane(edge, start, a)
+      and (not is_in_lane(edge, start, b) or is_nearer_to(edge, a, b)) {
+    run.rank(a) < run.rank(b)
+  }
+}
+
+spec fn is_in_lane(edge: Edge, start: Cell, cell: Cell) -> Bool {
+  match edge {
+    :nose | :tail => (column_of(cell) - column_of(start)).abs() <= 2
+    :left | :right => (row_of(cell) - row_of(start)).abs() <= 2
+  }
+}
+
+spec fn is_nearer_to(edge: Edge, a: Cell, b: Cell) -> Bool {
+  match edge {
+    :nose => row_of(a) < row_of(b)
+    :tail => row_of(a) > row_of(b)
+    :left => column_of(a) < column_of(b)
+    :right => column_of(a) > column_of(b)
+  }
+}

@@ -37,3 +37,9 @@ test "a spire's run cuts right across before it widens" {
 test "a run takes everything in the end, but for the seat" {
   expect taken(gate_run, 600, seat: at(3, 26)).size == 512
 }
+
+test "no two stitches tie in a run, so its next one is never in doubt" (edge: Edge, start: Cell) {
+  for run in [gate_run, spire_run(edge, start)] {
+    expect Set.of(List.filled_by(cell_count, cell => run.rank(cell))).size == cell_count
+  }
+}
