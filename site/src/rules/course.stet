@@ -81,3 +81,8 @@ test "a chart is read a square at a time" {
 test "a spire gives no shelter from a crosswind" {
   expect Course.from_chart("<o<").wind_at(Vector { x: 5.0 }) == Vector { x: -4.0 }
 }
+
+test "each wind blows the way that its arrow points" {
+  winds = Course.from_chart("<>^v").gusts.map(gust => (gust.wind.x, gust.wind.y))
+  expect winds == [(-4.0, 0.0), (4.0, 0.0), (0.0, -4.0), (0.0, 4.0)]
+}

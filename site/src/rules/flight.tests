@@ -583,3 +583,61 @@ test "a step goes just the same if all that's cut off is taken away" (seed: u64)
   expect flight.velocity == bare.velocity and flight.position == bare.position
   expect flight.altitude == bare.altitude and flight.cannot_level_out == bare.cannot_level_out
 }
+
+// The rider is on the first of this many stitches, and the rest of the first three rows are gone.
+fn on_scrap(stitches: Int) -> Flight {
+  Flight { ..open_sky(), trail: trail.with_holes(0, all_cells[stitches..3 * 19]) }
+}
+
+// It hovers at the gate, so that nothing unravels.
+fn Flight.hover(edit self) {
+  @position = middle_of_cloth(@trail.carpet) * -stitch_size
+  @advance(:sit_still)
+}
+
+test "he leaps from 29 stitches to the nearest stitch of the larger piece, but stays on 30" {
+  var small = on_scrap(29), large = on_scrap(30)
+  small.hover()
+  large.hover()
+  expect small.trail.carpet.seat == 3 * 19 and large.trail.carpet.seat == 0
+}
+
+test "he leaps past another scrap, and stays where he is if there are only scraps" {
+  holes = all_cells.filter(cell => row_of(cell) % 2 == 1)
+  var striped = Flight { ..open_sky(), trail: trail.with_holes(4, holes) }
+  var based = Flight { ..open_sky(), trail: trail.with_holes(4, holes[..3 * 19]) }
+  striped.hover()
+  based.hover()
+  expect striped.trail.carpet.seat == 4 and based.trail.carpet.seat == 6 * 19 + 4
+}
+
+test "each spire that's brushed holds a thread of its own, from the stitch that touched it" {
+  // The carpet sits between the first and the last, which are level with rows 9 and 17.
+  spires = [Vector { x: -3.6, y: -1.0 }, Vector { y: 30.0 }, Vector { x: 3.6, y: 1.0 }].map(
+    place => course.Spire { place, radius: 1.5 }
+  )
+  var flight = Flight(Course { ..open_sky().course, gate: Vector {}, spires }, pattern.medallion)
+  flight.hover()
+  expect flight.trail.threads[1..].map(thread => (thread.snag, thread.run))
+    == [(:spire(0), spire_run(:left, 9 * 19)), (:spire(2), spire_run(:right, 17 * 19 + 18))]
+}
+
+// A whole carpet that's this far east of the terrace's middle, and about to touch down.
+fn ending_at(yards: F64, speed: F64) -> Ending? {
+  var flight = Flight {
+    ..over("T"),
+    position: Vector { x: yards },
+    velocity: Vector { y: speed },
+    altitude: 0.001,
+  }
+
+  flight.advance(:sit_still)
+  flight.ending
+}
+
+test "it lands within 4.5 yards of the terrace's middle, at under 3 yards a second" {
+  expect ending_at(4.4, 0.0) == some(:on_terrace) and ending_at(4.6, 0.0) is none
+
+  // A level carpet loses 4% of its speed in the step.
+  expect ending_at(0.0, 3.1) == some(:on_terrace) and ending_at(0.0, 3.2) is none
+}
