@@ -64,6 +64,20 @@ test "the thread has the colors of the stitches that it took" {
   expect is_thread(tab, ivory) and not is_thread(tab, walnut)
 }
 
+test "a spire's thread trails beside the gate's, in the colors that its own run took" {
+  set_time_limit(120s)
+  tab = open_game()
+  brush_first_spire(tab)
+  hold_until(tab, "down", () => stitches_under_rider(tab) < 455)
+
+  // Six yards north of the carpet, the spire's thread has come to the madder field, and the gate's,
+  // which is east of it, is still in the border of indigo and gold.
+  across = List.filled_by(100, pixel => color_near_carpet(tab, 8.0 + F64(pixel) / 6.0, -24.0))
+  spires = across.find(madder) else panic("the spire's thread isn't there")
+  expect across[spires + 12..].any(color => color == indigo or color == gold)
+  expect not across[spires + 12..].has(madder)
+}
+
 // Looks down a whole stitch of the field, since part of each one is in shadow.
 fn is_nose_bright(tab: BrowserTab) -> Bool {
   any pixel in 0..6 {

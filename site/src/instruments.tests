@@ -82,6 +82,11 @@ test "the terrace, sinking and news all come before the line about a hole" {
   expect what_to_say(Reading { ..stuck, is_over_terrace: true }, none).starts_with("Level out over")
 }
 
+test "the advice says how many stitches a cut has taken, and how many a mend gives back" {
+  expect describe(:cut(153)) == "Cut in two! 153 stitches no longer hold you up."
+  expect describe(:mended(153)) == "Mended. 153 stitches are lifting again."
+}
+
 test "leveling out from a corner of a whole carpet says nothing of a hole" {
   tab = open_game()
   tab.key_down("right")

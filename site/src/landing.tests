@@ -14,9 +14,13 @@ fn figures(tab: BrowserTab) -> List<Int> {
 }
 
 // The picture is 26 stitches wide and 34 high, and the rug is in its middle.
-fn rug_color(tab: BrowserTab, column: Int, row: Int) -> TestColor {
+fn picture_color(tab: BrowserTab, x: F64, y: F64) -> TestColor {
   stitch = tab.bounding_box(css("#rug")).height / 34.0
-  tab.color_at(css("#rug"), (F64(column) + 4.0) * stitch, (F64(row) + 3.8) * stitch)
+  tab.color_at(css("#rug"), x * stitch, y * stitch)
+}
+
+fn rug_color(tab: BrowserTab, column: Int, row: Int) -> TestColor {
+  picture_color(tab, F64(column) + 4.0, F64(row) + 3.8)
 }
 
 test "the landing shows the rug that's left, and accounts for every stitch" {
@@ -70,7 +74,7 @@ test "a straight flight through the alleys makes par, but misses the lanterns" {
   land_on_terrace(tab)
   expect tab.texts(css(".landing li.met")) == ["Reach the terrace", "Keep 380 stitches under you"]
   tab.press("escape")
-  expect tab.count(css(".won")) == 2
+  expect tab.count(css(".won")) == 2 and tab.count(css("nav button:nth-child(2) .won")) == 2
 }
 
 test "a piece that's cut off isn't in the landing's share, or in the rug that's kept" {
@@ -83,8 +87,13 @@ test "a piece that's cut off isn't in the landing's share, or in the rug that's 
   expect under == 152 and cut_off > 100 and under + cut_off + in_threads == 513
   expect tab.texts(css(".share")) == ["29% of the rug is still under you"]
 
-  // Both of these are madder in the design, but the second is cut off, and has faded.
-  expect rug_color(tab, 13, 6) == madder and rug_color(tab, 13, 18) != madder
+  // Both of these are madder in the design, but the second is cut off. It has faded to three tenths
+  // of its red, which is 179, over that of the warp on the floor, which is 74 or 79.
+  expect rug_color(tab, 13, 6) == madder and 105 <= rug_color(tab, 13, 18).r <= 110
+
+  // The coil's heart is all walnut from the last row, since that left first.
+  heart = List.filled_by(13, tenth => picture_color(tab, 19.6 + F64(tenth) / 10.0, 29.9))
+  expect heart.has(walnut) and heart.all(color => color.r <= walnut.r and color.b <= walnut.b)
 
   saved = json.decode<Gallery>(tab.stored(:local, "gallery") else "")
   expect saved.rugs.size == 1
