@@ -110,19 +110,18 @@ pub fn Trail.sit(edit self, cell: Cell) {
 
 // Pays out a yard or winds one in, if a carpet at `position` calls for it.
 pub fn Trail.follow(edit self, position: Vector) {
-  claim match @yards() - old @yards() {
-    1 => @has_paid_out(old self)
-    -1 => @has_wound_in(old self)
-    else => identical(self, old self)
+  spec before = old self
+  claim match @yards() - before.yards() {
+    1 => @has_paid_out(before)
+    -1 => @has_wound_in(before)
+    else => identical(self, before)
   }
 
-  claim if @yards() < old @yards() {
-    @carpet.loose == (old self).stitches_up_to(@yards())
-      and @threads == (old self).threads_up_to(@yards())
+  claim if @yards() < before.yards() {
+    @carpet.loose == before.stitches_up_to(@yards()) and @threads == before.threads_up_to(@yards())
   }
 
   // Flying back beside the thread winds it in, and any other flying past the slack pays it out.
-  spec before = old self
   spec is_back =
     before.yards() > 0 and before.knots[before.yards() - 1].distance_to(position) < slack - margin
   spec is_past_slack = before.last_knot().distance_to(position) > slack
@@ -153,6 +152,8 @@ fn Trail.pay_out(edit self, knot: Vector) {
   @knots.push(knot)
   for number, thread in @threads {
     invariant @carpet.loose.size == min(kept + number, cell_count - 1)
+
+    // The threads so far have one stitch each, in turn, and it's still the first in their runs.
     invariant every at in kept..@carpet.loose.size {
       @carpet.loose[at].thread == at - kept and @carpet.loose[at].yard == @knots.size - 1
     }

@@ -1,4 +1,4 @@
-// Lemmas about lists of cells.
+// A lemma for the proofs in piece.stet.
 part of piece
 
 // If cells that touch are both among `others` or both not, then so is a whole piece.
@@ -16,12 +16,4 @@ proof fn is_all_in_or_out(cells: [Cell], others: [Cell], at: Int) {
   if cells[..at].find_where(cell => touches(cell, cells[at])) is some(earlier) {
     is_all_in_or_out(cells, others, earlier)
   }
-}
-
-proof fn is_listed_once(cells: [Cell], cell: Cell) {
-  require every later in 0..cells.size {
-    every earlier in 0..later { cells[earlier] != cells[later] }
-  }
-
-  claim cells.count_of(cell) == Int(cells.has(cell))
 }
