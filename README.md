@@ -34,36 +34,57 @@ picture.
 
 ## The rules that it keeps
 
-These are proved, for any design and anything that the player does.
+### Proved
+
+These hold for any design and anything that the player does.
 
 1. **Every stitch is either in the carpet or in a trailing thread,** and is there just once. A
    stitch that's out belongs to a yard of a thread that's still attached. (`Carpet`, `Trail`)
 2. **Stitches return in exactly the reverse order they left, with their original colors.** That's
    one order across all the threads. A carpet with nothing out is as it was woven.
-   (`Carpet.pull`, `Carpet.weave_back`)
-3. **Lift and its center come only from the part that's connected to the seat.** They're sums over
-   just the stitches that can be reached from it, side by side, without crossing a hole.
-   (`seat_piece`, `lift_of`) Turning those sums into lean, speed and height is only tested.
+   (`Carpet`, `Carpet.pull`, `Carpet.weave_back`)
+3. **Lift and balance come only from the part that's connected to the seat.** Lift and its center
+   are sums over just the stitches that can be reached from it, side by side, without crossing a
+   hole. So nothing that's cut off changes them. (`seat_piece`, `lift_of`, `only_the_piece_lifts`)
+   The lean that moves the carpet is worked out from those sums and the rider's place, and nothing
+   else (`Flight.glide`). The formulas for the center, the lean and the speed are only tested.
 
-It's also proved that the rider never sits on a hole, that a yard paid out costs one stitch for each
-thread until only his own is left, that winding a yard in returns that yard's stitches and no
-others, that the three counts of stitches add up to 513, that only a landing on the terrace earns
-stars, and that a worse flight never replaces a better rug in the gallery.
+| Also proved | Where the proof stops, and the rest is only tested |
+|-|-|
+| A yard is wound in when the carpet is back within 3.8 yards of the knot before the last. Otherwise one is paid out when it's more than 4 from the last. (`Trail.follow`) | That knots are laid a yard apart, and that a flight gives the trail its true place at each step |
+| A new yard gives each thread one stitch, at that yard, and it's the next of that thread's own run. So does the brush that starts a thread. That goes on until only the rider's stitch is left. (`Trail.pay_out`, `Trail.catch_on`) | |
+| The gate's run takes whole rows from the tail. A spire's first takes a lane five stitches wide, inward from its edge. (`run`) | Going to and fro along a row, the order of the later lanes, and which edge and stitch a brush picks |
+| Winding a yard in returns that yard's stitches and no others, and frees the threads that began there. The gate's never comes free, and no spire holds two. (`Trail.wind_in`, `Trail`) | |
+| A step of a flight pays out or winds in one yard at most. Every stitch on the other yards stays as it was, and none leaves but for a new yard or a new thread. (`Flight.advance`) | That a spire that's touched does start a thread |
+| A spire meets only the rider's piece. (`Contact.between`) | When it meets it, and how the carpet slides off |
+| A piece with under 100% lift sinks, and one with 100% or more never comes down in the streets. A flight ends on the terrace just when it comes down over it, and nothing changes after that. (`Flight.advance`) | Just how fast it sinks or climbs, how slow a landing has to be, and where the terrace ends |
+| The rider never sits on a hole. However he's steered, he walks only from a stitch to one beside it. A run moves him by one stitch, and only when his is its next. He leaps only from a scrap, to a piece that isn't one. (`Carpet`, `Flight.move_rider`, `step_aside`, `Flight.leap_off_scrap`) | Which stitch he scrambles to, and that he does leap, to the nearest |
+| Level out finds a route over cloth to any stitch of his own piece. (`route_from`) | That he picks the place nearest the ring, gets there by a short way, and goes no faster than the keys move him |
+| Only a landing on the terrace earns stars. Par counts just the rider's piece, and that's the rug that a flight brings home. The count of lanterns never falls. (`Score.of`, `Rug.of`, `Flight.advance`) | When a lantern is picked up |
+| The gallery takes a rug just when it has a star and beats that flight's best, and nothing else in it changes. (`Gallery.keep_if_best`) | That the page saves each landing's rug that way, under its own flight |
+| The three counts of stitches add up to 513, and the lift that the gauges are given is that of the rider's piece. A stitch is handed to the painter as cut off just when it is. (`tally_of`, `Reading.of`, `Cloth.of`) | All that the page draws and says, including the landing's percentage |
 
-However he's steered, it's proved that the rider walks only from a stitch to one beside it, so never
-over a hole or across a corner (`Flight.move_rider`), and that Level out finds a route over cloth to
-any stitch of his own piece (`route_from`). That he picks the place nearest the ring, gets there by
-a short way, and goes no faster than the keys move him is only tested, on carpets of random shapes.
+### Tested
 
-These are only tested too: when a yard is paid out or wound in, the shape of a run, steering, winds,
-meeting a spire, landing, saving, and what the page draws and says. A test pilot flies each course
-to three stars. The sounds are run in the tests, but nothing checks how they sound.
+Besides the right-hand column, steering and winds are only tested. Leveling out and the lean are
+compared with plain models on carpets of random shapes, and a step on such a carpet has to go the
+same with its cut-off cloth taken away. The page's tests land with a piece cut off, and read back
+the figures, the picture and the saved rug. A test pilot flies each course to three stars. The
+sounds are run in the tests, but nothing checks how they sound.
+
+### Checked as it runs
+
+A step of a flight has to be from 0 to 0.1 seconds. A saved gallery is checked as it's read, and one
+with an impossible stitch or number of stars counts as empty.
 
 ## Where the brief was silent
 
 - Sitting on a stitch holds it down. When a run reaches the rider, he scrambles one stitch aside.
 - A piece that's been cut off stays in the carpet, hanging from the warp, so weaving back mends it.
-  It lifts nothing, touches no spire, and doesn't count toward the score.
+  It lifts nothing, touches no spire, and doesn't count toward the score. Pointing at it or past it
+  sends the rider to the edge of his own piece, in that direction from the ring.
+- The carpet's place in the sky is the middle of all its cloth, cut off or not, so that it doesn't
+  jump at a cut. The threads, winds, lanterns and terrace all go by that.
 - The rider can't cross a gap. But if he's left on fewer than 30 stitches, where he couldn't steer,
   he leaps to the nearest larger piece that has that many.
 - A pause ends Level out, as it does all steering, and the line about a hole goes with it. That line
