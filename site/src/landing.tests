@@ -92,7 +92,7 @@ test "a piece that's cut off isn't in the landing's share, or in the rug that's 
   expect rug_color(tab, 13, 6) == madder and 105 <= rug_color(tab, 13, 18).r <= 110
 
   // The coil's heart is all walnut from the last row, since that left first.
-  heart = List.filled_by(13, tenth => picture_color(tab, 19.6 + F64(tenth) / 10.0, 29.9))
+  heart = List.filled_by(17, tenth => picture_color(tab, 19.4 + F64(tenth) / 10.0, 29.9))
   expect heart.has(walnut) and heart.all(color => color.r <= walnut.r and color.b <= walnut.b)
 
   saved = json.decode<Gallery>(tab.stored(:local, "gallery") else "")
