@@ -641,3 +641,17 @@ test "it lands within 4.5 yards of the terrace's middle, at under 3 yards a seco
   // A level carpet loses 4% of its speed in the step.
   expect ending_at(0.0, 3.1) == some(:on_terrace) and ending_at(0.0, 3.2) is none
 }
+
+test "a spire that brushes the edge of a cut starts its run there, and not beyond the cut" {
+  // Rows 12 to 16 are gone, and the spire touches the middle of row 11, on the rider's side.
+  gap = all_cells.filter(cell => 12 <= row_of(cell) <= 16)
+  spires = [course.Spire { place: Vector { y: 0.9 }, radius: 1.5 }]
+  var flight = Flight {
+    ..Flight(Course { ..open_sky().course, spires }, pattern.medallion),
+    trail: trail.with_holes(0, gap),
+  }
+
+  flight.hover()
+  expect edges_running(flight) == ["tail", "tail"]
+  expect flight.trail.carpet.loose.last()?.cell == some(11 * 19 + 11)
+}
