@@ -655,3 +655,22 @@ test "a spire that brushes the edge of a cut starts its run there, and not beyon
   expect edges_running(flight) == ["tail", "tail"]
   expect flight.trail.carpet.loose.last()?.cell == some(11 * 19 + 11)
 }
+
+test "a spire's thread comes from where it touched the carpet, whatever its shape" (seed: u64) {
+  var rng = random.new(seed)
+  var flight = tattered_and_cut(edit rng)
+  own = steps_from_seat(flight.trail.carpet).keys()
+  if own.size == 1 { return }
+
+  // It overlaps some stitch of the rider's piece, from any side.
+  aside = Vector { x: rng.float() - 0.5, y: rng.float() - 0.5 }.unit() * 1.4
+  touched = flight.place_of(spot_of(own[rng.below(own.size)]))
+  spire = course.Spire { place: touched + aside, radius: 1.5 }
+  flight.course.spires = [spire]
+  before = copy flight
+  flight.brush_spires()
+
+  // Two stitches each way from one that it touches is under three quarters of a yard.
+  [taken] = flight.trail.carpet.loose[before.trail.carpet.loose.size..] else panic("it takes one")
+  expect before.place_of(spot_of(taken.cell)).distance_to(spire.place) < spire.radius + 0.75
+}

@@ -60,6 +60,16 @@ pub fn Run.next(self, carpet: Carpet) -> Cell? {
   first
 }
 
+pub spec fn Run.is_by_start(self, cell: Cell) -> Bool {
+  (column_of(cell) - column_of(@start)).abs() <= @reach
+    and (row_of(cell) - row_of(@start)).abs() <= @reach
+}
+
+// A run takes nothing that's far from the stitch that was brushed, until it has taken that one.
+pub proof fn run_begins_by_its_start(run: Run, cell: Cell) {
+  claim if run.rank(cell) <= run.rank(run.start) { run.is_by_start(cell) }
+}
+
 // The gate takes the carpet row by row from the tail, whichever way it goes along each one.
 pub proof fn gate_goes_row_by_row(a: Cell, b: Cell) {
   claim if row_of(a) > row_of(b) { gate_run.rank(a) < gate_run.rank(b) }

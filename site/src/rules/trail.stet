@@ -199,6 +199,13 @@ pub fn Trail.catch_on(edit self, snag: Snag, run: Run) {
   claim @has_dealt(old @carpet.loose, old @threads.size)
   claim every at in old @carpet.loose.size..@carpet.loose.size { was_next_in(run, @carpet, at) }
 
+  // That stitch is at the place that was brushed, whatever shape the carpet has by now.
+  claim if old @carpet.is_woven(run.start) and not is_held_down(@carpet, run.start) {
+    every at in old @carpet.loose.size..@carpet.loose.size {
+      run.is_by_start(@carpet.loose[at].cell)
+    }
+  }
+
   if @is_caught_on(snag) { return }
   yard = @yards()
   @threads.push(Thread { snag, run, first_yard: yard })
