@@ -53,7 +53,7 @@ These hold for any design and anything that the player does.
 |-|-|
 | A yard is wound in when the carpet is back within 3.8 yards of the knot before the last. Otherwise one is paid out when it's more than 4 from the last. (`Trail.follow`) | That knots are laid a yard apart, and that a flight gives the trail its true place at each step |
 | A new yard gives each thread one stitch, at that yard, and it's the next of that thread's own run. So does the brush that starts a thread. That goes on until only the rider's stitch is left. (`Trail.pay_out`, `Trail.catch_on`) | |
-| The gate's run takes whole rows from the tail. A spire's first takes a lane five stitches wide, inward from its edge. (`run`) | Going to and fro along a row, the order of the later lanes, and which edge and stitch a brush picks |
+| The gate's run takes whole rows from the tail. A spire's begins within two stitches of the one that was brushed, even on the edge of a cut, and first takes a lane five stitches wide, inward from there. (`run`, `Trail.catch_on`) | Going to and fro along a row, the order of the later lanes, and which edge and stitch a brush picks |
 | Winding a yard in returns that yard's stitches and no others, and frees the threads that began there. The gate's never comes free, and no spire holds two. (`Trail.wind_in`, `Trail`) | |
 | A step of a flight pays out or winds in one yard at most. Every stitch on the other yards stays as it was, and none leaves but for a new yard or a new thread. (`Flight.advance`) | That a spire that's touched does start a thread |
 | A spire meets only the rider's piece. (`Contact.between`) | When it meets it, and how the carpet slides off |

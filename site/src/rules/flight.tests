@@ -186,7 +186,8 @@ test "a row of spires is a wall, wherever it's flown into" {
 // Rows are counted from 1 at the nose.
 fn with_run(edge: Edge, row: Int, yards: Int) -> Flight {
   var flight = open_sky()
-  flight.trail.catch_on(:spire(0), spire_run(edge, (row - 1) * 19))
+  column = if edge == :right { 18 } else { 0 }
+  flight.trail.catch_on(:spire(0), spire_run(edge, (row - 1) * 19 + column))
   while flight.trail.yards() < yards { flight.advance(north) }
   flight
 }

@@ -10,7 +10,8 @@ pub table Edge | label: Str {
 }
 
 // It climbs a lane that has `reach` stitches on each side of `start`, like a ladder in a stocking.
-// Once that's gone, it takes the lanes beside it.
+// Once that's gone, it takes the lanes beside it. A `start` on the edge of a gap has more cloth
+// behind it, across the gap, and that goes last.
 pub data Run { edge: Edge, start: Cell, reach: Reach }
 type Reach = Int where 0 <= it <= rows
 
@@ -30,14 +31,19 @@ fn Edge.locate(self, cell: Cell) -> (Int, Int) {
   }
 }
 
+// Even lanes that are one stitch wide number fewer than this.
+const most_lanes = 2 * rows
+
 // A cell with a lower rank goes sooner.
 pub fn Run.rank(self, cell: Cell) -> Int {
   (along, depth) = @edge.locate(cell)
-  aside = along - @edge.locate(@start).0
+  (start_along, start_depth) = @edge.locate(@start)
+  aside = along - start_along
   lanes_away = (aside.abs() + @reach) / (2 * @reach + 1)
   lane = if aside < 0 { 2 * lanes_away } else { max(2 * lanes_away - 1, 0) }
   step = if depth % 2 == 0 { along } else { rows - 1 - along }
-  (lane * rows + depth) * rows + step
+  lanes_before = if depth < start_depth - @reach { lane + most_lanes } else { lane }
+  (lanes_before * rows + depth) * rows + step
 }
 
 // The stitch that this run takes next. It passes over the one under the rider.
@@ -76,7 +82,7 @@ pub proof fn gate_goes_row_by_row(a: Cell, b: Cell) {
 }
 
 // A spire's run takes the five lines of stitches around the one that was brushed before any others,
-// and takes those from the edge that was brushed inward.
+// and takes those inward from two lines short of that stitch.
 pub proof fn spire_goes_in_from_its_edge(edge: Edge, start: Cell, a: Cell, b: Cell) {
   spec run = spire_run(edge, start)
   claim if is_in_lane(edge, start, a)
@@ -86,9 +92,12 @@ pub proof fn spire_goes_in_from_its_edge(edge: Edge, start: Cell, a: Cell, b: Ce
 }
 
 spec fn is_in_lane(edge: Edge, start: Cell, cell: Cell) -> Bool {
+  (across, down) = (column_of(cell) - column_of(start), row_of(cell) - row_of(start))
   match edge {
-    :nose | :tail => (column_of(cell) - column_of(start)).abs() <= 2
-    :left | :right => (row_of(cell) - row_of(start)).abs() <= 2
+    :nose => across.abs() <= 2 and down >= -2
+    :tail => across.abs() <= 2 and down <= 2
+    :left => down.abs() <= 2 and across >= -2
+    :right => down.abs() <= 2 and across <= 2
   }
 }
 

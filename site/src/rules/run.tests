@@ -34,6 +34,13 @@ test "a spire's run cuts right across before it widens" {
   expect cells[95] == (0, 13)
 }
 
+test "a run that starts far in from its edge leaves what's behind it until last" {
+  cells = taken(spire_run(:tail, at(9, 11)), 512)
+
+  // Rows 0 to 13 have 266 stitches, and the rider holds one down.
+  expect cells[0] == (11, 13) and cells[..265].all(((_, row)) => row <= 13)
+}
+
 test "a run takes everything in the end, but for the seat" {
   expect taken(gate_run, 600, seat: at(3, 26)).size == 512
 }
