@@ -675,3 +675,37 @@ test "a spire's thread comes from where it touched the carpet, whatever its shap
   [taken] = flight.trail.carpet.loose[before.trail.carpet.loose.size..] else panic("it takes one")
   expect before.place_of(spot_of(taken.cell)).distance_to(spire.place) < spire.radius + 0.75
 }
+
+// He's on the nose of a cut carpet, with his own piece's center of lift at `place`. The middle of
+// all the cloth is three yards south of that.
+fn cut_nose_at(place: Vector, chart: Str) -> Flight {
+  Flight {
+    ..on_cut_nose(0),
+    course: Course.from_chart(chart),
+    lanterns_left: Course.from_chart(chart).lanterns,
+    position: place - nose_center * stitch_size,
+  }
+}
+
+test "after a cut, he lands where his own piece comes down" {
+  // His piece is wholly on the terrace in the first, and wholly off it in the second.
+  var on = Flight { ..cut_nose_at(Vector { y: 2.5 }, "T"), altitude: 0.001 }
+  var off = Flight { ..cut_nose_at(Vector { y: -6.0 }, "T"), altitude: 0.001 }
+  on.advance(:sit_still)
+  off.advance(:sit_still)
+  expect on.ending == some(:on_terrace) and off.ending == some(:in_the_streets)
+}
+
+test "after a cut, only his own piece picks up a lantern" {
+  var near = cut_nose_at(Vector { y: 1.0 }, "*.T"), far = cut_nose_at(Vector { y: -6.0 }, "*.T")
+  near.advance(:sit_still)
+  far.advance(:sit_still)
+  expect near.lanterns_held() == 1 and far.lanterns_held() == 0
+}
+
+test "after a cut, only a wind on his own piece carries him" {
+  var inside = cut_nose_at(Vector {}, ">.T"), outside = cut_nose_at(Vector { y: -4.0 }, ">.T")
+  inside.advance(:sit_still)
+  outside.advance(:sit_still)
+  expect inside.velocity.x > 0.1 and outside.velocity == Vector {}
+}
