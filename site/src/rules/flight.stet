@@ -6,7 +6,7 @@ import ./carpet { Carpet, Pattern }
 import ./contact { Contact }
 import ./course { Course, terrace_radius }
 import ./grid { Cell, all_cells, cell_at, column_of, row_of, rows, touches }
-import ./piece { Lift, lift_of, only_the_piece_lifts, seat_piece }
+import ./piece { Lift, has_same_piece, lift_of, only_the_piece_lifts, seat_piece }
 import ./run { spire_run }
 import ./trail { Trail, slack }
 import ./vector { Vector }
@@ -77,6 +77,25 @@ pub fn Flight.is_over_terrace(self) -> Bool {
   @place().distance_to(@course.terrace) < terrace_radius
 }
 
+pub fn Flight.wind(self) -> Vector { @course.wind_at(@place()) }
+
+fn Flight.lanterns_out_of_reach(self) -> List<Vector> {
+  place = @place()
+  @lanterns_left.filter(lantern => lantern.distance_to(place) > lantern_reach)
+}
+
+// Nothing that's cut off decides whether he's over the terrace, in a wind or at a lantern.
+pub proof fn only_the_piece_meets_the_course(flight: Flight, other: Flight) {
+  require has_same_piece(flight.trail.carpet, other.trail.carpet)
+  require identical(other.position, flight.position) and identical(other.course, flight.course)
+  require identical(other.lanterns_left, flight.lanterns_left)
+  claim other.is_over_terrace() == flight.is_over_terrace()
+  claim identical(other.wind(), flight.wind())
+  claim identical(other.lanterns_out_of_reach(), flight.lanterns_out_of_reach())
+
+  only_the_piece_lifts(flight.trail.carpet, other.trail.carpet)
+}
+
 // The spot itself if it's on the rider's piece. Otherwise it's the last of that piece on the way to
 // it from the center of lift, so that pointing far off still leans the carpet in just that
 // direction.
@@ -126,13 +145,12 @@ pub fn Flight.advance(edit self, steering: Steering, seconds: Step = tick) {
   lift = @lift()
   @move_rider(steering, center_of(lift), shuffle_speed * seconds)
   @glide(lift, seconds)
+  @lanterns_left = @lanterns_out_of_reach()
 
   // The spires come second, so one that's still being touched keeps hold of a carpet that backs up.
-  place = @place()
-  @trail.follow(place)
+  @trail.follow(@place())
   @brush_spires()
   if @lift().stitches < smallest_piece { @leap_off_scrap() }
-  @lanterns_left.retain(lantern => lantern.distance_to(place) > lantern_reach)
   @rise_or_sink(lift.strength, seconds)
   @seconds += seconds
 }
@@ -193,11 +211,11 @@ fn Flight.glide(edit self, lift: Lift, seconds: F64) {
   proved require lift == @lift()
 
   // The lean is given nothing but the rider's place and the lift of his piece.
-  spec heading = old (balance.lean(@lift(), @rider()) * top_speed + @course.wind_at(@place()))
+  spec heading = old (balance.lean(@lift(), @rider()) * top_speed + @wind())
   claim identical(@velocity, (old @velocity).toward(heading, agility * seconds))
   claim identical(self, Flight { ..old self, velocity: @velocity, position: @position })
 
-  wanted = balance.lean(lift, @rider()) * top_speed + @course.wind_at(@place())
+  wanted = balance.lean(lift, @rider()) * top_speed + @wind()
   @velocity = @velocity.toward(wanted, agility * seconds)
   @position += @velocity * seconds
 }

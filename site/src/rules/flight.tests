@@ -569,20 +569,54 @@ test "the lean agrees with a plain model that knows only the rider's piece" (see
   expect flight.velocity.distance_to(offset.unit() * (share * 8.5 * 2.6 / 60.0)) < 1e-9
 }
 
+// A terrace, some lanterns and some winds, all within a few yards of a carpet at the gate.
+fn crowded_course(edit rng: random.Rng) -> Course {
+  places = List.filled_by(13, _ => Vector { x: rng.float() - 0.5, y: rng.float() - 0.5 } * 12.0)
+  Course {
+    size: Vector {},
+    terrace: places[0],
+    lanterns: places[1..9],
+    gusts: places[9..].map(place => course.Gust { place, wind: place.unit() * 4.0 }),
+  }
+}
+
 test "a step goes just the same if all that's cut off is taken away" (seed: u64) {
   var rng = random.new(seed)
   var flight = Flight { ..tattered_and_cut(edit rng), altitude: 0.05 + 0.9 * rng.float() }
-  own = steps_from_seat(flight.trail.carpet)
+  flight.expect_step_to_ignore_cut_off(edit rng)
+}
+
+test "so does a step among lanterns and winds, beside the terrace" (seed: u64) {
+  var rng = random.new(seed)
+  course = crowded_course(edit rng)
+
+  // All of it is within the thread's slack, so that no stitch leaves.
+  var flight = Flight {
+    ..tattered_and_cut(edit rng),
+    course,
+    lanterns_left: course.lanterns,
+    position: Vector {},
+    altitude: if rng.chance(0.5) { 0.001 } else { 0.5 },
+  }
+
+  // A rider on a scrap has a use for what's cut off, so he takes his leap first.
+  if flight.lift().stitches < smallest_piece { flight.leap_off_scrap() }
+  flight.expect_step_to_ignore_cut_off(edit rng)
+}
+
+fn Flight.expect_step_to_ignore_cut_off(edit self, edit rng: random.Rng) {
+  own = steps_from_seat(@trail.carpet)
   holes = all_cells.filter(cell => not own.has(cell))
-  var bare = Flight { ..flight, trail: trail.with_holes(flight.trail.carpet.seat, holes) }
+  var bare = Flight { ..self, trail: trail.with_holes(@trail.carpet.seat, holes) }
 
   spot = spot_in(rng.below(513), edit rng)
-  expect flight.seat_toward(spot) == bare.seat_toward(spot)
+  expect @seat_toward(spot) == bare.seat_toward(spot)
   steering = [Steering.sit_still, :level_out, :shuffle(spot), :head_for(spot)][rng.below(4)]
-  flight.advance(steering)
+  @advance(steering)
   bare.advance(steering)
-  expect flight.velocity == bare.velocity and flight.position == bare.position
-  expect flight.altitude == bare.altitude and flight.cannot_level_out == bare.cannot_level_out
+  expect @velocity == bare.velocity and @position == bare.position
+  expect @altitude == bare.altitude and @cannot_level_out == bare.cannot_level_out
+  expect @lanterns_left == bare.lanterns_left and @ending == bare.ending
 }
 
 // The rider is on the first of this many stitches, and the rest of the first three rows are gone.

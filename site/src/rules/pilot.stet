@@ -5,9 +5,8 @@ import ./vector { Vector }
 
 // Sits wherever will bring the carpet to `goal`, allowing for the wind and for its own speed.
 pub fn steer_to(flight: Flight, goal: Vector) -> Steering {
-  place = flight.place()
-  wanted = ((goal - place) * 1.5).at_most(6.0)
-  push = wanted * 2.0 - flight.velocity - flight.course.wind_at(place)
+  wanted = ((goal - flight.place()) * 1.5).at_most(6.0)
+  push = wanted * 2.0 - flight.velocity - flight.wind()
   :head_for(center_of(flight.lift()) + push)
 }
 
