@@ -57,6 +57,7 @@ These hold for any design and anything that the player does.
 | Winding a yard in returns that yard's stitches and no others, and frees the threads that began there. The gate's never comes free, and no spire holds two. (`Trail.wind_in`, `Trail`) | |
 | A step of a flight pays out or winds in one yard at most. Every stitch on the other yards stays as it was, and none leaves but for a new yard or a new thread. (`Flight.advance`) | That a spire that's touched does start a thread |
 | A spire meets only the rider's piece. (`Contact.between`) | When it meets it, and how the carpet slides off |
+| Nothing that's cut off decides whether the carpet is over the terrace, in a wind or within reach of a lantern. (`only_the_piece_meets_the_course`) | That they go by the ring, and that a step picks up just the lanterns within reach |
 | A piece with under 100% lift sinks, and one with 100% or more never comes down in the streets. A flight ends on the terrace just when it comes down over it, and nothing changes after that. (`Flight.advance`) | Just how fast it sinks or climbs, how slow a landing has to be, and where the terrace ends |
 | The rider never sits on a hole. However he's steered, he walks only from a stitch to one beside it. A run moves him by one stitch, and only when his is its next. He leaps only from a scrap, to a piece that isn't one. (`Carpet`, `Flight.move_rider`, `step_aside`, `Flight.leap_off_scrap`) | Which stitch he scrambles to, and that he does leap, to the nearest |
 | Level out finds a route over cloth to any stitch of his own piece. (`route_from`) | That he picks the place nearest the ring, gets there by a short way, and goes no faster than the keys move him |
@@ -68,7 +69,7 @@ These hold for any design and anything that the player does.
 
 Besides the right-hand column, steering and winds are only tested. Leveling out and the lean are
 compared with plain models on carpets of random shapes, and a step on such a carpet has to go the
-same with its cut-off cloth taken away. The page's tests land with a piece cut off, and read back
+same with its cut-off cloth taken away, among winds and lanterns and at the terrace too. The page's tests land with a piece cut off, and read back
 the figures, the picture and the saved rug. A test pilot flies each course to three stars. The
 sounds are run in the tests, but nothing checks how they sound.
 
@@ -83,8 +84,8 @@ with an impossible stitch or number of stars counts as empty.
 - A piece that's been cut off stays in the carpet, hanging from the warp, so weaving back mends it.
   It lifts nothing, touches no spire, and doesn't count toward the score. Pointing at it or past it
   sends the rider to the edge of his own piece, in that direction from the ring.
-- The carpet's place in the sky is the middle of all its cloth, cut off or not, so that it doesn't
-  jump at a cut. The threads, winds, lanterns and terrace all go by that.
+- The terrace, the lanterns and the winds go by where the white ring is. The threads and the camera
+  follow the middle of all the cloth, cut off or not, so that they don't jump at a cut.
 - The rider can't cross a gap. But if he's left on fewer than 30 stitches, where he couldn't steer,
   he leaps to the nearest larger piece that has that many.
 - A pause ends Level out, as it does all steering, and the line about a hole goes with it. That line

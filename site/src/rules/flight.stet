@@ -70,18 +70,23 @@ pub fn Flight.new(course: Course, pattern: Pattern) -> Flight {
 pub fn Flight.lift(self) -> Lift { lift_of(@trail.carpet) }
 pub fn Flight.rider(self) -> Vector { spot_of(@trail.carpet.seat) + @perch }
 pub fn Flight.place_of(self, spot: Vector) -> Vector { @position + spot * stitch_size }
-pub fn Flight.place(self) -> Vector { @place_of(middle_of_cloth(@trail.carpet)) }
 pub fn Flight.lanterns_held(self) -> Int { @course.lanterns.size - @lanterns_left.size }
 
+// This counts what's cut off, so it's only for the threads and the camera, which mustn't jump.
+pub fn Flight.place(self) -> Vector { @place_of(middle_of_cloth(@trail.carpet)) }
+
+// The center of lift of the rider's piece, which is what meets the terrace, winds and lanterns.
+fn Flight.ring_place(self) -> Vector { @place_of(center_of(@lift())) }
+
 pub fn Flight.is_over_terrace(self) -> Bool {
-  @place().distance_to(@course.terrace) < terrace_radius
+  @ring_place().distance_to(@course.terrace) < terrace_radius
 }
 
-pub fn Flight.wind(self) -> Vector { @course.wind_at(@place()) }
+pub fn Flight.wind(self) -> Vector { @course.wind_at(@ring_place()) }
 
 fn Flight.lanterns_out_of_reach(self) -> List<Vector> {
-  place = @place()
-  @lanterns_left.filter(lantern => lantern.distance_to(place) > lantern_reach)
+  ring = @ring_place()
+  @lanterns_left.filter(lantern => lantern.distance_to(ring) > lantern_reach)
 }
 
 // Nothing that's cut off decides whether he's over the terrace, in a wind or at a lantern.
