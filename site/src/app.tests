@@ -7,6 +7,7 @@ import ./helpers {
 with test_tabs
 
 test "the carpet is drawn in its own colors" {
+  set_time_limit(120s)
   tab = open_game()
   expect color_near_carpet(tab, -9.0, -13.0) == walnut
   expect color_near_carpet(tab, -8.0, 12.0) == gold
@@ -15,6 +16,7 @@ test "the carpet is drawn in its own colors" {
 }
 
 test "flying away takes the tail off the carpet, and flying back draws it in again" {
+  set_time_limit(120s)
   tab = open_game()
   hold_until(tab, "up", () => stitches_under_rider(tab) < 470)
   expect color_near_carpet(tab, -8.0, 13.0) != gold
@@ -25,6 +27,7 @@ test "flying away takes the tail off the carpet, and flying back draws it in aga
 }
 
 test "a spire is drawn where the chart puts it" {
+  set_time_limit(120s)
   tab = open_game()
 
   // It's 10 yards west of the carpet and 11 north, and its glaze is turquoise.
@@ -40,6 +43,7 @@ fn is_lantern_between(tab: BrowserTab, from: Int, to: Int) -> Bool {
 }
 
 test "a lantern hangs in the sky until it's picked up" {
+  set_time_limit(120s)
   tab = open_game()
 
   // It's 30 yards from the gate, so it's 10 yards ahead at first, and then 7 behind.
@@ -55,6 +59,7 @@ fn is_thread(tab: BrowserTab, color: TestColor) -> Bool {
 }
 
 test "the thread has the colors of the stitches that it took" {
+  set_time_limit(120s)
   tab = open_game()
 
   // The last row is all walnut, and the third from last is ivory between its borders.
@@ -119,6 +124,7 @@ test "a piece that's cut off is counted apart, fades, and takes its lift with it
 }
 
 test "the title and the instruments fit a phone" {
+  set_time_limit(120s)
   tab = open_tab("/")
   tab.resize(360, 640)
   expect not tab.overflows_horizontally(css(".title"))

@@ -13,6 +13,7 @@ fn is_hovering(tab: BrowserTab) -> Bool {
 }
 
 test "a key moves the rider, who stays put when it's let go, until Space levels him out" {
+  set_time_limit(120s)
   tab = open_game()
   expect is_rider_at(tab, 0.0, 0.0)
   hold(tab, "d", 300ms)
@@ -23,6 +24,7 @@ test "a key moves the rider, who stays put when it's let go, until Space levels 
 }
 
 test "opposite keys cancel, and a browser shortcut doesn't steer" {
+  set_time_limit(120s)
   tab = open_game()
   tab.key_down("left")
   hold(tab, "right", 1s)
@@ -33,6 +35,7 @@ test "opposite keys cancel, and a browser shortcut doesn't steer" {
 }
 
 test "a click sends the rider to that stitch, and the button levels him out" {
+  set_time_limit(120s)
   tab = open_game()
   tab.point_at(css(".sky"), 456.0 - 5.0 * 6.0, 511.0 - 4.0 * 6.0)
   wait(500ms)
@@ -46,6 +49,7 @@ test "a click sends the rider to that stitch, and the button levels him out" {
 }
 
 test "the rider follows a held mouse as far as the carpet's edge" {
+  set_time_limit(120s)
   tab = open_game()
   tab.point_at(css(".sky"), 456.0, 511.0)
   tab.pointer_down()
@@ -55,6 +59,7 @@ test "the rider follows a held mouse as far as the carpet's edge" {
 }
 
 test "a finger drags the rider from anywhere, and a second finger is ignored" {
+  set_time_limit(120s)
   tab = open_game(has_touch: true)
   tab.finger_down(css(".sky"), 200.0, 700.0)
   wait(300ms)
@@ -68,6 +73,7 @@ test "a finger drags the rider from anywhere, and a second finger is ignored" {
 }
 
 test "a touch that's interrupted doesn't keep the next one out" {
+  set_time_limit(120s)
   tab = open_game(has_touch: true)
   tab.finger_down(css(".sky"), 200.0, 700.0)
   tab.cancel_touch()

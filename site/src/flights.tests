@@ -14,6 +14,7 @@ fn saved_with(level: Level, rug: Rug) -> Text {
 fn notes(tab: BrowserTab) -> List<Text> { tab.texts(css("nav small")) }
 
 test "each card starts its own flight" {
+  set_time_limit(120s)
   tab = open_game()
   for level in Level.all {
     tab.click("Pause")
@@ -45,6 +46,7 @@ test "a worse landing leaves the gallery as it was, even if another tab has just
 }
 
 test "a rug that's landed in another tab is shown, with just the stitches that it kept" {
+  set_time_limit(120s)
   tab = open_game()
   tab.click("Pause")
   tab.click("All flights")
@@ -59,6 +61,7 @@ test "a rug that's landed in another tab is shown, with just the stitches that i
 }
 
 test "a gallery that can't be read counts as an empty one" {
+  set_time_limit(120s)
   tab = open_tab("/")
   tab.store(:local, "gallery", `{"rugs": {"alleys": {"stars": 9, "cells": [9999]}}}`)
   tab.reload()

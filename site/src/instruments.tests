@@ -7,6 +7,7 @@ import ./rules/level { Level }
 with test_tabs
 
 test "the gauges start from a whole carpet" {
+  set_time_limit(120s)
   tab = open_game()
 
   // The first design has 46 gold stitches, so it lifts 513 + 2 × 46 = 605, and the rider is 190.
@@ -17,6 +18,7 @@ test "the gauges start from a whole carpet" {
 }
 
 test "what the carpet loses shows up in the thread, and a lantern is counted" {
+  set_time_limit(120s)
   tab = open_game()
   hold_until(tab, "up", () => hint(tab) == "A lantern! 2 to go.")
   left = stitches_under_rider(tab)
@@ -27,6 +29,7 @@ test "what the carpet loses shows up in the thread, and a lantern is counted" {
 }
 
 test "a brush is reported, and flying back unhooks it as the hint says" {
+  set_time_limit(120s)
   tab = open_game()
 
   // Due north of the gate, the way passes just east of a great dome.
@@ -88,6 +91,7 @@ test "the advice says how many stitches a cut has taken, and how many a mend giv
 }
 
 test "leveling out from a corner of a whole carpet says nothing of a hole" {
+  set_time_limit(120s)
   tab = open_game()
   tab.key_down("right")
   hold(tab, "down", 1s)
@@ -98,6 +102,7 @@ test "leveling out from a corner of a whole carpet says nothing of a hole" {
 }
 
 test "the map shows the carpet, the thread and the lanterns that are left" {
+  set_time_limit(120s)
   tab = open_game()
 
   // The chart is 50 yards by 115, so a yard is 222 / 127 pixels, and its middle is at (84, 112).

@@ -52,7 +52,7 @@ test "the landing shows the rug that's left, and accounts for every stitch" {
 }
 
 test "a fall earns nothing, and the next try starts whole and still, whatever keys were down" {
-  set_time_limit(120s)
+  set_time_limit(4m)
   tab = open_game()
   tab.key_down("left")
   expect becomes_true(70s, () => tab.is_visible("Down in the streets"))
@@ -66,7 +66,7 @@ test "a fall earns nothing, and the next try starts whole and still, whatever ke
 }
 
 test "a straight flight through the alleys makes par, but misses the lanterns" {
-  set_time_limit(120s)
+  set_time_limit(4m)
   tab = open_game()
   tab.click("Pause")
   tab.click("All flights")

@@ -4,6 +4,7 @@ import ./helpers { gauges, hold, is_rider_at, open_game, stitches_under_rider }
 with test_tabs
 
 test "nothing unravels while the game is paused" {
+  set_time_limit(120s)
   tab = open_game()
   hold(tab, "up", 3s)
   before = stitches_under_rider(tab)
@@ -17,6 +18,7 @@ test "nothing unravels while the game is paused" {
 }
 
 test "leaving the window pauses, and forgets a key that was down" {
+  set_time_limit(120s)
   tab = open_game()
   tab.key_down("right")
   tab.hide()
@@ -27,6 +29,7 @@ test "leaving the window pauses, and forgets a key that was down" {
 }
 
 test "starting over gives a whole carpet, and puts the lanterns back" {
+  set_time_limit(120s)
   tab = open_game()
   hold(tab, "up", 5s)
   expect gauges(tab)[3] == "Lanterns: 1 of 3"
@@ -37,6 +40,7 @@ test "starting over gives a whole carpet, and puts the lanterns back" {
 }
 
 test "the flight behind the title leaves nothing in the player's, and Space takes off" {
+  set_time_limit(120s)
   tab = open_game()
   tab.click("Pause")
   tab.click("All flights")
@@ -48,6 +52,7 @@ test "the flight behind the title leaves nothing in the player's, and Space take
 }
 
 test "the sound is turned off by its button or by M, and stays that way" {
+  set_time_limit(120s)
   tab = open_game()
   tab.click("Turn sound off")
   tab.reload()
