@@ -490,7 +490,9 @@ fn on_cut_nose(stitches: Int) -> Flight {
   Flight { ..cut_across(4, 19 + 9 + stitches), perch: Vector { y: nose_center.y + 12.0 } }
 }
 
-// For other files' tests.
+// These two are for other files' tests.
+pub fn on_cut_tail() -> Flight { cut_across(24, 25 * 19 + 9) }
+
 pub fn landed_on_cut_nose() -> Flight {
   Flight { ..on_cut_nose(0), altitude: 0.0, ending: :on_terrace }
 }

@@ -1,3 +1,4 @@
+import ./vector { Vector }
 import ./run { gate_run, spire_run }
 
 const snag = spire_run(:right, 18)
@@ -34,4 +35,16 @@ test "a brush names its run, and comes before a lantern" {
   (clear, caught) = (reading(400, 0, [gate_run]), reading(399, 0, [gate_run, snag], lanterns: 1))
   expect news_between(clear, caught) == [News.brushed(snag), :lantern, :pulled(114)]
   expect news_between(caught, clear) == [News.freed, :woven(114)]
+}
+
+test "a leap to a piece that was cut off earlier isn't a mend" {
+  // The gate's run whittles his two rows down to a scrap.
+  var flown = flight.on_cut_tail()
+  while flown.lift().stitches <= 38 and flown.ending is none {
+    before = Reading.of(flown)
+    flown.advance(:shuffle(Vector { x: 1.0 }))
+    expect not news_between(before, Reading.of(flown)).any(news => news is :mended(_))
+  }
+
+  expect flown.lift().stitches == 24 * 19
 }
