@@ -66,6 +66,18 @@ const notable_stitches = 8
 
 // The most important comes first.
 pub fn news_between(before: Reading, after: Reading) -> List<News> {
+  // Nothing is told that didn't happen.
+  claim every item in result {
+    match item {
+      :mended(_) | :woven(_) => after.tally.in_threads < before.tally.in_threads
+      :pulled(_) => after.tally.in_threads > before.tally.in_threads
+      :cut(_) => after.tally.connected < before.tally.connected
+      :brushed(_) => after.runs.size > before.runs.size
+      :freed => after.runs.size < before.runs.size
+      :lantern => after.lanterns > before.lanterns
+    }
+  }
+
   var news = List<News>()
   lost = before.tally.connected - after.tally.connected
   newly_cut = after.tally.cut_off - before.tally.cut_off
