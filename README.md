@@ -63,6 +63,7 @@ These hold for any design and anything that the player does.
 | Level out finds a route over cloth to any stitch of his own piece. (`route_from`) | That he picks the place nearest the ring, gets there by a short way, and goes no faster than the keys move him |
 | Only a landing on the terrace earns stars. Par counts just the rider's piece, and that's the rug that a flight brings home. The count of lanterns never falls. (`Score.of`, `Rug.of`, `Flight.advance`) | When a lantern is picked up |
 | The gallery takes a rug just when it has a star and beats that flight's best, and nothing else in it changes. (`Gallery.keep_if_best`) | That the page saves each landing's rug that way, under its own flight |
+| The news is of a mend only when stitches have come back, and of a cut, a brush, a freed thread or a lantern only when that count has moved the right way. (`news_between`) | That each of those does get told, and its figures |
 | The three counts of stitches add up to 513, and the lift that the gauges are given is that of the rider's piece. A stitch is handed to the painter as cut off just when it is. (`tally_of`, `Reading.of`, `Cloth.of`) | All that the page draws and says, including the landing's percentage |
 
 ### Tested

@@ -79,17 +79,19 @@ pub fn news_between(before: Reading, after: Reading) -> List<News> {
   }
 
   var news = List<News>()
+  pulled = after.tally.in_threads - before.tally.in_threads
   lost = before.tally.connected - after.tally.connected
   newly_cut = after.tally.cut_off - before.tally.cut_off
   if min(lost, newly_cut) >= notable_stitches { news.push(:cut(newly_cut)) }
-  if min(-lost, -newly_cut) >= notable_stitches { news.push(:mended(-newly_cut)) }
+
+  // A leap from a scrap gives him a larger piece too, but with nothing woven in.
+  if pulled < 0 and min(-lost, -newly_cut) >= notable_stitches { news.push(:mended(-newly_cut)) }
 
   new_threads = after.runs.size - before.runs.size
   if new_threads > 0 and after.runs.last() is some(run) { news.push(:brushed(run)) }
   if new_threads < 0 { news.push(:freed) }
   if after.lanterns > before.lanterns { news.push(:lantern) }
 
-  pulled = after.tally.in_threads - before.tally.in_threads
   if pulled > 0 and after.latest_hole is some(cell) { news.push(:pulled(cell)) }
   if pulled < 0 and before.latest_hole is some(cell) { news.push(:woven(cell)) }
   news
