@@ -1,3 +1,4 @@
+import random
 import ../rules/grid { all_cells, cell_count }
 import ../rules/pattern
 
@@ -18,4 +19,14 @@ test "a large coil doesn't hide a rug that still has most of its tail" {
   // Spires have taken the first 15 rows, and the gate only the last two.
   cloth = Cloth { pattern: pattern.medallion, connected: all_cells[15 * 19..25 * 19] }
   expect stitches_under_coil(cloth) == 0
+}
+
+test "the coil is beside the rug and inside the picture, whatever is left" (seed: u64) {
+  var rng = random.new(seed)
+  (last, share) = (rng.below(cell_count), rng.float())
+  cells = all_cells[..last + 1].filter(cell => cell == last or rng.chance(share))
+  cut = rng.below(cells.size) + 1
+  cloth = Cloth { pattern: pattern.medallion, connected: cells[..cut], cut_off: cells[cut..] }
+  expect stitches_under_coil(cloth) == 0
+  expect coil_beside(cloth).all(point => point.x.abs() < 12.6 and point.y.abs() < 16.6)
 }
