@@ -15,6 +15,9 @@ const height = 34.0
 const coiled_length = 0.4
 const pitch = 0.42
 
+// The coil reaches no lower than this.
+const coil_floor = height / 2.0 - 0.8
+
 pub fn paint_portrait(canvas: HTMLCanvasElement, cloth: Cloth, loose: [Loose]) {
   pen = canvas.get_context("2d") else return
   scale = F64(canvas.width) / width
@@ -34,7 +37,7 @@ pub fn paint_portrait(canvas: HTMLCanvasElement, cloth: Cloth, loose: [Loose]) {
   }
 
   paint_rug(pen, cloth, Ripple {})
-  paint_coil(pen, coil, loose)
+  paint_coil(pen, coil, loose, coil_scale(cloth, loose.size))
 }
 
 fn paint_floor(pen: Pen) {
@@ -53,20 +56,28 @@ fn paint_floor(pen: Pen) {
 }
 
 // The stitch that left first is in the middle.
-fn paint_coil(pen: Pen, coil: [Vector], loose: [Loose]) {
-  line(pen, "#120a24", pitch + 0.2, coil)
+fn paint_coil(pen: Pen, coil: [Vector], loose: [Loose], scale: F64) {
+  line(pen, "#120a24", (pitch + 0.2) * scale, coil)
   for index, stitch in loose {
-    line(pen, stitch.dye.color, pitch * 0.75, coil[index..index + 2])
+    line(pen, stitch.dye.color, pitch * 0.75 * scale, coil[index..index + 2])
   }
 }
 
-// The coil lies just below the rug, as far as there's room.
+// The coil lies just below the rug.
 fn coil_points(cloth: Cloth, stitches: Int) -> List<Vector> {
-  radius = coil_point(stitches).length()
-  hem = spot_of((cloth.connected + cloth.cut_off).max() else 0).y
-  center = Vector { x: 10.5 - radius, y: min(hem + 3.0 + radius, height / 2.0 - 0.8 - radius) }
-  List.filled_by(stitches + 1, index => center + coil_point(index))
+  scale = coil_scale(cloth, stitches)
+  radius = coil_point(stitches).length() * scale
+  center = Vector { x: 10.5 - radius, y: min(hem_of(cloth) + 3.0 + radius, coil_floor - radius) }
+  List.filled_by(stitches + 1, index => center + coil_point(index) * scale)
 }
+
+// A coil that has too little room there is drawn smaller, so that it hides none of the rug.
+fn coil_scale(cloth: Cloth, stitches: Int) -> F64 {
+  room = coil_floor - (hem_of(cloth) + 1.1)
+  min(room / (2.0 * coil_point(stitches).length()), 1.0)
+}
+
+fn hem_of(cloth: Cloth) -> F64 { spot_of((cloth.connected + cloth.cut_off).max() else 0).y }
 
 fn coil_point(index: Int) -> Vector {
   radius = (F64(index + 1) * coiled_length * pitch / pi).sqrt()
