@@ -28,6 +28,17 @@ test "leaving the window pauses, and forgets a key that was down" {
   expect is_rider_at(tab, 0.0, 0.0)
 }
 
+test "Level out still stops the carpet after a pause" {
+  set_time_limit(120s)
+  tab = open_game()
+  hold(tab, "up", 2s)
+  tab.press("space")
+  tab.press("escape")
+  tab.click("Resume")
+  wait(4s)
+  expect stitches_under_rider(tab) > 490
+}
+
 test "starting over gives a whole carpet, and puts the lanterns back" {
   set_time_limit(120s)
   tab = open_game()
