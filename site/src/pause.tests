@@ -1,4 +1,4 @@
-import test_tabs { css, wait }
+import test_tabs { BrowserTab, css, wait }
 import ./helpers { gauges, hold, is_rider_at, open_game, stitches_under_rider }
 
 with test_tabs
@@ -37,6 +37,56 @@ test "Level out still stops the carpet after a pause" {
   tab.click("Resume")
   wait(4s)
   expect stitches_under_rider(tab) > 490
+}
+
+type Order = space | level_out_button | click
+type Interruption = escape | pause_button | leaving
+
+fn pause_and_resume(tab: BrowserTab, by: Interruption) {
+  match by {
+    :escape => tab.press("escape")
+    :pause_button => tab.click("Pause")
+    :leaving => {
+      tab.hide()
+      tab.show()
+    }
+  }
+
+  tab.click("Resume")
+}
+
+test "the rider goes on to where he was sent, however the game is paused on the way" {
+  set_time_limit(120s)
+  tab = open_game()
+  hold(tab, "down", 200ms)
+  order = each(Order.all)
+  match order {
+    :space => tab.press("space")
+    :level_out_button => tab.click("Level out")
+    :click => {
+      tab.point_at(css(".sky"), 456.0 - 5.0 * 6.0, 511.0)
+      tab.pointer_down()
+      tab.pointer_up()
+    }
+  }
+
+  pause_and_resume(tab, each(Interruption.all))
+  wait(600ms)
+  expect is_rider_at(tab, if order == :click { -5.0 } else { 0.0 }, 0.0)
+}
+
+test "a pause doesn't bring back an order that the mouse had taken over from" {
+  set_time_limit(120s)
+  tab = open_game()
+  tab.press("space")
+  tab.point_at(css(".sky"), 456.0, 511.0 + 5.0 * 6.0)
+  tab.pointer_down()
+  wait(500ms)
+  tab.press("escape")
+  tab.pointer_up()
+  tab.click("Resume")
+  wait(500ms)
+  expect is_rider_at(tab, 0.0, 5.0)
 }
 
 test "starting over gives a whole carpet, and puts the lanterns back" {
