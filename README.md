@@ -89,8 +89,10 @@ with an impossible stitch or number of stars counts as empty.
   follow the middle of all the cloth, cut off or not, so that they don't jump at a cut.
 - The rider can't cross a gap. But if he's left on fewer than 30 stitches, where he couldn't steer,
   he leaps to the nearest larger piece that has that many.
-- A pause ends Level out, as it does all steering, and the line about a hole goes with it. That line
-  also goes once there's a place on his piece where he'd be level, even before he gets there.
+- A pause lets go of any key or pointer that's held. Level out carries on afterward, and so does a
+  walk to where you clicked.
+- The line about a hole goes once there's a place on his piece where he'd be level, even before he
+  gets there.
 - The thread has four yards of slack, and moving about within that costs nothing.
 
 ## The code

@@ -43,9 +43,14 @@ pub fn level_out() {
   @standing_order = :level_out
 }
 
+// Forgets what's held down, whose release may never be reported. A standing order stays.
 pub fn let_go() {
   @grip = none
   @held_keys = Set<Text>()
+}
+
+pub fn reset() {
+  let_go()
   @standing_order = :sit_still
 }
 
@@ -73,6 +78,7 @@ pub fn grab(pointer: PointerEvent, flight: Flight) {
   if @grip is not none or pointer.button != 0 { return }
   aim = if pointer.touch { Aim.finger(flight.rider()) } else { mouse_at(pointer) }
   @grip = Grip { pointer_id: pointer.id, aim }
+  @standing_order = :sit_still
 }
 
 pub fn drag(pointer: PointerEvent, flight: Flight) {

@@ -29,7 +29,7 @@ pub fn take_off(chosen: Level) {
   @flight = chosen.take_off()
   announce.stop()
   @latest_news = none
-  controls.let_go()
+  controls.reset()
   effects.clear()
   sound.wake()
 }

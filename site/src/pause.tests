@@ -55,11 +55,7 @@ fn pause_and_resume(tab: BrowserTab, by: Interruption) {
   tab.click("Resume")
 }
 
-test "the rider goes on to where he was sent, however the game is paused on the way" {
-  set_time_limit(120s)
-  tab = open_game()
-  hold(tab, "down", 200ms)
-  order = each(Order.all)
+fn give(tab: BrowserTab, order: Order) {
   match order {
     :space => tab.press("space")
     :level_out_button => tab.click("Level out")
@@ -69,10 +65,22 @@ test "the rider goes on to where he was sent, however the game is paused on the 
       tab.pointer_up()
     }
   }
+}
 
-  pause_and_resume(tab, each(Interruption.all))
-  wait(600ms)
-  expect is_rider_at(tab, if order == :click { -5.0 } else { 0.0 }, 0.0)
+test "the rider goes on to where he was sent, however the game is paused on the way" {
+  set_time_limit(4m)
+  tab = open_game()
+  for order in Order.all {
+    for interruption in Interruption.all {
+      hold(tab, "down", 200ms)
+      give(tab, order)
+      pause_and_resume(tab, interruption)
+      wait(600ms)
+      expect is_rider_at(tab, if order == :click { -5.0 } else { 0.0 }, 0.0)
+      tab.click("Pause")
+      tab.click("Start over")
+    }
+  }
 }
 
 test "a pause doesn't bring back an order that the mouse had taken over from" {
@@ -98,6 +106,16 @@ test "starting over gives a whole carpet, and puts the lanterns back" {
   tab.click("Start over")
   expect gauges(tab) == ["Under you: 513", "In 1 thread: 0", "Lift: 318%", "Lanterns: 0 of 3"]
   expect tab.texts(css(".hint"))[0].starts_with("Move the rider")
+}
+
+test "starting over forgets where the rider was sent" {
+  set_time_limit(120s)
+  tab = open_game()
+  give(tab, :click)
+  tab.click("Pause")
+  tab.click("Start over")
+  wait(500ms)
+  expect is_rider_at(tab, 0.0, 0.0)
 }
 
 test "the flight behind the title leaves nothing in the player's, and Space takes off" {
