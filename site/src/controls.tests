@@ -23,6 +23,18 @@ test "a key moves the rider, who stays put when it's let go, until Space levels 
   expect is_hovering(tab)
 }
 
+test "Level out takes over once a key is let go, though the key has repeated meanwhile" {
+  set_time_limit(120s)
+  tab = open_game()
+  tab.key_down("down")
+  wait(300ms)
+  tab.click("Level out")
+  tab.key_repeat("down")
+  tab.key_up("down")
+  wait(600ms)
+  expect is_rider_at(tab, 0.0, 0.0)
+}
+
 test "opposite keys cancel, and a browser shortcut doesn't steer" {
   set_time_limit(120s)
   tab = open_game()

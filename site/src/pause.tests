@@ -17,6 +17,15 @@ test "nothing unravels while the game is paused" {
   expect stitches_under_rider(tab) < before
 }
 
+test "the game stays paused when Escape is held down" {
+  set_time_limit(120s)
+  tab = open_game()
+  tab.key_down("escape")
+  tab.key_repeat("escape")
+  tab.key_up("escape")
+  expect tab.is_visible("Paused")
+}
+
 test "leaving the window pauses, and forgets a key that was down" {
   set_time_limit(120s)
   tab = open_game()
