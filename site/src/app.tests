@@ -133,6 +133,33 @@ test "the title and the instruments fit a phone" {
   expect left.x + left.width < right.x and right.x + right.width <= 360.0
 }
 
+// Where the focus is, and the key that's pressed there. Each starts from a flight that's hovering.
+table Press    | is_paused: Bool | button: Str      | key: Str {
+  pausing      | false           | "Level out"      | "escape"
+  muting       | false           | "Level out"      | "m"
+  leveling     | false           | "Pause"          | "space"
+  pause_button | false           | "Pause"          | "enter"
+  mute_button  | false           | "Turn sound off" | "enter"
+  resuming     | true            | "Resume"         | "escape"
+  restarting   | true            | "Start over"     | "enter"
+  leaving      | true            | "All flights"    | "enter"
+}
+
+test "whatever a key has done, its repeats change nothing more" {
+  set_time_limit(120s)
+  press = each(Press.all)
+  tab = open_tab("/")
+  tab.click("Take off")
+  if press.is_paused { tab.click("Pause") }
+  tab.focus(press.button)
+  tab.key_down(press.key)
+  pressed = tab.screen()
+  for _ in 0..2 {
+    tab.key_repeat(press.key)
+    expect tab.screen() == pressed
+  }
+}
+
 test "clicking and typing at random breaks nothing" {
   set_time_limit(120s)
   open_game().run_random_steps(40)

@@ -115,3 +115,13 @@ test "a fall after a cut says so, and leaves nothing in the gallery" {
   tab.click("All flights")
   expect tab.texts(css("nav small")) == List.filled(6, "Not landed yet")
 }
+
+test "an Escape that's still held from the pause doesn't dismiss the landing" {
+  set_time_limit(4m)
+  tab = open_game()
+  tab.click("Pause")
+  tab.key_down("escape")
+  land_on_terrace(tab)
+  tab.key_repeat("escape")
+  expect tab.is_visible("Safe on the terrace")
+}
