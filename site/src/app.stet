@@ -10,8 +10,10 @@ import ./title { Title }
 
 var listener = shortcuts.Listener()
 
-// Outside a flight, the keys are left to the buttons.
 fn press(key: KeyEvent) {
+  controls.ignore_repeat(key)
+
+  // Outside a flight, the keys are left to the buttons.
   if game.phase != :flying { return }
   if @listener.press(key, pause.commands) is some(shortcut) and not key.repeat {
     pause.run(shortcut)

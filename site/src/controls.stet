@@ -67,8 +67,17 @@ fn direction_of(code: Str) -> Vector? {
 pub fn press(key: KeyEvent) {
   if key.ctrl or key.meta or key.alt or direction_of(key.code) is none { return }
   key.prevent_default()
+
+  // A repeat isn't fresh steering, so it doesn't end an order that was given since the press.
+  if @held_keys.has(key.code) { return }
   @held_keys.add(key.code)
   @standing_order = :sit_still
+}
+
+// The browser would act on each repeat of these, and so undo what the press did. A dialog hears its
+// own keys, so each one has to call this too.
+pub fn ignore_repeat(key: KeyEvent) {
+  if key.repeat and key.key is "Escape" | "Enter" { key.prevent_default() }
 }
 
 pub fn release(key: KeyEvent) { @held_keys.swap_remove(key.code) }

@@ -2,6 +2,7 @@
 import browser
 import icons { Icon }
 import widgets/dialog
+import ./controls
 import ./game
 import ./paint/portrait { paint_portrait }
 import ./paint/rug { Cloth }
@@ -12,7 +13,7 @@ pub view Landing() {
   carpet = game.flight.trail.carpet
   score = game.score
 
-  <dialog.AlertDialog class="landing" aria-labelledby="verdict" on.close={game.go_to_title()}>
+  <dialog.AlertDialog class="landing" aria-labelledby="verdict" on.close={game.go_to_title()} on.keydown={controls.ignore_repeat(event)}>
     <canvas
       id="rug"
       width="780"
