@@ -745,3 +745,9 @@ test "after a cut, only a wind on his own piece carries him" {
   outside.advance(:sit_still)
   expect inside.velocity.x > 0.1 and outside.velocity == Vector {}
 }
+
+test "the rider stays on the carpet, at any length of step that a flight accepts" (seconds: Step) {
+  var flight = open_sky()
+  for _ in 0..20 { flight.advance(east, seconds: seconds) }
+  expect flight.rider().x <= 9.5
+}
