@@ -30,6 +30,9 @@ const smallest_piece = 30
 // All that the player can do is to move the rider.
 pub type Steering = sit_still | shuffle(direction: Vector) | head_for(spot: Vector) | level_out
 
+// Where the rider is within the stitch that he sits on.
+type Perch = Vector where it.x.abs() <= 0.5 and it.y.abs() <= 0.5
+
 pub type Ending = on_terrace | in_the_streets
 
 pub type Flight {
@@ -40,8 +43,7 @@ pub type Flight {
   pub readonly velocity: Vector = Vector {},
   // This is 0 on the ground, and 1 at the most.
   pub readonly altitude: F64 = 1.0,
-  // Where the rider is within the stitch that he sits on.
-  perch: Vector = Vector {},
+  perch: Perch = Vector {},
   // Leveling out took him as near to the center of lift as he could get, and that isn't enough.
   pub readonly cannot_level_out: Bool = false,
   pub readonly lanterns_left: List<Vector>,
