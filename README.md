@@ -76,8 +76,9 @@ sounds are run in the tests, but nothing checks how they sound.
 
 ### Checked as it runs
 
-A step of a flight has to be from 0 to 0.1 seconds. A saved gallery is checked as it's read, and one
-with an impossible stitch or number of stars counts as empty.
+A step of a flight has to be from 0 to 0.03 seconds, and the rider has to be within the stitch that's
+his seat. A saved gallery is checked as it's read, and one with an impossible stitch or number of
+stars counts as empty.
 
 ## Where the brief was silent
 

@@ -35,6 +35,20 @@ test "Level out takes over once a key is let go, though the key has repeated mea
   expect is_rider_at(tab, 0.0, 0.0)
 }
 
+test "the rider stops at the carpet's edge at any frame rate" {
+  set_time_limit(120s)
+  tab = open_game()
+
+  // A frame is one step at 41 a second, which makes the longest, and two at 40.
+  for rate in [5, 40, 41] {
+    tab.set_frame_rate(rate)
+    hold(tab, "right", 1s)
+    expect is_rider_at(tab, 9.0, 0.0)
+    tab.click("Pause")
+    tab.click("Start over")
+  }
+}
+
 test "opposite keys cancel, and a browser shortcut doesn't steer" {
   set_time_limit(120s)
   tab = open_game()

@@ -15,8 +15,8 @@ import ./way { Way }
 // A flight should be moved on by about this many seconds at a time, or fewer.
 pub const tick = 1.0 / 60.0
 
-// The seconds that one step takes. A much longer one could overshoot the height that it climbs to.
-type Step = F64 where 0.0 <= it <= 0.1
+// The seconds that one step takes. The rider mustn't have time to walk a whole stitch in it.
+type Step = F64 where 0.0 <= it <= 0.03
 
 const top_speed = 8.5  // In yards a second.
 const landing_speed = 3.0
