@@ -1,5 +1,6 @@
 import ./course { tile }
 import ./pilot { show_off, steer_to }
+import ./trail { slack }
 import ./vector { Vector }
 
 // A route through each chart, as columns and rows. The pilot flies straight from each to the next.
@@ -56,6 +57,16 @@ test "each carpet starts whole, balanced and clear of the spires" {
   for _ in 0..60 { flight.advance(:sit_still) }
   expect flight.lift().stitches == 513 and flight.velocity == Vector {}
   expect flight.trail.threads.size == 1
+}
+
+// A thread that began before the first yard was out could never be wound in.
+test "no spire can be brushed before the gate's thread has left its slack" {
+  course = each(Level.all).course()
+
+  // The carpet's corner is under four yards from its middle, and a step is under one.
+  expect course.spires.all(
+    spire => spire.place.distance_to(course.gate) > slack + 5.0 + spire.radius
+  )
 }
 
 test "the flight behind the title unravels and mends the carpet, and never comes down" {
