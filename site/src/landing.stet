@@ -13,7 +13,12 @@ pub view Landing() {
   carpet = game.flight.trail.carpet
   score = game.score
 
-  <dialog.AlertDialog class="landing" aria-labelledby="verdict" on.close={game.go_to_title()} on.keydown={controls.ignore_repeat(event)}>
+  <dialog.AlertDialog
+    class="landing"
+    aria-labelledby="verdict"
+    on.close={game.go_to_title()}
+    on.keydown={controls.ignore_repeat(event)}
+  >
     <canvas
       id="rug"
       width="780"

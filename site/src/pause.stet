@@ -31,7 +31,11 @@ task pause_when_away {
 }
 
 pub view Pause() {
-  <dialog.Dialog aria-labelledby="paused" on.close={game.resume()} on.keydown={controls.ignore_repeat(event)}>
+  <dialog.Dialog
+    aria-labelledby="paused"
+    on.close={game.resume()}
+    on.keydown={controls.ignore_repeat(event)}
+  >
     <h2 id="paused">"Paused"</h2>
     <p>{advice(game.level)}</p>
     <p>

@@ -30,10 +30,10 @@ const smallest_piece = 30
 // All that the player can do is to move the rider.
 pub type Steering = sit_still | shuffle(direction: Vector) | head_for(spot: Vector) | level_out
 
+pub type Ending = on_terrace | in_the_streets
+
 // Where the rider is within the stitch that he sits on.
 type Perch = Vector where it.x.abs() <= 0.5 and it.y.abs() <= 0.5
-
-pub type Ending = on_terrace | in_the_streets
 
 pub type Flight {
   pub readonly course: Course,
@@ -74,7 +74,7 @@ pub fn Flight.rider(self) -> Vector { spot_of(@trail.carpet.seat) + @perch }
 pub fn Flight.place_of(self, spot: Vector) -> Vector { @position + spot * stitch_size }
 pub fn Flight.lanterns_held(self) -> Int { @course.lanterns.size - @lanterns_left.size }
 
-// This counts what's cut off, so it's only for the threads and the camera, which mustn't jump.
+// This counts what's cut off, so it doesn't jump at a cut. The threads and the camera follow it.
 pub fn Flight.place(self) -> Vector { @place_of(middle_of_cloth(@trail.carpet)) }
 
 // The center of lift of the rider's piece, which is what meets the terrace, winds and lanterns.

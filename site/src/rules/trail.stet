@@ -199,7 +199,7 @@ pub fn Trail.catch_on(edit self, snag: Snag, run: Run) {
   claim @has_dealt(old @carpet.loose, old @threads.size)
   claim every at in old @carpet.loose.size..@carpet.loose.size { was_next_in(run, @carpet, at) }
 
-  // That stitch is at the place that was brushed, whatever shape the carpet has by now.
+  // That stitch is at the place that was brushed, unless all that's there is the rider's own.
   claim if old @carpet.is_woven(run.start) and not is_held_down(@carpet, run.start) {
     every at in old @carpet.loose.size..@carpet.loose.size {
       run.is_by_start(@carpet.loose[at].cell)
