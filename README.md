@@ -10,6 +10,24 @@ It's written in Stet, whose pages are experimental. It has only been tried in Ch
     stet test           # the page's tests need Chromium too
     stet prove
 
+## Open questions for the owner
+
+1. **Should a second brush of the same spire start another run?** The brief says that brushing a
+   spire starts one. Today a spire holds one thread, so going round it and brushing the other edge
+   does nothing, and can't restore the balance. It could start a run for each edge that it touches,
+   but then one scrape round a corner would cost two.
+2. **Should pointing take the rider round a gap, as Level out does?** Today he walks straight and
+   stops at the gap. With one between him and the tail, pointing south leaves the carpet flying north
+   at full speed, until you point round it yourself.
+3. **Should circling cost stitches?** The brief says that every yard of flight does. Today only
+   thread that's paid out counts, and 250 yards of tight circles within the slack cost nothing.
+   Charging for them would also charge for holding still in a wind.
+4. **Should he leap from a scrap?** Today a rider left on 29 stitches leaps across the gap and may fly
+   on, while one left on 30 falls. Without the leap he'd always fall, with little room to steer.
+5. **Should the threads follow his own piece after a cut?** Today they follow all the cloth, whose
+   middle can be three yards from his piece, so it's that middle that has to retrace the thread.
+   Following his piece would pay out or wind in a few yards at the moment of a cut.
+
 ## How to play
 
 - **Move the rider** with the arrow keys or W A S D, by pointing with the mouse button down, or by
@@ -53,8 +71,8 @@ These hold for any design and anything that the player does.
 |-|-|
 | A yard is wound in when the carpet is back within 3.8 yards of the knot before the last. Otherwise one is paid out when it's more than 4 from the last. (`Trail.follow`) | That knots are laid a yard apart, and that a flight gives the trail its true place at each step |
 | A new yard gives each thread one stitch, at that yard, and it's the next of that thread's own run. So does the brush that starts a thread. That goes on until only the rider's stitch is left. (`Trail.pay_out`, `Trail.catch_on`) | |
-| The gate's run takes whole rows from the tail. A spire's begins within two stitches of the one that was brushed, even on the edge of a cut, and first takes a lane five stitches wide, inward from there. (`run`, `Trail.catch_on`) | Going to and fro along a row, the order of the later lanes, and which edge and stitch a brush picks |
-| Winding a yard in returns that yard's stitches and no others, and frees the threads that began there. The gate's never comes free, and no spire holds two. (`Trail.wind_in`, `Trail`) | |
+| The gate's run takes whole rows from the tail. A spire's first takes a lane five stitches wide, inward from the brush. It begins within two stitches of the one that was brushed, even on the edge of a cut, unless that's the rider's and has none beside it. (`run`, `Trail.catch_on`) | Going to and fro along a row, the order of the later lanes, and which edge and stitch a brush picks |
+| Winding a yard in returns that yard's stitches and no others, and frees the threads that began there. The gate's never comes free, and no spire holds two. (`Trail.wind_in`, `Trail`) | That no spire is so near the gate that its thread would begin before the first yard, and never come free |
 | A step of a flight pays out or winds in one yard at most. Every stitch on the other yards stays as it was, and none leaves but for a new yard or a new thread. (`Flight.advance`) | That a spire that's touched does start a thread |
 | A spire meets only the rider's piece. (`Contact.between`) | When it meets it, and how the carpet slides off |
 | Nothing that's cut off decides whether the carpet is over the terrace, in a wind or within reach of a lantern. (`only_the_piece_meets_the_course`) | That they go by the ring, and that a step picks up just the lanterns within reach |
@@ -70,15 +88,16 @@ These hold for any design and anything that the player does.
 
 Besides the right-hand column, steering and winds are only tested. Leveling out and the lean are
 compared with plain models on carpets of random shapes, and a step on such a carpet has to go the
-same with its cut-off cloth taken away, among winds and lanterns and at the terrace too. The page's tests land with a piece cut off, and read back
-the figures, the picture and the saved rug. A test pilot flies each course to three stars. The
+same with its cut-off cloth taken away, among winds and lanterns and at the terrace too. The page's
+tests land with a piece cut off, and read back the figures, the picture and the saved rug. The coil
+of lost wool has to keep off a rug of any shape. A test pilot flies each course to three stars. The
 sounds are run in the tests, but nothing checks how they sound.
 
 ### Checked as it runs
 
-A step of a flight has to be from 0 to 0.03 seconds, and the rider has to be within the stitch that's
-his seat. A saved gallery is checked as it's read, and one with an impossible stitch or number of
-stars counts as empty.
+A step of a flight has to be from 0 to 0.03 seconds, and the rider has to be within the stitch
+that's his seat. A saved gallery is checked as it's read, and one with an impossible stitch or number
+of stars counts as empty.
 
 ## Where the brief was silent
 
