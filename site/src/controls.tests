@@ -109,15 +109,34 @@ test "a touch that's interrupted doesn't keep the next one out" {
   expect is_rider_at(tab, -5.0, 0.0)
 }
 
-test "Space stops the carpet when a gap lies between the rider and the ring" {
-  set_time_limit(120s)
-  tab = open_game()
+// Leaves the rider at the nose, flying north, with the first spire's gap behind him.
+fn open_gap_behind_rider(tab: BrowserTab) {
   brush_first_spire(tab)
   tab.press("space")
   wait(2s)
   hold_until(tab, "up", () => stitches_under_rider(tab) < 400)
+}
+
+fn is_cut(tab: BrowserTab) -> Bool { gauges(tab).any(gauge => gauge.starts_with("Cut off")) }
+
+test "Space stops the carpet when a gap lies between the rider and the ring" {
+  set_time_limit(120s)
+  tab = open_game()
+  open_gap_behind_rider(tab)
   tab.press("space")
   wait(8s)
   expect stitches_under_rider(tab) > 360
-  expect tab.is_visible("Level out") and not gauges(tab).any(gauge => gauge.starts_with("Cut off"))
+  expect tab.is_visible("Level out") and not is_cut(tab)
+}
+
+test "pointing back across a gap flies back, with the mouse held or with one click" {
+  set_time_limit(120s)
+  is_click = each(false, true)
+  tab = open_game()
+  open_gap_behind_rider(tab)
+  tab.point_at(css(".sky"), 456.0, 511.0 + 250.0)
+  tab.pointer_down()
+  if is_click { tab.pointer_up() }
+  wait(6s)
+  expect gauges(tab)[1].starts_with("In 2 threads") and stitches_under_rider(tab) > 440
 }

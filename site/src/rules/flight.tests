@@ -195,11 +195,11 @@ fn with_run(edge: Edge, row: Int, yards: Int) -> Flight {
 fn Flight.ring(self) -> Vector { center_of(@lift()) }
 fn Flight.is_on_ring(self) -> Bool { @rider().distance_to(@ring()) < 0.001 }
 
-// Levels out for three seconds, and lists the columns in which he was as he passed row 7.
-fn Flight.level_out_past_row_seven(edit self) -> List<Int> {
+// Steers for three seconds, and lists the columns in which he was as he passed row 7.
+fn Flight.walk_past_row_seven(edit self, steer: fn(Flight) -> Steering) -> List<Int> {
   var passed = List<Int>()
   for _ in 0..180 {
-    @advance(:level_out)
+    @advance(steer(self))
     if row_of(@trail.carpet.seat) == 6 { passed.push(column_of(@trail.carpet.seat)) }
   }
 
@@ -208,16 +208,33 @@ fn Flight.level_out_past_row_seven(edit self) -> List<Int> {
 
 test "leveling out goes round the right end of a gap from the left edge" {
   var flight = with_run(:left, 7, 50)
-  passed = flight.level_out_past_row_seven()
+  passed = flight.walk_past_row_seven(_ => Steering.level_out)
   expect flight.is_on_ring() and flight.velocity.length() < 0.5 and flight.trail.yards() <= 65
   expect not passed.is_empty() and passed.all(column => column > 9)
 }
 
 test "leveling out goes round the left end of a gap from the right edge" {
   var flight = with_run(:right, 7, 60)
-  passed = flight.level_out_past_row_seven()
+  passed = flight.walk_past_row_seven(_ => Steering.level_out)
   expect flight.is_on_ring() and flight.trail.yards() <= 75
   expect not passed.is_empty() and passed.all(column => column < 9)
+}
+
+test "pointing south takes him round the end of a gap, and the carpet flies back" {
+  edge = each(Edge.left, Edge.right)
+  var flight = with_run(edge, 7, 50)
+  passed =
+    flight.walk_past_row_seven(now => Steering.head_for(now.seat_toward(Vector { y: 200.0 })))
+  expect flight.velocity.y > 8.0 and flight.trail.yards() <= 45
+  expect not passed.is_empty()
+  expect passed.all(column => if edge == :left { column > 9 } else { column < 9 })
+}
+
+test "a key stops him at a gap, though cloth leads round it" {
+  var flight = with_run(each(Edge.left, Edge.right), 7, 50)
+  flight.fly(south, 3.0)
+  expect flight.trail.carpet.seat == 3 * 19 + 9 and flight.velocity.y < 0.0
+  expect not flight.cannot_level_out
 }
 
 test "with the ring over a gap, he goes to its nearer side, and the carpet creeps on" {
