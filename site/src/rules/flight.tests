@@ -325,12 +325,17 @@ test "after a cut, he levels out on his own piece, and never sets foot on the la
   expect flight.lift().stitches == 4 * 19 and flight.is_on_ring()
 }
 
+// Level out's goal is the ring. For any other steering the ring is far away, and mustn't matter.
+fn ring_for(steering: Steering, goal: Vector) -> Vector {
+  if steering is :level_out { goal } else { Vector { x: 100.0 } }
+}
+
 // He has to keep to the straight line, at full pace all the way.
-fn Flight.expect_straight_to(edit self, ring: Vector, stride: F64) {
+fn Flight.expect_straight_to(edit self, goal: Vector, steering: Steering, stride: F64) {
   start = @rider()
-  for step in 1..=(start.distance_to(ring) / stride).to_int_clamped() + 1 {
-    @move_rider(:level_out, ring, stride)
-    expect @rider().distance_to(start + (ring - start).at_most(F64(step) * stride)) < 0.001
+  for step in 1..=(start.distance_to(goal) / stride).to_int_clamped() + 1 {
+    @move_rider(steering, ring_for(steering, goal), stride)
+    expect @rider().distance_to(start + (goal - start).at_most(F64(step) * stride)) < 0.001
     expect not @cannot_level_out
   }
 }
@@ -338,7 +343,7 @@ fn Flight.expect_straight_to(edit self, ring: Vector, stride: F64) {
 test "from a corner of a whole carpet, he goes straight to the ring" {
   var flight = open_sky()
   flight.trail.sit(each(0, 18, 494, 512))
-  flight.expect_straight_to(flight.ring(), shuffle_speed * tick)
+  flight.expect_straight_to(flight.ring(), :level_out, shuffle_speed * tick)
 }
 
 // A rider anywhere on a carpet that's riddled with holes and slits. These make dead ends, winding
@@ -390,10 +395,10 @@ fn distance_to_stitch(spot: Vector, cell: Cell) -> F64 {
   Vector { x: max(away.x.abs() - 0.5, 0.0), y: max(away.y.abs() - 0.5, 0.0) }.length()
 }
 
-// Levels out toward `ring` for one step, which has to be over cloth and no longer than `stride`.
-fn Flight.take_fair_step(edit self, ring: Vector, stride: F64) {
+// Takes one step toward `goal`, which has to be over cloth and no longer than `stride`.
+fn Flight.take_fair_step(edit self, goal: Vector, steering: Steering, stride: F64) {
   (seat, from) = (@trail.carpet.seat, @rider())
-  @move_rider(:level_out, ring, stride)
+  @move_rider(steering, ring_for(steering, goal), stride)
   expect from.distance_to(@rider()) <= stride + 1e-9
   for tenth in 1..=10 {
     passed = balance.cell_under(from.toward(@rider(), F64(tenth) / 10.0))
@@ -407,28 +412,32 @@ fn Flight.take_fair_step(edit self, ring: Vector, stride: F64) {
     )
 }
 
-// He has to end up as near to the ring as his piece allows, no later than if he'd taken the
-// shortest way stitch by stitch, and then keep still. Only then may he find that he can't level
-// out.
-fn Flight.expect_to_level_out(edit self, ring: Vector, stride: F64) {
+// He has to end up as near to the goal as his piece allows, no later than if he'd taken the
+// shortest way stitch by stitch, and then keep still. Only then, and only if he's leveling out, may
+// he find that he can't.
+fn Flight.expect_to_reach(edit self, goal: Vector, steering: Steering, stride: F64) {
   steps = steps_from_seat(@trail.carpet)
-  distances = steps.keys().map(cell => distance_to_stitch(ring, cell))
+  distances = steps.keys().map(cell => distance_to_stitch(goal, cell))
   least = distances.min() else panic("the seat is always listed")
-  nearest = steps.keys().filter(cell => distance_to_stitch(ring, cell) < least + 0.001)
+  nearest = steps.keys().filter(cell => distance_to_stitch(goal, cell) < least + 0.001)
   way = nearest.filter_map(cell => steps.get(cell)).max() else panic("one of them is nearest")
 
   for _ in 0..(F64(way + 2) / stride).to_int_clamped() {
-    @take_fair_step(ring, stride)
-    if @cannot_level_out { expect @rider().distance_to(ring).is_near(least, 0.001) }
+    @take_fair_step(goal, steering, stride)
+    if @cannot_level_out { expect @rider().distance_to(goal).is_near(least, 0.001) }
   }
 
-  expect @rider().distance_to(ring).is_near(least, 0.001)
-  expect @cannot_level_out == (@rider().distance_to(ring) > level_zone)
+  expect @rider().distance_to(goal).is_near(least, 0.001)
+  expect @cannot_level_out == (steering is :level_out and @rider().distance_to(goal) > level_zone)
   arrival = @rider()
   for _ in 0..10 {
-    @take_fair_step(ring, stride)
+    @take_fair_step(goal, steering, stride)
     expect @rider().distance_to(arrival) < 1e-9
   }
+}
+
+fn Flight.expect_to_level_out(edit self, ring: Vector, stride: F64) {
+  @expect_to_reach(ring, :level_out, stride)
 }
 
 // These are his strides at 144, 80, 60 and 40 frames a second. The last is the longest there is.
@@ -449,17 +458,61 @@ test "leveling out ends as near to the ring as his piece allows, wherever that i
   flight.expect_to_level_out(spot_in(rng.below(513), edit rng), any_stride(edit rng))
 }
 
+test "he gets to any place on his own piece that's pointed at, whatever its shape" (seed: u64) {
+  var rng = random.new(seed)
+  var flight = tattered(edit rng)
+  own = steps_from_seat(flight.trail.carpet).keys()
+
+  // The very edge of a stitch may count as the hole beside it.
+  cell = own[rng.below(own.size)]
+  spot = spot_of(cell).toward(spot_in(cell, edit rng), 0.999)
+  flight.expect_to_reach(spot, :head_for(flight.seat_toward(spot)), any_stride(edit rng))
+}
+
+test "if his goal unravels or is cut off on the way, he goes to the nearest place" (seed: u64) {
+  var rng = random.new(seed)
+  var flight = tattered(edit rng)
+  own = steps_from_seat(flight.trail.carpet).keys()
+  target = own[rng.below(own.size)]
+  (goal, stride) = (spot_in(target, edit rng), any_stride(edit rng))
+  for _ in 0..rng.below(10) { flight.take_fair_step(goal, :head_for(goal), stride) }
+
+  // It loses the goal's own row, or one between that and the rider's.
+  carpet = copy flight.trail.carpet
+  lost = (row_of(target) + row_of(if rng.chance(0.5) { target } else { carpet.seat })) / 2
+  holes = all_cells.filter(cell => not carpet.is_woven(cell) or row_of(cell) == lost)
+  flight.trail = trail.with_holes(carpet.seat, holes)
+  flight.expect_to_reach(goal, :head_for(goal), stride)
+}
+
+test "no mix of steering takes him off his piece, or faster than the keys do" (seed: u64) {
+  var rng = random.new(seed)
+  var flight = tattered(edit rng)
+  own = steps_from_seat(flight.trail.carpet)
+  for _ in 0..12 {
+    (spot, stride) = (spot_in(rng.below(513), edit rng) * 1.5, any_stride(edit rng))
+    steering = [Steering.sit_still, :level_out, :shuffle(spot), :head_for(spot)][rng.below(4)]
+    for _ in 0..rng.below(12) {
+      from = flight.rider()
+      flight.move_rider(steering, spot, stride)
+      expect from.distance_to(flight.rider()) <= stride + 1e-9 and own.has(flight.trail.carpet.seat)
+    }
+  }
+}
+
 test "holes that aren't in his way don't turn him from the straight line" (seed: u64) {
   var rng = random.new(seed)
-  (seat, ring) = (Cell(rng.below(513)), spot_in(rng.below(513), edit rng))
+  (seat, goal) = (Cell(rng.below(513)), spot_in(rng.below(513), edit rng))
   holes = all_cells.filter(cell => {
     every step in 0..=100 {
-      distance_to_stitch(spot_of(seat).toward(ring, F64(step) / 100.0), cell) > 0.5
+      distance_to_stitch(spot_of(seat).toward(goal, F64(step) / 100.0), cell) > 0.5
     }
   })
 
-  var flight = Flight { ..open_sky(), trail: trail.with_holes(seat, holes) }
-  flight.expect_straight_to(ring, any_stride(edit rng))
+  for steering in [Steering.level_out, :head_for(goal)] {
+    var flight = Flight { ..open_sky(), trail: trail.with_holes(seat, holes) }
+    flight.expect_straight_to(goal, steering, any_stride(edit rng))
+  }
 }
 
 test "of two places that are equally near the ring, he picks one and stays there" {
