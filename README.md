@@ -16,15 +16,12 @@ It's written in Stet, whose pages are experimental. It has only been tried in Ch
    spire starts one. Today a spire holds one thread, so going round it and brushing the other edge
    does nothing, and can't restore the balance. It could start a run for each edge that it touches,
    but then one scrape round a corner would cost two.
-2. **Should pointing take the rider round a gap, as Level out does?** Today he walks straight and
-   stops at the gap. With one between him and the tail, pointing south leaves the carpet flying north
-   at full speed, until you point round it yourself.
-3. **Should circling cost stitches?** The brief says that every yard of flight does. Today only
+2. **Should circling cost stitches?** The brief says that every yard of flight does. Today only
    thread that's paid out counts, and 250 yards of tight circles within the slack cost nothing.
    Charging for them would also charge for holding still in a wind.
-4. **Should he leap from a scrap?** Today a rider left on 29 stitches leaps across the gap and may fly
+3. **Should he leap from a scrap?** Today a rider left on 29 stitches leaps across the gap and may fly
    on, while one left on 30 falls. Without the leap he'd always fall, with little room to steer.
-5. **Should the threads follow his own piece after a cut?** Today they follow all the cloth, whose
+4. **Should the threads follow his own piece after a cut?** Today they follow all the cloth, whose
    middle can be three yards from his piece, so it's that middle that has to retrace the thread.
    Following his piece would pay out or wind in a few yards at the moment of a cut.
 
@@ -33,6 +30,9 @@ It's written in Stet, whose pages are experimental. It has only been tried in Ch
 - **Move the rider** with the arrow keys or W A S D, by pointing with the mouse button down, or by
   dragging a finger anywhere. The carpet slides toward his side of the white ring, which is the
   center of lift. That moves as the carpet unravels, so he has to as well.
+- **The keys move him straight,** and stop at a gap. Pointing, a click or a drag takes him round it
+  by a short way. If his goal unravels or is cut off first, he goes to the place on his own piece
+  that's nearest to it.
 - **Level out** with Space or the button. The rider walks to the ring, round any gap, and follows it
   until you steer again. Slow down over the terrace to land. Escape pauses, and M mutes.
 - **You can't always level out.** If the ring is over a hole, or over a piece that's cut off, he

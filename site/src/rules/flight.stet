@@ -27,7 +27,8 @@ const lantern_reach = 3.8
 // On a piece with fewer stitches than this, there's no room to lean.
 const smallest_piece = 30
 
-// All that the player can do is to move the rider.
+// All that the player can do is to move the rider. A shuffle goes straight, and stops at a gap. To
+// head for a spot or level out, he goes round any gap, and as near as his own piece lets him.
 pub type Steering = sit_still | shuffle(direction: Vector) | head_for(spot: Vector) | level_out
 
 pub type Ending = on_terrace | in_the_streets
@@ -177,7 +178,7 @@ fn Flight.move_rider(edit self, steering: Steering, center: Vector, stride: F64)
   step = match steering {
     :sit_still => Vector {}
     :shuffle(direction) => direction.unit() * stride
-    :head_for(spot) => (spot - @rider()).at_most(stride)
+    :head_for(spot) => (Way.toward(@trail.carpet, @rider(), spot).next - @rider()).at_most(stride)
     :level_out => @plan_to_level_out(center, stride)
   }
 
