@@ -84,6 +84,25 @@ test "the rider follows a held mouse as far as the carpet's edge" {
   expect is_rider_at(tab, 9.0, 0.0)
 }
 
+test "Level out takes over from a mouse or a finger that's still down" {
+  set_time_limit(120s)
+  is_finger = each(false, true)
+  tab = open_game(has_touch: is_finger)
+  if is_finger {
+    tab.finger_down(css(".sky"), 456.0, 511.0)
+    tab.finger_move(css(".sky"), 456.0, 511.0 - 300.0)
+  } else {
+    tab.point_at(css(".sky"), 456.0, 511.0 - 300.0)
+    tab.pointer_down()
+  }
+
+  wait(1s)
+  expect stitches_under_rider(tab) < 513
+  tab.press("space")
+  wait(5s)
+  expect stitches_under_rider(tab) > 495
+}
+
 test "a finger drags the rider from anywhere, and a second finger is ignored" {
   set_time_limit(120s)
   tab = open_game(has_touch: true)
@@ -96,6 +115,18 @@ test "a finger drags the rider from anywhere, and a second finger is ignored" {
   tab.finger_move(css(".sky"), 235.0, 700.0)
   wait(400ms)
   expect is_rider_at(tab, 5.0, 0.0)
+}
+
+test "a drag past the carpet's edge stores nothing up, so he answers as soon as it turns back" {
+  set_time_limit(120s)
+  tab = open_game(has_touch: true)
+  tab.finger_down(css(".sky"), 200.0, 700.0)
+  tab.finger_move(css(".sky"), 500.0, 700.0)
+  wait(500ms)
+  expect is_rider_at(tab, 9.0, 0.0) and not is_rider_at(tab, 4.0, 0.0)
+  tab.finger_move(css(".sky"), 465.0, 700.0)
+  wait(500ms)
+  expect is_rider_at(tab, 4.0, 0.0) and not is_rider_at(tab, 9.0, 0.0)
 }
 
 test "a touch that's interrupted doesn't keep the next one out" {

@@ -192,6 +192,14 @@ fn with_run(edge: Edge, row: Int, yards: Int) -> Flight {
   flight
 }
 
+test "a cut pays out no thread, since the threads follow all the cloth" {
+  var flight = with_run(:left, 7, 89)
+  while flight.lift().stitches > 200 { flight.advance(north) }
+  expect flight.trail.yards() == 90 and flight.lift().stitches == 76
+  for _ in 0..6 { flight.advance(north) }
+  expect flight.trail.yards() == 90
+}
+
 fn Flight.ring(self) -> Vector { center_of(@lift()) }
 fn Flight.is_on_ring(self) -> Bool { @rider().distance_to(@ring()) < 0.001 }
 
