@@ -1,4 +1,4 @@
-import test_tabs { BrowserTab, css, wait }
+import test_tabs { BrowserTab, becomes_true, css, wait }
 import ./helpers {
   brush_first_spire, gauges, hold, hold_until, is_rider_at, open_game, stitches_under_rider,
 }
@@ -170,4 +170,32 @@ test "pointing back across a gap flies back, with the mouse held or with one cli
   if is_click { tab.pointer_up() }
   wait(6s)
   expect gauges(tab)[1].starts_with("In 2 threads") and stitches_under_rider(tab) > 440
+}
+
+// Puts a finger down, and slides it this far down the screen in equal parts.
+fn slide_finger(tab: BrowserTab, pixels: F64, slides: Int) {
+  tab.finger_down(css(".sky"), 200.0, 450.0)
+  for slide in 1..=slides {
+    tab.finger_move(css(".sky"), 200.0, 450.0 + pixels * F64(slide) / F64(slides))
+  }
+}
+
+test "dragging back across a gap flies back, in one slide or in forty" {
+  set_time_limit(120s)
+  tab = open_game(has_touch: true)
+  open_gap_behind_rider(tab)
+  slide_finger(tab, 200.0, each(1, 40))
+  wait(6s)
+  expect not is_cut(tab) and stitches_under_rider(tab) > 440
+}
+
+test "if the place that a finger is holding unravels, he keeps to the nearest that's left" {
+  set_time_limit(120s)
+  tab = open_game(has_touch: true)
+  tab.finger_down(css(".sky"), 200.0, 450.0)
+  tab.finger_move(css(".sky"), 200.0 + 9.0 * 7.0, 450.0 + 13.0 * 7.0)
+
+  // He was sent to the tail's right corner, and now six rows have gone.
+  expect becomes_true(30s, () => stitches_under_rider(tab) <= 513 - 6 * 19)
+  expect any row in 8..=11 { is_rider_at(tab, 10.0, F64(row)) }
 }
