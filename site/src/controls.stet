@@ -1,6 +1,7 @@
 // Turns the player's keys, mouse and finger into steering.
 import ./paint/camera { Camera }
 import ./rules/balance { stitch_size }
+import ./rules/drag { Drag }
 import ./rules/flight { Flight, Steering }
 import ./rules/vector { Vector }
 
@@ -9,7 +10,7 @@ const pixels_per_stitch = 7.0
 
 // A mouse points at where the rider should sit. A finger would hide him, so it drags him from
 // anywhere on the screen.
-type Aim = mouse(pixel: Vector, screen: Vector) | finger(goal: Vector)
+type Aim = mouse(pixel: Vector, screen: Vector) | finger(Drag)
 data Grip { pointer_id: Int, aim: Aim }
 
 var grip: Grip? = none
@@ -30,7 +31,7 @@ pub fn steering(flight: Flight) -> Steering {
 
 fn goal_of(aim: Aim, flight: Flight) -> Vector {
   match aim {
-    :finger(goal) => flight.seat_toward(goal)
+    :finger(finger) => flight.seat_toward(finger.goal)
     :mouse(pixel, screen) => {
       place = Camera { focus: flight.place(), screen }.to_place(pixel)
       flight.seat_toward((place - flight.position) / stitch_size)
@@ -85,7 +86,7 @@ pub fn release(key: KeyEvent) { @held_keys.swap_remove(key.code) }
 // Only the first pointer to come down steers.
 pub fn grab(pointer: PointerEvent, flight: Flight) {
   if @grip is not none or pointer.button != 0 { return }
-  aim = if pointer.touch { Aim.finger(flight.rider()) } else { mouse_at(pointer) }
+  aim = if pointer.touch { Aim.finger(Drag(flight.rider())) } else { mouse_at(pointer) }
   @grip = Grip { pointer_id: pointer.id, aim }
   @standing_order = :sit_still
 }
@@ -94,7 +95,7 @@ pub fn drag(pointer: PointerEvent, flight: Flight) {
   slide = Vector { x: pointer.dx, y: pointer.dy } / pixels_per_stitch
   aim = match aim_of(pointer) {
     some(:mouse(_, _)) => mouse_at(pointer)
-    some(:finger(goal)) => Aim.finger(flight.seat_toward(goal + slide))
+    some(:finger(finger)) => Aim.finger(finger.after(slide, flight))
     none => return
   }
 

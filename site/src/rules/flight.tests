@@ -354,9 +354,13 @@ test "from a corner of a whole carpet, he goes straight to the ring" {
   flight.expect_straight_to(flight.ring(), :level_out, shuffle_speed * tick)
 }
 
+pub fn with_holes(seat: Cell, holes: [Cell]) -> Flight {
+  Flight { ..open_sky(), trail: trail.with_holes(seat, holes) }
+}
+
 // A rider anywhere on a carpet that's riddled with holes and slits. These make dead ends, winding
 // ways, stitches that meet only at a corner, and pieces that are cut off.
-fn tattered(edit rng: random.Rng) -> Flight {
+pub fn tattered(edit rng: random.Rng) -> Flight {
   var holes = List.filled_by(rng.below(200), _ => Cell(rng.below(513)))
   for _ in 0..rng.below(10) {
     (column, row) = (rng.below(columns), rng.below(rows))
@@ -379,6 +383,13 @@ fn spot_in(cell: Cell, edit rng: random.Rng) -> Vector {
     } else {
       Vector { x: rng.float() - 0.5, y: rng.float() - 0.5 }
     }
+}
+
+// It's never at the very edge of a stitch, which may count as the hole beside it.
+pub fn place_on_piece(flight: Flight, edit rng: random.Rng) -> Vector {
+  own = steps_from_seat(flight.trail.carpet).keys()
+  cell = own[rng.below(own.size)]
+  spot_of(cell).toward(spot_in(cell, edit rng), 0.999)
 }
 
 // The fewest steps, side by side over cloth, from the seat to each stitch that can be reached.
@@ -469,11 +480,7 @@ test "leveling out ends as near to the ring as his piece allows, wherever that i
 test "he gets to any place on his own piece that's pointed at, whatever its shape" (seed: u64) {
   var rng = random.new(seed)
   var flight = tattered(edit rng)
-  own = steps_from_seat(flight.trail.carpet).keys()
-
-  // The very edge of a stitch may count as the hole beside it.
-  cell = own[rng.below(own.size)]
-  spot = spot_of(cell).toward(spot_in(cell, edit rng), 0.999)
+  spot = place_on_piece(flight, edit rng)
   flight.expect_to_reach(spot, :head_for(flight.seat_toward(spot)), any_stride(edit rng))
 }
 

@@ -1,0 +1,88 @@
+import random
+import ./balance { cell_under, spot_of }
+import ./flight { place_on_piece, tattered, with_holes }
+import ./grid { all_cells, column_of, row_of }
+
+const pixel = 1.0 / 7.0
+
+fn Drag.after_many(self, count: Int, slide: Vector, flight: Flight) -> Drag {
+  var drag = self
+  for _ in 0..count { drag = drag.after(slide, flight) }
+  drag
+}
+
+fn any_direction(edit rng: random.Rng) -> Vector {
+  Vector { x: rng.normal(), y: rng.normal() }.unit()
+}
+
+test "a drag to a place on his piece sends him there, in any number of slides" (seed: u64) {
+  var rng = random.new(seed)
+  flight = tattered(edit rng)
+  (from, to) = (place_on_piece(flight, edit rng), place_on_piece(flight, edit rng))
+  count = 1 + rng.below(200)
+  drag = Drag(from).after_many(count, (to - from) / F64(count), flight)
+  expect drag.goal.distance_to(to) < 1e-9
+}
+
+test "a slide to a hole, or off his piece, picks the place that the mouse would" (seed: u64) {
+  var rng = random.new(seed)
+  flight = tattered(edit rng)
+  (from, slide) = (place_on_piece(flight, edit rng), any_direction(edit rng) * 30.0 * rng.float())
+  expect Drag(from).after(slide, flight).goal == flight.seat_toward(from + slide)
+}
+
+// A gap five rows wide, from the left edge. From row 4 it's north of the ring, from row 11 it's
+// under it, and from row 18 it's south of it.
+fn with_gap(first_row: Int, rider: Vector) -> Flight {
+  seat = cell_under(rider) else panic("he's off the carpet")
+  with_holes(seat, all_cells.filter(cell => {
+    first_row <= row_of(cell) < first_row + 5 and column_of(cell) < 14
+  }))
+}
+
+test "a drag crosses a gap either way, though it wobbles or drifts off the carpet's edge" {
+  (first_row, down) = (each(4, 11, 18), each(1.0, -1.0))
+  (x, wobble, drift) = each((-4.0, 1.0, 0.0), (-9.4, 1.0, 0.0), (-9.4, 0.0, -0.3))
+  middle = spot_of((first_row + 2) * 19).y
+  var drag = Drag(Vector { x, y: middle - 3.0 * down })
+  flight = with_gap(first_row, drag.goal)
+  for count in 0..6 * 7 {
+    drag = drag.after(Vector { x: drift, y: down } * pixel, flight)
+    drag = drag.after(Vector { x: if count % 2 == 0 { -wobble } else { wobble } } * pixel, flight)
+  }
+
+  expect drag.goal.distance_to(Vector { x, y: middle + 3.0 * down }) < 0.7
+}
+
+test "he follows a finger along a gap, and answers at once when it turns back from the mouth" {
+  first_row = each(4, 11, 18)
+  beside = spot_of((first_row - 1) * 19 + 9)
+  flight = with_gap(first_row, beside)
+  in_gap = Drag(beside).after_many(7, Vector { y: pixel }, flight)
+  at_mouth = in_gap.after_many(300, Vector { x: -pixel }, flight)
+  expect at_mouth.goal.x < -8.0
+  expect at_mouth.after_many(35, Vector { x: pixel }, flight).goal.x > at_mouth.goal.x + 2.0
+}
+
+test "nothing is stored up past an edge that has unraveled or been cut" (seed: u64) {
+  var rng = random.new(seed)
+
+  // His piece is a corner of the carpet. The rest of its rows are gone, and the others are cut off.
+  (width, length) = (rng.between(6, 19), rng.between(6, 27))
+  flight = with_holes(0, all_cells.filter(cell => {
+    row_of(cell) == length or (row_of(cell) < length and column_of(cell) >= width)
+  }))
+
+  (outward, count) = (any_direction(edit rng), 1 + rng.below(60))
+  pushed =
+    Drag(place_on_piece(flight, edit rng)).after_many(count, outward * 60.0 / F64(count), flight)
+  back = (spot_of(2 * 19 + 2) - pushed.goal).at_most(pixel)
+  expect pushed.after(back, flight).goal.distance_to(pushed.goal + back) < 1e-9
+}
+
+test "nothing is stored up over a corner that has gone" {
+  flight = with_holes(512, all_cells.filter(cell => row_of(cell) < 5 and column_of(cell) < 14))
+  pushed = Drag(Vector {}).after_many(300, Vector { y: -pixel }, flight)
+  back = pushed.after(Vector { y: 1.0 }, flight)
+  expect back.goal.distance_to(pushed.goal + Vector { y: 1.0 }) < 1e-9
+}
