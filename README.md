@@ -33,6 +33,8 @@ It's written in Stet, whose pages are experimental. It has only been tried in Ch
 - **The keys move him straight,** and stop at a gap. Pointing, a click or a drag takes him round it
   by a short way. If his goal unravels or is cut off first, he goes to the place on his own piece
   that's nearest to it.
+- **A finger's drag goes on across a gap,** however slowly it's made. Past the outer edge of his
+  piece it stores nothing up, so he answers as soon as it turns back.
 - **Level out** with Space or the button. The rider walks to the ring, round any gap, and follows it
   until you steer again. Slow down over the terrace to land. Escape pauses, and M mutes.
 - **You can't always level out.** If the ring is over a hole, or over a piece that's cut off, he

@@ -31,7 +31,7 @@ pub fn steering(flight: Flight) -> Steering {
 
 fn goal_of(aim: Aim, flight: Flight) -> Vector {
   match aim {
-    :finger(finger) => flight.seat_toward(finger.goal)
+    :finger(finger) => finger.goal
     :mouse(pixel, screen) => {
       place = Camera { focus: flight.place(), screen }.to_place(pixel)
       flight.seat_toward((place - flight.position) / stitch_size)

@@ -26,6 +26,10 @@ pub fn cell_under(spot: Vector) -> Cell? {
   cell_at(column.to_int_clamped(), row.to_int_clamped())
 }
 
+pub fn is_on(piece: [Cell], spot: Vector) -> Bool {
+  cell_under(spot) is some(cell) and piece.has(cell)
+}
+
 pub fn center_of(lift: Lift) -> Vector {
   Vector { x: F64(lift.column_moment), y: F64(lift.row_moment) } / F64(lift.strength) - middle
 }

@@ -40,18 +40,34 @@ fn with_gap(first_row: Int, rider: Vector) -> Flight {
   }))
 }
 
-test "a drag crosses a gap either way, though it wobbles or drifts off the carpet's edge" {
-  (first_row, down) = (each(4, 11, 18), each(1.0, -1.0))
-  (x, wobble, drift) = each((-4.0, 1.0, 0.0), (-9.4, 1.0, 0.0), (-9.4, 0.0, -0.3))
+test "a drag crosses a gap either way, though it wobbles" {
+  (first_row, down, x) = (each(4, 11, 18), each(1.0, -1.0), each(-4.0, -9.3))
   middle = spot_of((first_row + 2) * 19).y
   var drag = Drag(Vector { x, y: middle - 3.0 * down })
   flight = with_gap(first_row, drag.goal)
   for count in 0..6 * 7 {
-    drag = drag.after(Vector { x: drift, y: down } * pixel, flight)
-    drag = drag.after(Vector { x: if count % 2 == 0 { -wobble } else { wobble } } * pixel, flight)
+    drag = drag.after(Vector { y: down * pixel }, flight)
+    drag = drag.after(Vector { x: if count % 2 == 0 { -pixel } else { pixel } }, flight)
   }
 
-  expect drag.goal.distance_to(Vector { x, y: middle + 3.0 * down }) < 0.7
+  expect drag.goal.distance_to(Vector { x, y: middle + 3.0 * down }) < 1e-9
+}
+
+test "a drag crosses a gap's open end, though it keeps drifting off the carpet's edge" {
+  (first_row, down) = (each(4, 11, 18), each(1.0, -1.0))
+  middle = spot_of((first_row + 2) * 19).y
+  var drag = Drag(Vector { x: -9.4, y: middle - 3.0 * down })
+  flight = with_gap(first_row, drag.goal)
+  slides = each(
+    [Vector { x: -0.3, y: down }, Vector { x: -0.3, y: down }],
+    [Vector { y: 2.0 * down }, Vector { x: -0.6 }],
+  )
+
+  for _ in 0..35 {
+    for slide in slides { drag = drag.after(slide * pixel, flight) }
+  }
+
+  expect drag.goal.x < -9.0 and (drag.goal.y - middle) * down > 2.5
 }
 
 test "he follows a finger along a gap, and answers at once when it turns back from the mouth" {
@@ -85,4 +101,13 @@ test "nothing is stored up over a corner that has gone" {
   pushed = Drag(Vector {}).after_many(300, Vector { y: -pixel }, flight)
   back = pushed.after(Vector { y: 1.0 }, flight)
   expect back.goal.distance_to(pushed.goal + Vector { y: 1.0 }) < 1e-9
+}
+
+test "nothing is stored up by a drag that leaves through a gap's open end" {
+  flight = with_gap(4, Vector {})
+  outward = Vector { x: -1.0, y: -1.0 }.unit()
+  pushed = Drag(Vector {}).after_many(300, outward * pixel, flight)
+  pixels = each(1, 35, 70)
+  back = pushed.after_many(pixels, outward * -pixel, flight)
+  expect back.goal.distance_to(pushed.goal - outward * F64(pixels) * pixel) < 1e-9
 }

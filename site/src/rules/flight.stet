@@ -1,6 +1,6 @@
 // One flight, from the gate to wherever it comes down. It knows nothing about the page.
 import ./balance {
-  center_of, level_zone, middle_cell, middle_of_cloth, rider_weight, spot_of, stitch_size,
+  center_of, is_on, level_zone, middle_cell, middle_of_cloth, rider_weight, spot_of, stitch_size,
 }
 import ./carpet { Carpet, Pattern }
 import ./contact { Contact }
@@ -108,11 +108,21 @@ pub proof fn only_the_piece_meets_the_course(flight: Flight, other: Flight) {
 // it from the center of lift, so that pointing far off still leans the carpet in just that
 // direction.
 pub fn Flight.seat_toward(self, spot: Vector) -> Vector {
-  (piece, center) = (seat_piece(@trail.carpet), center_of(@lift()))
+  claim if is_on(seat_piece(@trail.carpet), spot) { identical(result, spot) }
+  claim is_on(seat_piece(@trail.carpet), result) or identical(result, @rider())
+
+  piece = seat_piece(@trail.carpet)
+  @last_toward(spot, place => is_on(piece, place))
+}
+
+// The last place that's allowed on the way from the center of lift to the spot, or else his own.
+pub fn Flight.last_toward(self, spot: Vector, is_allowed: fn(Vector) -> Bool) -> Vector {
+  if is_allowed(spot) { return spot }
+  center = center_of(@lift())
   reach = (spot - center).at_most(F64(rows))
   for step in reverse 1..=100 {
     candidate = center + reach * (F64(step) / 100.0)
-    if balance.cell_under(candidate) is some(cell) and piece.has(cell) { return candidate }
+    if is_allowed(candidate) { return candidate }
   }
 
   @rider()
