@@ -35,6 +35,33 @@ test "Level out takes over once a key is let go, though the key has repeated mea
   expect is_rider_at(tab, 0.0, 0.0)
 }
 
+test "Level out takes over from a key that's still down, until that's pressed afresh" {
+  set_time_limit(120s)
+  is_by_button = each(false, true)
+  tab = open_game()
+  tab.key_down("up")
+  wait(1s)
+  if is_by_button { tab.click("Level out") } else { tab.press("space") }
+  for _ in 0..10 {
+    tab.key_repeat("up")
+    wait(500ms)
+  }
+
+  expect stitches_under_rider(tab) > 495 and is_rider_at(tab, 0.0, 0.0)
+  tab.key_up("up")
+  hold(tab, "up", 300ms)
+  expect is_rider_at(tab, 0.0, -6.0)
+}
+
+test "Space levels out with Shift held" {
+  set_time_limit(120s)
+  tab = open_game()
+  hold(tab, "up", 1s)
+  tab.press("shift+space")
+  wait(5s)
+  expect stitches_under_rider(tab) > 495
+}
+
 test "the rider stops at the carpet's edge at any frame rate" {
   set_time_limit(120s)
   tab = open_game()
