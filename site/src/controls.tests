@@ -1,3 +1,4 @@
+import random
 import test_tabs { BrowserTab, becomes_true, css, wait }
 import ./helpers {
   brush_first_spire, gauges, hold, hold_until, is_rider_at, open_game, stitches_under_rider,
@@ -10,6 +11,11 @@ fn is_hovering(tab: BrowserTab) -> Bool {
   before = stitches_under_rider(tab)
   wait(3s)
   stitches_under_rider(tab) == before
+}
+
+// The middle of the cloth moves as the tail unravels, so this looks up and down for him.
+fn is_rider_in_rows(tab: BrowserTab, x: F64, first: Int, last: Int) -> Bool {
+  any half in 2 * first..=2 * last { is_rider_at(tab, x, F64(half) / 2.0) }
 }
 
 test "a key moves the rider, who stays put when it's let go, until Space levels him out" {
@@ -60,6 +66,83 @@ test "Space levels out with Shift held" {
   tab.press("shift+space")
   wait(5s)
   expect stitches_under_rider(tab) > 495
+}
+
+type Move = press | press_while_paused | repeat | release | space | button | shift | pause
+
+// A plain model of the player's hands. Each key that's down is listed with whether it was pressed
+// later than Level out.
+type Hands {
+  down: Map<Text, Bool> = Map(),
+  steering: Set<Text> = Set(),
+  is_leveling: Bool = false,
+  is_shift_down: Bool = false,
+}
+
+fn Hands.make(edit self, move: Move, key: Str, tab: BrowserTab) {
+  match move {
+    :press | :press_while_paused => {
+      @make(:release, key, tab)
+      if move == :press_while_paused { tab.click("Pause") }
+      tab.key_down(key)
+      @down[key] = true
+      if move == :press { @steer(key) } else { @resume(tab) }
+    }
+    :repeat => for held, is_later in copy @down {
+      tab.key_repeat(held)
+      if is_later { @steer(held) }
+    }
+    :release => if @down.swap_remove(key) is not none {
+      tab.key_up(key)
+      @steering.swap_remove(key)
+    }
+    :space | :button => {
+      if move == :space { tab.press("space") } else { tab.click("Level out") }
+      for held in @down.keys() { @down[held] = false }
+      @steering = Set()
+      @is_leveling = true
+    }
+    :shift => {
+      if @is_shift_down { tab.key_up("shift") } else { tab.key_down("shift") }
+      @is_shift_down = not @is_shift_down
+    }
+    :pause => {
+      tab.click("Pause")
+      @resume(tab)
+    }
+  }
+}
+
+fn Hands.steer(edit self, key: Str) {
+  @steering.add(key)
+  @is_leveling = false
+}
+
+fn Hands.resume(edit self, tab: BrowserTab) {
+  tab.click("Resume")
+  @steering = Set()
+}
+
+test "of Level out and a steering key, the one that was pressed last is in charge" {
+  set_time_limit(4m)
+
+  // A run in Chromium is slow, so there are only a few seeds.
+  var rng = random.new(each(0..4)), hands = Hands {}, place = 0.0
+  tab = open_game()
+  for _ in 0..5 {
+    for _ in 0..4 {
+      hands.make(Move.all[rng.below(Move.all.size)], ["left", "d"][rng.below(2)], tab)
+    }
+
+    // A second is long enough to cross the carpet.
+    wait(1s)
+    if hands.is_leveling { place = 0.0 }
+    if hands.steering.size == 1 {
+      place = if hands.steering.has("left") { -9.0 } else { 9.0 }
+    }
+
+    expect is_rider_in_rows(tab, place, 0, 2)
+  }
 }
 
 test "the rider stops at the carpet's edge at any frame rate" {
@@ -224,5 +307,5 @@ test "if the place that a finger is holding unravels, he keeps to the nearest th
 
   // He was sent to the tail's right corner, and now six rows have gone.
   expect becomes_true(30s, () => stitches_under_rider(tab) <= 513 - 6 * 19)
-  expect any row in 8..=11 { is_rider_at(tab, 10.0, F64(row)) }
+  expect is_rider_in_rows(tab, 10.0, 8, 11)
 }

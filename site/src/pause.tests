@@ -106,6 +106,25 @@ test "a pause doesn't bring back an order that the mouse had taken over from" {
   expect is_rider_at(tab, 0.0, 5.0)
 }
 
+test "a key that repeats after a pause steers only if it was pressed later than Level out" {
+  set_time_limit(120s)
+  is_pressed_again = each(false, true)
+  tab = open_game()
+  hold(tab, "right", 200ms)
+  tab.key_down("left")
+  tab.press("space")
+  tab.click("Pause")
+  if is_pressed_again {
+    tab.key_up("left")
+    tab.key_down("left")
+  }
+
+  tab.click("Resume")
+  tab.key_repeat("left")
+  wait(1s)
+  expect is_rider_at(tab, if is_pressed_again { -9.0 } else { 0.0 }, 0.0)
+}
+
 test "starting over gives a whole carpet, and puts the lanterns back" {
   set_time_limit(120s)
   tab = open_game()
