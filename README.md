@@ -37,6 +37,9 @@ It's written in Stet, whose pages are experimental. It has only been tried in Ch
   piece it stores nothing up, so he answers as soon as it turns back.
 - **Level out** with Space or the button. The rider walks to the ring, round any gap, and follows it
   until you steer again. Slow down over the terrace to land. Escape pauses, and M mutes.
+- **Whichever was pressed last is in charge.** Level out takes over at once from a key, mouse or
+  finger that's held, and that key steers again only once it's pressed afresh. Shift makes no
+  difference to Space.
 - **You can't always level out.** If the ring is over a hole, or over a piece that's cut off, he
   goes to the nearest place on his own piece, and the carpet may still lean. The line of advice then
   says so, until the carpet is level or you steer again. Fly back to mend it.

@@ -1,5 +1,4 @@
 // The page: the sky, and whatever the phase of the game puts over it.
-import widgets/shortcuts
 import ./controls
 import ./game
 import ./instruments { Instruments }
@@ -8,17 +7,12 @@ import ./pause { Pause }
 import ./sky { Sky }
 import ./title { Title }
 
-var listener = shortcuts.Listener()
-
 fn press(key: KeyEvent) {
-  controls.ignore_repeat(key)
+  controls.notice(key)
 
   // Outside a flight, the keys are left to the buttons.
   if game.phase != :flying { return }
-  if @listener.press(key, pause.commands) is some(shortcut) and not key.repeat {
-    pause.run(shortcut)
-  }
-
+  pause.press_in_flight(key)
   controls.press(key)
 }
 

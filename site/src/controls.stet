@@ -18,6 +18,9 @@ var grip: Grip? = none
 // These are physical keys, so W, A, S and D work on any layout, and with Shift held.
 var held_keys = Set<Text>()
 
+// Only a key that's been pressed since the last Level out may steer.
+var fresh_keys = Set<Text>()
+
 // What the rider goes on doing while nothing is held.
 var standing_order = Steering.sit_still
 
@@ -40,11 +43,12 @@ fn goal_of(aim: Aim, flight: Flight) -> Vector {
 }
 
 pub fn level_out() {
-  @grip = none
+  let_go()
+  @fresh_keys = Set<Text>()
   @standing_order = :level_out
 }
 
-// Forgets what's held down, whose release may never be reported. A standing order stays.
+// Forgets what's held down. A standing order stays.
 pub fn let_go() {
   @grip = none
   @held_keys = Set<Text>()
@@ -70,14 +74,16 @@ pub fn press(key: KeyEvent) {
   key.prevent_default()
 
   // A repeat isn't fresh steering, so it doesn't end an order that was given since the press.
-  if @held_keys.has(key.code) { return }
+  if @held_keys.has(key.code) or not @fresh_keys.has(key.code) { return }
   @held_keys.add(key.code)
   @standing_order = :sit_still
 }
 
-// The browser would act on each repeat of these, and so undo what the press did. A dialog hears its
-// own keys, so each one has to call this too.
-pub fn ignore_repeat(key: KeyEvent) {
+// Tells a press from its repeats. A dialog hears its own keys, so each one has to call this too.
+pub fn notice(key: KeyEvent) {
+  if not key.repeat { @fresh_keys.add(key.code) }
+
+  // The browser would act on each repeat of these, and so undo what the press did.
   if key.repeat and key.key is "Escape" | "Enter" { key.prevent_default() }
 }
 

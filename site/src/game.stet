@@ -42,6 +42,8 @@ pub fn go_to_title() {
 pub fn pause() {
   if @phase != :flying { return }
   @phase = :paused
+
+  // A release that comes during the pause may never be reported.
   controls.let_go()
 }
 

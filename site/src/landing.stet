@@ -17,7 +17,7 @@ pub view Landing() {
     class="landing"
     aria-labelledby="verdict"
     on.close={game.go_to_title()}
-    on.keydown={controls.ignore_repeat(event)}
+    on.keydown={controls.notice(event)}
   >
     <canvas
       id="rug"

@@ -6,15 +6,24 @@ import ./game
 import ./rules/level { advice }
 import ./sound
 
-pub type Shortcut = level_out | mute | pause
+type Shortcut = level_out | mute | pause
 
-pub const commands: List<Command<Shortcut>> = [
+const commands: List<Command<Shortcut>> = [
   Command { id: Shortcut.level_out, label: "Level out", keys: "space" },
   Command { id: Shortcut.mute, label: "Sound on or off", keys: "m" },
   Command { id: Shortcut.pause, label: "Pause", keys: "escape" },
 ]
 
-pub fn run(shortcut: Shortcut) {
+// Shift makes no difference to Space, which isn't worth a line in the list.
+const shifted_space = Command { id: Shortcut.level_out, label: "Level out", keys: "shift+space" }
+
+var listener = shortcuts.Listener()
+
+pub fn press_in_flight(key: KeyEvent) { run_shortcut(key, commands + [shifted_space]) }
+
+fn run_shortcut(key: KeyEvent, offered: [Command<Shortcut>]) {
+  shortcut = @listener.press(key, offered) else return
+  if key.repeat { return }
   match shortcut {
     :level_out => controls.level_out()
     :mute => sound.toggle()
@@ -34,7 +43,7 @@ pub view Pause() {
   <dialog.Dialog
     aria-labelledby="paused"
     on.close={game.resume()}
-    on.keydown={controls.ignore_repeat(event)}
+    on.keydown={controls.notice(event)}
   >
     <h2 id="paused">"Paused"</h2>
     <p>{advice(game.level)}</p>
