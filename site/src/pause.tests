@@ -168,3 +168,15 @@ test "the sound is turned off by its button or by M, and stays that way" {
   tab.press("m")
   expect tab.is_visible("Turn sound off")
 }
+
+test "M turns the sound off during a pause, once however long it's held" {
+  set_time_limit(120s)
+  tab = open_game()
+  tab.press("escape")
+  tab.key_down("m")
+  tab.key_repeat("m")
+  tab.key_up("m")
+  expect tab.is_visible("Paused")
+  tab.click("Resume")
+  expect tab.is_visible("Turn sound on")
+}
