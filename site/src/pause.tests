@@ -180,3 +180,21 @@ test "M turns the sound off during a pause, once however long it's held" {
   tab.click("Resume")
   expect tab.is_visible("Turn sound on")
 }
+
+test "each press of M switches the sound and nothing else, on any button, paused or not" {
+  set_time_limit(120s)
+  tab = open_game()
+  var is_muted = false
+  for button in ["Level out", "Turn sound on", "Pause", "Resume", "Start over", "All flights"] {
+    is_paused = button is "Resume" | "Start over" | "All flights"
+    if is_paused { tab.click("Pause") }
+    tab.focus(button)
+    tab.key_down("m")
+    tab.key_repeat("m")
+    tab.key_up("m")
+    is_muted = not is_muted
+    expect tab.is_visible("Paused") == is_paused
+    if is_paused { tab.click("Resume") }
+    expect tab.is_visible(if is_muted { "Turn sound on" } else { "Turn sound off" })
+  }
+}
