@@ -36,7 +36,8 @@ It's written in Stet, whose pages are experimental. It has only been tried in Ch
 - **A finger's drag goes on across a gap,** however slowly it's made. Past the outer edge of his
   piece it stores nothing up, so he answers as soon as it turns back.
 - **Level out** with Space or the button. The rider walks to the ring, round any gap, and follows it
-  until you steer again. Slow down over the terrace to land. Escape pauses, and M mutes.
+  until you steer again. Slow down over the terrace to land. Escape pauses, and M turns the sound
+  on or off, even during the pause.
 - **Whichever was pressed last is in charge.** Level out takes over at once from a key, mouse or
   finger that's held, and that key steers again only once it's pressed afresh. Shift makes no
   difference to Space.

@@ -21,6 +21,12 @@ var listener = shortcuts.Listener()
 
 pub fn press_in_flight(key: KeyEvent) { run_shortcut(key, commands + [shifted_space]) }
 
+// The dialog's buttons need Space, and it closes itself on Escape.
+fn press_while_paused(key: KeyEvent) {
+  controls.notice(key)
+  run_shortcut(key, commands.filter(command => command.id == :mute))
+}
+
 fn run_shortcut(key: KeyEvent, offered: [Command<Shortcut>]) {
   shortcut = @listener.press(key, offered) else return
   if key.repeat { return }
@@ -43,7 +49,7 @@ pub view Pause() {
   <dialog.Dialog
     aria-labelledby="paused"
     on.close={game.resume()}
-    on.keydown={controls.notice(event)}
+    on.keydown={press_while_paused(event)}
   >
     <h2 id="paused">"Paused"</h2>
     <p>{advice(game.level)}</p>
