@@ -10,21 +10,6 @@ It's written in Stet, whose pages are experimental. It has only been tried in Ch
     stet test           # the page's tests need Chromium too
     stet prove
 
-## Open questions for the owner
-
-1. **Should a second brush of the same spire start another run?** The brief says that brushing a
-   spire starts one. Today a spire holds one thread, so going round it and brushing the other edge
-   does nothing, and can't restore the balance. It could start a run for each edge that it touches,
-   but then one scrape round a corner would cost two.
-2. **Should circling cost stitches?** The brief says that every yard of flight does. Today only
-   thread that's paid out counts, and 250 yards of tight circles within the slack cost nothing.
-   Charging for them would also charge for holding still in a wind.
-3. **Should he leap from a scrap?** Today a rider left on 29 stitches leaps across the gap and may fly
-   on, while one left on 30 falls. Without the leap he'd always fall, with little room to steer.
-4. **Should the threads follow his own piece after a cut?** Today they follow all the cloth, whose
-   middle can be three yards from his piece, so it's that middle that has to retrace the thread.
-   Following his piece would pay out or wind in a few yards at the moment of a cut.
-
 ## How to play
 
 - **Move the rider** with the arrow keys or W A S D, by pointing with the mouse button down, or by
@@ -48,7 +33,8 @@ It's written in Stet, whose pages are experimental. It has only been tried in Ch
   from its near end only, so crossing an old stretch does nothing.
 - **A spire that you brush** starts another run from that edge, and each run costs a stitch a yard.
   It shifts the center of lift, so a run on the other side can even things out. Left long enough, it
-  cuts the carpet in two. Fly back past the spire to unhook it.
+  cuts the carpet in two. Fly back past the spire to unhook it. A spire holds one thread at a time,
+  so brushing it again starts no run until that thread is off.
 - **Under 100% lift** you sink, and have a few seconds to turn back. Gold lifts three times as much
   as other wool.
 
@@ -84,7 +70,8 @@ These hold for any design and anything that the player does.
 | Nothing that's cut off decides whether the carpet is over the terrace, in a wind or within reach of a lantern. (`only_the_piece_meets_the_course`) | That they go by the ring, and that a step picks up just the lanterns within reach |
 | A piece with under 100% lift sinks, and one with 100% or more never comes down in the streets. A flight ends on the terrace just when it comes down over it, and nothing changes after that. (`Flight.advance`) | Just how fast it sinks or climbs, how slow a landing has to be, and where the terrace ends |
 | The rider never sits on a hole. However he's steered, he walks only from a stitch to one beside it. A run moves him by one stitch, and only when his is its next. He leaps only from a scrap, to a piece that isn't one. (`Carpet`, `Flight.move_rider`, `step_aside`, `Flight.leap_off_scrap`) | Which stitch he scrambles to, and that he does leap, to the nearest |
-| Level out finds a route over cloth to any stitch of his own piece. (`route_from`) | That he picks the place nearest the ring, gets there by a short way, and goes no faster than the keys move him |
+| There's always a route over cloth to any stitch of his own piece, for Level out and for pointing. (`route_from`) | That he picks the place nearest his goal, gets there by a short way, and goes no faster than the keys move him |
+| Pointing at a place on his piece picks that very place. Pointing anywhere else picks one on his piece, or where he is. (`Flight.seat_toward`) | Which stitch a place is on, which place is picked for a hole, and how a mouse or a finger's drag comes to a place |
 | Only a landing on the terrace earns stars. Par counts just the rider's piece, and that's the rug that a flight brings home. The count of lanterns never falls. (`Score.of`, `Rug.of`, `Flight.advance`) | When a lantern is picked up |
 | The gallery takes a rug just when it has a star and beats that flight's best, and nothing else in it changes. (`Gallery.keep_if_best`) | That the page saves each landing's rug that way, under its own flight |
 | The news is of a mend only when stitches have come back, and of a cut, a brush, a freed thread or a lantern only when that count has moved the right way. (`news_between`) | That each of those does get told, and its figures |
@@ -92,12 +79,14 @@ These hold for any design and anything that the player does.
 
 ### Tested
 
-Besides the right-hand column, steering and winds are only tested. Leveling out and the lean are
-compared with plain models on carpets of random shapes, and a step on such a carpet has to go the
-same with its cut-off cloth taken away, among winds and lanterns and at the terrace too. The page's
-tests land with a piece cut off, and read back the figures, the picture and the saved rug. The coil
-of lost wool has to keep off a rug of any shape. A test pilot flies each course to three stars. The
-sounds are run in the tests, but nothing checks how they sound.
+Besides the right-hand column, steering and winds are only tested. Leveling out, pointing and the
+lean are compared with plain models on carpets of random shapes. On such a carpet, a drag to a place
+on his piece has to end there in any number of slides, and a step has to go the same with the cut-off
+cloth taken away, among winds and lanterns and at the terrace too. The page's tests compare a few
+random runs of keys, Level out and pauses with a model of which is in charge. They also land with a
+piece cut off, and read back the figures, the picture and the saved rug. The coil of lost wool has
+to keep off a rug of any shape. A test pilot flies each course to three stars. The sounds are run in
+the tests, but nothing checks how they sound.
 
 ### Checked as it runs
 
@@ -111,21 +100,24 @@ of stars counts as empty.
 - A piece that's been cut off stays in the carpet, hanging from the warp, so weaving back mends it.
   It lifts nothing, touches no spire, and doesn't count toward the score. Pointing at it or past it
   sends the rider to the edge of his own piece, in that direction from the ring.
+- A held mouse points afresh at every frame. So if the cloth under it unravels, it's then pointing
+  at a hole, and he goes to the last of his piece on the way there from the ring.
 - The terrace, the lanterns and the winds go by where the white ring is. The threads and the camera
   follow the middle of all the cloth, cut off or not, so that they don't jump at a cut.
 - The rider can't cross a gap. But if he's left on fewer than 30 stitches, where he couldn't steer,
-  he leaps to the nearest larger piece that has that many.
+  he leaps to the nearest larger piece that has that many. He doesn't leap from 30.
 - A pause lets go of any key or pointer that's held. Level out carries on afterward, and so does a
   walk to where you clicked.
 - The line about a hole goes once there's a place on his piece where he'd be level, even before he
   gets there.
-- The thread has four yards of slack, and moving about within that costs nothing.
+- Only thread that's paid out costs stitches. It has four yards of slack, so circling within that is
+  free.
 
 ## The code
 
 - `site/src/rules/` has no vars or views. Read `carpet`, `piece` and `trail` for the three rules,
-  `flight` for the physics, and `way` for the walk to the ring. The courses are in `charts`, and the
-  designs in `pattern`.
+  `flight` for the physics, `way` for the walk round a gap, and `drag` for a finger. The courses are
+  in `charts`, and the designs in `pattern`.
 - `site/src/paint/` draws on canvases, and changes nothing in the game.
 - `site/src/` has the state (`game`, `controls`) and a file for each screen.
 
