@@ -70,6 +70,27 @@ test "a drag crosses a gap's open end, though it keeps drifting off the carpet's
   expect drag.goal.x < -9.0 and (drag.goal.y - middle) * down > 2.5
 }
 
+test "a drag that turns inward near a gap's open end still comes out on the far side" {
+  (first_row, down, inward) = (each(4, 7, 11, 18), each(1.0, -1.0), each(1.0, 2.0, 4.0))
+  middle = spot_of((first_row + 2) * 19).y
+  from = Vector { x: -9.0, y: middle - 3.0 * down }
+  flight = with_gap(first_row, from)
+  nearly_across = Drag(from).after_many(5 * 7, Vector { y: down * pixel }, flight)
+  drag = nearly_across.after_many(7, Vector { x: inward, y: down } * pixel, flight)
+  expect (drag.goal.y - middle) * down > 2.5
+}
+
+test "a wobbling drag crosses a gap from the nose too" {
+  flight = with_holes(0, all_cells.filter(cell => row_of(cell) < 20 and 2 <= column_of(cell) < 7))
+  var drag = Drag(Vector { x: -2.0, y: -8.0 })
+  for count in 0..6 * 7 {
+    drag = drag.after(Vector { x: -pixel }, flight)
+    drag = drag.after(Vector { y: if count % 2 == 0 { -pixel } else { pixel } }, flight)
+  }
+
+  expect drag.goal.distance_to(Vector { x: -8.0, y: -8.0 }) < 1e-9
+}
+
 test "he follows a finger along a gap, and answers at once when it turns back from the mouth" {
   first_row = each(4, 11, 18)
   beside = spot_of((first_row - 1) * 19 + 9)
