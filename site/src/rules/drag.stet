@@ -20,16 +20,14 @@ pub fn Drag.after(self, slide: Vector, flight: Flight) -> Drag {
 
   // Along a gap or past the outer edge, he takes what he can of the slide from where he was sent.
   goal = flight.seat_toward(@goal + slide)
-  if is_on(piece, wanted) and @is_coming_back(piece, slide) { return Drag(goal) }
+
+  // So a finger that comes back in from a gap's open end, on his side, finds him ahead of it.
+  is_on_his_side = is_on(piece, wanted) and is_on(piece, wanted.toward(goal, 0.5))
+  if is_on_his_side and not is_crossing(piece, @spot, slide) { return Drag(goal) }
 
   // A finger that strays in a gap is still partway across it, and may come out on the far side.
   spot = flight.last_toward(wanted, place => is_on(piece, place) or is_over_gap(piece, place))
   if is_on(piece, spot) { Drag(spot) } else { Drag { spot, goal } }
-}
-
-// Whether it's coming in from a gap's open end. He answered that at once, so he's ahead of it.
-fn Drag.is_coming_back(self, piece: [Cell], slide: Vector) -> Bool {
-  (@goal - @spot).dot(slide) > 0.0 and not is_crossing(piece, @spot, slide)
 }
 
 // Runs go along rows and columns, so a gap can be crossed in one of those directions.
