@@ -80,13 +80,14 @@ These hold for any design and anything that the player does.
 ### Tested
 
 Besides the right-hand column, steering and winds are only tested. Leveling out, pointing and the
-lean are compared with plain models on carpets of random shapes. On such a carpet, a drag to a place
-on his piece has to end there in any number of slides, and a step has to go the same with the cut-off
-cloth taken away, among winds and lanterns and at the terrace too. The page's tests compare a few
-random runs of keys, Level out and pauses with a model of which is in charge. They also land with a
-piece cut off, and read back the figures, the picture and the saved rug. The coil of lost wool has
-to keep off a rug of any shape. A test pilot flies each course to three stars. The sounds are run in
-the tests, but nothing checks how they sound.
+lean are compared with plain models on carpets of random shapes. On such a carpet, a straight drag
+to a place on his piece has to end there in any number of slides, and a step has to go the same with
+the cut-off cloth taken away, among winds and lanterns and at the terrace too. Drags that wobble or
+curve are tried on a few plain gaps. The page's tests compare a few random runs of keys, Level out
+and pauses with a model of which is in charge. They also land with a piece cut off, and read back
+the figures, the picture and the saved rug. The coil of lost wool has to keep off a rug of any
+shape. A test pilot flies each course to three stars. The sounds are run in the tests, but nothing
+checks how they sound.
 
 ### Checked as it runs
 
