@@ -42,6 +42,30 @@ A flight earns a star for reaching the terrace, one for bringing every lantern, 
 enough stitches. The best rug from each is kept in the browser, and a landing can be saved as a
 picture.
 
+## Reading the forecast
+
+The forecast is what would happen if yard after yard were paid out from now, with the threads that
+are out and no new spire brushed. It has the rider stay where he is, but for scrambling from a run
+and leaping from a scrap. It changes at once when he moves, so try another seat and see what that
+would buy you.
+
+- **Sinks in** counts the yards until your lift is under 100%. "1 yd" means that the next yard does
+  it, and "Now" that it's already so. The circle on the map is that many yards from the carpet. It's
+  often too large to show, and at "Now" there's none.
+- **Under par in** counts the yards until you have too few stitches under you for the third star.
+  If a lantern is farther off than that, fly back along the thread once you have it.
+- **Frayed stitches,** with white wisps on them, are the ones that the next 10 yards will take.
+- **Cut in** appears when a cut is 30 yards off or nearer. A cut is a yard that leaves your piece at
+  least 8 stitches smaller, with at least 8 more cut off.
+- **Shaded cloth,** which is dark and striped, is what that cut will take from you. Cloth that's
+  already cut off is faded instead, and has no hem.
+- **The warning** says "Move across, or fly back" if the shaded cloth has more lift than the piece
+  that you'll keep. Otherwise, a tie included, it says "You'll keep the stronger part". The shading
+  can be under the rider, if the cut will leave him on a scrap and he'll leap.
+
+In a pause the gauges, the map, the warning and the marks stay, and stand still. The flight behind
+the title, the landing, its picture and the gallery have no marks.
+
 ## The rules that it keeps
 
 ### Proved
@@ -113,6 +137,8 @@ of stars counts as empty.
   gets there.
 - Only thread that's paid out costs stitches. It has four yards of slack, so circling within that is
   free.
+- The forecast looks past the yard that sinks him, so "Cut in" can be more than "Sinks in". Only the
+  first cut is shaded, and a few stitches that come away before it aren't.
 
 ## The code
 
