@@ -77,3 +77,27 @@ test "the flight behind the title unravels and mends the carpet, and never comes
     expect flight.lift().stitches == 513 and flight.ending is none
   }
 }
+
+// Tacks north for a minute, into whatever is in the way, and sums up how it went: the most threads
+// that were out, the seat, and a checksum of the order in which the stitches left.
+fn blunder_through(level: Level) -> (Int, Int, Int) {
+  var flight = level.take_off(), most_threads = 0
+  for step in 0..3600 {
+    flight.advance(:shuffle(Vector { x: if step / 150 % 2 == 0 { -1.0 } else { 1.0 }, y: -1.0 }))
+    most_threads = max(most_threads, flight.trail.threads.size)
+  }
+
+  var checksum = 0
+  for stitch in flight.trail.carpet.loose { checksum = (checksum * 513 + stitch.cell) % 1_000_003 }
+  (most_threads, flight.trail.carpet.seat, checksum)
+}
+
+// These were recorded before there was a forecast, which mustn't change any flight.
+test blunder_through {
+  :palace_gate => (4, 158, 688533)
+  :alleys      => (5, 72, 983406)
+  :needle      => (5, 294, 637629)
+  :simoom      => (3, 9, 546154)
+  :labyrinth   => (6, 72, 611981)
+  :dawn        => (4, 10, 542471)
+}
