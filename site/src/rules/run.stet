@@ -1,6 +1,6 @@
 // A run is the order in which one thread undoes the weave: back and forth, inward from one edge.
 import ./carpet { Carpet }
-import ./grid { Cell, cell_count, column_of, columns, row_of, rows }
+import ./grid { Cell, all_cells, cell_count, column_of, columns, row_of, rows }
 
 pub table Edge | label: Str {
   nose         | "nose"
@@ -12,13 +12,31 @@ pub table Edge | label: Str {
 // It climbs a lane that has `reach` stitches on each side of `start`, like a ladder in a stocking.
 // Once that's gone, it takes the lanes beside it. A `start` on the edge of a gap has more cloth
 // behind it, across the gap, and that goes last.
-pub data Run { edge: Edge, start: Cell, reach: Reach }
+pub type Run {
+  pub readonly edge: Edge,
+  pub readonly start: Cell,
+  reach: Reach,
+  // Every cell, by rank. A forecast asks for hundreds of next stitches, too many to search for.
+  order: List<Cell>,
+}
+  claim every cell: Cell { @order.has(cell) }
+  claim every later in 0..@order.size {
+    every earlier in 0..later {
+      rank_in(@edge, @start, @reach, @order[earlier])
+        <= rank_in(@edge, @start, @reach, @order[later])
+    }
+  }
+
 type Reach = Int where 0 <= it <= rows
 
-// The gate's lane is as wide as the carpet, so it takes whole rows.
-pub const gate_run = Run { edge: :tail, start: cell_count - 1, reach: columns }
+fn Run.new(edge: Edge, start: Cell, reach: Reach) -> Run {
+  Run { edge, start, reach, order: all_cells.sorted_by(cell => rank_in(edge, start, reach, cell)) }
+}
 
-pub fn spire_run(edge: Edge, start: Cell) -> Run { Run { edge, start, reach: 2 } }
+// The gate's lane is as wide as the carpet, so it takes whole rows.
+pub const gate_run = Run(:tail, cell_count - 1, columns)
+
+pub fn spire_run(edge: Edge, start: Cell) -> Run { Run(edge, start, 2) }
 
 // How far a cell is along an edge, and how far in from it.
 fn Edge.locate(self, cell: Cell) -> (Int, Int) {
@@ -35,14 +53,16 @@ fn Edge.locate(self, cell: Cell) -> (Int, Int) {
 const most_lanes = 2 * rows
 
 // A cell with a lower rank goes sooner.
-pub fn Run.rank(self, cell: Cell) -> Int {
-  (along, depth) = @edge.locate(cell)
-  (start_along, start_depth) = @edge.locate(@start)
+pub fn Run.rank(self, cell: Cell) -> Int { rank_in(@edge, @start, @reach, cell) }
+
+fn rank_in(edge: Edge, start: Cell, reach: Reach, cell: Cell) -> Int {
+  (along, depth) = edge.locate(cell)
+  (start_along, start_depth) = edge.locate(start)
   aside = along - start_along
-  lanes_away = (aside.abs() + @reach) / (2 * @reach + 1)
+  lanes_away = (aside.abs() + reach) / (2 * reach + 1)
   lane = if aside < 0 { 2 * lanes_away } else { max(2 * lanes_away - 1, 0) }
   step = if depth % 2 == 0 { along } else { rows - 1 - along }
-  lanes_before = if depth < start_depth - @reach { lane + most_lanes } else { lane }
+  lanes_before = if depth < start_depth - reach { lane + most_lanes } else { lane }
   (lanes_before * rows + depth) * rows + step
 }
 
@@ -56,14 +76,7 @@ pub fn Run.next(self, carpet: Carpet) -> Cell? {
     }
   }
 
-  var first: Cell? = none
-  for cell in 0..cell_count {
-    if not carpet.is_woven(cell) or cell == carpet.seat { continue }
-    if first is some(earliest) and @rank(earliest) <= @rank(cell) { continue }
-    first = cell
-  }
-
-  first
+  @order.first_where(cell => carpet.is_woven(cell) and cell != carpet.seat)
 }
 
 pub spec fn Run.is_by_start(self, cell: Cell) -> Bool {
