@@ -1,0 +1,43 @@
+import random
+import ./grid { columns }
+import ./trail
+import ./flight
+
+fn carpet_with_holes(seat: Cell, holes: [Cell]) -> Carpet { trail.with_holes(seat, holes).carpet }
+
+test "a footing that says it's whole is the rider's piece, whatever is round the new hole" {
+  // The hole is in the middle, at an edge or in a corner, and nothing is left but what's round it.
+  hole = Cell(each(256, 247, 265, 9, 0, 512))
+  round = all_cells.filter(cell => {
+    max((column_of(cell) - column_of(hole)).abs(), (row_of(cell) - row_of(hole)).abs()) == 1
+  })
+
+  for shape in 1..1 << round.size {
+    kept = round.filter(cell => (shape >> (round.find(cell) else 0)) & 1 == 1)
+    var carpet = carpet_with_holes(kept[0], all_cells.filter(it => it != hole and not kept.has(it)))
+    var footing = Footing.of(carpet)
+    carpet.pull(hole, 0, 0)
+    is_whole = footing.lose(hole, carpet.pattern[hole].lift)
+    expect is_whole == (footing == Footing.of(carpet))
+  }
+}
+
+test "a footing keeps up with a carpet of any shape as it unravels" (seed: u64) {
+  var rng = random.new(seed)
+  var carpet = copy flight.tattered(edit rng).trail.carpet
+  var footing = Footing.of(carpet)
+  for _ in 0..100 {
+    cell = Cell(rng.below(cell_count))
+    if cell == carpet.seat { continue }
+    carpet.pull(cell, 0, 0)
+    if not footing.lose(cell, carpet.pattern[cell].lift) { footing = Footing.of(carpet) }
+    lift = piece.lift_of(carpet)
+    expect footing.stitches == lift.stitches and footing.strength == lift.strength
+  }
+}
+
+test "a cut leaves out the stitches beyond it" {
+  whole = Footing.of(carpet_with_holes(0, all_cells[3 * columns..4 * columns - 1]))
+  cut = Footing.of(carpet_with_holes(0, all_cells[3 * columns..4 * columns]))
+  expect whole.without(cut) == all_cells[4 * columns - 1..] and cut.without(whole).is_empty()
+}
