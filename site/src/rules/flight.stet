@@ -25,7 +25,7 @@ const shuffle_speed = 20.0  // In stitches a second.
 const lantern_reach = 3.8
 
 // On a piece with fewer stitches than this, there's no room to lean.
-const smallest_piece = 30
+pub const smallest_piece = 30
 
 // All that the player can do is to move the rider. A shuffle goes straight, and stops at a gap. To
 // head for a spot or level out, he goes round any gap, and as near as his own piece lets him.
@@ -168,7 +168,7 @@ pub fn Flight.advance(edit self, steering: Steering, seconds: Step = tick) {
   // The spires come second, so one that's still being touched keeps hold of a carpet that backs up.
   @trail.follow(@place())
   @brush_spires()
-  if @lift().stitches < smallest_piece { @leap_off_scrap() }
+  @leap_if_on_scrap()
   @rise_or_sink(lift.strength, seconds)
   @seconds += seconds
 }
@@ -252,6 +252,13 @@ fn Flight.brush_spires(edit self) {
     @position -= contact.inward * overlap
     @velocity -= contact.inward * max(@velocity.dot(contact.inward), 0.0)
   }
+}
+
+// A forecast plays yards out on its own copy of a flight, without flying anywhere.
+pub fn Flight.pay_out_in_place(edit self) { @trail.pay_out(@trail.last_knot()) }
+
+pub fn Flight.leap_if_on_scrap(edit self) {
+  if @lift().stitches < smallest_piece { @leap_off_scrap() }
 }
 
 // A rider who's marooned on a scrap couldn't steer back to mend it, so he leaps to the nearest

@@ -2,13 +2,14 @@ import random
 import ./grid { columns }
 import ./pattern
 import ./run { Edge }
+import ./level
 
 const north = Steering.shuffle(Vector { y: -1.0 })
 const south = Steering.shuffle(Vector { y: 1.0 })
 const east = Steering.shuffle(Vector { x: 1.0 })
 
 fn over(chart: Str) -> Flight { Flight(Course.from_chart(chart), pattern.medallion) }
-fn open_sky() -> Flight { over("T.........G") }
+pub fn open_sky() -> Flight { over("T.........G") }
 
 fn Flight.fly(edit self, steering: Steering, seconds: F64) {
   for _ in 0..(seconds * 60.0).to_int_clamped() { @advance(steering) }
@@ -184,12 +185,34 @@ test "a row of spires is a wall, wherever it's flown into" {
 
 // A carpet that has flown north for this many yards, with a run from `edge` since it took off.
 // Rows are counted from 1 at the nose.
-fn with_run(edge: Edge, row: Int, yards: Int) -> Flight {
+pub fn with_run(edge: Edge, row: Int, yards: Int) -> Flight {
   var flight = open_sky()
-  column = if edge == :right { 18 } else { 0 }
-  flight.trail.catch_on(:spire(0), spire_run(edge, (row - 1) * 19 + column))
-  while flight.trail.yards() < yards { flight.advance(north) }
+  start_run(edit flight, edge, (row - 1) * 19 + if edge == :right { 18 } else { 0 })
+  fly_until_out(edit flight, yards)
   flight
+}
+
+// It's as if a new spire had brushed this stitch.
+pub fn start_run(edit flight: Flight, edge: Edge, start: Cell) {
+  flight.trail.catch_on(:spire(flight.trail.threads.size - 1), spire_run(edge, start))
+}
+
+// Holds Up or Down until this many yards are out.
+pub fn fly_until_out(edit flight: Flight, yards: Int) {
+  while flight.trail.yards() < yards { flight.advance(north) }
+  while flight.trail.yards() > yards { flight.advance(south) }
+}
+
+pub fn seat_at(edit flight: Flight, cell: Cell) { flight.trail.sit(cell) }
+
+// Takes an ordinary step with no steering, from far enough on to pay out a yard, and from too high
+// to come down.
+pub fn drift_a_yard(edit flight: Flight) {
+  yards = flight.trail.yards()
+  flight.position += flight.trail.last_knot() + Vector { y: -slack - 0.5 } - flight.place()
+  (flight.velocity, flight.altitude) = (Vector {}, 1.0)
+  flight.advance(:sit_still)
+  expect flight.trail.yards() == yards + 1
 }
 
 test "a cut pays out no thread, since the threads follow all the cloth" {
@@ -373,6 +396,31 @@ pub fn tattered(edit rng: random.Rng) -> Flight {
   seat = Cell(rng.below(513))
   perch = spot_in(seat, edit rng) - spot_of(seat)
   Flight { ..open_sky(), trail: trail.with_holes(seat, holes), perch }
+}
+
+// A carpet of any design, whole or tattered, with up to ten threads out, some way into its flight.
+pub fn snagged(edit rng: random.Rng) -> Flight {
+  design = level.Level.all[rng.below(6)].design()
+  var flight = if rng.chance(0.3) { tattered(edit rng) } else { Flight(open_sky().course, design) }
+  for _ in 0..if rng.chance(0.5) { rng.below(4) } else { rng.below(10) } {
+    (edge, column, row) = (Edge.all[rng.below(4)], rng.below(columns), rng.below(rows))
+    start = match edge {
+      _ if rng.chance(0.2) => row * columns + column
+      :nose => column
+      :tail => (rows - 1) * columns + column
+      :left => row * columns
+      :right => row * columns + columns - 1
+    }
+
+    start_run(edit flight, edge, start)
+    for _ in 0..rng.below(8) { drift_a_yard(edit flight) }
+  }
+
+  for _ in 0..rng.below(120) / flight.trail.threads.size { drift_a_yard(edit flight) }
+  flight.trail.sit(rng.below(513))
+  flight.perch = spot_in(0, edit rng) - spot_of(0)
+  flight.leap_if_on_scrap()
+  flight
 }
 
 // Half of these are at the middle, an edge or a corner of a stitch, which makes for ties.

@@ -145,7 +145,7 @@ spec fn Trail.has_paid_out(self, before: Trail) -> Bool {
     }
 }
 
-fn Trail.pay_out(edit self, knot: Vector) {
+pub fn Trail.pay_out(edit self, knot: Vector) {
   claim @has_paid_out(old self) and identical(@knots, old @knots + [knot])
 
   spec kept = @carpet.loose.size
