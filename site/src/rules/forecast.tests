@@ -1,8 +1,10 @@
 import random
-import ./flight { drift_a_yard, fly_until_out, open_sky, seat_at, snagged, start_run, with_run }
-import ./grid { Cell }
+import ./flight {
+  drift_a_yard, fly_until_out, open_sky, seat_at, snagged, start_run, with_holes, with_run,
+}
+import ./grid { all_cells, row_of }
 import ./level { Level }
-import ./piece
+import ./piece { seat_piece }
 
 // The ticket's cases are on the first carpet. They count rows and columns from 1.
 fn forecast(flight: Flight) -> Forecast { Forecast.of(flight, Level.palace_gate.par) }
@@ -52,18 +54,118 @@ test "a second spire changes the forecast at once" {
   expect counts(flight) == (25, 16)
 }
 
+fn frayed(flight: Flight) -> List<Cell> { forecast(flight).frayed.sorted() }
+fn cut_of(flight: Flight) -> Cut { forecast(flight).cut else panic("no cut is coming") }
+
+test "the gate's next ten stitches are frayed, and it never makes a cut" {
+  var flight = open_sky()
+  expect frayed(flight) == all_cells[stitch(27, 1)..=stitch(27, 10)]
+  expect forecast(flight).cut is none
+  fly_until_out(edit flight, 40)
+  expect frayed(flight) == all_cells[stitch(25, 3)..=stitch(25, 12)]
+}
+
+test "a cut is foreseen from 30 yards, and winding one in takes the warning away" {
+  var flight = with_run(:left, 7, 59)
+  expect frayed(flight).size == 20 and forecast(flight).cut is none
+  fly_until_out(edit flight, 60)
+  cut = cut_of(flight)
+  expect cut.yards == 30 and cut.takes_stronger_part
+  expect cut.stitches.size == 256 and cut.stitches.all(cell => row_of(cell) >= 4)
+  fly_until_out(edit flight, 59)
+  expect forecast(flight).cut is none
+}
+
+test "the shaded stitches are cut off on the yard that was said, and then fray there" {
+  var flight = with_run(:left, 7, 60)
+  shaded = cut_of(flight).stitches
+  fly_until_out(edit flight, 89)
+  expect cut_of(flight).yards == 1 and cut_of(flight).stitches == shaded
+  fly_until_out(edit flight, 90)
+  expect cut_off(flight) == shaded and forecast(flight).cut is none
+  expect frayed(flight).size == 20 and frayed(flight).all(cell => shaded.has(cell))
+}
+
+test "from across the gap, it's the nose that will be cut off" {
+  var flight = with_run(:left, 7, 60)
+  seat_at(edit flight, stitch(12, 10))
+  expect cut_of(flight) == Cut { yards: 30, stitches: all_cells[..76], takes_stronger_part: false }
+}
+
+test "the scrap that he'll leap from is shaded, though he's on it" {
+  flight = with_run(:left, 4, 60)
+  expect flight.trail.carpet.seat == stitch(1, 10)
+  expect cut_of(flight) == Cut { yards: 30, stitches: all_cells[..19], takes_stronger_part: false }
+}
+
+test "a second spire frays its own stitches, and brings the cut nearer" {
+  var flight = with_run(:left, 7, 40)
+  start_run(edit flight, :right, stitch(7, 19))
+  expect frayed(flight).size == 30
+  expect cut_of(flight).yards == 25 and cut_of(flight).stitches.size == 277
+}
+
+// All that's left is three stitches of the last row, and a strip that goes up from each end of
+// them. The gate's next yard takes the left end, which cuts that strip off. He's on the right.
+fn two_strips(column: Int, left: Int, right: Int) -> Flight {
+  cloth = all_cells[stitch(27, column)..=stitch(27, column + 2)]
+    + List.filled_by(left, up => stitch(26 - up, column))
+    + List.filled_by(right, up => stitch(26 - up, column + 2))
+  with_holes(stitch(27, column + 2), all_cells.filter(cell => not cloth.has(cell)))
+}
+
+test "eight stitches are a cut, and seven aren't" {
+  expect cut_of(two_strips(1, 8, 3)).yards == 1 and cut_of(two_strips(1, 8, 3)).stitches.size == 8
+  expect forecast(two_strips(1, 7, 3)).cut is none
+}
+
+test "the stronger part goes by lift and not by size, and he keeps it in a tie" {
+  // Columns 1 and 3 have no gold, and he keeps two stitches of the last row as well as his strip.
+  expect not cut_of(two_strips(1, 10, 8)).takes_stronger_part
+  expect cut_of(two_strips(1, 11, 8)).takes_stronger_part
+
+  // These eight of column 2 have three of gold, so they lift 14.
+  expect cut_of(two_strips(2, 8, 11)).takes_stronger_part
+  expect not cut_of(two_strips(2, 8, 12)).takes_stronger_part
+}
+
+fn cut_off(flight: Flight) -> List<Cell> {
+  own = Set.of(seat_piece(flight.trail.carpet))
+  all_cells.filter(cell => flight.trail.carpet.is_woven(cell) and not own.has(cell))
+}
+
+fn strength_of(cells: [Cell], flight: Flight) -> Int {
+  cells.sum(cell => if flight.trail.carpet.pattern[cell] == :gold { 3 } else { 1 })
+}
+
 // Flies on by the game's own steps, until one stitch is left, and notes what happens.
-fn what_happens(take flight: Flight, par: Int) -> Forecast {
-  var lifts: List<piece.Lift> = [flight.lift()]
-  while flight.trail.carpet.loose.size < 512 {
-    drift_a_yard(edit flight)
-    lifts.push(flight.lift())
+fn what_happens(flight: Flight, par: Int) -> Forecast {
+  var flights: List<Flight> = [flight]
+  while flights.size <= 30 or flights[flights.size - 1].trail.carpet.loose.size < 512 {
+    var next = copy flights[flights.size - 1]
+    drift_a_yard(edit next)
+    flights.push(next)
   }
 
   Forecast {
-    sinks_in: lifts.find_where(lift => lift.strength < 190) else panic("one stitch can't lift him"),
-    under_par_in: lifts.find_where(lift => lift.stitches < par) else panic("one is under par"),
+    sinks_in: flights.find_where(it => it.lift().strength < 190) else panic("one stitch sinks"),
+    under_par_in: flights.find_where(it => it.lift().stitches < par) else panic("one is too few"),
+    frayed: flights[10].trail.carpet.loose[flight.trail.carpet.loose.size..].map(it => it.cell),
+    cut: first_cut(flights[..=30]),
   }
+}
+
+fn first_cut(flights: [Flight]) -> Cut? {
+  for yards in 1..flights.size {
+    (before, after) = (flights[yards - 1], flights[yards])
+    (had, kept) = (seat_piece(before.trail.carpet), seat_piece(after.trail.carpet))
+    if kept.size > had.size - 8 or cut_off(after).size < cut_off(before).size + 8 { continue }
+    stitches = cut_off(after).filter(cell => had.has(cell))
+    takes_stronger_part = strength_of(stitches, after) > strength_of(kept, after)
+    return Cut { yards, stitches, takes_stronger_part }
+  }
+
+  none
 }
 
 test "the forecast comes true, whatever threads are out and wherever he sits" (seed: u64) {

@@ -64,6 +64,10 @@ pub fn News.is_headline(self) -> Bool { self is not :pulled(_) | :woven(_) }
 // A stitch or two is cut off at a frayed edge all the time, which isn't news.
 const notable_stitches = 8
 
+pub fn is_cut(before: Tally, after: Tally) -> Bool {
+  min(before.connected - after.connected, after.cut_off - before.cut_off) >= notable_stitches
+}
+
 // The most important comes first.
 pub fn news_between(before: Reading, after: Reading) -> List<News> {
   // Nothing is told that didn't happen.
@@ -82,7 +86,7 @@ pub fn news_between(before: Reading, after: Reading) -> List<News> {
   pulled = after.tally.in_threads - before.tally.in_threads
   lost = before.tally.connected - after.tally.connected
   newly_cut = after.tally.cut_off - before.tally.cut_off
-  if min(lost, newly_cut) >= notable_stitches { news.push(:cut(newly_cut)) }
+  if is_cut(before.tally, after.tally) { news.push(:cut(newly_cut)) }
 
   // A leap from a scrap gives him a larger piece too, but with nothing woven in.
   if pulled < 0 and min(-lost, -newly_cut) >= notable_stitches { news.push(:mended(-newly_cut)) }
