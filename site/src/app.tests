@@ -110,7 +110,7 @@ test "a piece that's cut off is counted apart, fades, and takes its lift with it
 
   hold_until(tab, "down", () => gauges(tab)[1].starts_with("Cut off"))
   [under, cut_off, in_threads, lift, _] =
-    gauges(tab).map(number_in) else panic("a gauge is missing")
+    gauges(tab)[..5].map(number_in) else panic("a gauge is missing")
   expect cut_off > 150 and under + cut_off + in_threads == 513
   expect lift < lift_before / 2
   expect not is_nose_bright(tab)

@@ -3,6 +3,7 @@ import storage
 import ./controls
 import ./effects
 import ./rules/flight { Steering, tick }
+import ./rules/forecast { Forecast }
 import ./rules/gallery { Gallery, Rug }
 import ./rules/level { Level }
 import ./rules/news { News, Reading, news_between }
@@ -19,6 +20,7 @@ pub var latest_news: News? = none
 
 pub live reading = Reading.of(@flight)
 pub live score = Score.of(@flight, @level.par)
+pub live forecast = Forecast.of(@flight, @level.par)
 
 live saved = storage.slot("gallery", Gallery {})
 pub live gallery = @saved.value

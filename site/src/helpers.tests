@@ -45,6 +45,26 @@ pub fn gauges(tab: BrowserTab) -> List<Text> {
   List.filled_by(names.size, i => "{names[i]}: {values[i]}")
 }
 
+// The first design has 46 gold stitches, so it lifts 513 + 2 × 46 = 605, and the rider is 190.
+pub const gauges_at_takeoff: List<Text> = [
+  "Under you: 513",
+  "In 1 thread: 0",
+  "Lift: 318%",
+  "Lanterns: 0 of 3",
+  "Sinks in: 346 yd",
+  "Under par in: 129 yd",
+]
+
+// What a gauge reads, if it's there.
+pub fn gauge(tab: BrowserTab, name: Str) -> Text? {
+  at = try tab.texts(css(".gauges dt")).find_where(it => it == name)
+  tab.texts(css(".gauges dd"))[at]
+}
+
+pub fn yards_on(tab: BrowserTab, name: Str) -> Int {
+  gauge(tab, name)?.strip_suffix(" yd")?.to_int() else panic("that gauge has no yards")
+}
+
 pub fn stitches_under_rider(tab: BrowserTab) -> Int {
   tab.texts(css(".gauges dd"))[0].to_int() else panic("the first gauge isn't a number")
 }
@@ -70,6 +90,12 @@ pub fn brush_first_spire(tab: BrowserTab) {
   tab.press("space")
   wait(3s)
   hold_until(tab, "left", () => gauges(tab)[1].starts_with("In 2 threads"))
+}
+
+// Goes north from the first spire, and brushes two more on the way.
+pub fn fly_until_cut_is_near(tab: BrowserTab) {
+  brush_first_spire(tab)
+  hold_until(tab, "up", () => gauge(tab, "Cut in") is not none)
 }
 
 // Brushes the first spire, and flies on to the terrace east of the dome. The spire's run cuts the

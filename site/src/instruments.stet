@@ -37,7 +37,7 @@ fn follow_on_map(canvas: HTMLCanvasElement) {
   loop {
     _ = await Window.next_frame()
     pen = fresh_pen(canvas) else return
-    paint_map(pen, size_of(canvas), game.flight)
+    paint_map(pen, size_of(canvas), game.flight, game.forecast.sinks_in)
   }
 }
 
@@ -70,7 +70,19 @@ view Gauges() {
       <dt>"Lanterns"</dt>
       <dd>"{game.reading.lanterns} of {game.flight.course.lanterns.size}"</dd>
     </dl>
+    <dl>
+      <Countdown name="Sinks in" yards={game.forecast.sinks_in}/>
+      <Countdown name="Under par in" yards={game.forecast.under_par_in}/>
+      if game.forecast.cut is some(cut) { <Countdown name="Cut in" yards={cut.yards}/> }
+    </dl>
   </section>
+}
+
+view Countdown(name: Str, yards: Int) {
+  <dt>{name}</dt>
+  <dd class.low={yards == 0}>
+    if yards == 0 { "Now" } else { "{yards} yd" }
+  </dd>
 }
 
 // The most urgent comes first.

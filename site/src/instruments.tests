@@ -1,6 +1,7 @@
-import test_tabs { TestColor, css, wait }
+import test_tabs { BrowserTab, TestColor, css, wait }
 import ./helpers {
-  brush_first_spire, gauges, hint, hold, hold_until, is_rider_at, open_game, stitches_under_rider,
+  brush_first_spire, fly_until_cut_is_near, yards_on, gauge, gauges, gauges_at_takeoff, hint, hold,
+  hold_until, is_rider_at, open_game, stitches_under_rider,
 }
 import ./rules/level { Level }
 
@@ -9,9 +10,7 @@ with test_tabs
 test "the gauges start from a whole carpet" {
   set_time_limit(120s)
   tab = open_game()
-
-  // The first design has 46 gold stitches, so it lifts 513 + 2 × 46 = 605, and the rider is 190.
-  expect gauges(tab) == ["Under you: 513", "In 1 thread: 0", "Lift: 318%", "Lanterns: 0 of 3"]
+  expect gauges(tab) == gauges_at_takeoff
   expect hint(tab) == "Move the rider toward the top of the carpet to set off."
   hold(tab, "up", 1s)
   expect hint(tab) == "Gather the lanterns, and land on the terrace to the north."
@@ -47,6 +46,7 @@ test "the warning comes as lift falls under 100%" {
   tab = open_game()
   hold_until(tab, "left", () => hint(tab).starts_with("You're sinking!"))
   expect gauges(tab)[2] is "Lift: 99%" | "Lift: 98%"
+  expect gauge(tab, "Sinks in") == "Now"
 }
 
 const over_a_hole = "The ring is over a hole, so you can't level out. Fly back to mend it."
@@ -115,4 +115,56 @@ test "the map shows the carpet, the thread and the lanterns that are left" {
   hold(tab, "up", 6s)
   expect tab.color_at(css(".map"), 87.0, 160.0).a == 0
   expect tab.color_at(css(".map"), 84.0, 180.0).a > 100
+}
+
+// With only the gate's thread, each stitch that's out is a yard.
+fn counts_down_from_takeoff(tab: BrowserTab) -> Bool {
+  yards = 513 - stitches_under_rider(tab)
+  under_par = if yards < 129 { "{129 - yards} yd" } else { "Now" }
+  gauges(tab)[4..] == ["Sinks in: {346 - yards} yd", "Under par in: {under_par}"]
+}
+
+test "the counts follow every yard, out past par and back in" {
+  set_time_limit(120s)
+  tab = open_game()
+  always(
+    () => counts_down_from_takeoff(tab),
+    () => {
+      hold_until(tab, "down", () => stitches_under_rider(tab) < 382)
+      expect gauge(tab, "Under par in") == "Now"
+      hold_until(tab, "up", () => stitches_under_rider(tab) > 390)
+    },
+  )
+}
+
+test "each flight counts down to its own par" {
+  set_time_limit(120s)
+  tab = open_game()
+  tab.click("Pause")
+  tab.click("All flights")
+  tab.click(css("nav strong", text: "The Needle's Eye"))
+  expect gauge(tab, "Under par in") == "{513 - 260 + 1} yd"
+}
+
+// How far down the map this color is, on a line through the carpet once it has left the first
+// spire.
+fn rows_on_map(tab: BrowserTab, color: TestColor) -> List<F64> {
+  List.filled_by(222, y => F64(y + 1)).filter(y => tab.color_at(css(".map"), 48.0, y) == color)
+}
+
+test "the map's circle is as far from the carpet as he can fly, and goes when he sinks" {
+  set_time_limit(120s)
+  tab = open_game()
+  fly_until_cut_is_near(tab)
+  pink = TestColor { r: 0xff, g: 0x9a, b: 0x8c, a: 255 }
+  carpet = rows_on_map(tab, TestColor { r: 0xe0, g: 0x31, b: 0x4b, a: 255 })
+  (middle, circle) = (carpet.sum() / F64(carpet.size), rows_on_map(tab, pink))
+
+  // A yard is still 222 / 127 pixels.
+  radius = F64(yards_on(tab, "Sinks in")) * 222.0 / 127.0
+  expect circle.any(y => y < middle) and circle.any(y => y > middle)
+  expect circle.all(y => (y - middle).abs().is_near(radius, 1.5))
+
+  hold_until(tab, "up", () => gauge(tab, "Sinks in") == "Now")
+  expect rows_on_map(tab, pink).is_empty()
 }

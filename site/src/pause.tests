@@ -1,5 +1,5 @@
 import test_tabs { BrowserTab, css, wait }
-import ./helpers { gauges, hold, is_rider_at, open_game, stitches_under_rider }
+import ./helpers { gauges, gauges_at_takeoff, hold, is_rider_at, open_game, stitches_under_rider }
 
 with test_tabs
 
@@ -132,7 +132,7 @@ test "starting over gives a whole carpet, and puts the lanterns back" {
   expect gauges(tab)[3] == "Lanterns: 1 of 3"
   tab.click("Pause")
   tab.click("Start over")
-  expect gauges(tab) == ["Under you: 513", "In 1 thread: 0", "Lift: 318%", "Lanterns: 0 of 3"]
+  expect gauges(tab) == gauges_at_takeoff
   expect tab.texts(css(".hint"))[0].starts_with("Move the rider")
 }
 
@@ -153,7 +153,7 @@ test "the flight behind the title leaves nothing in the player's, and Space take
   tab.click("All flights")
   wait(9s)
   tab.press("space")
-  expect gauges(tab) == ["Under you: 513", "In 1 thread: 0", "Lift: 318%", "Lanterns: 0 of 3"]
+  expect gauges(tab) == gauges_at_takeoff
   hold(tab, "left", 300ms)
   expect is_rider_at(tab, -6.0, 0.0)
 }

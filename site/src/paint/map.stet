@@ -7,8 +7,9 @@ import ./pen { Pen, box, disc, line, ring }
 
 const margin = 6.0
 
-// The map zooms out to keep a carpet that strays from the course in sight.
-pub fn paint_map(pen: Pen, size: Vector, flight: Flight) {
+// The map zooms out to keep a carpet that strays from the course in sight, but not to fit the
+// circle that's `sinks_in` yards round it.
+pub fn paint_map(pen: Pen, size: Vector, flight: Flight, sinks_in: Int) {
   (course, place) = (flight.course, flight.place())
   low = Vector { x: min(place.x, 0.0), y: min(place.y, 0.0) }
   high = Vector { x: max(place.x, course.size.x), y: max(place.y, course.size.y) }
@@ -34,4 +35,5 @@ pub fn paint_map(pen: Pen, size: Vector, flight: Flight) {
   for lantern in flight.lanterns_left { disc(pen, "#ffb03c", lantern.x, lantern.y, 2.4) }
   box(pen, "#ffffff", place.x - 3.0, place.y - 3.8, 6.0, 7.6)
   box(pen, "#e0314b", place.x - 2.2, place.y - 3.0, 4.4, 6.0)
+  if sinks_in > 0 { ring(pen, "#ff9a8c", 2.0 / zoom, place, F64(sinks_in)) }
 }

@@ -200,7 +200,9 @@ pub fn start_run(edit flight: Flight, edge: Edge, start: Cell) {
 // Holds Up, or points south, until this many yards are out.
 pub fn fly_until_out(edit flight: Flight, yards: Int) {
   while flight.trail.yards() < yards { flight.advance(north) }
-  while flight.trail.yards() > yards { flight.advance(:head_for(flight.seat_toward(Vector { y: 200.0 }))) }
+  while flight.trail.yards() > yards {
+    flight.advance(:head_for(flight.seat_toward(Vector { y: 200.0 })))
+  }
 }
 
 pub fn seat_at(edit flight: Flight, cell: Cell) { flight.trail.sit(cell) }
