@@ -1,7 +1,7 @@
 import test_tabs { BrowserTab, TestColor, css, open_tab, wait }
 import ./helpers {
-  brush_first_spire, color_near_carpet, gauges, gold, hold, hold_until, indigo, ivory, madder,
-  open_game, stitches_under_rider, walnut,
+  brush_first_spire, color_near_carpet, frayed_in_row, gauge, gauges, is_frayed_between, gold, hold,
+  hold_until, indigo, ivory, madder, open_game, stitches_under_rider, walnut,
 }
 
 with test_tabs
@@ -13,6 +13,38 @@ test "the carpet is drawn in its own colors" {
   expect color_near_carpet(tab, -8.0, 12.0) == gold
   expect color_near_carpet(tab, -7.0, 12.0) == indigo
   expect color_near_carpet(tab, -4.0, 5.0) == madder
+}
+
+test "at takeoff the first ten stitches of the last row are frayed, and keep their color" {
+  set_time_limit(120s)
+  tab = open_game()
+  expect frayed_in_row(tab, 27) == [1, 2, 3, 4, 5, 6, 7, 8, 9, 10]
+  expect every x in -9..=9 { color_near_carpet(tab, F64(x), 13.0) == walnut }
+
+  // The rider and the ring are over the rows between these.
+  expect (every row in 1..=7 { frayed_in_row(tab, row).is_empty() })
+  expect (every row in 17..=26 { frayed_in_row(tab, row).is_empty() })
+}
+
+test "the marks stay in a pause, and the flight behind the title has none" {
+  set_time_limit(120s)
+  tab = open_game()
+  tab.click("Pause")
+  wait(300ms)
+  expect frayed_in_row(tab, 27).size == 10
+  tab.click("All flights")
+  wait(300ms)
+  expect color_near_carpet(tab, -9.0, 13.0) == walnut and frayed_in_row(tab, 27).is_empty()
+}
+
+test "cloth that's cut off frays too" {
+  set_time_limit(120s)
+  tab = open_game()
+  brush_first_spire(tab)
+  hold_until(tab, "up", () => stitches_under_rider(tab) < 100)
+
+  // He's on the nose, and the gate's run is at the far end of what's cut off.
+  expect is_frayed_between(tab, 3, 9)
 }
 
 test "flying away takes the tail off the carpet, and flying back draws it in again" {
@@ -90,6 +122,15 @@ fn is_nose_bright(tab: BrowserTab) -> Bool {
   }
 }
 
+// Whether the shading's stripes cross the carpet, this far below the middle of the cloth.
+fn is_striped(tab: BrowserTab, y: F64) -> Bool {
+  stripe = TestColor { r: 0xa9, g: 0xa2, b: 0xe0, a: 255 }
+  any pixel in -30..30 {
+    color = color_near_carpet(tab, F64(pixel) / 6.0, y)
+    (color.r - stripe.r).abs() + (color.g - stripe.g).abs() + (color.b - stripe.b).abs() < 60
+  }
+}
+
 // Whether the white ring's right side is between these distances below the middle of the cloth.
 fn is_ring_between(tab: BrowserTab, from: Int, to: Int) -> Bool {
   any pixel in from * 6..to * 6 { color_near_carpet(tab, 1.2, F64(pixel) / 6.0).b > 240 }
@@ -104,16 +145,20 @@ test "a piece that's cut off is counted apart, fades, and takes its lift with it
   set_time_limit(120s)
   tab = open_game()
   brush_first_spire(tab)
+  hold_until(tab, "down", () => stitches_under_rider(tab) < 385)
+  expect gauge(tab, "Cut in") is none and is_nose_bright(tab) and not is_striped(tab, -10.0)
+
+  // The nose is shaded once its cut is near, and the rider's end isn't.
   hold_until(tab, "down", () => stitches_under_rider(tab) < 350)
   lift_before = number_in(gauges(tab)[2])
-  expect is_nose_bright(tab)
+  expect not is_nose_bright(tab) and is_striped(tab, -9.0) and not is_striped(tab, 6.0)
 
   hold_until(tab, "down", () => gauges(tab)[1].starts_with("Cut off"))
   [under, cut_off, in_threads, lift, _] =
     gauges(tab)[..5].map(number_in) else panic("a gauge is missing")
   expect cut_off > 150 and under + cut_off + in_threads == 513
   expect lift < lift_before / 2
-  expect not is_nose_bright(tab)
+  expect not is_nose_bright(tab) and not is_striped(tab, -7.0) and gauge(tab, "Cut in") is none
 
   // The ring has gone to the middle of the tail piece, and the bar has the gauges' proportions.
   expect is_ring_between(tab, 4, 8) and not is_ring_between(tab, -2, 3)

@@ -27,6 +27,23 @@ pub fn color_near_carpet(tab: BrowserTab, x: F64, y: F64) -> TestColor {
   tab.color_at(css(".sky"), 456.0 + x * 6.0, 510.0 + y * 6.0)
 }
 
+// Only the white ring is as white as a frayed stitch's wisp.
+pub fn is_wisp(color: TestColor) -> Bool { color.g > 215 and color.b >= color.g and color.r > 215 }
+
+// The columns of a whole carpet that are frayed in this row. Both are counted from 1.
+pub fn frayed_in_row(tab: BrowserTab, row: Int) -> List<Int> {
+  List.filled_by(19, column => column + 1).filter(column => {
+    is_wisp(color_near_carpet(tab, F64(column - 10) - 2.0 / 6.0, F64(row - 14)))
+  })
+}
+
+// Whether anything is frayed between these distances below the middle of the cloth.
+pub fn is_frayed_between(tab: BrowserTab, from: Int, to: Int) -> Bool {
+  any y in from * 2..to * 2 {
+    any x in -60..60 { is_wisp(color_near_carpet(tab, F64(x) / 6.0, F64(y) / 2.0)) }
+  }
+}
+
 pub fn hold(tab: BrowserTab, key: Str, time: Duration) {
   tab.key_down(key)
   wait(time)

@@ -1,8 +1,8 @@
 import json
 import test_tabs { BrowserTab, TestColor, becomes_true, css, wait }
 import ./helpers {
-  brush_first_spire, gauges, gold, is_rider_at, land_on_cut_carpet, land_on_terrace, madder,
-  open_game, walnut,
+  brush_first_spire, gauges, gold, hint, hold_until, is_frayed_between, is_rider_at, is_wisp,
+  land_on_cut_carpet, land_on_terrace, madder, open_game, walnut,
 }
 import ./rules/gallery { Gallery }
 import ./rules/grid { all_cells }
@@ -49,6 +49,23 @@ test "the landing shows the rug that's left, and accounts for every stitch" {
 
   tab.click("Next flight")
   expect tab.is_visible("Lamp Sellers' Alleys") and gauges(tab)[0] == "Under you: 513"
+}
+
+test "the marks go at the landing, from the sky and from the rug's picture" {
+  set_time_limit(120s)
+  tab = open_game()
+  hold_until(tab, "up", () => hint(tab) == "Level out over the terrace to land.")
+  expect is_frayed_between(tab, 7, 12)
+  land_on_terrace(tab)
+  wait(300ms)
+  expect not is_frayed_between(tab, 7, 12)
+
+  // The gate's run has come to these rows.
+  expect not any row in 19..=21 {
+    any tenth in 35..225 {
+      is_wisp(picture_color(tab, F64(tenth) / 10.0, F64(row) + 4.0))
+    }
+  }
 }
 
 test "a fall earns nothing, and the next try starts whole and still, whatever keys were down" {

@@ -22,7 +22,8 @@ fn animate(canvas: HTMLCanvasElement) {
     pen = fresh_pen(canvas) else return
     camera = Camera { focus: game.flight.place(), screen: size_of(canvas) }
     clock = if is_calm { none } else { some(now / 1000.0) }
-    paint_scene(pen, camera, game.flight, light_of(game.level), effects.sparks, clock)
+    forecast = if game.phase is :flying | :paused { some(game.forecast) } else { none }
+    paint_scene(pen, camera, game.flight, forecast, light_of(game.level), effects.sparks, clock)
   }
 }
 

@@ -2,12 +2,14 @@
 import browser
 import ../rules/balance { center_of, lean, stitch_size }
 import ../rules/flight { Flight }
+import ../rules/forecast { Forecast }
 import ../rules/piece { seat_piece }
 import ../rules/vector { Vector }
 import ./air { paint_gust, paint_lantern }
 import ./camera { Camera }
 import ./city { paint_city }
 import ./light { Light }
+import ./marks { paint_marks }
 import ./pen { Pen, at }
 import ./rider { paint_center_of_lift, paint_rider }
 import ./rug { Cloth, Ripple, fill_cells, paint_rug }
@@ -21,6 +23,7 @@ pub fn paint_scene(
   pen: Pen,
   camera: Camera,
   flight: Flight,
+  forecast: Forecast?,
   light: Light,
   sparks: Sparks,
   clock: F64?,
@@ -38,7 +41,7 @@ pub fn paint_scene(
 
     paint_shadow(pen, flight, ripple)
     paint_threads(pen, flight, time)
-    paint_carpet(pen, flight, ripple)
+    paint_carpet(pen, flight, forecast, ripple)
     if clock is not none { sparks.paint(pen) }
   })
 }
@@ -83,11 +86,12 @@ fn paint_shadow(pen: Pen, flight: Flight, ripple: Ripple) {
   })
 }
 
-fn paint_carpet(pen: Pen, flight: Flight, ripple: Ripple) {
+fn paint_carpet(pen: Pen, flight: Flight, forecast: Forecast?, ripple: Ripple) {
   lift = flight.lift()
   at(pen, flight.position, () => {
     pen.scale(stitch_size, stitch_size)
     paint_rug(pen, Cloth.of(flight.trail.carpet), ripple)
+    if forecast is some(shown) { paint_marks(pen, shown, ripple) }
     paint_center_of_lift(pen, center_of(lift), flight.rider())
     paint_rider(pen, flight.rider(), lean(lift, flight.rider()), flight.velocity / -8.0)
   })
