@@ -1,7 +1,7 @@
 // The page: the sky, and whatever the phase of the game puts over it.
 import ./controls
 import ./game
-import ./instruments { Instruments }
+import ./instruments { AdviceAndButtons, Instruments }
 import ./landing { Landing }
 import ./pause { Pause }
 import ./sky { Sky }
@@ -19,9 +19,10 @@ fn press(key: KeyEvent) {
 view Page() {
   <main class="dark" on.keydown={press(event)} on.keyup={controls.release(event)}>
     <Sky/>
+    if game.phase is :flying | :paused { <Instruments/> }
     match game.phase {
       :title => <Title/>
-      :flying => <Instruments/>
+      :flying => <AdviceAndButtons/>
       :paused => <Pause/>
       :landed => <Landing/>
     }

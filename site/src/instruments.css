@@ -1,5 +1,5 @@
 /* Steering goes on through these, so that a drag can start anywhere. */
-.panel, .hint { pointer-events: none }
+.panel, .hint, .cut-warning { pointer-events: none }
 
 .gauges { position: absolute; top: var(--edge); left: var(--edge); width: 13.5rem; padding: 0.8rem 1rem }
 h1 { margin: 0 0 0.6rem; font-size: 1.05rem; color: var(--gold) }
@@ -28,6 +28,15 @@ dt[class]::before { content: "●"; margin-right: 0.4em; color: var(--wool, tran
 .hint:empty { opacity: 0 }
 .hint.alarm { background: #c2233a; color: white }
 
+/* It stays in the page while it's empty, so that a screen reader hears its words come. */
+.cut-warning {
+  position: absolute; bottom: var(--edge); left: 50%; translate: -50%;
+  width: max-content; max-width: calc(100vw - 30rem); margin: 0; padding: 0.6rem 1rem;
+  border: 2px dashed #a9a2e0; border-radius: 0.8rem; background: var(--night); color: var(--ivory);
+  font-weight: 600; text-align: center; text-wrap: balance;
+}
+.cut-warning:empty { opacity: 0 }
+
 footer { position: absolute; right: var(--edge); bottom: var(--edge); display: flex; gap: 0.4rem }
 footer button { min-height: 2.75rem; min-width: 2.75rem }
 
@@ -36,6 +45,13 @@ footer button { min-height: 2.75rem; min-width: 2.75rem }
   h1 { margin-bottom: 0.4rem; font-size: 0.85rem }
   .map { width: 6.6rem; height: 8.8rem }
   .hint { font-size: 0.85rem }
+
+  /* It goes under the map, and beside the gauges. */
+  .cut-warning {
+    inset: calc(8.8rem + 2 * var(--edge)) var(--edge) auto auto; translate: none;
+    max-width: min(11rem, 100vw - 11rem - 3 * var(--edge)); padding: 0.4rem 0.5rem;
+    font-size: 0.8rem; line-height: 1.25;
+  }
 }
 
 @media (max-width: 40rem) {

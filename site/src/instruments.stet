@@ -6,10 +6,12 @@ import ./game
 import ./paint/map { paint_map }
 import ./paint/pen { fresh_pen, size_of }
 import ./rules/balance { rider_weight }
+import ./rules/forecast { Cut }
 import ./rules/level { advice }
 import ./rules/news { News, Reading }
 import ./sound
 
+// These show the forecast, so they stay up during a pause.
 pub view Instruments() {
   <Gauges/>
   <canvas
@@ -18,6 +20,23 @@ pub view Instruments() {
     aria-label="Map of the course"
     on.mount={await follow_on_map(element)}
   ></canvas>
+  <CutWarning/>
+}
+
+// A screen reader hears any change to this, so it has no count in it.
+view CutWarning() {
+  live words = warning_of(game.forecast.cut)
+
+  <p class="cut-warning" role="alert">{@words}</p>
+}
+
+table warning_of(cut: Cut?) -> Str {
+  none                                        => ""
+  some(Cut { takes_stronger_part: true, .. }) => "A cut is coming. Move across, or fly back."
+  some(_)                                     => "A cut is coming. You'll keep the stronger part."
+}
+
+pub view AdviceAndButtons() {
   <p class="hint" class.alarm={game.reading.is_sinking()} role="status">
     {what_to_say(game.reading, game.latest_news)}
   </p>

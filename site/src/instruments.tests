@@ -1,7 +1,7 @@
-import test_tabs { BrowserTab, TestColor, css, wait }
+import test_tabs { BoundingBox, BrowserTab, TestColor, becomes_true, css, role, wait }
 import ./helpers {
-  brush_first_spire, fly_until_cut_is_near, yards_on, gauge, gauges, gauges_at_takeoff, hint, hold,
-  hold_until, is_rider_at, open_game, stitches_under_rider,
+  brush_first_spire, fly_until_cut_is_near, frayed_in_row, yards_on, gauge, gauges,
+  gauges_at_takeoff, hint, hold, hold_until, is_rider_at, open_game, stitches_under_rider,
 }
 import ./rules/level { Level }
 
@@ -167,4 +167,106 @@ test "the map's circle is as far from the carpet as he can fly, and goes when he
 
   hold_until(tab, "up", () => gauge(tab, "Sinks in") == "Now")
   expect rows_on_map(tab, pink).is_empty()
+}
+
+const move_across = "A cut is coming. Move across, or fly back."
+const keep_stronger = "A cut is coming. You'll keep the stronger part."
+
+fn warning(tab: BrowserTab) -> Text { tab.texts(css(".cut-warning")).join("") }
+
+test "the warning comes and goes with its gauge, and its words don't change with the yards" {
+  set_time_limit(120s)
+  tab = open_game()
+  expect tab.attribute(css(".cut-warning"), "role") == "alert"
+  always(
+    () => warning(tab) == if gauge(tab, "Cut in") is none { "" } else { move_across },
+    () => {
+      fly_until_cut_is_near(tab)
+      expect gauge(tab, "Cut in") == "30 yd" and tab.texts(role(:alert)).has(move_across)
+      expect hint(tab) == "A spire has caught the nose. Fly back to unhook it."
+      hold_until(tab, "up", () => gauge(tab, "Cut in") == "1 yd")
+      expect gauge(tab, "Sinks in") == "1 yd"
+      hold_until(tab, "up", () => gauge(tab, "Cut in") != "1 yd")
+    },
+  )
+
+  expect hint(tab).starts_with("You're sinking!") and gauge(tab, "Sinks in") == "Now"
+  expect warning(tab) == ""
+}
+
+test "moving across changes the warning, and flying back takes it away" {
+  set_time_limit(120s)
+  tab = open_game()
+  fly_until_cut_is_near(tab)
+  tab.point_at(css(".sky"), 456.0, 900.0)
+  tab.pointer_down()
+  expect becomes_true(3s, () => warning(tab) == keep_stronger)
+  expect becomes_true(10s, () => warning(tab) == "")
+  expect gauge(tab, "Cut in") is none and stitches_under_rider(tab) > 317
+}
+
+test "the forecast stands still in a pause, and starting over begins it afresh" {
+  set_time_limit(120s)
+  tab = open_game()
+  fly_until_cut_is_near(tab)
+  before = gauges(tab)
+  tab.click("Pause")
+  wait(5s)
+  expect gauges(tab) == before and warning(tab) == move_across
+  tab.click("Start over")
+  wait(300ms)
+  expect gauges(tab) == gauges_at_takeoff and warning(tab) == ""
+  expect frayed_in_row(tab, 27) == [1, 2, 3, 4, 5, 6, 7, 8, 9, 10]
+}
+
+// All that a carpet of any shape could cover. The camera follows the middle of the cloth, which may
+// be at any edge of it, and the rider is 6.5 stitches tall and 3.5 to each side.
+fn room_for_carpet(width: F64, height: F64) -> BoundingBox {
+  stitch = (width * height).sqrt() / 38.0 / 4.0
+  BoundingBox {
+    x: width / 2.0 - 22.0 * stitch,
+    y: height * 0.56 - 33.0 * stitch,
+    width: 44.0 * stitch,
+    height: 61.0 * stitch,
+  }
+}
+
+fn expect_all_in_the_clear(tab: BrowserTab) {
+  for (width, height) in [(360, 640), (800, 360)] {
+    tab.resize(width, height)
+    var boxes = tab.bounding_boxes(css(".gauges, .map, .hint, .cut-warning, footer button"))
+    expect boxes.size == 7
+
+    // There has to be room for one more gauge, since "Cut off" comes and goes.
+    boxes[0].height += tab.bounding_boxes(css(".gauges dd"))[0].height + 2.0
+    boxes.push(room_for_carpet(F64(width), F64(height)))
+    for at, box in boxes {
+      expect box.x >= 0.0 and box.x + box.width <= F64(width)
+      expect box.y >= 0.0 and box.y + box.height <= F64(height)
+      expect not boxes[..at].any(other => other.overlaps(box))
+    }
+
+    // No gauge takes a second line.
+    expect tab.bounding_boxes(css(".gauges dt, .gauges dd")).all(box => box.height < 20.0)
+    expect not tab.overflows_horizontally(css(".gauges"))
+    expect not tab.overflows_horizontally(css(".cut-warning"))
+  }
+}
+
+test "on a phone, either warning and every gauge are whole, and clear of the carpet" {
+  set_time_limit(120s)
+  tab = open_game()
+  brush_first_spire(tab)
+  (key, words) = each(("up", move_across), ("down", keep_stronger))
+  hold_until(tab, key, () => warning(tab) == words)
+  expect_all_in_the_clear(tab)
+}
+
+test "so are the longest title and the longest advice" {
+  set_time_limit(120s)
+  tab = open_game()
+  tab.click("Pause")
+  tab.click("All flights")
+  tab.click(css("nav strong", text: "Lamp Sellers' Alleys"))
+  expect_all_in_the_clear(tab)
 }

@@ -33,3 +33,10 @@ li.met :global(svg) { color: var(--gold); fill: var(--gold) }
   .report h2 { font-size: 1.5rem }
   .share strong { font-size: 2.2rem }
 }
+
+@media (max-height: 30rem) {
+  .landing { max-height: calc(100dvh - 1rem); padding-block: 0.75rem }
+  .report { gap: 0.5rem }
+  dl { padding: 0.3rem 0 }
+  ul { gap: 0.15rem }
+}

@@ -142,3 +142,18 @@ test "an Escape that's still held from the pause doesn't dismiss the landing" {
   tab.key_repeat("escape")
   expect tab.is_visible("Safe on the terrace")
 }
+
+test "on a phone that's on its side, all four buttons are whole without scrolling" {
+  set_time_limit(120s)
+  tab = open_game(has_touch: each(false, true))
+  land_on_terrace(tab)
+  tab.resize(800, 360)
+  wait(500ms)
+  (dialog, buttons) =
+    (tab.bounding_box(css(".landing")), tab.bounding_boxes(css(".landing button")))
+  expect buttons.size == 4 and dialog.y >= 0.0 and dialog.y + dialog.height <= 360.0
+  for part in buttons + tab.bounding_boxes(css(".landing .eyebrow, #rug")) {
+    expect part.x > dialog.x and part.x + part.width < dialog.x + dialog.width
+    expect part.y > dialog.y and part.y + part.height < dialog.y + dialog.height
+  }
+}
