@@ -20,7 +20,10 @@ pub var latest_news: News? = none
 
 pub live reading = Reading.of(@flight)
 pub live score = Score.of(@flight, @level.par)
-pub live forecast = Forecast.of(@flight, @level.par)
+
+// Most frames leave the trail the same, and going through this spares them a new forecast.
+live trail = @flight.trail
+pub live forecast = Forecast.of(@trail, @flight.perch, @level.par)
 
 live saved = storage.slot("gallery", Gallery {})
 pub live gallery = @saved.value

@@ -34,7 +34,7 @@ pub type Steering = sit_still | shuffle(direction: Vector) | head_for(spot: Vect
 pub type Ending = on_terrace | in_the_streets
 
 // Where the rider is within the stitch that he sits on.
-type Perch = Vector where it.x.abs() <= 0.5 and it.y.abs() <= 0.5
+pub type Perch = Vector where it.x.abs() <= 0.5 and it.y.abs() <= 0.5
 
 pub type Flight {
   pub readonly course: Course,
@@ -44,7 +44,7 @@ pub type Flight {
   pub readonly velocity: Vector = Vector {},
   // This is 0 on the ground, and 1 at the most.
   pub readonly altitude: F64 = 1.0,
-  perch: Perch = Vector {},
+  pub readonly perch: Perch = Vector {},
   // Leveling out took him as near to the center of lift as he could get, and that isn't enough.
   pub readonly cannot_level_out: Bool = false,
   pub readonly lanterns_left: List<Vector>,
@@ -168,7 +168,7 @@ pub fn Flight.advance(edit self, steering: Steering, seconds: Step = tick) {
   // The spires come second, so one that's still being touched keeps hold of a carpet that backs up.
   @trail.follow(@place())
   @brush_spires()
-  @leap_if_on_scrap()
+  leap_off_scrap(edit @trail, @perch)
   @rise_or_sink(lift.strength, seconds)
   @seconds += seconds
 }
@@ -254,28 +254,23 @@ fn Flight.brush_spires(edit self) {
   }
 }
 
-// A forecast plays yards out on its own copy of a flight, without flying anywhere.
-pub fn Flight.pay_out_in_place(edit self) { @trail.pay_out(@trail.last_knot()) }
-
-pub fn Flight.leap_if_on_scrap(edit self) {
-  if @lift().stitches < smallest_piece { @leap_off_scrap() }
-}
-
 // A rider who's marooned on a scrap couldn't steer back to mend it, so he leaps to the nearest
 // piece that's worth sitting on, if there is one.
-fn Flight.leap_off_scrap(edit self) {
-  proved require @lift().stitches < smallest_piece
-  claim @trail.is_same_but_for_seat(old @trail)
-  claim @trail.carpet.seat == old @trail.carpet.seat or @lift().stitches >= smallest_piece
+pub fn leap_off_scrap(edit trail: Trail, perch: Perch) {
+  claim trail.is_same_but_for_seat(old trail) and trail.carpet.pattern == old trail.carpet.pattern
+  claim trail.carpet.seat == old trail.carpet.seat
+    or lift_of(old trail.carpet).stitches < smallest_piece <= lift_of(trail.carpet).stitches
 
-  (seat, rider) = (@trail.carpet.seat, @rider())
-  for cell in all_cells.sorted_by(cell => spot_of(cell).distance_to(rider).ordered_bits()) {
-    if not @trail.carpet.is_woven(cell) { continue }
-    @trail.sit(cell)
-    if @lift().stitches >= smallest_piece { return }
+  if lift_of(trail.carpet).stitches >= smallest_piece { return }
+  seat = trail.carpet.seat
+  rider = spot_of(seat) + perch
+  woven = all_cells.filter(cell => trail.carpet.is_woven(cell))
+  for cell in woven.sorted_by(cell => spot_of(cell).distance_to(rider).ordered_bits()) {
+    trail.sit(cell)
+    if lift_of(trail.carpet).stitches >= smallest_piece { return }
   }
 
-  @trail.sit(seat)
+  trail.sit(seat)
 }
 
 fn Flight.rise_or_sink(edit self, strength: Int, seconds: Step) {

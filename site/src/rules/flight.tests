@@ -421,7 +421,7 @@ pub fn snagged(edit rng: random.Rng) -> Flight {
   for _ in 0..rng.below(120) / flight.trail.threads.size { drift_a_yard(edit flight) }
   flight.trail.sit(rng.below(513))
   flight.perch = spot_in(0, edit rng) - spot_of(0)
-  flight.leap_if_on_scrap()
+  leap_off_scrap(edit flight.trail, flight.perch)
   flight
 }
 
@@ -737,7 +737,7 @@ test "so does a step among lanterns and winds, beside the terrace" (seed: u64) {
   }
 
   // A rider on a scrap has a use for what's cut off, so he takes his leap first.
-  if flight.lift().stitches < smallest_piece { flight.leap_off_scrap() }
+  leap_off_scrap(edit flight.trail, flight.perch)
   flight.expect_step_to_ignore_cut_off(edit rng)
 }
 

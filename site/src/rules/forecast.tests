@@ -1,13 +1,16 @@
 import random
 import ./flight {
-  drift_a_yard, fly_until_out, open_sky, seat_at, snagged, start_run, with_holes, with_run,
+  Flight, drift_a_yard, fly_until_out, open_sky, seat_at, snagged, start_run, with_holes, with_run,
 }
 import ./grid { all_cells, row_of }
 import ./level { Level }
 import ./piece { seat_piece }
 
 // The ticket's cases are on the first carpet. They count rows and columns from 1.
-fn forecast(flight: Flight) -> Forecast { Forecast.of(flight, Level.palace_gate.par) }
+fn forecast(flight: Flight) -> Forecast {
+  Forecast.of(flight.trail, flight.perch, Level.palace_gate.par)
+}
+
 fn stitch(row: Int, column: Int) -> Cell { (row - 1) * 19 + column - 1 }
 
 fn counts(flight: Flight) -> (Int, Int) {
@@ -171,5 +174,5 @@ fn first_cut(flights: [Flight]) -> Cut? {
 test "the forecast comes true, whatever threads are out and wherever he sits" (seed: u64) {
   var rng = random.new(seed)
   (flight, par) = (snagged(edit rng), Level.all[rng.below(6)].par)
-  expect Forecast.of(flight, par) == what_happens(flight, par)
+  expect Forecast.of(flight.trail, flight.perch, par) == what_happens(flight, par)
 }
