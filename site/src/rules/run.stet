@@ -1,6 +1,6 @@
 // A run is the order in which one thread undoes the weave: back and forth, inward from one edge.
 import ./carpet { Carpet }
-import ./grid { Cell, all_cells, cell_count, column_of, columns, row_of, rows }
+import ./grid { Cell, cell_count, column_of, columns, row_of, rows }
 
 pub table Edge | label: Str {
   nose         | "nose"
@@ -30,7 +30,9 @@ pub type Run {
 type Reach = Int where 0 <= it <= rows
 
 fn Run.new(edge: Edge, start: Cell, reach: Reach) -> Run {
-  Run { edge, start, reach, order: all_cells.sorted_by(cell => rank_in(edge, start, reach, cell)) }
+  cells = List.filled_by(cell_count, cell => Cell(cell))
+  prove every cell: Cell { cells[cell] == cell }
+  Run { edge, start, reach, order: cells.sorted_by(cell => rank_in(edge, start, reach, cell)) }
 }
 
 // The gate's lane is as wide as the carpet, so it takes whole rows.
