@@ -1,45 +1,89 @@
 // The rider's piece, kept up a stitch at a time. A forecast looks at hundreds of yards, and it
 // would be too slow to search for the piece after each one.
-import ./carpet { Carpet }
-import ./grid { Cell, all_cells, cell_at, cell_count, column_of, row_of }
-import ./piece { seat_piece }
+import ./carpet { Carpet, Loose }
+import ./grid { Cell, all_cells, cell_at, cell_count, column_of, row_of, touches }
+import ./piece { is_all_in_or_out, lift_of, seat_piece }
 
-pub type Footing { is_his: List<Bool>, pub readonly stitches: Int, pub readonly strength: Int }
+part proofs/footing
+
+pub type Footing {
+  // What each cell lifts, which is 0 unless it's in the piece.
+  lifts: List<Int>,
+  pub readonly stitches: Int,
+  pub readonly strength: Int,
+}
+  claim @lifts.size == cell_count and every lift in @lifts { lift >= 0 }
+  claim @stitches == @lifts.count(lift => lift > 0) and @strength == @lifts.sum()
+
+pub fn Footing.has(self, cell: Cell) -> Bool { @lifts[cell] > 0 }
+
+// Whether it's just what a search for the rider's piece would find.
+pub spec fn Footing.is_of(self, carpet: Carpet) -> Bool {
+  every cell: Cell {
+    @lifts[cell] == if seat_piece(carpet).has(cell) { carpet.pattern[cell].lift } else { 0 }
+  }
+}
 
 pub fn Footing.of(carpet: Carpet) -> Footing {
+  claim result.is_of(carpet)
+
+  var lifts = List.filled(cell_count, 0)
   piece = seat_piece(carpet)
-  var is_his = List.filled(cell_count, false)
-  for cell in piece { is_his[cell] = true }
-  Footing { is_his, stitches: piece.size, strength: piece.sum(cell => carpet.pattern[cell].lift) }
+  for at, cell in piece {
+    invariant lifts.size == cell_count and every other: Cell {
+      lifts[other] == if piece[..at].has(other) { carpet.pattern[other].lift } else { 0 }
+    }
+
+    lifts[cell] = carpet.pattern[cell].lift
+  }
+
+  Footing { lifts, stitches: lifts.count(lift => lift > 0), strength: lifts.sum() }
 }
 
 // Takes out a stitch that has unraveled. Returns false if that may have split the piece, which then
 // has to be found afresh.
-pub fn Footing.lose(edit self, cell: Cell, lift: Int) -> Bool {
-  if not @is_his[cell] { return true }
-  @is_his[cell] = false
+pub fn Footing.lose(edit self, cell: Cell) -> Bool {
+  claim every other: Cell {
+    @lifts[other] == if other == cell { 0 } else { old @lifts[other] }
+  }
+
+  claim if result and (old self).is_one_piece() { @is_one_piece() }
+
+  if not @has(cell) { return true }
+  spec before = self
   @stitches -= 1
-  @strength -= lift
+  @strength -= @lifts[cell]
+  @lifts[cell] = 0
+  prove every side: [Cell] {
+    if before.is_one_piece() and @is_joined_round(cell) { not @is_split_by(side) }
+  } by {
+    no_split_round_a_hole(before, self, cell, side)
+  }
+
   @is_joined_round(cell)
 }
 
 // The stitches of this piece that aren't in the other.
 pub fn Footing.without(self, other: Footing) -> List<Cell> {
-  all_cells.filter(cell => @is_his[cell] and not other.is_his[cell])
+  all_cells.filter(cell => @has(cell) and not other.has(cell))
 }
 
 // Whether the stitches beside a hole still hold on to each other, by way of those at its corners.
 // Going round the hole, each chain of them has one end.
 fn Footing.is_joined_round(self, hole: Cell) -> Bool {
-  var ends = 0
-  for (across, down) in [(0, -1), (1, 0), (0, 1), (-1, 0)] {
-    if not @has(hole, across, down) { continue }
-    if not (@has(hole, across - down, down + across) and @has(hole, -down, across)) { ends += 1 }
-  }
-
-  ends <= 1
+  Int(@chain_ends(hole, 0, -1))
+      + Int(@chain_ends(hole, 1, 0))
+      + Int(@chain_ends(hole, 0, 1))
+      + Int(@chain_ends(hole, -1, 0))
+    <= 1
 }
 
-fn Footing.has(self, from: Cell, across: Int, down: Int) -> Bool {
-  cell_at(column_of(from) + across, row_of(from) + down) is some(cell) and @is_his[cell]
+// Whether there's a stitch on this side of the hole, which isn't joined to one on the next side.
+fn Footing.chain_ends(self, hole: Cell, across: Int, down: Int) -> Bool {
+  @has_near(hole, across, down)
+    and not (@has_near(hole, across - down, down + across) and @has_near(hole, -down, across))
+}
+
+fn Footing.has_near(self, from: Cell, across: Int, down: Int) -> Bool {
+  cell_at(column_of(from) + across, row_of(from) + down) is some(cell) and @has(cell)
 }

@@ -17,7 +17,7 @@ test "a footing that says it's whole is the rider's piece, whatever is round the
     var carpet = carpet_with_holes(kept[0], all_cells.filter(it => it != hole and not kept.has(it)))
     var footing = Footing.of(carpet)
     carpet.pull(hole, 0, 0)
-    is_whole = footing.lose(hole, carpet.pattern[hole].lift)
+    is_whole = footing.lose(hole)
     expect is_whole == (footing == Footing.of(carpet))
   }
 }
@@ -30,7 +30,7 @@ test "a footing keeps up with a carpet of any shape as it unravels" (seed: u64) 
     cell = Cell(rng.below(cell_count))
     if cell == carpet.seat { continue }
     carpet.pull(cell, 0, 0)
-    if not footing.lose(cell, carpet.pattern[cell].lift) { footing = Footing.of(carpet) }
+    if not footing.lose(cell) { footing = Footing.of(carpet) }
     lift = piece.lift_of(carpet)
     expect footing.stitches == lift.stitches and footing.strength == lift.strength
   }

@@ -75,7 +75,7 @@ fn Future.pay_out(edit self) {
   @trail.pay_out(@trail.last_knot())
   var is_whole = true
   for stitch in @trail.carpet.loose[already_out..] {
-    if not @footing.lose(stitch.cell, stitch.dye.lift) { is_whole = false }
+    if not @footing.lose(stitch.cell) { is_whole = false }
   }
 
   if not is_whole { @footing = Footing.of(@trail.carpet) }

@@ -5,7 +5,7 @@ import ./grid { Cell, cell_count, column_of, neighbors, row_of, touches }
 part proofs/piece
 
 // Each cell but the first touches an earlier one, so all of them are connected to the first.
-spec fn grows_from_first(cells: [Cell]) -> Bool {
+pub spec fn grows_from_first(cells: [Cell]) -> Bool {
   every later in 1..cells.size {
     any earlier in 0..later { touches(cells[earlier], cells[later]) }
   }

@@ -1,8 +1,8 @@
-// A lemma for the proofs in piece.stet.
+// A lemma for the proofs about a piece.
 part of piece
 
 // If cells that touch are both among `others` or both not, then so is a whole piece.
-proof fn is_all_in_or_out(cells: [Cell], others: [Cell], at: Int) {
+pub proof fn is_all_in_or_out(cells: [Cell], others: [Cell], at: Int) {
   require 0 <= at < cells.size and grows_from_first(cells)
   require every a in cells {
     every b in cells {
