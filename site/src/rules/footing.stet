@@ -1,7 +1,7 @@
 // The rider's piece, kept up a stitch at a time. A forecast looks at hundreds of yards, and it
 // would be too slow to search for the piece after each one.
 import ./carpet { Carpet, Loose }
-import ./grid { Cell, all_cells, cell_at, cell_count, column_of, row_of, touches }
+import ./grid { Cell, cell_at, cell_count, column_of, has_no_repeats, row_of, touches }
 import ./piece { is_all_in_or_out, lift_of, seat_piece }
 
 part proofs/footing
@@ -40,9 +40,29 @@ pub fn Footing.of(carpet: Carpet) -> Footing {
   Footing { lifts, stitches: lifts.count(lift => lift > 0), strength: lifts.sum() }
 }
 
+// Brings it up to date with a carpet from which these stitches have just been taken.
+pub fn Footing.catch_up(edit self, carpet: Carpet, taken: [Loose]) {
+  proved require @is_one_piece() and @is_behind(carpet, taken)
+  claim @is_of(carpet)
+
+  for at, stitch in taken {
+    invariant @is_one_piece()
+    invariant every cell: Cell {
+      @lifts[cell] == if taken[..at].any(it => it.cell == cell) { 0 } else { old @lifts[cell] }
+    }
+
+    if not @lose(stitch.cell) {
+      self = Footing.of(carpet)
+      return
+    }
+  }
+
+  proof is_the_piece(self, carpet)
+}
+
 // Takes out a stitch that has unraveled. Returns false if that may have split the piece, which then
 // has to be found afresh.
-pub fn Footing.lose(edit self, cell: Cell) -> Bool {
+fn Footing.lose(edit self, cell: Cell) -> Bool {
   claim every other: Cell {
     @lifts[other] == if other == cell { 0 } else { old @lifts[other] }
   }
@@ -61,11 +81,6 @@ pub fn Footing.lose(edit self, cell: Cell) -> Bool {
   }
 
   @is_joined_round(cell)
-}
-
-// The stitches of this piece that aren't in the other.
-pub fn Footing.without(self, other: Footing) -> List<Cell> {
-  all_cells.filter(cell => @has(cell) and not other.has(cell))
 }
 
 // Whether the stitches beside a hole still hold on to each other, by way of those at its corners.

@@ -1,5 +1,5 @@
 import random
-import ./grid { columns }
+import ./grid { all_cells }
 import ./trail
 import ./flight
 
@@ -29,15 +29,10 @@ test "a footing keeps up with a carpet of any shape as it unravels" (seed: u64) 
   for _ in 0..100 {
     cell = Cell(rng.below(cell_count))
     if cell == carpet.seat { continue }
+    already_out = carpet.loose.size
     carpet.pull(cell, 0, 0)
-    if not footing.lose(cell) { footing = Footing.of(carpet) }
+    footing.catch_up(carpet, carpet.loose[already_out..])
     lift = piece.lift_of(carpet)
     expect footing.stitches == lift.stitches and footing.strength == lift.strength
   }
-}
-
-test "a cut leaves out the stitches beyond it" {
-  whole = Footing.of(carpet_with_holes(0, all_cells[3 * columns..4 * columns - 1]))
-  cut = Footing.of(carpet_with_holes(0, all_cells[3 * columns..4 * columns]))
-  expect whole.without(cut) == all_cells[4 * columns - 1..] and cut.without(whole).is_empty()
 }

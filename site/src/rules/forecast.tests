@@ -57,7 +57,7 @@ test "a second spire changes the forecast at once" {
   expect counts(flight) == (25, 16)
 }
 
-fn frayed(flight: Flight) -> List<Cell> { forecast(flight).frayed.sorted() }
+fn frayed(flight: Flight) -> List<Cell> { forecast(flight).frayed }
 fn cut_of(flight: Flight) -> Cut { forecast(flight).cut else panic("no cut is coming") }
 
 test "the gate's next ten stitches are frayed, and it never makes a cut" {
@@ -153,7 +153,9 @@ fn what_happens(flight: Flight, par: Int) -> Forecast {
   Forecast {
     sinks_in: flights.find_where(it => it.lift().strength < 190) else panic("one stitch sinks"),
     under_par_in: flights.find_where(it => it.lift().stitches < par) else panic("one is too few"),
-    frayed: flights[10].trail.carpet.loose[flight.trail.carpet.loose.size..].map(it => it.cell),
+    frayed: flights[10].trail.carpet.loose[flight.trail.carpet.loose.size..]
+      .map(it => it.cell)
+      .sorted(),
     cut: first_cut(flights[..=30]),
   }
 }

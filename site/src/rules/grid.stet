@@ -9,6 +9,21 @@ pub type Cell = Int where 0 <= it < cell_count
 
 pub const all_cells: List<Cell> = List.filled_by(cell_count, cell => cell)
 
+pub spec fn has_no_repeats(cells: [Cell]) -> Bool {
+  every later in 0..cells.size {
+    every earlier in 0..later { cells[earlier] != cells[later] }
+  }
+}
+
+pub fn cells_where(is_wanted: fn(Cell) -> Bool) -> List<Cell> {
+  claim every cell: Cell { result.has(cell) == is_wanted(cell) }
+  claim has_no_repeats(result)
+
+  cells = List.filled_by(cell_count, cell => Cell(cell))
+  prove every cell: Cell { cells[cell] == cell }
+  cells.filter(cell => is_wanted(cell))
+}
+
 pub fn column_of(cell: Cell) -> Int { cell % columns }
 pub fn row_of(cell: Cell) -> Int { cell / columns }
 

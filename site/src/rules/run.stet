@@ -1,6 +1,6 @@
 // A run is the order in which one thread undoes the weave: back and forth, inward from one edge.
 import ./carpet { Carpet }
-import ./grid { Cell, cell_count, column_of, columns, row_of, rows }
+import ./grid { Cell, cell_count, cells_where, column_of, columns, row_of, rows }
 
 pub table Edge | label: Str {
   nose         | "nose"
@@ -30,9 +30,8 @@ pub type Run {
 type Reach = Int where 0 <= it <= rows
 
 fn Run.new(edge: Edge, start: Cell, reach: Reach) -> Run {
-  cells = List.filled_by(cell_count, cell => Cell(cell))
-  prove every cell: Cell { cells[cell] == cell }
-  Run { edge, start, reach, order: cells.sorted_by(cell => rank_in(edge, start, reach, cell)) }
+  order = cells_where(_ => true).sorted_by(cell => rank_in(edge, start, reach, cell))
+  Run { edge, start, reach, order }
 }
 
 // The gate's lane is as wide as the carpet, so it takes whole rows.

@@ -5,6 +5,7 @@
 // the reverse of the order in which they left, even when several threads took them by turns.
 import ./carpet { Carpet, Loose }
 import ./grid { Cell, cell_count, neighbors, touches }
+import ./piece { seat_piece }
 import ./run { Run, gate_run }
 import ./vector { Vector }
 
@@ -148,10 +149,17 @@ spec fn Trail.has_paid_out(self, before: Trail) -> Bool {
 pub fn Trail.pay_out(edit self, knot: Vector) {
   claim @has_paid_out(old self) and identical(@knots, old @knots + [knot])
 
+  // However many runs he scrambles from, he stays on the cloth that was his.
+  claim seat_piece(old @carpet).has(@carpet.seat)
+
   spec kept = @carpet.loose.size
   @knots.push(knot)
   for number, thread in @threads {
     invariant @carpet.loose.size == min(kept + number, cell_count - 1)
+    invariant seat_piece(old @carpet).has(@carpet.seat)
+    invariant every cell: Cell {
+      if @carpet.is_woven(cell) { (old @carpet).is_woven(cell) }
+    }
 
     // The threads so far have one stitch each, in turn, and it's still the first in their runs.
     invariant every at in kept..@carpet.loose.size {
@@ -216,6 +224,7 @@ fn unravel(edit carpet: Carpet, run: Run, thread: Int, yard: Int) {
   spec at = old carpet.loose.size
   claim carpet.loose.size == min(at + 1, cell_count - 1)
   claim carpet.loose.starts_with(old carpet.loose) and carpet.pattern == old carpet.pattern
+  claim carpet.seat == old carpet.seat or touches(old carpet.seat, carpet.seat)
   claim if carpet.loose.get(at) is some(stitch) {
     stitch.thread == thread
       and stitch.yard == yard

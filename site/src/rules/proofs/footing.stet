@@ -46,15 +46,15 @@ proof fn piece_is_not_split(footing: Footing, carpet: Carpet, side: [Cell]) {
   }
 }
 
-// Whether the stitch that's this far from the hole is in the piece, and on `side`.
-spec fn Footing.has_on(self, side: [Cell], hole: Cell, across: Int, down: Int) -> Bool {
+// Whether the stitch that's this far from the hole is on `side`.
+spec fn is_on_side(side: [Cell], hole: Cell, across: Int, down: Int) -> Bool {
   cell_at(column_of(hole) + across, row_of(hole) + down) is some(cell) and side.has(cell)
 }
 
 proof fn corner_joins(footing: Footing, side: [Cell], hole: Cell, across: Int, down: Int) {
   require footing.keeps_to(side) and across.abs() + down.abs() == 1
   claim if footing.has_near(hole, across, down) and not footing.chain_ends(hole, across, down) {
-    footing.has_on(side, hole, across, down) == footing.has_on(side, hole, -down, across)
+    is_on_side(side, hole, across, down) == is_on_side(side, hole, -down, across)
   }
 }
 
@@ -99,8 +99,21 @@ proof fn no_split_round_a_hole(before: Footing, after: Footing, hole: Cell, side
   }
 }
 
+// Whether it has the seat and all the cloth that it touches, and has no holes but those just taken.
+pub spec fn Footing.is_behind(self, carpet: Carpet, taken: [Loose]) -> Bool {
+  @has(carpet.seat) and every cell: Cell {
+    if @has(cell) {
+      @lifts[cell] == carpet.pattern[cell].lift
+        and carpet.is_woven(cell) != taken.any(stitch => stitch.cell == cell)
+        and every next: Cell {
+          if touches(cell, next) and carpet.is_woven(next) { @has(next) }
+        }
+    }
+  }
+}
+
 // Cloth that's in one piece, and has the seat and all that touches it, is the rider's piece.
-pub proof fn is_the_piece(footing: Footing, carpet: Carpet) {
+proof fn is_the_piece(footing: Footing, carpet: Carpet) {
   require footing.is_one_piece() and footing.has(carpet.seat)
   require every cell: Cell {
     if footing.has(cell) {
@@ -135,11 +148,7 @@ pub proof fn lifts_as_the_piece(footing: Footing, carpet: Carpet) {
 }
 
 proof fn adds_up(lifts: [Int], cells: [Cell], carpet: Carpet) {
-  require lifts.size == cell_count
-  require every later in 0..cells.size {
-    every earlier in 0..later { cells[earlier] != cells[later] }
-  }
-
+  require lifts.size == cell_count and has_no_repeats(cells)
   require every cell: Cell {
     lifts[cell] == if cells.has(cell) { carpet.pattern[cell].lift } else { 0 }
   }
