@@ -53,7 +53,7 @@ would buy you.
   it, and "Now" that it's already so. The circle on the map is that many yards from the carpet. It's
   often too large to show, and at "Now" there's none.
 - **Under par in** counts the yards until you have too few stitches under you for the third star.
-  If a lantern is farther off than that, fly back along the thread once you have it.
+  Flying back along the thread gives those yards back, so a far lantern needn't cost you par.
 - **Frayed stitches,** with white wisps on them, are the ones that the next 10 yards will take.
 - **Cut in** appears when a cut is 30 yards off or nearer. A cut is a yard that leaves your piece at
   least 8 stitches smaller, with at least 8 more cut off.
@@ -63,8 +63,8 @@ would buy you.
   that you'll keep. Otherwise, a tie included, it says "You'll keep the stronger part". The shading
   can be under the rider, if the cut will leave him on a scrap and he'll leap.
 
-In a pause the gauges, the map, the warning and the marks stay, and stand still. The flight behind
-the title, the landing, its picture and the gallery have no marks.
+In a pause the gauges, the map, the warning and the marks stay behind the dialog, and stand still.
+The flight behind the title, the landing, its picture and the gallery have no marks.
 
 ## The rules that it keeps
 
@@ -93,12 +93,13 @@ These hold for any design and anything that the player does.
 | A spire meets only the rider's piece. (`Contact.between`) | When it meets it, and how the carpet slides off |
 | Nothing that's cut off decides whether the carpet is over the terrace, in a wind or within reach of a lantern. (`only_the_piece_meets_the_course`) | That they go by the ring, and that a step picks up just the lanterns within reach |
 | A piece with under 100% lift sinks, and one with 100% or more never comes down in the streets. A flight ends on the terrace just when it comes down over it, and nothing changes after that. (`Flight.advance`) | Just how fast it sinks or climbs, how slow a landing has to be, and where the terrace ends |
-| The rider never sits on a hole. However he's steered, he walks only from a stitch to one beside it. A run moves him by one stitch, and only when his is its next. He leaps only from a scrap, to a piece that isn't one. (`Carpet`, `Flight.move_rider`, `step_aside`, `Flight.leap_off_scrap`) | Which stitch he scrambles to, and that he does leap, to the nearest |
+| The rider never sits on a hole. However he's steered, he walks only from a stitch to one beside it. A run moves him by one stitch, and only when his is its next. He leaps only from a scrap, to a piece that isn't one. (`Carpet`, `Flight.move_rider`, `step_aside`, `leap_off_scrap`) | Which stitch he scrambles to, and that he does leap, to the nearest |
 | There's always a route over cloth to any stitch of his own piece, for Level out and for pointing. (`route_from`) | That he picks the place nearest his goal, gets there by a short way, and goes no faster than the keys move him |
 | Pointing at a place on his piece picks that very place. Pointing anywhere else picks one on his piece, or where he is. (`Flight.seat_toward`) | Which stitch a place is on, which place is picked for a hole, and how a mouse or a finger's drag comes to a place |
 | Only a landing on the terrace earns stars. Par counts just the rider's piece, and that's the rug that a flight brings home. The count of lanterns never falls. (`Score.of`, `Rug.of`, `Flight.advance`) | When a lantern is picked up |
 | The gallery takes a rug just when it has a star and beats that flight's best, and nothing else in it changes. (`Gallery.keep_if_best`) | That the page saves each landing's rug that way, under its own flight |
 | The news is of a mend only when stitches have come back, and of a cut, a brush, a freed thread or a lantern only when that count has moved the right way. (`news_between`) | That each of those does get told, and its figures |
+| The forecast is just what paying out yard after yard would find, with a flight's own rules for a yard and a leap. Each count is the first yard that does it. The frayed stitches are those that ten yards take. The cut is the first within 30, with just the stitches that it cuts off from him, and their lift decides the warning. (`Forecast.of`) | That it comes true in flight, where the yards are paid out by steps, and that the page works it out afresh when it should |
 | The three counts of stitches add up to 513, and the lift that the gauges are given is that of the rider's piece. A stitch is handed to the painter as cut off just when it is. (`tally_of`, `Reading.of`, `Cloth.of`) | All that the page draws and says, including the landing's percentage |
 
 ### Tested
@@ -112,6 +113,12 @@ and pauses with a model of which is in charge. They also land with a piece cut o
 the figures, the picture and the saved rug. The coil of lost wool has to keep off a rug of any
 shape. A test pilot flies each course to three stars. The sounds are run in the tests, but nothing
 checks how they sound.
+
+The forecast is compared with what then happens, on random carpets with up to ten threads. It works
+on a copy, so it can't change a flight, and six flights that were recorded before it still go the
+same. The page's tests read back its gauges, marks, circle and warning, and check the layout at 360
+by 640 and 800 by 360. No screen reader has been tried: they only check that the warning is an alert
+whose words don't change with the yards. Its speed was measured by hand.
 
 ### Checked as it runs
 
@@ -143,11 +150,13 @@ of stars counts as empty.
 ## The code
 
 - `site/src/rules/` has no vars or views. Read `carpet`, `piece` and `trail` for the three rules,
-  `flight` for the physics, `way` for the walk round a gap, and `drag` for a finger. The courses are
-  in `charts`, and the designs in `pattern`.
+  `flight` for the physics, `way` for the walk round a gap, and `drag` for a finger. `forecast`
+  looks ahead, and `footing` is what makes that quick. The courses are in `charts`, and the designs
+  in `pattern`.
 - `site/src/paint/` draws on canvases, and changes nothing in the game.
 - `site/src/` has the state (`game`, `controls`) and a file for each screen.
 
 The page uses Stet's look, dialogs, shortcuts and icons. It leaves out toasts, since a stack of
 notices would cover the sky. One line of advice, which the most urgent news replaces, does that job.
+The warning of a cut isn't a toast either, since it stays for as long as the cut is near.
 The steering keys aren't shortcuts, since they act for as long as they're held.

@@ -28,15 +28,7 @@ pub fn Footing.of(carpet: Carpet) -> Footing {
   claim result.is_of(carpet)
 
   var lifts = List.filled(cell_count, 0)
-  piece = seat_piece(carpet)
-  for at, cell in piece {
-    invariant lifts.size == cell_count and every other: Cell {
-      lifts[other] == if piece[..at].has(other) { carpet.pattern[other].lift } else { 0 }
-    }
-
-    lifts[cell] = carpet.pattern[cell].lift
-  }
-
+  for cell in seat_piece(carpet) { lifts[cell] = carpet.pattern[cell].lift }
   Footing { lifts, stitches: lifts.count(lift => lift > 0), strength: lifts.sum() }
 }
 
@@ -46,6 +38,7 @@ pub fn Footing.catch_up(edit self, carpet: Carpet, taken: [Loose]) {
   claim @is_of(carpet)
 
   for at, stitch in taken {
+    // No stitch that's gone so far has split it.
     invariant @is_one_piece()
     invariant every cell: Cell {
       @lifts[cell] == if taken[..at].any(it => it.cell == cell) { 0 } else { old @lifts[cell] }

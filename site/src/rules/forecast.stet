@@ -47,7 +47,6 @@ pub fn Forecast.of(trail: Trail, perch: Perch, par: Int) -> Forecast {
   var sinks_in: Int? = none, under_par_in: Int? = none, cut: Cut? = none
   var frayed = List<Cell>(), yards = 0
   loop {
-    invariant yards >= 0 and identical(future.perch, perch)
     invariant identical(future.trail, yards_on(trail, perch, yards))
     invariant is_first(sinks_in, yards, yard => {
       lift_of(carpet_in(trail, perch, yard)).strength < rider_weight
@@ -78,8 +77,6 @@ pub fn Forecast.of(trail: Trail, perch: Perch, par: Int) -> Forecast {
     } else {
       future.pay_out()
     }
-
-    prove identical(future.trail, yards_on(trail, perch, yards))
   }
 }
 

@@ -19,9 +19,7 @@ pub fn cells_where(is_wanted: fn(Cell) -> Bool) -> List<Cell> {
   claim every cell: Cell { result.has(cell) == is_wanted(cell) }
   claim has_no_repeats(result)
 
-  cells = List.filled_by(cell_count, cell => Cell(cell))
-  prove every cell: Cell { cells[cell] == cell }
-  cells.filter(cell => is_wanted(cell))
+  List.filled_by(cell_count, cell => Cell(cell)).filter(cell => is_wanted(cell))
 }
 
 pub fn column_of(cell: Cell) -> Int { cell % columns }

@@ -156,6 +156,8 @@ pub fn Trail.pay_out(edit self, knot: Vector) {
   @knots.push(knot)
   for number, thread in @threads {
     invariant @carpet.loose.size == min(kept + number, cell_count - 1)
+
+    // He only scrambles to cloth beside him, which was there before the yard too.
     invariant seat_piece(old @carpet).has(@carpet.seat)
     invariant every cell: Cell {
       if @carpet.is_woven(cell) { (old @carpet).is_woven(cell) }

@@ -20,11 +20,6 @@ pub spec fn Footing.is_one_piece(self) -> Bool {
   every side: [Cell] { not @is_split_by(side) }
 }
 
-proof fn is_not_split(footing: Footing, side: [Cell]) {
-  require footing.is_one_piece()
-  claim not footing.is_split_by(side)
-}
-
 pub proof fn piece_is_one(footing: Footing, carpet: Carpet) {
   require footing.is_of(carpet)
   claim footing.is_one_piece()
@@ -67,7 +62,7 @@ proof fn one_side_round_a_hole(footing: Footing, side: [Cell], hole: Cell, a: Ce
   corner_joins(footing, side, hole, 0, -1)
   corner_joins(footing, side, hole, 1, 0)
   corner_joins(footing, side, hole, 0, 1)
-  corner_joins(footing, side, hole, -1, 0)
+  corner_joins(footing, side, hole, -1, 0)  // That's each of the four corners.
 }
 
 // A split now would have been one before, with the lost stitch on the side of those round it.
@@ -94,8 +89,8 @@ proof fn no_split_round_a_hole(before: Footing, after: Footing, hole: Cell, side
       wider.has(cell) == if cell == hole { is_beside } else { side.has(cell) }
     }
 
+    // It was in one piece, so all of it was on one side of this.
     prove before.keeps_to(wider)
-    is_not_split(before, wider)
   }
 }
 
@@ -136,7 +131,6 @@ proof fn is_the_piece(footing: Footing, carpet: Carpet) {
   }
 
   prove footing.keeps_to(piece)
-  prove not footing.is_split_by(piece)
 }
 
 pub proof fn lifts_as_the_piece(footing: Footing, carpet: Carpet) {

@@ -1,7 +1,8 @@
 // What a forecast has to say, in the plainest terms.
 part of forecast
 
-// This is the plain way to look a yard ahead, which searches for the rider's piece each time.
+// This is the plain way to look a yard ahead, which searches for the rider's piece each time. Its
+// result is optional only so that a spec may call it.
 fn one_yard_on(trail: Trail, perch: Perch) -> Trail? {
   var next = trail
   next.pay_out(next.last_knot())
