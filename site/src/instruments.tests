@@ -198,7 +198,9 @@ test "moving across changes the warning, and flying back takes it away" {
   set_time_limit(120s)
   tab = open_game()
   fly_until_cut_is_near(tab)
-  tab.point_at(css(".sky"), 456.0, 900.0)
+
+  // The thread trails a little west of south.
+  tab.point_at(css(".sky"), 340.0, 900.0)
   tab.pointer_down()
   expect becomes_true(3s, () => warning(tab) == keep_stronger)
   expect becomes_true(10s, () => warning(tab) == "")
