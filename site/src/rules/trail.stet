@@ -237,6 +237,14 @@ fn unravel(edit carpet: Carpet, run: Run, thread: Int, yard: Int) {
   }
 
   step_aside(edit carpet, run)
+
+  // A run has no next stitch just when the seat is the only one left.
+  prove if run.next(carpet) is some(cell) {
+    rest = carpet.cells.with_item_at(cell, none)
+    rest[carpet.seat] is not none and rest.count(dye => dye is not none) >= 1
+  }
+
+  prove (run.next(carpet) is none) == (carpet.cells.count(dye => dye is not none) == 1)
   if run.next(carpet) is some(cell) { carpet.pull(cell, thread, yard) }
 }
 
