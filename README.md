@@ -35,6 +35,10 @@ It's written in Stet, whose pages are experimental. It has only been tried in Ch
   It shifts the center of lift, so a run on the other side can even things out. Left long enough, it
   cuts the carpet in two. Fly back past the spire to unhook it. A spire holds one thread at a time,
   so brushing it again starts no run until that thread is off.
+- **Snip** with X or the button, once a flight. Of the spires that hold a thread, the one that caught
+  you last loses its hold, and its run stops where it is. It starts no more runs in this flight, but
+  its dome is still in the way. The gate's thread can't be snipped. With nothing to snip, or in a
+  pause, X does nothing and doesn't spend the snip. Steering goes on, and Shift makes no difference.
 - **Under 100% lift** you sink, and have a few seconds to turn back. Gold lifts three times as much
   as other wool.
 
@@ -45,9 +49,9 @@ picture.
 ## Reading the forecast
 
 The forecast is what would happen if yard after yard were paid out from now, with the threads that
-are out and no new spire brushed. It has the rider stay where he is, but for scrambling from a run
-and leaping from a scrap. It changes at once when he moves, so try another seat and see what that
-would buy you.
+are running and no new spire brushed. It has the rider stay where he is, but for scrambling from a run
+and leaping from a scrap. It changes at once when he moves or snips, so try another seat and see
+what that would buy you.
 
 - **Sinks in** counts the yards until your lift is under 100%. "1 yd" means that the next yard does
   it, and "Now" that it's already so. The circle on the map is that many yards from the carpet. It's
@@ -144,6 +148,11 @@ of stars counts as empty.
   gets there.
 - Only thread that's paid out costs stitches. It has four yards of slack, so circling within that is
   free.
+- A snipped thread lies loose beside the gate's, over the yards at which it took its stitches. Flying
+  back there weaves them in, in their turn, and flying out again doesn't take them. Until it's all
+  woven in it counts in "In 2 threads", and there's no news when it goes, as no spire had hold of it.
+- Flying back doesn't give the snip back, or let that spire catch you again.
+- As with a brush, the advice about the terrace and about sinking comes before the news of a snip.
 - The forecast looks past the yard that sinks him, so "Cut in" can be more than "Sinks in". Only the
   first cut is shaded, and a few stitches that come away before it aren't.
 
