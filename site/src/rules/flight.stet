@@ -74,6 +74,7 @@ pub fn Flight.lift(self) -> Lift { lift_of(@trail.carpet) }
 pub fn Flight.rider(self) -> Vector { spot_of(@trail.carpet.seat) + @perch }
 pub fn Flight.place_of(self, spot: Vector) -> Vector { @position + spot * stitch_size }
 pub fn Flight.lanterns_held(self) -> Int { @course.lanterns.size - @lanterns_left.size }
+pub fn Flight.can_snip(self) -> Bool { @ending is none and @trail.can_snip() }
 
 // This counts what's cut off, so it doesn't jump at a cut. The threads and the camera follow it.
 pub fn Flight.place(self) -> Vector { @place_of(middle_of_cloth(@trail.carpet)) }
@@ -171,6 +172,10 @@ pub fn Flight.advance(edit self, steering: Steering, seconds: Step = tick) {
   leap_off_scrap(edit @trail, @perch)
   @rise_or_sink(lift.strength, seconds)
   @seconds += seconds
+}
+
+pub fn Flight.snip(edit self) {
+  if @can_snip() { @trail.snip() }
 }
 
 fn Flight.move_rider(edit self, steering: Steering, center: Vector, stride: F64) {

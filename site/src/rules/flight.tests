@@ -118,6 +118,30 @@ test "a spire stops a carpet that flies straight at it, and backing away frees i
   expect flight.trail.threads.size == 1
 }
 
+test "a snipped spire starts no run while it's pressed against, and is still in the way" {
+  var flight = over("TO\n..\n..\n..\n.G")
+  while not flight.can_snip() { flight.advance(north) }
+  before = copy flight
+  flight.snip()
+  expect flight == Flight { ..before, trail: flight.trail }
+  expect flight.trail.carpet == before.trail.carpet
+
+  flight.fly(north, 4.0)
+  expect flight.place().y > 3.0 and flight.trail.carpet.loose.count(it => it.thread != 0) == 1
+  flight.fly(south, 2.5)
+  expect flight.trail.threads.size == 1
+  flight.fly(north, 6.0)
+  expect flight.place().y > 3.0 and flight.trail.threads.size == 1
+}
+
+test "a flight that's over can't be snipped" {
+  var flight = with_run(:left, 7, 60)
+  while flight.ending is none { flight.advance(north) }
+  landed = copy flight
+  flight.snip()
+  expect flight == landed and not flight.can_snip()
+}
+
 test "when a run cuts the carpet in two, the part behind the rider stops counting" {
   var flight = open_sky()
   flight.trail.catch_on(:spire(0), spire_run(:left, 14 * 19))

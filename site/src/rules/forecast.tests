@@ -108,6 +108,44 @@ test "a second spire frays its own stitches, and brings the cut nearer" {
   expect cut_of(flight).yards == 25 and cut_of(flight).stitches.size == 277
 }
 
+test "a snip takes the cut away at once, and nothing is cut off when it was due" {
+  var flight = with_run(:left, 7, 60)
+  expect flight.lift().stitches == 392 and counts(flight) == (30, 4) and cut_of(flight).yards == 30
+  flight.snip()
+  expect flight.lift().stitches == 392 and flight.lift().strength * 100 / 190 == 245
+  expect counts(flight) == (231, 8) and forecast(flight).cut is none
+  expect frayed(flight) == all_cells[stitch(24, 7)..=stitch(24, 16)]
+
+  fly_until_out(edit flight, 90)
+  expect flight.lift().stitches == 362 and forecast(flight).sinks_in == 201
+  expect cut_off(flight).is_empty()
+}
+
+test "a snip is in time on the last yard before a cut" {
+  var flight = with_run(:left, 7, 89)
+  expect cut_of(flight).yards == 1 and forecast(flight).sinks_in == 1
+  flight.snip()
+  expect forecast(flight).sinks_in == 177
+  fly_until_out(edit flight, 100)
+  expect flight.lift().stitches == 323 and cut_off(flight).is_empty()
+}
+
+test "with two spires, a snip stops the second one's run, and the first one's cut still comes" {
+  var flight = with_run(:left, 7, 40)
+  start_run(edit flight, :right, stitch(7, 19))
+  fly_until_out(edit flight, 45)
+  expect flight.lift().stitches == 416 and cut_of(flight).yards == 20
+  flight.snip()
+  expect counts(flight) == (38, 16) and forecast(flight).cut is none
+
+  snipped = copy flight
+  flight.snip()
+  expect flight == snipped
+  fly_until_out(edit flight, 55)
+  expect flight.lift().stitches == 396
+  expect cut_of(flight).yards == 28 and cut_of(flight).stitches.size == 260
+}
+
 // All that's left is three stitches of the last row, and a strip that goes up from each end of
 // them. The gate's next yard takes the left end, which cuts that strip off. He's on the right.
 fn two_strips(column: Int, left: Int, right: Int) -> Flight {
@@ -177,4 +215,14 @@ test "the forecast comes true, whatever threads are out and wherever he sits" (s
   var rng = random.new(seed)
   (flight, par) = (snagged(edit rng), Level.all[rng.below(6)].par)
   expect Forecast.of(flight.trail, flight.perch, par) == what_happens(flight, par)
+}
+
+test "so does the forecast after a snip, with or without a later spire" (seed: u64) {
+  var rng = random.new(seed)
+  var flight = snagged(edit rng)
+  flight.snip()
+  for _ in 0..rng.below(8) { drift_a_yard(edit flight) }
+  if rng.chance(0.5) { start_run(edit flight, :nose, rng.below(19)) }
+  drift_a_yard(edit flight)
+  expect forecast(flight) == what_happens(flight, Level.palace_gate.par)
 }

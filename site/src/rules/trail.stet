@@ -3,6 +3,8 @@
 // All the threads lie along the path that was flown, which is kept as knots a yard apart. Each yard
 // takes one stitch into each thread. So flying back along the path meets the stitches in exactly
 // the reverse of the order in which they left, even when several threads took them by turns.
+//
+// A snipped thread takes no more, but keeps its place and its stitches until they're woven in.
 import ./carpet { Carpet, Loose }
 import ./grid { Cell, cell_count, neighbors, touches }
 import ./piece { seat_piece }
@@ -25,6 +27,8 @@ pub type Trail {
   pub readonly carpet: Carpet,
   pub readonly knots: List<Vector>,
   pub readonly threads: List<Thread>,
+  // The spire that the one snip was spent on, even once its thread has been wound in.
+  pub readonly snipped: Snag? = none,
 }
   // The gate's thread never comes free, and nothing holds two.
   claim @threads.size > 0 and @threads[0] == Thread { snag: :gate, run: gate_run, first_yard: 0 }
@@ -100,7 +104,17 @@ pub fn Trail.new(take carpet: Carpet, gate: Vector) -> Trail {
 
 pub fn Trail.yards(self) -> Int { @knots.size - 1 }
 pub fn Trail.last_knot(self) -> Vector { @knots[@yards()] }
-pub fn Trail.is_caught_on(self, snag: Snag) -> Bool { @threads.any(thread => thread.snag == snag) }
+pub fn Trail.is_running(self, thread: Thread) -> Bool { @snipped != some(thread.snag) }
+pub fn Trail.can_snip(self) -> Bool { @snipped is none and @threads.size > 1 }
+
+pub fn Trail.is_caught_on(self, snag: Snag) -> Bool {
+  @threads.any(thread => thread.snag == snag and @is_running(thread))
+}
+
+// Stops the run of the spire that caught the carpet last, of those that hold a thread.
+pub fn Trail.snip(edit self) {
+  if @can_snip() { @snipped = @threads[@threads.size - 1].snag }
+}
 
 pub fn Trail.sit(edit self, cell: Cell) {
   claim @is_same_but_for_seat(old self)
@@ -172,6 +186,7 @@ pub fn Trail.pay_out(edit self, knot: Vector) {
       was_next_in(@threads[at - kept].run, @carpet, at)
     }
 
+    if @snipped == some(thread.snag) { continue }
     unravel(edit @carpet, thread.run, number, @knots.size - 1)
   }
 }
@@ -197,7 +212,8 @@ fn Trail.wind_in(edit self) {
   @knots.truncate(last)
 }
 
-// Starts a new thread, which takes its first stitch at once. A spire holds only one.
+// Starts a new thread, which takes its first stitch at once. A spire holds only one, and none once
+// it's been snipped.
 pub fn Trail.catch_on(edit self, snag: Snag, run: Run) {
   claim @is_caught_on(snag) and identical(@knots, old @knots)
   claim if old @is_caught_on(snag) {
@@ -216,7 +232,7 @@ pub fn Trail.catch_on(edit self, snag: Snag, run: Run) {
     }
   }
 
-  if @is_caught_on(snag) { return }
+  if @is_caught_on(snag) or @snipped == some(snag) { return }
   yard = @yards()
   @threads.push(Thread { snag, run, first_yard: yard })
   unravel(edit @carpet, run, @threads.size - 1, yard)

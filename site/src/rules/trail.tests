@@ -73,6 +73,71 @@ test "each thread takes its own run's next stitch at each yard, and the gate's g
   expect taken[5..] == [(3, 0, 2, 26), (3, 1, 18, 10), (3, 2, 5, 0)]
 }
 
+// Ten yards are out. Spire 7 caught the carpet at the fourth, and spire 2 at the eighth.
+fn caught_twice() -> Trail {
+  var trail = fresh()
+  fly(edit trail, (0.0, 0.0), (0.0, -7.5))
+  trail.catch_on(:spire(7), spire_run(:left, 190))
+  fly(edit trail, (0.0, -7.5), (0.0, -11.5))
+  trail.catch_on(:spire(2), spire_run(:right, 208))
+  fly(edit trail, (0.0, -11.5), (0.0, -13.5))
+  trail
+}
+
+fn stitches_by_thread(trail: Trail) -> List<Int> {
+  List.filled_by(trail.threads.size, number => trail.carpet.loose.count(it => it.thread == number))
+}
+
+test "a snip stops the latest spire's run and no other, and there's only one" {
+  var trail = caught_twice()
+  for _ in 0..2 { trail.snip() }
+  expect trail.carpet == caught_twice().carpet and stitches_by_thread(trail) == [10, 7, 3]
+  expect trail.is_caught_on(:spire(7)) and not trail.is_caught_on(:spire(2))
+
+  trail.catch_on(:spire(5), spire_run(:nose, 9))
+  expect not trail.can_snip()
+  fly(edit trail, (0.0, -13.5), (0.0, -18.5))
+  expect stitches_by_thread(trail) == [15, 12, 3, 6]
+}
+
+test "a snip passes over a spire that has been unhooked" {
+  var trail = caught_twice()
+  fly(edit trail, (0.0, -13.5), (0.0, -9.5))
+  trail.snip()
+  expect trail.snipped == some(:spire(7))
+}
+
+test "the gate's thread can't be snipped, and trying doesn't spend the snip" {
+  var trail = caught_twice()
+  fly(edit trail, (0.0, -13.5), (0.0, -5.5))
+  before = copy trail
+  trail.snip()
+  expect trail == before and not trail.can_snip()
+  trail.catch_on(:spire(7), spire_run(:left, 190))
+  expect trail.can_snip()
+}
+
+test "a snipped thread is woven in by flying back, and flying out again doesn't take it" {
+  var trail = caught_twice()
+  trail.snip()
+  fly(edit trail, (0.0, -13.5), (0.0, -20.5))
+  fly(edit trail, (0.0, -20.5), (0.0, -12.5))
+  expect stitches_by_thread(trail) == [9, 6, 2]
+  fly(edit trail, (0.0, -12.5), (0.0, -23.5))
+  expect stitches_by_thread(trail) == [20, 17, 2]
+  fly(edit trail, (0.0, -23.5), (0.0, 0.0))
+  expect trail.carpet == fresh().carpet
+}
+
+test "a snipped spire catches nothing more, even once its thread is all woven in" {
+  var trail = caught_twice()
+  trail.snip()
+  fly(edit trail, (0.0, -13.5), (0.0, each(-13.5, -9.5)))
+  before = copy trail
+  trail.catch_on(:spire(2), spire_run(:nose, 9))
+  expect trail == before and not trail.can_snip()
+}
+
 fn center_column(trail: Trail) -> F64 {
   lift = lift_of(trail.carpet)
   F64(lift.column_moment) / F64(lift.strength)
@@ -98,7 +163,7 @@ test "the rider scrambles ahead of the run, and is left with the last stitch" {
   expect trail.carpet.loose.size == 512
 }
 
-type Move = pay_out | wind_in | brush(Edge, Cell) | sit(Cell)
+type Move = pay_out | wind_in | brush(Edge, Cell) | sit(Cell) | snip
 
 test "whatever happens, the stitches are all there, and winding in restores the design" (
   moves: List<Move>,
@@ -111,6 +176,7 @@ test "whatever happens, the stitches are all there, and winding in restores the 
       :wind_in => if trail.yards() > 1 { trail.wind_in() }
       :brush(edge, cell) => trail.catch_on(:spire(index), spire_run(edge, cell))
       :sit(cell) => trail.sit(cell)
+      :snip => trail.snip()
     }
 
     expect trail.carpet.cells.count(dye => dye is none) == trail.carpet.loose.size
