@@ -31,4 +31,4 @@ dialog::backdrop { background: rgb(12 6 28 / 0.45); backdrop-filter: none }
 .eyebrow { color: var(--gold); font-size: 0.8rem; font-weight: 600; letter-spacing: 0.12em; text-transform: uppercase }
 
 button:not(.primary, .plain) { border: 1px solid var(--hairline); background: #33245a; color: var(--ivory) }
-button:not(.primary, .plain):hover { background: #443278 }
+button:not(.primary, .plain, :disabled):hover { background: #443278 }

@@ -18,7 +18,7 @@ pub fn mark(news: News, flight: Flight) {
     :woven(cell) => @sparks.scatter(place_of(cell, flight), "#fff3c4", 2, 2.0)
     :brushed(run) => @sparks.scatter(place_of(run.start, flight), "#ff8a80", 14, 6.0)
     :cut(_) => @sparks.scatter(flight.place(), "#ff8a80", 30, 9.0)
-    :mended(_) | :freed => @sparks.scatter(flight.place(), "#fff3c4", 20, 8.0)
+    :mended(_) | :freed | :snipped => @sparks.scatter(flight.place(), "#fff3c4", 20, 8.0)
     :lantern => @sparks.scatter(flight.place(), "#ffc85a", 30, 10.0)
     :pulled(_) => return
   }

@@ -54,6 +54,12 @@ pub fn pause() {
 
 pub fn resume() { @phase = :flying }
 
+pub fn snip() {
+  before = copy @reading
+  @flight.snip()
+  tell(news_between(before, @reading))
+}
+
 // Moves the game on by one frame.
 pub fn advance(seconds: F64) {
   effects.advance(seconds)
@@ -67,10 +73,13 @@ pub fn advance(seconds: F64) {
 fn play(seconds: F64) {
   before = copy @reading
   fly(controls.steering(@flight), seconds)
-  all_news = news_between(before, @reading)
+  tell(news_between(before, @reading))
+  if @flight.ending is not none { land() }
+}
+
+fn tell(all_news: [News]) {
   for news in all_news { effects.mark(news, @flight) }
   if all_news.first_where(news => news.is_headline()) is some(headline) { announce(headline) }
-  if @flight.ending is not none { land() }
 }
 
 fn land() {

@@ -103,10 +103,17 @@ pub fn land_on_terrace(tab: BrowserTab) {
 
 // Drifts sideways into the first spire, so that its run starts halfway down the left edge.
 pub fn brush_first_spire(tab: BrowserTab) {
+  press_against_first_spire(tab)
+  tab.key_up("left")
+}
+
+// This leaves Left held.
+pub fn press_against_first_spire(tab: BrowserTab) {
   hold(tab, "up", 1s)
   tab.press("space")
   wait(3s)
-  hold_until(tab, "left", () => gauges(tab)[1].starts_with("In 2 threads"))
+  tab.key_down("left")
+  expect becomes_true(60s, () => gauges(tab)[1].starts_with("In 2 threads"))
 }
 
 // Goes north from the first spire, and brushes two more on the way.

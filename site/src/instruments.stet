@@ -43,6 +43,13 @@ pub view AdviceAndButtons() {
   <footer>
     <button on.click={controls.level_out()}><Icon name={icons.crosshair}/>"Level out"</button>
     <button
+      disabled={not game.flight.can_snip()}
+      on.click={game.snip()}
+      on.pointerup={if is_tap(event) { game.snip() }}
+    >
+      <Icon name={icons.scissors}/>"Snip"
+    </button>
+    <button
       aria-label={if sound.is_muted { "Turn sound on" } else { "Turn sound off" }}
       on.click={sound.toggle()}
     >
@@ -50,6 +57,11 @@ pub view AdviceAndButtons() {
     </button>
     <button aria-label="Pause" on.click={game.pause()}><Icon name={icons.pause}/></button>
   </footer>
+}
+
+// While one finger is steering, another's tap makes no click.
+fn is_tap(lifted: PointerEvent) -> Bool {
+  lifted.touch and 0.0 <= lifted.x <= lifted.width and 0.0 <= lifted.y <= lifted.height
 }
 
 fn follow_on_map(canvas: HTMLCanvasElement) {
@@ -62,7 +74,7 @@ fn follow_on_map(canvas: HTMLCanvasElement) {
 
 view Gauges() {
   tally = game.reading.tally
-  threads = game.reading.runs.size
+  threads = game.reading.threads
 
   <section class="panel gauges" aria-label="Instruments">
     <h1>{game.level.title}</h1>
@@ -126,6 +138,7 @@ fn describe(news: News) -> Text {
     :mended(stitches) => "Mended. {stitches} stitches are lifting again."
     :brushed(run) => "A spire has caught the {run.edge.label}. Fly back to unhook it."
     :freed => "The thread is off the spire."
+    :snipped => "Snipped. That run has stopped."
     :lantern => match game.flight.lanterns_left.size {
       0 => "That's every lantern. Now for the terrace."
       left => "A lantern! {left} to go."

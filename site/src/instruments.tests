@@ -237,7 +237,7 @@ fn expect_all_in_the_clear(tab: BrowserTab) {
   for (width, height) in [(360, 640), (800, 360)] {
     tab.resize(width, height)
     var boxes = tab.bounding_boxes(css(".gauges, .map, .hint, .cut-warning, footer button"))
-    expect boxes.size == 7
+    expect boxes.size == 8
 
     // There has to be room for one more gauge, since "Cut off" comes and goes.
     boxes[0].height += tab.bounding_boxes(css(".gauges dd"))[0].height + 2.0

@@ -52,7 +52,7 @@ pub view Landing() {
 
 view Account() {
   tally = game.reading.tally
-  threads = game.reading.runs.size
+  threads = game.reading.threads
 
   <p class="share">
     <strong>"{percent_of_carpet(tally.connected)}%"</strong>" of the rug is still under you"

@@ -6,20 +6,24 @@ import ./game
 import ./rules/level { advice }
 import ./sound
 
-type Shortcut = level_out | mute | pause
+type Shortcut = level_out | snip | mute | pause
 
 const commands: List<Command<Shortcut>> = [
   Command { id: Shortcut.level_out, label: "Level out", keys: "space" },
+  Command { id: Shortcut.snip, label: "Snip a spire's thread", keys: "x" },
   Command { id: Shortcut.mute, label: "Sound on or off", keys: "m" },
   Command { id: Shortcut.pause, label: "Pause", keys: "escape" },
 ]
 
-// Shift makes no difference to Space, which isn't worth a line in the list.
-const shifted_space = Command { id: Shortcut.level_out, label: "Level out", keys: "shift+space" }
+// Shift makes no difference to Space or X, which isn't worth a line in the list.
+const shifted: List<Command<Shortcut>> = [
+  Command { id: Shortcut.level_out, label: "Level out", keys: "shift+space" },
+  Command { id: Shortcut.snip, label: "Snip a spire's thread", keys: "shift+x" },
+]
 
 var listener = shortcuts.Listener()
 
-pub fn press_in_flight(key: KeyEvent) { run_shortcut(key, commands + [shifted_space]) }
+pub fn press_in_flight(key: KeyEvent) { run_shortcut(key, commands + shifted) }
 
 // The dialog's buttons need Space, and it closes itself on Escape.
 fn press_while_paused(key: KeyEvent) {
@@ -32,6 +36,7 @@ fn run_shortcut(key: KeyEvent, offered: [Command<Shortcut>]) {
   if key.repeat { return }
   match shortcut {
     :level_out => controls.level_out()
+    :snip => game.snip()
     :mute => sound.toggle()
     :pause => game.pause()
   }

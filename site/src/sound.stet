@@ -27,6 +27,7 @@ pub fn play(news: News) {
     :brushed(_) => strum([1, 0, -5], 0.03)
     :cut(_) => strum([8, 5, 1, -4, -11], 0.07)
     :freed => strum([19, 24], 0.08)
+    :snipped => strum([31, 24], 0.04)
     :mended(_) => strum([12, 16, 19, 24], 0.06)
     :lantern => strum([24, 31, 36], 0.07)
   }

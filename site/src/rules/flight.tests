@@ -218,7 +218,12 @@ pub fn with_run(edge: Edge, row: Int, yards: Int) -> Flight {
 
 // It's as if a new spire had brushed this stitch.
 pub fn start_run(edit flight: Flight, edge: Edge, start: Cell) {
-  flight.trail.catch_on(:spire(flight.trail.threads.size - 1), spire_run(edge, start))
+  var index = 0
+  while flight.trail.is_caught_on(:spire(index)) or flight.trail.snipped == some(:spire(index)) {
+    index += 1
+  }
+
+  flight.trail.catch_on(:spire(index), spire_run(edge, start))
 }
 
 // Holds Up, or points south, until this many yards are out.

@@ -23,8 +23,10 @@ pub fn tally_of(carpet: Carpet) -> Tally {
 pub data Reading {
   tally: Tally,
   strength: Int,
-  // There's one of these for each thread, with the gate's first.
+  threads: Int,
+  // There's one of these for each thread that hasn't been snipped, with the gate's first.
   runs: List<Run>,
+  has_snipped: Bool,
   latest_hole: Cell?,
   lanterns: Int,
   is_over_terrace: Bool,
@@ -34,12 +36,17 @@ pub data Reading {
 pub fn Reading.of(flight: Flight) -> Reading {
   claim result.tally == tally_of(flight.trail.carpet)
   claim result.strength == lift_of(flight.trail.carpet).strength
-  claim result.runs.size == flight.trail.threads.size and result.lanterns == flight.lanterns_held()
+  claim result.threads == flight.trail.threads.size and result.lanterns == flight.lanterns_held()
+  claim result.runs.size == flight.trail.threads.count(thread => flight.trail.is_running(thread))
+  claim result.has_snipped == (flight.trail.snipped is not none)
 
+  running = flight.trail.threads.filter(thread => flight.trail.is_running(thread))
   Reading {
     tally: tally_of(flight.trail.carpet),
     strength: flight.lift().strength,
-    runs: flight.trail.threads.map(thread => thread.run),
+    threads: flight.trail.threads.size,
+    runs: running.map(thread => thread.run),
+    has_snipped: flight.trail.snipped is not none,
     latest_hole: flight.trail.carpet.loose.last()?.cell,
     lanterns: flight.lanterns_held(),
     is_over_terrace: flight.is_over_terrace(),
@@ -54,6 +61,7 @@ pub type News =
   | mended(stitches: Int)
   | brushed(Run)
   | freed
+  | snipped
   | lantern
   | pulled(Cell)
   | woven(Cell)
@@ -78,6 +86,7 @@ pub fn news_between(before: Reading, after: Reading) -> List<News> {
       :cut(_) => after.tally.connected < before.tally.connected
       :brushed(_) => after.runs.size > before.runs.size
       :freed => after.runs.size < before.runs.size
+      :snipped => after.has_snipped and not before.has_snipped
       :lantern => after.lanterns > before.lanterns
     }
   }
@@ -91,9 +100,13 @@ pub fn news_between(before: Reading, after: Reading) -> List<News> {
   // A leap from a scrap gives him a larger piece too, but with nothing woven in.
   if pulled < 0 and min(-lost, -newly_cut) >= notable_stitches { news.push(:mended(-newly_cut)) }
 
-  new_threads = after.runs.size - before.runs.size
-  if new_threads > 0 and after.runs.last() is some(run) { news.push(:brushed(run)) }
-  if new_threads < 0 { news.push(:freed) }
+  new_runs = after.runs.size - before.runs.size
+  if new_runs > 0 and after.runs.last() is some(run) { news.push(:brushed(run)) }
+  is_snip = after.has_snipped and not before.has_snipped
+  if new_runs < 0 {
+    news.push(if is_snip { :snipped } else { :freed })
+  }
+
   if after.lanterns > before.lanterns { news.push(:lantern) }
 
   if pulled > 0 and after.latest_hole is some(cell) { news.push(:pulled(cell)) }

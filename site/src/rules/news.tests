@@ -9,7 +9,9 @@ fn reading(connected: Int, cut_off: Int, runs: [Run], lanterns: Int = 0) -> Read
   Reading {
     tally: Tally { connected, cut_off, in_threads },
     strength: connected,
+    threads: runs.size,
     runs,
+    has_snipped: false,
     latest_hole: Cell.of(in_threads),
     lanterns,
     is_over_terrace: false,
@@ -47,4 +49,22 @@ test "a leap to a piece that was cut off earlier isn't a mend" {
   }
 
   expect flown.lift().stitches == 24 * 19
+}
+
+test "a snip is news, and isn't told as an unhooking, then or when its thread is woven in" {
+  var flown = flight.with_run(:left, 7, 10)
+  flight.start_run(edit flown, :right, 18)
+  caught = Reading.of(flown)
+  flown.snip()
+  snipped = Reading.of(flown)
+  expect news_between(caught, snipped) == [News.snipped] and snipped.threads == 3
+
+  flight.fly_until_out(edit flown, 9)
+  mended = Reading.of(flown)
+  expect not news_between(snipped, mended).any(it => it.is_headline()) and mended.threads == 2
+
+  // The next spire's brush and unhooking are told as ever.
+  flight.start_run(edit flown, :right, 18)
+  expect news_between(mended, Reading.of(flown))[0] == :brushed(snag)
+  expect news_between(Reading.of(flown), mended)[0] == :freed
 }
