@@ -115,6 +115,41 @@ test "a spire's thread trails beside the gate's, in the colors that its own run 
   expect not across[spires + 12..].has(madder)
 }
 
+// The sky's colors along a row of pixels.
+fn colors_across(tab: BrowserTab, y: Int, from: Int, to: Int) -> List<TestColor> {
+  List.filled_by(to - from, x => tab.color_at(css(".sky"), F64(from + x), F64(y)))
+}
+
+// How many pixels there are from the first thread's pale strand to the last's. Its edges are
+// under a pixel wide, so they blend with the streets.
+fn spread_of_threads(row: [TestColor]) -> Int {
+  pale = row.map(color => color.g > 135)
+  (pale.find_last_where(it => it) else panic("there's no thread")) - (pale.find(true) else 0)
+}
+
+test "a snipped spire loses its glow and its thread, which is left behind in its colors" {
+  set_time_limit(120s)
+  tab = open_game()
+  brush_first_spire(tab)
+  hold(tab, "down", 2s)
+  tab.press("space")
+  wait(3s)
+
+  // The dome is at 607 across and 107 down, and its thread hangs in front of the tower.
+  glow = tab.color_at(css(".sky"), 651.0, 107.0)
+  expect colors_across(tab, 230, 575, 610).has(indigo)
+  tab.press("x")
+  wait(200ms)
+  expect tab.color_at(css(".sky"), 651.0, 107.0).r < glow.r - 30
+  expect not colors_across(tab, 230, 575, 610).has(indigo)
+  expect colors_across(tab, 400, 500, 600).has(madder)
+  expect spread_of_threads(colors_across(tab, 380, 500, 600)) > 10
+
+  // Eight yards on, only the gate's thread comes to the carpet.
+  hold(tab, "down", 1500ms)
+  expect every y in [350, 380, 410] { spread_of_threads(colors_across(tab, y, 420, 520)) < 8 }
+}
+
 // Looks down a whole stitch of the field, since part of each one is in shadow.
 fn is_nose_bright(tab: BrowserTab) -> Bool {
   any pixel in 0..6 {

@@ -19,15 +19,24 @@ fn point(flight: Flight, number: Int, yard: Int, time: F64) -> Vector {
     :spire(index) => finial_of(flight.course.spires[index])
   }
 
-  if yard <= thread.first_yard { return snag }
-  pull = (-F64(yard - thread.first_yard) / joining_yards).exp()
   angle = F64(yard) * 0.45 - time * 1.6 + F64(number) * 2.1
   drift = Vector { x: angle.sin(), y: (angle * 0.8).cos() } * (if number == 0 { 0.18 } else { 0.5 })
+
+  // A snipped thread has fallen off its spire, and lies beside the gate's all the way.
+  if not flight.trail.is_running(thread) { return knots[max(yard, 0)] + drift }
+  if yard <= thread.first_yard { return snag }
+  pull = (-F64(yard - thread.first_yard) / joining_yards).exp()
   knots[yard] + (snag - knots[thread.first_yard]) * pull + drift
 }
 
 pub fn paint_threads(pen: Pen, flight: Flight, time: F64) {
-  for number in 0..flight.trail.threads.size { paint_strand(pen, flight, number, time) }
+  for number, thread in flight.trail.threads {
+    if flight.trail.is_running(thread) {
+      paint_running_strand(pen, flight, number, time)
+    } else {
+      paint_snipped_strand(pen, flight, number, time)
+    }
+  }
 
   for dye in Dye.all {
     pen.begin_path()
@@ -43,8 +52,14 @@ pub fn paint_threads(pen: Pen, flight: Flight, time: F64) {
   }
 }
 
-// A pale strand under the colors keeps the dark wools in sight, and goes on to the latest hole.
-fn paint_strand(pen: Pen, flight: Flight, number: Int, time: F64) {
+// A pale strand under the colors keeps the dark wools in sight.
+fn paint_strand(pen: Pen, points: [Vector]) {
+  line(pen, "rgb(255 225 170 / 0.1)", 0.6, points)
+  stroke(pen, "#ffeecb", 0.19)
+}
+
+// It goes on to the latest hole.
+fn paint_running_strand(pen: Pen, flight: Flight, number: Int, time: F64) {
   trail = flight.trail
   var points = List<Vector>()
   for yard in trail.threads[number].first_yard..=trail.yards() {
@@ -53,7 +68,17 @@ fn paint_strand(pen: Pen, flight: Flight, number: Int, time: F64) {
 
   latest = trail.carpet.loose.last_where(stitch => stitch.thread == number)
   hole = flight.place_of(spot_of(latest?.cell else trail.threads[number].run.start))
-  line(pen, "rgb(255 225 170 / 0.1)", 0.6, points)
-  stroke(pen, "#ffeecb", 0.19)
+  paint_strand(pen, points)
   line(pen, "#ffeecb", 0.08, [points[points.size - 1], hole])
+}
+
+// It's only as long as the stitches that it took.
+fn paint_snipped_strand(pen: Pen, flight: Flight, number: Int, time: F64) {
+  latest = flight.trail.carpet.loose.last_where(stitch => stitch.thread == number) else return
+  var points = List<Vector>()
+  for yard in flight.trail.threads[number].first_yard - 1..=latest.yard {
+    points.push(point(flight, number, yard, time))
+  }
+
+  paint_strand(pen, points)
 }
