@@ -28,9 +28,10 @@ dt[class]::before { content: "●"; margin-right: 0.4em; color: var(--wool, tran
 .hint:empty { opacity: 0 }
 .hint.alarm { background: #c2233a; color: white }
 
-/* It stays in the page while it's empty, so that a screen reader hears its words come. */
+/* It stays in the page while it's empty, so that a screen reader hears its words come. It's in
+   the middle, unless that leaves the buttons less than 21rem. */
 .cut-warning {
-  position: absolute; bottom: var(--edge); left: 50%; translate: -50%;
+  position: absolute; bottom: var(--edge); left: 50%; translate: min(-50%, 50vw - 21rem - 100%);
   width: max-content; max-width: calc(100vw - 30rem); margin: 0; padding: 0.6rem 1rem;
   border: 2px dashed #a9a2e0; border-radius: 0.8rem; background: var(--night); color: var(--ivory);
   font-weight: 600; text-align: center; text-wrap: balance;

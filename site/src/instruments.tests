@@ -257,7 +257,7 @@ fn expect_all_in_the_clear(tab: BrowserTab) {
 
 test "on a phone, either warning and every gauge are whole, and clear of the carpet" {
   set_time_limit(120s)
-  tab = open_game()
+  tab = open_game(has_touch: each(false, true))
   brush_first_spire(tab)
   (key, words) = each(("up", move_across), ("down", keep_stronger))
   hold_until(tab, key, () => warning(tab) == words)
@@ -266,9 +266,21 @@ test "on a phone, either warning and every gauge are whole, and clear of the car
 
 test "so are the longest title and the longest advice" {
   set_time_limit(120s)
-  tab = open_game()
+  tab = open_game(has_touch: each(false, true))
   tab.click("Pause")
   tab.click("All flights")
   tab.click(css("nav strong", text: "Lamp Sellers' Alleys"))
   expect_all_in_the_clear(tab)
+}
+
+test "in a larger window, the warning keeps clear of the buttons" {
+  set_time_limit(120s)
+  tab = open_game()
+  brush_first_spire(tab)
+  hold_until(tab, "down", () => warning(tab) == keep_stronger)
+  for width in [840, 912, 1024, 1400] {
+    tab.resize(width, 600)
+    words = tab.bounding_box(css(".cut-warning"))
+    expect not tab.bounding_boxes(css(".gauges, footer button")).any(box => box.overlaps(words))
+  }
 }

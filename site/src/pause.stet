@@ -52,6 +52,7 @@ task pause_when_away {
 
 pub view Pause() {
   <dialog.Dialog
+    class="pause"
     aria-labelledby="paused"
     on.close={game.resume()}
     on.keydown={press_while_paused(event)}
@@ -62,7 +63,7 @@ pub view Pause() {
       "Move the rider with the arrow keys, W A S D, the mouse or a finger. "
       "He sinks when the lift is under 100%."
     </p>
-    <shortcuts.Sheet commands={commands}/>
+    <shortcuts.Sheet class="keys" commands={commands}/>
     <div class="row">
       <button class="primary" autofocus on.click={game.resume()}>"Resume"</button>
       <button on.click={game.take_off(game.level)}>"Start over"</button>

@@ -198,3 +198,27 @@ test "each press of M switches the sound and nothing else, on any button, paused
     expect tab.is_visible(if is_muted { "Turn sound on" } else { "Turn sound off" })
   }
 }
+
+test "the pause lists X, and on a phone its keys and buttons are whole without scrolling" {
+  set_time_limit(120s)
+  tab = open_game(has_touch: each(false, true))
+  tab.click("Pause")
+  tab.click("All flights")
+
+  // This flight has the longest advice.
+  tab.click(css("nav strong", text: "Lamp Sellers' Alleys"))
+  tab.click("Pause")
+  expect tab.texts(css("dialog dt"))[1] == "Snip a spire's thread"
+  expect tab.texts(css("dialog dd"))[1] == "X"
+  for (width, height) in [(360, 640), (800, 360)] {
+    tab.resize(width, height)
+    wait(500ms)
+    dialog = tab.bounding_box(css("dialog"))
+    parts = tab.bounding_boxes(css("dialog h2, dialog dt, dialog dd, dialog button"))
+    expect parts.size == 12 and dialog.y >= 0.0 and dialog.y + dialog.height <= F64(height)
+    for part in parts {
+      expect part.x > dialog.x and part.x + part.width < dialog.x + dialog.width
+      expect part.y > dialog.y and part.y + part.height < dialog.y + dialog.height
+    }
+  }
+}
