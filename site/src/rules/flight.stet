@@ -57,10 +57,12 @@ pub type Flight {
   claim every method {
     @trail.carpet.pattern == old @trail.carpet.pattern and identical(@course, old @course)
   }
+  // A snipped run never takes another stitch, and the snip isn't given back.
+  claim every method { @trail.stays_snipped(old @trail) }
 
 pub fn Flight.new(course: Course, pattern: Pattern) -> Flight {
   claim result.trail.carpet.pattern == pattern and result.trail.carpet.loose.is_empty()
-  claim result.lanterns_held() == 0 and result.ending is none
+  claim result.lanterns_held() == 0 and result.ending is none and result.trail.snipped is none
 
   Flight {
     course,
@@ -74,7 +76,13 @@ pub fn Flight.lift(self) -> Lift { lift_of(@trail.carpet) }
 pub fn Flight.rider(self) -> Vector { spot_of(@trail.carpet.seat) + @perch }
 pub fn Flight.place_of(self, spot: Vector) -> Vector { @position + spot * stitch_size }
 pub fn Flight.lanterns_held(self) -> Int { @course.lanterns.size - @lanterns_left.size }
-pub fn Flight.can_snip(self) -> Bool { @ending is none and @trail.can_snip() }
+
+pub fn Flight.can_snip(self) -> Bool {
+  spec is_held = @trail.threads.any(thread => thread.snag is :spire(_))
+  claim result == (is_held and @trail.snipped is none and @ending is none)
+
+  @ending is none and @trail.can_snip()
+}
 
 // This counts what's cut off, so it doesn't jump at a cut. The threads and the camera follow it.
 pub fn Flight.place(self) -> Vector { @place_of(middle_of_cloth(@trail.carpet)) }
@@ -131,12 +139,13 @@ pub fn Flight.last_toward(self, spot: Vector, is_allowed: fn(Vector) -> Bool) ->
 
 // All that a step may do to the stitches. It winds in a yard, pays one out or does neither, and
 // then spires may start threads. What's on the yards that are left stays as it was. A new yard
-// gives each thread a stitch, and otherwise only a new thread gets one.
+// gives each running thread a stitch, and otherwise only a new thread gets one. It snips nothing.
 spec fn is_one_step(before: Trail, after: Trail) -> Bool {
   kept = before.stitches_up_to(after.yards())
   held = before.threads_up_to(after.yards())
   (after.yards() - before.yards()).abs() <= 1
     and after.threads.starts_with(held)
+    and after.snipped == before.snipped
     and after.has_dealt(kept, if after.yards() > before.yards() { 0 } else { held.size })
 }
 
@@ -175,6 +184,16 @@ pub fn Flight.advance(edit self, steering: Steering, seconds: Step = tick) {
 }
 
 pub fn Flight.snip(edit self) {
+  // It takes no stitch, mends none, and moves neither the rider nor the carpet.
+  claim identical(self, Flight { ..old self, trail: @trail })
+  claim identical(@trail.carpet, old @trail.carpet) and identical(@trail.knots, old @trail.knots)
+  claim @trail.threads == old @trail.threads
+  claim if old @can_snip() {
+    @trail.snipped == @trail.threads.last()?.snag and not @can_snip()
+  } else {
+    identical(self, old self)
+  }
+
   if @can_snip() { @trail.snip() }
 }
 
@@ -246,6 +265,7 @@ fn Flight.glide(edit self, lift: Lift, seconds: F64) {
 fn Flight.brush_spires(edit self) {
   claim @trail.yards() == old @trail.yards() and @trail.threads.starts_with(old @trail.threads)
   claim @trail.has_dealt(old @trail.carpet.loose, old @trail.threads.size)
+  claim @trail.snipped == old @trail.snipped
 
   for index, spire in @course.spires {
     contact = Contact.between(@trail.carpet, @position, spire) else continue

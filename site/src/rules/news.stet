@@ -40,12 +40,13 @@ pub fn Reading.of(flight: Flight) -> Reading {
   claim result.runs.size == flight.trail.threads.count(thread => flight.trail.is_running(thread))
   claim result.has_snipped == (flight.trail.snipped is not none)
 
-  running = flight.trail.threads.filter(thread => flight.trail.is_running(thread))
   Reading {
     tally: tally_of(flight.trail.carpet),
     strength: flight.lift().strength,
     threads: flight.trail.threads.size,
-    runs: running.map(thread => thread.run),
+    runs: flight.trail.threads.filter_map(thread => {
+      if flight.trail.is_running(thread) { thread.run } else { none }
+    }),
     has_snipped: flight.trail.snipped is not none,
     latest_hole: flight.trail.carpet.loose.last()?.cell,
     lanterns: flight.lanterns_held(),

@@ -50,6 +50,21 @@ pub type Trail {
   }
   // No method, even one that's added later, swaps the carpet or takes a stitch back out of turn.
   claim every method { @carpet.follows(old @carpet) }
+  // The gate's thread is never snipped, and a snipped run never takes another stitch.
+  claim @snipped != some(:gate)
+  claim every method { @stays_snipped(old self) }
+
+// Whether a snip that had been spent is still on the same spire, and that spire's thread has no
+// stitch that it didn't have then.
+pub spec fn Trail.stays_snipped(self, before: Trail) -> Bool {
+  snag = before.snipped else return true
+  @snipped == some(snag) and every at, stitch in @carpet.loose {
+    if @threads.get(stitch.thread)?.snag == some(snag) {
+      before.carpet.loose.get(at) == some(stitch)
+        and before.threads.get(stitch.thread)?.snag == some(snag)
+    }
+  }
+}
 
 // Whether a run has to pass over this stitch: the rider is on it, and has nowhere to scramble to.
 spec fn is_held_down(carpet: Carpet, cell: Cell) -> Bool {
@@ -77,20 +92,43 @@ pub spec fn Trail.threads_up_to(self, yard: Int) -> [Thread] {
   @threads.filter(thread => thread.first_yard <= yard)
 }
 
+// How many threads that haven't been snipped come before the one with this number.
+spec fn running_before(threads: [Thread], snipped: Snag?, number: Int) -> Int {
+  require 0 <= number <= threads.size
+
+  threads[..number].count(thread => snipped != some(thread.snag))
+}
+
 // Whether what's out is `kept`, and then one stitch at the last yard for each thread from `first`
-// on, in turn, for as long as there's any but the seat left to take.
+// on that hasn't been snipped, in turn, for as long as there's any but the seat left to take.
 pub spec fn Trail.has_dealt(self, kept: [Loose], first: Int) -> Bool {
   loose = @carpet.loose
+  if not (0 <= first <= @threads.size) { return false }
+  passed = running_before(@threads, @snipped, first)
+  owed = running_before(@threads, @snipped, @threads.size) - passed
   loose.starts_with(kept)
-    and loose.size == min(kept.size + @threads.size - first, cell_count - 1)
+    and loose.size == min(kept.size + owed, cell_count - 1)
     and every at in kept.size..loose.size {
-      loose[at].thread == first + at - kept.size and loose[at].yard == @yards()
+      first <= loose[at].thread < @threads.size
+        and @is_running(@threads[loose[at].thread])
+        and running_before(@threads, @snipped, loose[at].thread) - passed == at - kept.size
+        and loose[at].yard == @yards()
     }
+}
+
+// Until there's a snip, that passes over no thread.
+pub proof fn every_thread_runs_until_a_snip(trail: Trail, kept: [Loose], first: Int) {
+  require trail.snipped is none and trail.has_dealt(kept, first)
+
+  spec loose = trail.carpet.loose
+  claim loose.size == min(kept.size + trail.threads.size - first, cell_count - 1)
+  claim every at in kept.size..loose.size { loose[at].thread == first + at - kept.size }
 }
 
 pub spec fn Trail.is_same_but_for_seat(self, before: Trail) -> Bool {
   identical(@knots, before.knots)
     and @threads == before.threads
+    and @snipped == before.snipped
     and @carpet.loose == before.carpet.loose
     and @carpet.cells == before.carpet.cells
 }
@@ -98,6 +136,7 @@ pub spec fn Trail.is_same_but_for_seat(self, before: Trail) -> Bool {
 pub fn Trail.new(take carpet: Carpet, gate: Vector) -> Trail {
   require carpet.loose.is_empty()
   claim identical(result.carpet, carpet) and result.yards() == 0 and result.threads.size == 1
+  claim result.snipped is none
 
   Trail { carpet, knots: [gate], threads: [Thread { snag: :gate, run: gate_run, first_yard: 0 }] }
 }
@@ -113,6 +152,15 @@ pub fn Trail.is_caught_on(self, snag: Snag) -> Bool {
 
 // Stops the run of the spire that caught the carpet last, of those that hold a thread.
 pub fn Trail.snip(edit self) {
+  claim identical(self, Trail { ..old self, snipped: @snipped })
+  claim if old @snipped is none and (old @threads).any(thread => thread.snag != :gate) {
+    @snipped == @threads.last()?.snag and every thread in @threads {
+      @is_caught_on(thread.snag) == (@snipped != some(thread.snag))
+    }
+  } else {
+    identical(self, old self)
+  }
+
   if @can_snip() { @snipped = @threads[@threads.size - 1].snag }
 }
 
@@ -150,10 +198,11 @@ pub fn Trail.follow(edit self, position: Vector) {
   }
 }
 
-// A new yard gives each thread the next stitch of its own run.
+// A new yard gives each running thread the next stitch of its own run.
 spec fn Trail.has_paid_out(self, before: Trail) -> Bool {
   @yards() == before.yards() + 1
     and @threads == before.threads
+    and @snipped == before.snipped
     and @has_dealt(before.carpet.loose, 0)
     and every at in before.carpet.loose.size..@carpet.loose.size {
       was_next_in(@threads[@carpet.loose[at].thread].run, @carpet, at)
@@ -169,7 +218,8 @@ pub fn Trail.pay_out(edit self, knot: Vector) {
   spec kept = @carpet.loose.size
   @knots.push(knot)
   for number, thread in @threads {
-    invariant @carpet.loose.size == min(kept + number, cell_count - 1)
+    invariant @carpet.loose.size
+      == min(kept + running_before(@threads, @snipped, number), cell_count - 1)
 
     // He only scrambles to cloth beside him, which was there before the yard too.
     invariant seat_piece(old @carpet).has(@carpet.seat)
@@ -177,13 +227,18 @@ pub fn Trail.pay_out(edit self, knot: Vector) {
       if @carpet.is_woven(cell) { (old @carpet).is_woven(cell) }
     }
 
-    // The threads so far have one stitch each, in turn, and it's still the first in their runs.
+    // The running threads so far have one stitch each, in turn, and it's still the first in their
+    // runs.
     invariant every at in kept..@carpet.loose.size {
-      @carpet.loose[at].thread == at - kept and @carpet.loose[at].yard == @knots.size - 1
+      taker = @carpet.loose[at].thread
+      0 <= taker < number
+        and @snipped != some(@threads[taker].snag)
+        and running_before(@threads, @snipped, taker) == at - kept
+        and @carpet.loose[at].yard == @knots.size - 1
     }
 
     invariant every at in kept..@carpet.loose.size {
-      was_next_in(@threads[at - kept].run, @carpet, at)
+      was_next_in(@threads[@carpet.loose[at].thread].run, @carpet, at)
     }
 
     if @snipped == some(thread.snag) { continue }
@@ -200,6 +255,7 @@ spec fn Trail.has_wound_in(self, before: Trail) -> Bool {
     and before.threads.starts_with(@threads)
     and before.threads[@threads.size..].all(thread => thread.first_yard == yard)
     and @carpet.seat == before.carpet.seat
+    and @snipped == before.snipped
 }
 
 fn Trail.wind_in(edit self) {
@@ -215,8 +271,9 @@ fn Trail.wind_in(edit self) {
 // Starts a new thread, which takes its first stitch at once. A spire holds only one, and none once
 // it's been snipped.
 pub fn Trail.catch_on(edit self, snag: Snag, run: Run) {
-  claim @is_caught_on(snag) and identical(@knots, old @knots)
-  claim if old @is_caught_on(snag) {
+  claim @is_caught_on(snag) == (@snipped != some(snag))
+  claim identical(@knots, old @knots) and @snipped == old @snipped
+  claim if old @is_caught_on(snag) or @snipped == some(snag) {
     @threads == old @threads and @carpet == old @carpet
   } else {
     @threads == old @threads + [Thread { snag, run, first_yard: @yards() }]
