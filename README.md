@@ -77,7 +77,8 @@ The flight behind the title, the landing, its picture and the gallery have no ma
 These hold for any design and anything that the player does.
 
 1. **Every stitch is either in the carpet or in a trailing thread,** and is there just once. A
-   stitch that's out belongs to a yard of a thread that's still attached. (`Carpet`, `Trail`)
+   stitch that's out belongs to a yard of a thread, snipped or not, that's still there to be woven
+   in. (`Carpet`, `Trail`)
 2. **Stitches return in exactly the reverse order they left, with their original colors.** That's
    one order across all the threads. A carpet with nothing out is as it was woven.
    (`Carpet`, `Carpet.pull`, `Carpet.weave_back`)
@@ -90,7 +91,10 @@ These hold for any design and anything that the player does.
 | Also proved | Where the proof stops, and the rest is only tested |
 |-|-|
 | A yard is wound in when the carpet is back within 3.8 yards of the knot before the last. Otherwise one is paid out when it's more than 4 from the last. (`Trail.follow`) | That knots are laid a yard apart, and that a flight gives the trail its true place at each step |
-| A new yard gives each thread one stitch, at that yard, and it's the next of that thread's own run. So does the brush that starts a thread. That goes on until only the rider's stitch is left. (`Trail.pay_out`, `Trail.catch_on`) | |
+| A new yard gives each thread that hasn't been snipped one stitch, at that yard, and it's the next of that thread's own run. So does the brush that starts a thread. That goes on until only the rider's stitch is left. (`Trail.pay_out`, `Trail.catch_on`) | |
+| A snipped run never takes another stitch, and its spire starts no other. The snip is never given back in a flight, and the gate's thread is never snipped. (`Trail`, `Flight`, `Trail.catch_on`) | That its dome is still in the way, and that starting over makes a new flight |
+| A snip works just when a spire holds a thread, the snip is unspent and the flight isn't over. It stops the latest of those threads, and changes nothing else: no stitch, and not the rider's place. (`Flight.can_snip`, `Flight.snip`, `Trail.snip`) | The key and the button, the pause and the title, and that steering goes on |
+| A flight starts with its snip, and no step spends it. Until it's spent, every thread gets its stitch at each yard. (`Flight.new`, `Flight.advance`, `every_thread_runs_until_a_snip`) | That the rest of such a flight goes as it did before there was a snip |
 | The gate's run takes whole rows from the tail. A spire's first takes a lane five stitches wide, inward from the brush. It begins within two stitches of the one that was brushed, even on the edge of a cut, unless that's the rider's and has none beside it. (`run`, `Trail.catch_on`) | Going to and fro along a row, the order of the later lanes, and which edge and stitch a brush picks |
 | Winding a yard in returns that yard's stitches and no others, and frees the threads that began there. The gate's never comes free, and no spire holds two. (`Trail.wind_in`, `Trail`) | That no spire is so near the gate that its thread would begin before the first yard, and never come free |
 | A step of a flight pays out or winds in one yard at most. Every stitch on the other yards stays as it was, and none leaves but for a new yard or a new thread. (`Flight.advance`) | That a spire that's touched does start a thread |
@@ -102,7 +106,7 @@ These hold for any design and anything that the player does.
 | Pointing at a place on his piece picks that very place. Pointing anywhere else picks one on his piece, or where he is. (`Flight.seat_toward`) | Which stitch a place is on, which place is picked for a hole, and how a mouse or a finger's drag comes to a place |
 | Only a landing on the terrace earns stars. Par counts just the rider's piece, and that's the rug that a flight brings home. The count of lanterns never falls. (`Score.of`, `Rug.of`, `Flight.advance`) | When a lantern is picked up |
 | The gallery takes a rug just when it has a star and beats that flight's best, and nothing else in it changes. (`Gallery.keep_if_best`) | That the page saves each landing's rug that way, under its own flight |
-| The news is of a mend only when stitches have come back, and of a cut, a brush, a freed thread or a lantern only when that count has moved the right way. (`news_between`) | That each of those does get told, and its figures |
+| The news is of a mend only when stitches have come back, and of a cut, a brush, a freed thread or a lantern only when that count has moved the right way. It's of a snip only when that has just been spent. (`news_between`) | That each of those does get told, and its figures |
 | The forecast is just what paying out yard after yard would find, with a flight's own rules for a yard and a leap. Each count is the first yard that does it. The frayed stitches are those that ten yards take. The cut is the first within 30, with just the stitches that it cuts off from him, and their lift decides the warning. (`Forecast.of`) | That it comes true in flight, where the yards are paid out by steps, and that the page works it out afresh when it should |
 | The three counts of stitches add up to 513, and the lift that the gauges are given is that of the rider's piece. A stitch is handed to the painter as cut off just when it is. (`tally_of`, `Reading.of`, `Cloth.of`) | All that the page draws and says, including the landing's percentage |
 
@@ -118,11 +122,15 @@ the figures, the picture and the saved rug. The coil of lost wool has to keep of
 shape. A test pilot flies each course to three stars. The sounds are run in the tests, but nothing
 checks how they sound.
 
-The forecast is compared with what then happens, on random carpets with up to ten threads. It works
-on a copy, so it can't change a flight, and six flights that were recorded before it still go the
-same. The page's tests read back its gauges, marks, circle and warning, and check the layout at 360
-by 640 and 800 by 360. No screen reader has been tried: they only check that the warning is an alert
-whose words don't change with the yards. Its speed was measured by hand.
+The forecast is compared with what then happens, on random carpets with up to ten threads, and after
+a snip too. It works on a copy, so it can't change a flight. Six flights that were recorded before
+the forecast and the snip still go the same. The page's tests read back its gauges, marks, circle
+and warning, and check the layout at 360 by 640 and 800 by 360, with and without a touch screen. No
+screen reader has been tried: they only check that the warning is an alert whose words don't change
+with the yards. Its speed was measured by hand.
+
+The page's tests snip by key, click and tap, and with a second finger while the first steers. They
+read back the advice, the button, the pause's list of keys, and the spire and its thread in the sky.
 
 ### Checked as it runs
 

@@ -92,7 +92,7 @@ fn blunder_through(level: Level) -> (Int, Int, Int) {
   (most_threads, flight.trail.carpet.seat, checksum)
 }
 
-// These were recorded before there was a forecast, which mustn't change any flight.
+// These were recorded before there was a forecast or a snip. Neither may change a flight unasked.
 test blunder_through {
   :palace_gate => (4, 158, 688533)
   :alleys      => (5, 72, 983406)
