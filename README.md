@@ -74,41 +74,45 @@ The flight behind the title, the landing, its picture and the gallery have no ma
 
 ### Proved
 
-These hold for any design and anything that the player does.
+These hold for any design and anything that the player does. They're about the game's rules. That
+keys, buttons and fingers reach those rules, and all that the page draws and says, is only tested.
+
+The rider's *piece* is the cloth that he can reach from his seat, side by side, without crossing a
+hole. A *scrap* is a piece of fewer than 30 stitches. A *run* is the order in which one thread takes
+stitches, and *knots* mark each yard of the path flown. The names in brackets say where the claims are.
 
 1. **Every stitch is either in the carpet or in a trailing thread,** and is there just once. A
-   stitch that's out belongs to a yard of a thread, snipped or not, that's still there to be woven
-   in. (`Carpet`, `Trail`)
+   stitch that's out is on a thread that's still there to be woven in, even if it's been snipped.
+   (`Carpet`, `Trail`)
 2. **Stitches return in exactly the reverse order they left, with their original colors.** That's
    one order across all the threads. A carpet with nothing out is as it was woven.
    (`Carpet`, `Carpet.pull`, `Carpet.weave_back`)
-3. **Lift and balance come only from the part that's connected to the seat.** Lift and its center
-   are sums over just the stitches that can be reached from it, side by side, without crossing a
-   hole. So nothing that's cut off changes them. (`seat_piece`, `lift_of`, `only_the_piece_lifts`)
-   The lean that moves the carpet is worked out from those sums and the rider's place, and nothing
-   else (`Flight.glide`). The formulas for the center, the lean and the speed are only tested.
+3. **Lift and balance come only from the rider's piece.** Nothing that's cut off changes the lift or
+   its center. The carpet leans by those and by where he sits, and by nothing else. The formulas for
+   the center, the lean and the speed are only tested.
+   (`seat_piece`, `lift_of`, `only_the_piece_lifts`, `Flight.glide`)
 
-| Also proved | Where the proof stops, and the rest is only tested |
+| Also proved | Only tested |
 |-|-|
-| A yard is wound in when the carpet is back within 3.8 yards of the knot before the last. Otherwise one is paid out when it's more than 4 from the last. (`Trail.follow`) | That knots are laid a yard apart, and that a flight gives the trail its true place at each step |
-| A new yard gives each thread that hasn't been snipped one stitch, at that yard, and it's the next of that thread's own run. So does the brush that starts a thread. That goes on until only the rider's stitch is left. (`Trail.pay_out`, `Trail.catch_on`) | |
-| A snipped run never takes another stitch, and its spire starts no other. The snip is never given back in a flight, and the gate's thread is never snipped. (`Trail`, `Flight`, `Trail.catch_on`) | That its dome is still in the way, and that starting over makes a new flight |
-| A snip works just when a spire holds a thread, the snip is unspent and the flight isn't over. It stops the latest of those threads, and changes nothing else: no stitch, and not the rider's place. (`Flight.can_snip`, `Flight.snip`, `Trail.snip`) | The key and the button, the pause and the title, and that steering goes on |
-| A flight starts with its snip, and no step spends it. Until it's spent, every thread gets its stitch at each yard. (`Flight.new`, `Flight.advance`, `every_thread_runs_until_a_snip`) | That the rest of such a flight goes as it did before there was a snip |
-| The gate's run takes whole rows from the tail. A spire's first takes a lane five stitches wide, inward from the brush. It begins within two stitches of the one that was brushed, even on the edge of a cut, unless that's the rider's and has none beside it. (`run`, `Trail.catch_on`) | Going to and fro along a row, the order of the later lanes, and which edge and stitch a brush picks |
-| Winding a yard in returns that yard's stitches and no others, and frees the threads that began there. The gate's never comes free, and no spire holds two. (`Trail.wind_in`, `Trail`) | That no spire is so near the gate that its thread would begin before the first yard, and never come free |
-| A step of a flight pays out or winds in one yard at most. Every stitch on the other yards stays as it was, and none leaves but for a new yard or a new thread. (`Flight.advance`) | That a spire that's touched does start a thread |
-| A spire meets only the rider's piece. (`Contact.between`) | When it meets it, and how the carpet slides off |
-| Nothing that's cut off decides whether the carpet is over the terrace, in a wind or within reach of a lantern. (`only_the_piece_meets_the_course`) | That they go by the ring, and that a step picks up just the lanterns within reach |
-| A piece with under 100% lift sinks, and one with 100% or more never comes down in the streets. A flight ends on the terrace just when it comes down over it, and nothing changes after that. (`Flight.advance`) | Just how fast it sinks or climbs, how slow a landing has to be, and where the terrace ends |
-| The rider never sits on a hole. However he's steered, he walks only from a stitch to one beside it. A run moves him by one stitch, and only when his is its next. He leaps only from a scrap, to a piece that isn't one. (`Carpet`, `Flight.move_rider`, `step_aside`, `leap_off_scrap`) | Which stitch he scrambles to, and that he does leap, to the nearest |
-| There's always a route over cloth to any stitch of his own piece, for Level out and for pointing. (`route_from`) | That he picks the place nearest his goal, gets there by a short way, and goes no faster than the keys move him |
-| Pointing at a place on his piece picks that very place. Pointing anywhere else picks one on his piece, or where he is. (`Flight.seat_toward`) | Which stitch a place is on, which place is picked for a hole, and how a mouse or a finger's drag comes to a place |
+| A yard is wound in when the carpet is back within 3.8 yards of the last knot but one. Otherwise a yard is paid out when it's more than 4 from the last knot. (`Trail.follow`) | That knots are laid a yard apart, and that the distances are taken from where the carpet really is |
+| At each new yard, every thread that hasn't been snipped takes the next stitch of its own run. A new thread takes one at once. That goes on until only the rider's stitch is left. (`Trail.pay_out`, `Trail.catch_on`) | |
+| A snipped run never takes another stitch, and its spire starts no other. The snip is never given back in a flight, and the gate's thread is never snipped. (`Trail`, `Flight`, `Trail.catch_on`) | That its dome is still in the way, and that starting over gives the snip back |
+| A snip works exactly when a spire holds a thread, the snip is unspent and the flight isn't over. It stops the latest spire's thread, and moves no stitch, nor the rider. (`Flight.can_snip`, `Flight.snip`, `Trail.snip`) | That X does nothing in a pause or on the title, and that steering goes on |
+| A flight starts with its snip, and only snipping spends it. Until then, no thread misses a yard. (`Flight.new`, `Flight.advance`, `every_thread_runs_until_a_snip`) | That a flight with no snip goes just as it did before there were scissors |
+| The gate's run takes whole rows from the tail. A spire's run begins with a lane five stitches wide, inward from the brush. Its first stitch is within two of the one that was brushed, unless that one is all that's left of the rider's piece. (`run`, `Trail.catch_on`) | Going to and fro along a row, the order of the later lanes, and which edge and stitch a brush picks |
+| Winding a yard in returns that yard's stitches and no others, and frees the threads that began there. The gate's thread never comes free, and no spire holds two. (`Trail.wind_in`, `Trail`) | That no spire is so near the gate that its thread could never come free |
+| Each step of a flight, about a sixtieth of a second, pays out or winds in one yard at most. No other yard's stitches move, and a stitch leaves only for a new yard or a new thread. (`Flight.advance`) | That touching a spire does start a thread |
+| The stitch that a spire brushes is always on the rider's piece. (`Contact.between`) | That cut-off cloth can't set off a brush or push the carpet aside. When a spire is touched, and how the carpet slides off |
+| Nothing that's cut off decides whether the carpet is over the terrace, in a wind or within reach of a lantern. (`only_the_piece_meets_the_course`) | That those are measured from the white ring, and that just the lanterns within reach are picked up |
+| A piece with under 100% lift sinks, and one with 100% or more never comes down in the streets. Coming down counts as a landing exactly when it's over the terrace, and the flight then stays as it ended. (`Flight.advance`) | That slowing down over the terrace does land you. How fast it sinks or climbs, and where the terrace ends |
+| The rider never sits on a hole. However he's steered, he walks only from a stitch to one beside it. A run moves him by one stitch, and only when his own is the next to go. He leaps only from a scrap, and never to one. (`Carpet`, `Flight.move_rider`, `step_aside`, `leap_off_scrap`) | Which stitch he scrambles to, and that he does leap, to the nearest piece |
+| Level out and pointing can always find a route over cloth to any stitch of his piece. (`route_from`) | That he picks the place nearest his goal, gets there by a short way, and goes no faster than the keys move him |
+| Pointing at a place on his piece picks that very place. Pointing anywhere else picks some place on his piece, or leaves him where he is. (`Flight.seat_toward`) | Which place that is, and which place a mouse or a finger's drag is pointing at |
 | Only a landing on the terrace earns stars. Par counts just the rider's piece, and that's the rug that a flight brings home. The count of lanterns never falls. (`Score.of`, `Rug.of`, `Flight.advance`) | When a lantern is picked up |
-| The gallery takes a rug just when it has a star and beats that flight's best, and nothing else in it changes. (`Gallery.keep_if_best`) | That the page saves each landing's rug that way, under its own flight |
-| The news is of a mend only when stitches have come back, and of a cut, a brush, a freed thread or a lantern only when that count has moved the right way. It's of a snip only when that has just been spent. (`news_between`) | That each of those does get told, and its figures |
-| The forecast is just what paying out yard after yard would find, with a flight's own rules for a yard and a leap. Each count is the first yard that does it. The frayed stitches are those that ten yards take. The cut is the first within 30, with just the stitches that it cuts off from him, and their lift decides the warning. (`Forecast.of`) | That it comes true in flight, where the yards are paid out by steps, and that the page works it out afresh when it should |
-| The three counts of stitches add up to 513, and the lift that the gauges are given is that of the rider's piece. A stitch is handed to the painter as cut off just when it is. (`tally_of`, `Reading.of`, `Cloth.of`) | All that the page draws and says, including the landing's percentage |
+| The gallery takes a rug exactly when it has a star and beats that flight's best, and nothing else in it changes. (`Gallery.keep_if_best`) | That each landing's rug is offered to it under the right flight, and saved |
+| News of a brush, a lantern or a snip comes only when there's just been one. News of a freed thread comes only when fewer are running. News of a cut comes only when his piece has shrunk, and of a mend only when stitches have come back. (`news_between`) | That an ordinary yard isn't called a cut or a mend. That each piece of news does get told, with the right figures |
+| The forecast is what paying out yard after yard would find, with his scrambles and leaps. Each count is the first yard that does it, and the frayed stitches are those that ten yards take. It finds the first cut within 30 yards, the stitches that he'll lose to it, and whether they lift more than he'll keep. (`Forecast.of`) | That it comes true in a real flight, and that the page keeps it up to date |
+| The three counts of stitches add up to 513, and the lift that's reported is that of the rider's piece. The stitches that are marked for drawing as cut off are just those that are. (`tally_of`, `Reading.of`, `Cloth.of`) | The percentages, in the gauges and at the landing |
 
 ### Tested
 
