@@ -26,6 +26,8 @@ It's written in Stet, whose pages are experimental. It has only been tried in Ch
 - **Whichever was pressed last is in charge.** Level out takes over at once from a key, mouse or
   finger that's held, and that key steers again only once it's pressed afresh. Shift makes no
   difference to Space.
+- **A button acts once for each tap,** even while another finger steers. A finger that slides off it
+  before lifting does nothing. The pause's buttons and the landing's are the same.
 - **You can't always level out.** If the ring is over a hole, or over a piece that's cut off, he
   goes to the nearest place on his own piece, and the carpet may still lean. The line of advice then
   says so, until the carpet is level or you steer again. Fly back to mend it.

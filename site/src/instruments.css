@@ -38,7 +38,7 @@ dt[class]::before { content: "●"; margin-right: 0.4em; color: var(--wool, tran
 }
 .cut-warning:empty { opacity: 0 }
 
-footer { position: absolute; right: var(--edge); bottom: var(--edge); display: flex; gap: 0.4rem }
+footer { position: absolute; right: var(--edge); bottom: var(--edge); display: flex; gap: 0.4rem; touch-action: none }
 footer button { min-height: 2.75rem; min-width: 2.75rem }
 
 @media (max-width: 52rem), (max-height: 30rem) {

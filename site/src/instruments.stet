@@ -10,6 +10,7 @@ import ./rules/forecast { Cut }
 import ./rules/level { advice }
 import ./rules/news { News, Reading }
 import ./sound
+import ./taps { Button }
 
 // These show the forecast, so they stay up during a pause.
 pub view Instruments() {
@@ -41,27 +42,18 @@ pub view AdviceAndButtons() {
     {what_to_say(game.reading, game.latest_news)}
   </p>
   <footer>
-    <button on.click={controls.level_out()}><Icon name={icons.crosshair}/>"Level out"</button>
-    <button
-      disabled={not game.flight.can_snip()}
-      on.click={game.snip()}
-      on.pointerup={if is_tap(event) { game.snip() }}
-    >
+    <Button on.press={controls.level_out()}><Icon name={icons.crosshair}/>"Level out"</Button>
+    <Button disabled={not game.flight.can_snip()} on.press={game.snip()}>
       <Icon name={icons.scissors}/>"Snip"
-    </button>
-    <button
+    </Button>
+    <Button
       aria-label={if sound.is_muted { "Turn sound on" } else { "Turn sound off" }}
-      on.click={sound.toggle()}
+      on.press={sound.toggle()}
     >
       <Icon name={if sound.is_muted { icons.volume_x } else { icons.volume_2 }}/>
-    </button>
-    <button aria-label="Pause" on.click={game.pause()}><Icon name={icons.pause}/></button>
+    </Button>
+    <Button aria-label="Pause" on.press={game.pause()}><Icon name={icons.pause}/></Button>
   </footer>
-}
-
-// While one finger is steering, another's tap makes no click.
-fn is_tap(lifted: PointerEvent) -> Bool {
-  lifted.touch and 0.0 <= lifted.x <= lifted.width and 0.0 <= lifted.y <= lifted.height
 }
 
 fn follow_on_map(canvas: HTMLCanvasElement) {

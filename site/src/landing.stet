@@ -8,6 +8,7 @@ import ./paint/portrait { paint_portrait }
 import ./paint/rug { Cloth }
 import ./rules/grid { percent_of_carpet }
 import ./rules/score { Score }
+import ./taps { Button }
 
 pub view Landing() {
   carpet = game.flight.trail.carpet
@@ -90,11 +91,11 @@ view Choices(is_home: Bool) {
 
   <div class="row">
     if next is some(level) {
-      <button class="primary" on.click={game.take_off(level)}>"Next flight"</button>
+      <Button class="primary" on.press={game.take_off(level)}>"Next flight"</Button>
     }
-    <button class.primary={next is none} on.click={game.take_off(game.level)}>"Fly again"</button>
-    <button on.click={game.go_to_title()}>"All flights"</button>
-    <button on.click={await save_picture()}><Icon name={icons.download}/>"Save the rug"</button>
+    <Button class.primary={next is none} on.press={game.take_off(game.level)}>"Fly again"</Button>
+    <Button on.press={game.go_to_title()}>"All flights"</Button>
+    <Button on.press={await save_picture()}><Icon name={icons.download}/>"Save the rug"</Button>
   </div>
 }
 

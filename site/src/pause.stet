@@ -5,6 +5,7 @@ import ./controls
 import ./game
 import ./rules/level { advice }
 import ./sound
+import ./taps { Button }
 
 type Shortcut = level_out | snip | mute | pause
 
@@ -65,9 +66,9 @@ pub view Pause() {
     </p>
     <shortcuts.Sheet class="keys" commands={commands}/>
     <div class="row">
-      <button class="primary" autofocus on.click={game.resume()}>"Resume"</button>
-      <button on.click={game.take_off(game.level)}>"Start over"</button>
-      <button on.click={game.go_to_title()}>"All flights"</button>
+      <Button class="primary" autofocus on.press={game.resume()}>"Resume"</Button>
+      <Button on.press={game.take_off(game.level)}>"Start over"</Button>
+      <Button on.press={game.go_to_title()}>"All flights"</Button>
     </div>
   </dialog.Dialog>
 }
