@@ -213,6 +213,43 @@ test "Level out takes over from a mouse or a finger that's still down" {
   expect stitches_under_rider(tab) > 495
 }
 
+test "a key takes over from a held mouse, whose order doesn't come back" {
+  set_time_limit(120s)
+  is_mouse_up_first = each(false, true)
+  tab = open_game()
+  tab.point_at(css(".sky"), 456.0, 211.0)
+  tab.pointer_down()
+  wait(2s)
+  expect 498 <= stitches_under_rider(tab) <= 502
+  tab.key_down("down")
+  wait(3s)
+  expect 507 <= stitches_under_rider(tab) <= 511
+  if is_mouse_up_first { tab.pointer_up() }
+  tab.key_up("down")
+  if not is_mouse_up_first { tab.pointer_up() }
+  wait(1s)
+  expect is_rider_in_rows(tab, 0.0, 11, 13)
+}
+
+test "a click takes over from a held key, until that's pressed afresh" {
+  set_time_limit(120s)
+  tab = open_game()
+  tab.key_down("up")
+  wait(2s)
+  tab.point_at(css(".sky"), 456.0, 800.0)
+  tab.pointer_down()
+  tab.pointer_up()
+  for _ in 0..6 {
+    tab.key_repeat("up")
+    wait(500ms)
+  }
+
+  expect 507 <= stitches_under_rider(tab) <= 511
+  tab.key_up("up")
+  hold(tab, "up", 1500ms)
+  expect is_rider_in_rows(tab, 0.0, -13, -11)
+}
+
 test "a finger drags the rider from anywhere, and a second finger is ignored" {
   set_time_limit(120s)
   tab = open_game(has_touch: true)
