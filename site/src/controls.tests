@@ -145,6 +145,94 @@ test "of Level out and a steering key, the one that was pressed last is in charg
   }
 }
 
+type Control = key | mouse | finger | space
+
+// Presses it and keeps it down. Space levels out, and the rest send him to one side, -1 or 1.
+fn Control.press(self, tab: BrowserTab, side: F64) {
+  match self {
+    :key => tab.key_down(key_toward(side))
+    :mouse => {
+      tab.point_at(css(".sky"), 456.0 + 300.0 * side, 511.0)
+      tab.pointer_down()
+    }
+    :finger => {
+      tab.finger_down(css(".sky"), 456.0, 700.0)
+      tab.finger_move(css(".sky"), 456.0 + 200.0 * side, 700.0)
+    }
+    :space => tab.key_down("space")
+  }
+}
+
+// Repeats a key, or moves a pointer farther out.
+fn Control.stir(self, tab: BrowserTab, side: F64) {
+  match self {
+    :key => tab.key_repeat(key_toward(side))
+    :mouse => tab.point_at(css(".sky"), 456.0 + 400.0 * side, 511.0)
+    :finger => tab.finger_move(css(".sky"), 456.0 + 400.0 * side, 700.0)
+    :space => tab.key_repeat("space")
+  }
+}
+
+fn Control.release(self, tab: BrowserTab, side: F64) {
+  match self {
+    :key => tab.key_up(key_toward(side))
+    :mouse => tab.pointer_up()
+    :finger => tab.finger_up()
+    :space => tab.key_up("space")
+  }
+}
+
+fn key_toward(side: F64) -> Str {
+  if side < 0.0 { "left" } else { "right" }
+}
+
+test "of two controls that are held, the later is in charge, and the earlier never comes back" {
+  set_time_limit(8m)
+  (earlier, later) = (each(Control.all), each(Control.all))
+
+  // Keys combine, and a second pointer is ignored.
+  if earlier == later or (earlier is :mouse | :finger and later is :mouse | :finger) { return }
+  tab = open_game(has_touch: true)
+  place = if later == :space { 0.0 } else { -9.0 }
+  for is_earlier_up_first in [true, false] {
+    earlier.press(tab, 1.0)
+    wait(300ms)
+    later.press(tab, -1.0)
+    earlier.stir(tab, 1.0)
+    wait(900ms)
+    expect is_rider_in_rows(tab, place, 0, 1)
+
+    if is_earlier_up_first { earlier.release(tab, 1.0) }
+    later.release(tab, -1.0)
+    if not is_earlier_up_first {
+      earlier.stir(tab, 1.0)
+      wait(300ms)
+      earlier.release(tab, 1.0)
+    }
+
+    wait(300ms)
+    expect is_rider_in_rows(tab, place, 0, 1)
+    tab.click("Pause")
+    tab.click("Start over")
+  }
+}
+
+test "a key that a click took over from doesn't combine with fresh ones, which still do" {
+  set_time_limit(120s)
+  tab = open_game()
+  tab.key_down("up")
+  tab.point_at(css(".sky"), 456.0, 511.0)
+  tab.pointer_down()
+  tab.key_down("right")
+  tab.key_repeat("up")
+  wait(500ms)
+  expect is_rider_at(tab, 9.0, 0.0)
+  tab.key_up("right")
+  tab.key_down("left")
+  hold(tab, "down", 500ms)
+  expect is_rider_at(tab, 2.0, 7.0)
+}
+
 test "the rider stops at the carpet's edge at any frame rate" {
   set_time_limit(120s)
   tab = open_game()
@@ -247,7 +335,9 @@ test "a click takes over from a held key, until that's pressed afresh" {
   expect 507 <= stitches_under_rider(tab) <= 511
   tab.key_up("up")
   hold(tab, "up", 1500ms)
-  expect is_rider_in_rows(tab, 0.0, -13, -11)
+
+  // Flying north blows his scarf over his middle, so this looks for his knee.
+  expect is_rider_in_rows(tab, 1.5, -14, -12)
 }
 
 test "a finger drags the rider from anywhere, and a second finger is ignored" {
