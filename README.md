@@ -23,9 +23,10 @@ It's written in Stet, whose pages are experimental. It has only been tried in Ch
 - **Level out** with Space or the button. The rider walks to the ring, round any gap, and follows it
   until you steer again. Slow down over the terrace to land. Escape pauses, and M turns the sound
   on or off, even during the pause.
-- **Whichever was pressed last is in charge.** Level out takes over at once from a key, mouse or
-  finger that's held, and that key steers again only once it's pressed afresh. Shift makes no
-  difference to Space.
+- **Whichever was pressed last is in charge:** Level out, a steering key, or the mouse or a finger on
+  the sky. It takes over at once, and whatever was held steers again only once it's pressed afresh.
+  Keys held together combine. While one finger or the mouse is steering, another on the sky is
+  ignored, but not once the first has been taken over from. Shift makes no difference to Space.
 - **A button acts once for each tap,** even while another finger steers. A finger that slides off it
   before lifting does nothing. The pause's buttons and the landing's are the same.
 - **You can't always level out.** If the ring is over a hole, or over a piece that's cut off, he
@@ -108,6 +109,7 @@ stitches, and *knots* mark each yard of the path flown. The names in brackets sa
 | Nothing that's cut off decides whether the carpet is over the terrace, in a wind or within reach of a lantern. (`only_the_piece_meets_the_course`) | That those are measured from the white ring, and that just the lanterns within reach are picked up |
 | A piece with under 100% lift sinks, and one with 100% or more never comes down in the streets. Coming down counts as a landing exactly when it's over the terrace, and the flight then stays as it ended. (`Flight.advance`) | That slowing down over the terrace does land you. How fast it sinks or climbs, and where the terrace ends |
 | The rider never sits on a hole. However he's steered, he walks only from a stitch to one beside it. A run moves him by one stitch, and only when his own is the next to go. He leaps only from a scrap, and never to one. (`Carpet`, `Flight.move_rider`, `step_aside`, `leap_off_scrap`) | Which stitch he scrambles to, and that he does leap, to the nearest piece |
+| Of Level out, the keys and a pointer, only one is in charge, and no other order is kept behind it. Level out and a freshly pressed key always take over, and so does a pointer unless another is steering. Repeating, moving or letting go of one that was taken over from changes nothing. (`Helm`) | Telling a press from a repeat, and that the rider is steered by the one in charge |
 | Level out and pointing can always find a route over cloth to any stitch of his piece. (`route_from`) | That he picks the place nearest his goal, gets there by a short way, and goes no faster than the keys move him |
 | Pointing at a place on his piece picks that very place. Pointing anywhere else picks some place on his piece, or leaves him where he is. (`Flight.seat_toward`) | Which place that is, and which place a mouse or a finger's drag is pointing at |
 | Only a landing on the terrace earns stars. Par counts just the rider's piece, and that's the rug that a flight brings home. The count of lanterns never falls. (`Score.of`, `Rug.of`, `Flight.advance`) | When a lantern is picked up |
@@ -123,7 +125,8 @@ lean are compared with plain models on carpets of random shapes. On such a carpe
 to a place on his piece has to end there in any number of slides, and a step has to go the same with
 the cut-off cloth taken away, among winds and lanterns and at the terrace too. Drags that wobble or
 curve are tried on a few plain gaps. The page's tests compare a few random runs of keys, Level out
-and pauses with a model of which is in charge. They also land with a piece cut off, and read back
+and pauses with a model of which is in charge, and try each of a key, the mouse, a finger and Space
+taking over from the others. They also land with a piece cut off, and read back
 the figures, the picture and the saved rug. The coil of lost wool has to keep off a rug of any
 shape. A test pilot flies each course to three stars. The sounds are run in the tests, but nothing
 checks how they sound.
@@ -173,8 +176,8 @@ of stars counts as empty.
 ## The code
 
 - `site/src/rules/` has no vars or views. Read `carpet`, `piece` and `trail` for the three rules,
-  `flight` for the physics, `way` for the walk round a gap, and `drag` for a finger. `forecast`
-  looks ahead, and `footing` is what makes that quick. The courses are in `charts`, and the designs
+  `flight` for the physics, `way` for the walk round a gap, `drag` for a finger, and `helm` for
+  which control is in charge. `forecast` looks ahead, and `footing` is what makes that quick. The courses are in `charts`, and the designs
   in `pattern`.
 - `site/src/paint/` draws on canvases, and changes nothing in the game.
 - `site/src/` has the state (`game`, `controls`) and a file for each screen.

@@ -46,6 +46,7 @@ pub fn Helm.hold_key(edit self, code: Str) {
   claim identical(@fresh_keys, old @fresh_keys)
 
   if not @fresh_keys.has(code) { return }
+  @grip = none
   @held_keys.add(code)
   @standing_order = :sit_still
 }
@@ -67,9 +68,7 @@ pub fn Helm.grab(edit self, grip: Grip) {
     identical(self, old self)
   }
 
-  if @grip is not none { return }
-  @grip = grip
-  @standing_order = :sit_still
+  if @grip is none { self = Helm { grip } }
 }
 
 // Only the pointer that steers has an aim.
