@@ -409,6 +409,20 @@ test "pointing back across a gap flies back, with the mouse held or with one cli
   expect gauges(tab)[1].starts_with("In 2 threads") and stitches_under_rider(tab) > 440
 }
 
+test "pointing along a gap, or to either side of it, misses the dome ahead" {
+  set_time_limit(4m)
+  tab = open_game()
+  open_gap_behind_rider(tab)
+  down = each(511.0, 400.0, 560.0)
+  tab.point_at(css(".sky"), 100.0, down)
+  tab.pointer_down()
+  wait(3s)
+  expect gauges(tab).any(gauge => gauge.starts_with("In 2 threads"))
+
+  // There's cloth on the way to this one, behind the gap, so he goes to that.
+  if down == 560.0 { expect stitches_under_rider(tab) == 365 }
+}
+
 // Puts a finger down, and slides it this far down the screen in equal parts.
 fn slide_finger(tab: BrowserTab, pixels: F64, slides: Int) {
   tab.finger_down(css(".sky"), 200.0, 450.0)

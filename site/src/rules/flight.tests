@@ -292,6 +292,16 @@ test "pointing south takes him round the end of a gap, and the carpet flies back
   expect passed.all(column => if edge == :left { column > 9 } else { column < 9 })
 }
 
+test "pointing out through a gap's open end takes him to the nearest place, at its mouth" {
+  (edge, side, column) = each((Edge.left, -1.0, 0), (Edge.right, 1.0, 18))
+
+  // The gap takes rows 11 to 15, and the ring is over row 12.
+  var flight = with_run(edge, 13, 60)
+  pointer = spot_of(11 * 19 + 9) + Vector { x: 60.0 * side }
+  for _ in 0..120 { flight.advance(:head_for(flight.seat_toward(pointer))) }
+  expect flight.trail.carpet.seat == 9 * 19 + column and flight.velocity.x * side > 8.0
+}
+
 test "a key stops him at a gap, though cloth leads round it" {
   var flight = with_run(each(Edge.left, Edge.right), 7, 50)
   flight.fly(south, 3.0)
