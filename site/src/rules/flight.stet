@@ -118,7 +118,7 @@ pub proof fn only_the_piece_meets_the_course(flight: Flight, other: Flight) {
 // direction.
 pub fn Flight.seat_toward(self, spot: Vector) -> Vector {
   claim if is_on(seat_piece(@trail.carpet), spot) { identical(result, spot) }
-  claim is_on(seat_piece(@trail.carpet), result) or identical(result, @rider())
+  claim if spot.is_number() { is_on(seat_piece(@trail.carpet), result) }
 
   piece = seat_piece(@trail.carpet)
   @last_toward(spot, place => is_on(piece, place))

@@ -573,6 +573,46 @@ test "he gets to any place on his own piece that's pointed at, whatever its shap
   flight.expect_to_reach(spot, :head_for(flight.seat_toward(spot)), any_stride(edit rng))
 }
 
+// A tattered carpet that also has a gap, from a little behind its middle and out in this direction.
+fn tattered_and_slit(direction: Vector, edit rng: random.Rng) -> Flight {
+  flight = tattered(edit rng)
+  (carpet, across) = (flight.trail.carpet, Vector { x: -direction.y, y: direction.x })
+  holes = all_cells.filter(cell => {
+    not carpet.is_woven(cell)
+      or (spot_of(cell).dot(across).abs() < 2.5 and spot_of(cell).dot(direction) > -4.0)
+  })
+
+  Flight { ..flight, trail: trail.with_holes(carpet.seat, holes) }
+}
+
+test "pointing picks the last of his piece on the way, or else the nearest place on it" (
+  seed: u64,
+) {
+  var rng = random.new(seed)
+  direction = Vector { x: rng.normal(), y: rng.normal() }.unit()
+  flight = tattered_and_slit(direction, edit rng)
+  own = steps_from_seat(flight.trail.carpet).keys()
+  for _ in 0..5 {
+    pointer = direction * 25.0 * rng.float() + Vector { x: rng.normal(), y: rng.normal() } * 2.0
+    picked = flight.seat_toward(pointer)
+    expect is_on(own, picked)
+
+    way = List.filled_by(1001, step => flight.ring().toward(pointer, F64(step) / 1000.0))
+    least = own.map(cell => distance_to_stitch(pointer, cell)).min() else panic("he has a seat")
+    is_nearest = picked.distance_to(pointer).is_near(least, 0.001)
+    detour = flight.ring().distance_to(picked) + picked.distance_to(pointer)
+    is_on_the_way = detour.is_near(flight.ring().distance_to(pointer), 1e-9)
+
+    // The way is looked at in a hundred steps, so a sliver of a stitch on it may not count.
+    last_solid = way.chunks(13).list().last_where(places => places.all(place => is_on(own, place)))
+    if last_solid is some(places) {
+      expect is_on_the_way and picked.distance_to(pointer) <= places[0].distance_to(pointer)
+    } else {
+      expect is_nearest or is_on_the_way
+    }
+  }
+}
+
 test "if his goal unravels or is cut off on the way, he goes to the nearest place" (seed: u64) {
   var rng = random.new(seed)
   var flight = tattered(edit rng)

@@ -5,6 +5,7 @@ pub Vector is vector
 pub fn Vector.length(self) -> F64 { (@x * @x + @y * @y).sqrt() }
 pub fn Vector.distance_to(self, other: Vector) -> F64 { (other - self).length() }
 pub fn Vector.dot(self, other: Vector) -> F64 { @x * other.x + @y * other.y }
+pub spec fn Vector.is_number(self) -> Bool { not @x.is_nan() and not @y.is_nan() }
 
 // The same direction with a length of one. Zero has no direction, and stays zero.
 pub fn Vector.unit(self) -> Vector {
