@@ -18,6 +18,9 @@ It's written in Stet, whose pages are experimental. It has only been tried in Ch
 - **The keys move him straight,** and stop at a gap. Pointing, a click or a drag takes him round it
   by a short way. If his goal unravels or is cut off first, he goes to the place on his own piece
   that's nearest to it.
+- **Pointing off his piece** picks the last of it on the way from the ring to the pointer. If none
+  lies on that way, as when you point along a gap, he goes to the place on his piece that's nearest
+  to the pointer. A sliver of a stitch on the way may not count. A drag picks in the same way.
 - **A finger's drag goes on across a gap,** however slowly it's made. Past the outer edge of his
   piece it stores nothing up, so he answers as soon as it turns back.
 - **Level out** with Space or the button. The rider walks to the ring, round any gap, and follows it
@@ -111,7 +114,7 @@ stitches, and *knots* mark each yard of the path flown. The names in brackets sa
 | The rider never sits on a hole. However he's steered, he walks only from a stitch to one beside it. A run moves him by one stitch, and only when his own is the next to go. He leaps only from a scrap, and never to one. (`Carpet`, `Flight.move_rider`, `step_aside`, `leap_off_scrap`) | Which stitch he scrambles to, and that he does leap, to the nearest piece |
 | Of Level out, the keys and a pointer, only one is in charge, and no other order is kept behind it. Level out and a freshly pressed key always take over, and so does a pointer unless another is steering. Repeating, moving or letting go of one that was taken over from changes nothing. (`Helm`) | Telling a press from a repeat, and that the rider is steered by the one in charge |
 | Level out and pointing can always find a route over cloth to any stitch of his piece. (`route_from`) | That he picks the place nearest his goal, gets there by a short way, and goes no faster than the keys move him |
-| Pointing at a place on his piece picks that very place. Pointing anywhere else picks some place on his piece, or leaves him where he is. (`Flight.seat_toward`) | Which place that is, and which place a mouse or a finger's drag is pointing at |
+| Pointing at a place on his piece picks that very place. Pointing anywhere else picks some place on his piece, even with the ring over a gap. (`Flight.seat_toward`) | Which place that is, and which place a mouse or a finger's drag is pointing at |
 | Only a landing on the terrace earns stars. Par counts just the rider's piece, and that's the rug that a flight brings home. The count of lanterns never falls. (`Score.of`, `Rug.of`, `Flight.advance`) | When a lantern is picked up |
 | The gallery takes a rug exactly when it has a star and beats that flight's best, and nothing else in it changes. (`Gallery.keep_if_best`) | That each landing's rug is offered to it under the right flight, and saved |
 | News of a brush, a lantern or a snip comes only when there's just been one. News of a freed thread comes only when fewer are running. News of a cut comes only when his piece has shrunk, and of a mend only when stitches have come back. (`news_between`) | That an ordinary yard isn't called a cut or a mend. That each piece of news does get told, with the right figures |
@@ -152,9 +155,9 @@ of stars counts as empty.
 - Sitting on a stitch holds it down. When a run reaches the rider, he scrambles one stitch aside.
 - A piece that's been cut off stays in the carpet, hanging from the warp, so weaving back mends it.
   It lifts nothing, touches no spire, and doesn't count toward the score. Pointing at it or past it
-  sends the rider to the edge of his own piece, in that direction from the ring.
+  is like pointing at a hole.
 - A held mouse points afresh at every frame. So if the cloth under it unravels, it's then pointing
-  at a hole, and he goes to the last of his piece on the way there from the ring.
+  at a hole, and picks a place as any pointing off his piece does.
 - The terrace, the lanterns and the winds go by where the white ring is. The threads and the camera
   follow the middle of all the cloth, cut off or not, so that they don't jump at a cut.
 - The rider can't cross a gap. But if he's left on fewer than 30 stitches, where he couldn't steer,

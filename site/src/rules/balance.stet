@@ -26,6 +26,24 @@ pub fn cell_under(spot: Vector) -> Cell? {
   cell_at(column.to_int_clamped(), row.to_int_clamped())
 }
 
+// Rounding never puts a spot that's just inside a stitch on the next one.
+pub proof fn is_within_stitch(cell: Cell, offset: Vector) {
+  require offset.x.abs() <= 0.4999999 and offset.y.abs() <= 0.4999999
+  claim cell_under(spot_of(cell) + offset) == some(cell)
+
+  spot = spot_of(cell) + offset
+  rounds_to(spot.x + middle.x, column_of(cell))
+  rounds_to(spot.y + middle.y, row_of(cell))
+}
+
+proof fn rounds_to(number: F64, whole: Int) {
+  require 0 <= whole < rows and (number - F64(whole)).abs() <= 0.49999999
+  claim number.round().to_int_clamped() == whole
+
+  prove (number.round() - F64(whole)).abs() < 1.0
+  prove (F64(number.round().to_int_clamped()) - F64(whole)).abs() < 1.0
+}
+
 pub fn is_on(piece: [Cell], spot: Vector) -> Bool {
   cell_under(spot) is some(cell) and piece.has(cell)
 }

@@ -10,7 +10,7 @@ import ./piece { Lift, has_same_piece, lift_of, only_the_piece_lifts, seat_piece
 import ./run { spire_run }
 import ./trail { Trail, slack }
 import ./vector { Vector }
-import ./way { Way }
+import ./way { Way, nearest_on_piece }
 
 // A flight should be moved on by about this many seconds at a time, or fewer.
 pub const tick = 1.0 / 60.0
@@ -115,7 +115,7 @@ pub proof fn only_the_piece_meets_the_course(flight: Flight, other: Flight) {
 
 // The spot itself if it's on the rider's piece. Otherwise it's the last of that piece on the way to
 // it from the center of lift, so that pointing far off still leans the carpet in just that
-// direction.
+// direction. With none of the piece on that way, it's the place on it that's nearest the spot.
 pub fn Flight.seat_toward(self, spot: Vector) -> Vector {
   claim if is_on(seat_piece(@trail.carpet), spot) { identical(result, spot) }
   claim if spot.is_number() { is_on(seat_piece(@trail.carpet), result) }
@@ -124,7 +124,8 @@ pub fn Flight.seat_toward(self, spot: Vector) -> Vector {
   @last_toward(spot, place => is_on(piece, place))
 }
 
-// The last place that's allowed on the way from the center of lift to the spot, or else his own.
+// The last place that's allowed on the way from the center of lift to the spot. If there's none,
+// it's the place on his piece that's nearest the spot.
 pub fn Flight.last_toward(self, spot: Vector, is_allowed: fn(Vector) -> Bool) -> Vector {
   if is_allowed(spot) { return spot }
   center = center_of(@lift())
@@ -134,7 +135,7 @@ pub fn Flight.last_toward(self, spot: Vector, is_allowed: fn(Vector) -> Bool) ->
     if is_allowed(candidate) { return candidate }
   }
 
-  @rider()
+  nearest_on_piece(@trail.carpet, spot)
 }
 
 // All that a step may do to the stitches. It winds in a yard, pays one out or does neither, and

@@ -1,5 +1,5 @@
 // How the rider gets to a spot without leaving his own piece of the carpet.
-import ./balance { spot_of }
+import ./balance { cell_under, is_on, is_within_stitch, spot_of }
 import ./carpet { Carpet }
 import ./grid { Cell, cell_at, column_of, neighbors, row_of, touches }
 import ./piece { seat_piece }
@@ -13,11 +13,7 @@ const margin = 1e-6
 pub data Way { next: Vector, end: Vector }
 
 pub fn Way.toward(carpet: Carpet, rider: Vector, spot: Vector) -> Way {
-  // A tie goes by the cell and not by where he is, so that he doesn't change his mind as he walks.
-  goal = seat_piece(carpet).min_by(cell => {
-    (nearest_in(cell, spot).distance_to(spot).ordered_bits(), cell)
-  }) else panic("a piece has the seat in it")
-
+  goal = nearest_stitch(carpet, spot)
   end = nearest_in(goal, spot)
   for cell in route_from(carpet, goal) {
     next = if cell == goal { end } else { spot_of(cell) }
@@ -27,9 +23,26 @@ pub fn Way.toward(carpet: Carpet, rider: Vector, spot: Vector) -> Way {
   panic("a route ends at the seat, which he's on")
 }
 
+pub fn nearest_on_piece(carpet: Carpet, spot: Vector) -> Vector {
+  claim if spot.is_number() { is_on(seat_piece(carpet), result) }
+
+  nearest_in(nearest_stitch(carpet, spot), spot)
+}
+
+// A tie goes by the cell and not by where he is, so that he doesn't change his mind as he walks.
+fn nearest_stitch(carpet: Carpet, spot: Vector) -> Cell {
+  seat_piece(carpet).min_by(cell => {
+    (nearest_in(cell, spot).distance_to(spot).ordered_bits(), cell)
+  }) else panic("a piece has the seat in it")
+}
+
 fn nearest_in(cell: Cell, spot: Vector) -> Vector {
+  claim if spot.is_number() { cell_under(result) == some(cell) }
+
   (offset, half) = (spot - spot_of(cell), 0.5 - margin)
-  spot_of(cell) + Vector { x: offset.x.clamp(-half, half), y: offset.y.clamp(-half, half) }
+  within = Vector { x: offset.x.clamp(-half, half), y: offset.y.clamp(-half, half) }
+  proof if spot.is_number() { is_within_stitch(cell, within) }
+  spot_of(cell) + within
 }
 
 // The stitches that lead from `goal` back to the seat. The piece is listed outward from the seat,
