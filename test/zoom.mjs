@@ -16,12 +16,76 @@ function expectWholeFlight(tab) {
   })
 }
 
-await withTab(async tab => {
+// A stitch is 7 pixels of a finger's drag, whatever the zoom. This finds him by his trousers.
+async function expectFingerToSteer(tab) {
+  await tab.touch([200, 450, 35, 0])
+  await tab.until("he's five stitches to the right", () => {
+    const sky = document.querySelector(".sky")
+    const { data } = sky.getContext("2d").getImageData(0, 0, sky.width, sky.height)
+    const columns = []
+    for (let at = 0; at < data.length; at += 4) {
+      if (data[at] == 0x7b && data[at + 1] == 0x3f && data[at + 2] == 0xa0) {
+        columns.push(at / 4 % sky.width)
+      }
+    }
+
+    const middle = (Math.min(...columns) + Math.max(...columns)) / 2
+    const stitch = Math.sqrt(sky.width * sky.height) / 38 / 4
+    return Math.abs((middle - sky.width / 2) / stitch - 5) < 1
+  })
+}
+
+async function openTitle(tab) {
   await tab.addTouchScreen(360, 640)
   await tab.visit("/")
   await tab.placeOf("Take off")
+}
+
+async function pause(tab) {
+  await tab.tap("Take off")
+  await tab.tap("Pause")
+}
+
+// He flies west until he sinks, with the frames' clock hurried along until then.
+async function fall(tab) {
+  await tab.tap("Take off")
+  await tab.placeOf("Pause")
+  await tab.ask(() => {
+    const request = requestAnimationFrame
+    let gained = 0
+    window.requestAnimationFrame = draw => request(now => {
+      if (!document.querySelector(".landing")) gained += 100
+      draw(now + gained)
+    })
+  })
+
+  await tab.key("keyDown", "ArrowLeft")
+  await tab.placeOf("Fly again")
+  await tab.key("keyUp", "ArrowLeft")
+}
+
+await withTab(async tab => {
+  await openTitle(tab)
   await tab.touch([80, 400, -22, 0], [280, 400, 22, 0])
   await expectZoom(tab)
   await tab.tap("Take off")
   await expectWholeFlight(tab)
 })
+
+const screens = [[() => {}, "Take off"], [pause, "Resume"], [fall, "Fly again"]]
+for (const [reach, button] of screens) {
+  await withTab(async tab => {
+    await openTitle(tab)
+    await reach(tab)
+
+    // A wide pinch just above the button keeps it in view.
+    const [x, y] = await tab.placeOf(button)
+    await tab.touch([x, y - 70, 0, -90], [x, y - 30, 0, 30])
+    await expectZoom(tab)
+    await tab.tap(button)
+    await expectWholeFlight(tab)
+    await expectFingerToSteer(tab)
+    await tab.tap("Turn sound off")
+    await tab.placeOf("Turn sound on")
+  })
+}

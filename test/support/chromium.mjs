@@ -109,8 +109,11 @@ class Tab {
   // Each finger comes down at [x, y], slides by [across, down] if those follow, and lifts.
   async touch(...fingers) {
     const send = (type, touchPoints) => this.send("Input.dispatchTouchEvent", { type, touchPoints })
+
+    // Chromium multiplies these places by the zoom.
+    const scale = await this.ask(() => visualViewport.scale)
     const at = share => fingers.map(([x, y, across = 0, down = 0], id) => {
-      return { id, x: x + across * share, y: y + down * share }
+      return { id, x: (x + across * share) / scale, y: (y + down * share) / scale }
     })
 
     await send("touchStart", at(0))
@@ -125,4 +128,7 @@ class Tab {
   }
 
   async tap(label) { await this.touch(await this.placeOf(label)) }
+
+  // The type is "keyDown" or "keyUp".
+  key(type, code) { return this.send("Input.dispatchKeyEvent", { type, code, key: code }) }
 }
