@@ -32,6 +32,8 @@ It's written in Stet, whose pages are experimental. It has only been tried in Ch
   ignored, but not once the first has been taken over from. Shift makes no difference to Space.
 - **A button acts once for each tap,** even while another finger steers. A finger that slides off it
   before lifting does nothing. The pause's buttons and the landing's are the same.
+- **A flight starts and resumes with all of it in view,** however you've pinched to zoom. The title,
+  the pause and the landing keep that zoom, until you pinch in on one of them.
 - **You can't always level out.** If the ring is over a hole, or over a piece that's cut off, he
   goes to the nearest place on his own piece, and the carpet may still lean. The line of advice then
   says so, until the carpet is level or you steer again. Fly back to mend it.

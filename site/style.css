@@ -14,7 +14,7 @@
 
 body { overflow: hidden }
 
-main { position: fixed; inset: 0; outline: none; background: var(--night); color: var(--ivory); user-select: none }
+main { position: fixed; inset: 0; transform-origin: 0 0; outline: none; background: var(--night); color: var(--ivory); user-select: none }
 
 .sky { display: block; width: 100%; height: 100%; touch-action: none; cursor: crosshair }
 

@@ -6,6 +6,7 @@ import ./landing { Landing }
 import ./pause { Pause }
 import ./sky { Sky }
 import ./title { Title }
+import ./zoom
 
 fn press(key: KeyEvent) {
   controls.notice(key)
@@ -17,7 +18,14 @@ fn press(key: KeyEvent) {
 }
 
 view Page() {
-  <main class="dark" on.keydown={press(event)} on.keyup={controls.release(event)}>
+  <main
+    class="dark"
+    style.translate="{zoom.to_undo.left}px {zoom.to_undo.top}px"
+    style.scale={1.0 / zoom.to_undo.scale}
+    on.mount={zoom.follow()}
+    on.keydown={press(event)}
+    on.keyup={controls.release(event)}
+  >
     <Sky/>
     if game.phase is :flying | :paused { <Instruments/> }
     match game.phase {
