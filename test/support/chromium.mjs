@@ -11,6 +11,7 @@ import { setTimeout as sleep } from "node:timers/promises"
 const types = { ".html": "text/html", ".js": "text/javascript", ".css": "text/css" }
 
 async function serve(request, response) {
+  if (request.url == "/elsewhere") return response.end("Another page")
   const path = request.url == "/" ? "/index.html" : request.url
   const body = await readFile(join(process.env.SITE, path)).catch(() => null)
   response.writeHead(body ? 200 : 404, { "content-type": types[extname(path)] ?? "text/plain" })
@@ -128,6 +129,17 @@ class Tab {
   }
 
   async tap(label) { await this.touch(await this.placeOf(label)) }
+
+  // The type is "mousePressed" or "mouseReleased".
+  mouse(type, [x, y]) {
+    return this.send("Input.dispatchMouseEvent", { type, x, y, button: "left", clickCount: 1 })
+  }
+
+  async click(label) {
+    const place = await this.placeOf(label)
+    await this.mouse("mousePressed", place)
+    await this.mouse("mouseReleased", place)
+  }
 
   // The type is "keyDown" or "keyUp".
   key(type, code) { return this.send("Input.dispatchKeyEvent", { type, code, key: code }) }
