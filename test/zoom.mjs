@@ -1,6 +1,7 @@
 #!/usr/bin/env node
 // A flight is whole on the screen after a pinch. A page test's zoom ends when its fingers lift.
 import { withTab } from "./support/chromium.mjs"
+import { expectRiderAt } from "./support/rider.mjs"
 
 function expectZoom(tab) { return tab.until("the page is zoomed", () => visualViewport.scale > 1.05) }
 
@@ -13,25 +14,6 @@ function expectWholeFlight(tab) {
       return box.left >= left && box.right <= left + width
         && box.top >= top && box.bottom <= top + height
     })
-  })
-}
-
-// A stitch is 7 pixels of a finger's drag, whatever the zoom. This finds him by his trousers.
-async function expectFingerToSteer(tab) {
-  await tab.touch([200, 450, 35, 0])
-  await tab.until("he's five stitches to the right", () => {
-    const sky = document.querySelector(".sky")
-    const { data } = sky.getContext("2d").getImageData(0, 0, sky.width, sky.height)
-    const columns = []
-    for (let at = 0; at < data.length; at += 4) {
-      if (data[at] == 0x7b && data[at + 1] == 0x3f && data[at + 2] == 0xa0) {
-        columns.push(at / 4 % sky.width)
-      }
-    }
-
-    const middle = (Math.min(...columns) + Math.max(...columns)) / 2
-    const stitch = Math.sqrt(sky.width * sky.height) / 38 / 4
-    return Math.abs((middle - sky.width / 2) / stitch - 5) < 1
   })
 }
 
@@ -84,7 +66,10 @@ for (const [reach, button] of screens) {
     await expectZoom(tab)
     await tab.tap(button)
     await expectWholeFlight(tab)
-    await expectFingerToSteer(tab)
+
+    // A stitch is 7 pixels of a finger's drag, whatever the zoom.
+    await tab.touch([200, 450, 35, 0])
+    await expectRiderAt(tab, 5, 0)
     await tab.tap("Turn sound off")
     await tab.placeOf("Turn sound on")
   })

@@ -37,6 +37,20 @@ test "leaving the window pauses, and forgets a key that was down" {
   expect is_rider_at(tab, 0.0, 0.0)
 }
 
+test "a page that's loaded anew by Forward shows the title, and holds no key" {
+  set_time_limit(120s)
+  tab = open_game()
+  tab.visit("/?again")
+  tab.click("Take off")
+  tab.key_down("right")
+  tab.back()
+  tab.key_up("right")
+  tab.forward()
+  tab.click("Take off")
+  wait(1s)
+  expect is_rider_at(tab, 0.0, 0.0)
+}
+
 test "Level out still stops the carpet after a pause" {
   set_time_limit(120s)
   tab = open_game()
