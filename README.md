@@ -164,6 +164,8 @@ of stars counts as empty.
   follow the middle of all the cloth, cut off or not, so that they don't jump at a cut.
 - The rider can't cross a gap. But if he's left on fewer than 30 stitches, where he couldn't steer,
   he leaps to the nearest larger piece that has that many. He doesn't leap from 30.
+- Leaving for another window, tab or page pauses the flight. If Back or Forward loads the page anew,
+  it shows the title.
 - A pause lets go of any key or pointer that's held. Level out carries on afterward, and so does a
   walk to where you clicked.
 - The line about a hole goes once there's a place on his piece where he'd be level, even before he

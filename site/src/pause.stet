@@ -43,10 +43,11 @@ fn run_shortcut(key: KeyEvent, offered: [Command<Shortcut>]) {
   }
 }
 
-// A key that's let go in another window is never reported, so leaving this one pauses the flight.
+// A key that's let go elsewhere is never reported, so leaving pauses the flight. A page that's kept
+// for Back or Forward gets no blur.
 task pause_when_away {
   loop {
-    await Window.wait_for(["blur"])
+    await Window.wait_for(["blur", "pagehide", "visibilitychange"])
     game.pause()
   }
 }
