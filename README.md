@@ -7,7 +7,7 @@ gather lanterns and land on a terrace with as much of the rug as you can keep.
 It's written in Stet, whose pages are experimental. It has only been tried in Chromium.
 
     stet run --watch    # serves it at http://127.0.0.1:8080, with Node 22.15 or later
-    stet test           # the page's tests need Chromium too
+    stet test           # the page's tests need Chromium too, and --scripts adds those in test/
     stet prove
 
 ## How to play
@@ -78,6 +78,15 @@ what that would buy you.
 In a pause the gauges, the map, the warning and the marks stay behind the dialog, and stand still.
 The flight behind the title, the landing, its picture and the gallery have no marks.
 
+## Limits
+
+- The reason for a fall goes by the counts at the landing, and not by those at the cut.
+- "You'll keep the stronger part" doesn't promise that it will carry him. "Sinks in" tells that.
+- X and M go by their letters, so they need a Latin layout.
+- 360 by 640 and 800 by 360 are the smallest screens, and an upright landing may scroll.
+- A double click on Take off also steers.
+- The notice of a failed save may cover buttons until it's dismissed.
+
 ## The rules that it keeps
 
 ### Proved
@@ -146,6 +155,11 @@ with the yards. Its speed was measured by hand.
 The page's tests snip by key, click and tap, and with a second finger while the first steers. They
 read back the advice, the button, the pause's list of keys, and the spire and its thread in the sky.
 
+The flight's buttons and the pause's are each tapped and slid off, alone and with another finger on
+the sky. Two scripts in test/ play the built page in Chromium. One pinches on the title, in a pause
+and at a landing, and the other leaves by Back, by another page and by another tab. Touch is
+emulated in all of these, and hasn't been tried on a device.
+
 ### Checked as it runs
 
 A step of a flight has to be from 0 to 0.03 seconds, and the rider has to be within the stitch
@@ -184,10 +198,11 @@ of stars counts as empty.
 
 - `site/src/rules/` has no vars or views. Read `carpet`, `piece` and `trail` for the three rules,
   `flight` for the physics, `way` for the walk round a gap, `drag` for a finger, and `helm` for
-  which control is in charge. `forecast` looks ahead, and `footing` is what makes that quick. The courses are in `charts`, and the designs
-  in `pattern`.
+  which control is in charge. `forecast` looks ahead, and `footing` is what makes that quick. The
+  courses are in `charts`, and the designs in `pattern`.
 - `site/src/paint/` draws on canvases, and changes nothing in the game.
-- `site/src/` has the state (`game`, `controls`) and a file for each screen.
+- `site/src/` has the state (`game`, `controls`) and a file for each screen. `taps` has the button
+  that any finger can tap, and `zoom` keeps a flight in view.
 
 The page uses Stet's look, dialogs, shortcuts and icons. It leaves out toasts, since a stack of
 notices would cover the sky. One line of advice, which the most urgent news replaces, does that job.
