@@ -39,7 +39,7 @@ dt[class]::before { content: "●"; margin-right: 0.4em; color: var(--wool, tran
 .cut-warning:empty { opacity: 0 }
 
 footer { position: absolute; right: var(--edge); bottom: var(--edge); display: flex; gap: 0.4rem; touch-action: none }
-footer button { min-height: 2.75rem; min-width: 2.75rem }
+footer :global(button) { min-height: 2.75rem; min-width: 2.75rem }
 
 @media (max-width: 52rem), (max-height: 30rem) {
   .gauges { width: 11rem; padding: 0.5rem 0.7rem; font-size: 0.8rem; line-height: 1.25 }

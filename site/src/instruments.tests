@@ -284,3 +284,9 @@ test "in a larger window, the warning keeps clear of the buttons" {
     expect not tab.bounding_boxes(css(".gauges, footer button")).any(box => box.overlaps(words))
   }
 }
+
+test "each of the flight's buttons is big enough for a thumb" {
+  set_time_limit(120s)
+  tab = open_game(has_touch: each(false, true))
+  expect tab.bounding_boxes(css("footer button")).all(box => min(box.width, box.height) >= 44.0)
+}
