@@ -1,7 +1,7 @@
 import random
 import ./balance { cell_under, spot_of }
-import ./flight { place_on_piece, tattered, with_holes }
 import ./grid { all_cells, column_of, row_of }
+import ./helpers { any_direction, place_on_piece, tattered, with_holes }
 
 const pixel = 1.0 / 7.0
 
@@ -11,14 +11,11 @@ fn Drag.after_many(self, count: Int, slide: Vector, flight: Flight) -> Drag {
   drag
 }
 
-fn any_direction(edit rng: random.Rng) -> Vector {
-  Vector { x: rng.normal(), y: rng.normal() }.unit()
-}
-
 test "a drag to a place on his piece sends him there, in any number of slides" (seed: u64) {
   var rng = random.new(seed)
   flight = tattered(edit rng)
-  (from, to) = (place_on_piece(flight, edit rng), place_on_piece(flight, edit rng))
+  (from, to) =
+    (place_on_piece(flight.trail.carpet, edit rng), place_on_piece(flight.trail.carpet, edit rng))
   count = 1 + rng.below(200)
   drag = Drag(from).after_many(count, (to - from) / F64(count), flight)
   expect drag.goal.distance_to(to) < 1e-9
@@ -27,7 +24,8 @@ test "a drag to a place on his piece sends him there, in any number of slides" (
 test "a slide to a hole, or off his piece, picks the place that the mouse would" (seed: u64) {
   var rng = random.new(seed)
   flight = tattered(edit rng)
-  (from, slide) = (place_on_piece(flight, edit rng), any_direction(edit rng) * 30.0 * rng.float())
+  (from, slide) =
+    (place_on_piece(flight.trail.carpet, edit rng), any_direction(edit rng) * 30.0 * rng.float())
   expect Drag(from).after(slide, flight).goal == flight.seat_toward(from + slide)
 }
 
@@ -111,8 +109,8 @@ test "nothing is stored up past an edge that has unraveled or been cut" (seed: u
   }))
 
   (outward, count) = (any_direction(edit rng), 1 + rng.below(60))
-  pushed =
-    Drag(place_on_piece(flight, edit rng)).after_many(count, outward * 60.0 / F64(count), flight)
+  pushed = Drag(place_on_piece(flight.trail.carpet, edit rng))
+    .after_many(count, outward * 60.0 / F64(count), flight)
   back = (spot_of(2 * 19 + 2) - pushed.goal).at_most(pixel)
   expect pushed.after(back, flight).goal.distance_to(pushed.goal + back) < 1e-9
 }

@@ -1,45 +1,95 @@
 import random
 import ./grid { columns }
+import ./helpers {
+  any_direction, cut_across, distance_to_stitch, east, fly, north, nose_center, on_cut_nose,
+  open_sky, over, place_on_piece, ring_of, south, spot_in, steps_from_seat, stitch_at, tattered,
+  tattered_and_cut, with_holes, with_run, without,
+}
 import ./pattern
 import ./run { Edge }
-import ./level
 
-const north = Steering.shuffle(Vector { y: -1.0 })
-const south = Steering.shuffle(Vector { y: 1.0 })
-const east = Steering.shuffle(Vector { x: 1.0 })
+// Only this file may set a flight's fields, or take one part of a step. Other files' tests do that
+// through the helpers that follow.
 
-fn over(chart: Str) -> Flight { Flight(Course.from_chart(chart), pattern.medallion) }
-pub fn open_sky() -> Flight { over("T.........G") }
+pub fn with_carpet(flight: Flight, seat: Cell, holes: [Cell]) -> Flight {
+  Flight { ..flight, trail: trail.with_holes(seat, holes) }
+}
 
-fn Flight.fly(edit self, steering: Steering, seconds: F64) {
-  for _ in 0..(seconds * 60.0).to_int_clamped() { @advance(steering) }
+pub fn with_perch(flight: Flight, perch: Perch) -> Flight { Flight { ..flight, perch } }
+
+pub fn landed_on_terrace(flight: Flight) -> Flight {
+  Flight { ..flight, altitude: 0.0, ending: :on_terrace }
+}
+
+pub fn shift(edit flight: Flight, yards: Vector) { flight.position += yards }
+pub fn seat_at(edit flight: Flight, cell: Cell) { flight.trail.sit(cell) }
+pub fn leap(edit flight: Flight) { leap_off_scrap(edit flight.trail, flight.perch) }
+
+// The rider's stride in a usual step, in stitches.
+pub const usual_stride = shuffle_speed * tick
+
+// Moves the rider and nothing else.
+pub fn walk(edit flight: Flight, steering: Steering, ring: Vector, stride: F64) {
+  flight.move_rider(steering, ring, stride)
+}
+
+// It's as if a new spire had brushed this stitch.
+pub fn start_run(edit flight: Flight, edge: Edge, start: Cell) {
+  var index = 0
+  while flight.trail.is_caught_on(:spire(index)) or flight.trail.snipped == some(:spire(index)) {
+    index += 1
+  }
+
+  flight.trail.catch_on(:spire(index), spire_run(edge, start))
+}
+
+// Puts up this spire alone, and lets it brush the carpet.
+pub fn brush(edit flight: Flight, spire: course.Spire) {
+  flight.course.spires = [spire]
+  flight.brush_spires()
+}
+
+// Takes an ordinary step at the gate, so that nothing unravels.
+pub fn hover(edit flight: Flight) {
+  flight.position = middle_of_cloth(flight.trail.carpet) * -stitch_size
+  flight.advance(:sit_still)
+}
+
+// Takes an ordinary step with no steering, from far enough on to pay out a yard, and from too high
+// to come down.
+pub fn drift_a_yard(edit flight: Flight) {
+  yards = flight.trail.yards()
+  flight.position += flight.trail.last_knot() + Vector { y: -slack - 0.5 } - flight.place()
+  (flight.velocity, flight.altitude) = (Vector {}, 1.0)
+  flight.advance(:sit_still)
+  expect flight.trail.yards() == yards + 1
 }
 
 test "a rider on the center of lift hovers, and loses nothing" {
   var flight = open_sky()
-  flight.fly(:sit_still, 3.0)
+  fly(edit flight, :sit_still, 3.0)
   expect flight.position == open_sky().position and flight.lift().stitches == 513
 }
 
 test "the carpet slides toward the rider's side, and stops when he levels out" {
   var flight = open_sky()
-  flight.fly(east, 3.0)
+  fly(edit flight, east, 3.0)
   expect column_of(flight.trail.carpet.seat) == 18 and flight.velocity.x > 8.0
-  flight.fly(:level_out, 3.0)
+  fly(edit flight, :level_out, 3.0)
   expect flight.velocity.length() < 0.1
 }
 
 test "a rider who keeps his seat is overtaken by the center of lift, and the carpet stalls" {
   var flight = open_sky()
-  flight.fly(:head_for(Vector { y: -3.0 }), 3.0)
+  fly(edit flight, :head_for(Vector { y: -3.0 }), 3.0)
   expect flight.velocity.y < -2.0
-  flight.fly(:sit_still, 90.0)
+  fly(edit flight, :sit_still, 90.0)
   expect flight.velocity.length() < 0.3 and flight.ending is none
 }
 
 test "flying back to the gate makes the carpet whole" {
   var flight = open_sky()
-  flight.fly(north, 8.0)
+  fly(edit flight, north, 8.0)
   expect flight.trail.carpet.loose.size > 55
   while flight.place().y < -3.0 { flight.advance(south) }
   expect flight.trail.carpet.cells == open_sky().trail.carpet.cells
@@ -47,7 +97,7 @@ test "flying back to the gate makes the carpet whole" {
 
 test "the wind carries a level carpet" {
   var flight = over("T....>>\n.....G.")
-  flight.fly(:sit_still, 1.5)
+  fly(edit flight, :sit_still, 1.5)
   expect flight.velocity.x > 3.5
 }
 
@@ -55,35 +105,35 @@ test "when there's too little left to lift the rider, he comes down, and the fli
   var flight = open_sky()
   while flight.lift().strength >= rider_weight { flight.advance(north) }
   expect flight.altitude > 0.45
-  flight.fly(north, 6.0)
+  fly(edit flight, north, 6.0)
   expect flight.ending == some(:in_the_streets)
   landed = copy flight
-  flight.fly(south, 1.0)
+  fly(edit flight, south, 1.0)
   expect flight == landed
 }
 
 test "a sinking carpet is saved by turning back in time" {
   var flight = open_sky()
   while flight.lift().strength >= rider_weight { flight.advance(north) }
-  flight.fly(south, 8.0)
+  fly(edit flight, south, 8.0)
   expect flight.ending is none and flight.altitude > 0.5
 }
 
 test "a lantern is picked up once, and is kept on the way back" {
   var flight = over("T*.*\n....\n....\n...G")
-  flight.fly(north, 3.0)
-  flight.fly(south, 3.0)
+  fly(edit flight, north, 3.0)
+  fly(edit flight, south, 3.0)
   expect flight.lanterns_held() == 1 and flight.lanterns_left == [Vector { x: 5.0 }]
 }
 
 test "the carpet lands on the terrace only if it slows down there" {
   var hasty = over("T\n.\n.\n.\n.\nG")
   var careful = copy hasty
-  hasty.fly(north, 6.0)
+  fly(edit hasty, north, 6.0)
   expect hasty.ending is none and hasty.place().y < -10.0
 
   while not careful.is_over_terrace() { careful.advance(north) }
-  careful.fly(:level_out, 4.0)
+  fly(edit careful, :level_out, 4.0)
   expect careful.ending == some(:on_terrace)
 }
 
@@ -93,7 +143,7 @@ fn edges_running(flight: Flight) -> List<Text> {
 
 fn edges_after_flying(direction: Vector) -> List<Text> {
   var flight = over("T..o...\n.......\n.......\no.....o\n...G...\n.......\n...o...")
-  flight.fly(:shuffle(direction), 2.5)
+  fly(edit flight, :shuffle(direction), 2.5)
   edges_running(flight)
 }
 
@@ -106,15 +156,15 @@ test "a spire starts a run from the edge that brushes it" {
 
 test "a spire that's passed with room to spare starts nothing" {
   var flight = over("To.o\n....\n....\n..G.")
-  flight.fly(north, 4.0)
+  fly(edit flight, north, 4.0)
   expect flight.place().y < -5.0 and edges_running(flight) == ["tail"]
 }
 
 test "a spire stops a carpet that flies straight at it, and backing away frees its thread" {
   var flight = over("TO\n..\n..\n..\n.G")
-  flight.fly(north, 6.0)
+  fly(edit flight, north, 6.0)
   expect flight.place().y > 3.0 and flight.trail.threads.size == 2
-  flight.fly(south, 2.5)
+  fly(edit flight, south, 2.5)
   expect flight.trail.threads.size == 1
 }
 
@@ -126,16 +176,16 @@ test "a snipped spire starts no run while it's pressed against, and is still in 
   expect flight == Flight { ..before, trail: flight.trail }
   expect flight.trail.carpet == before.trail.carpet
 
-  flight.fly(north, 4.0)
+  fly(edit flight, north, 4.0)
   expect flight.place().y > 3.0 and flight.trail.carpet.loose.count(it => it.thread != 0) == 1
-  flight.fly(south, 2.5)
+  fly(edit flight, south, 2.5)
   expect flight.trail.threads.size == 1
-  flight.fly(north, 6.0)
+  fly(edit flight, north, 6.0)
   expect flight.place().y > 3.0 and flight.trail.threads.size == 1
 }
 
 test "a flight that's over can't be snipped" {
-  var flight = with_run(:left, 7, 60)
+  var flight = with_run(:left, 6, 60)
   while flight.ending is none { flight.advance(north) }
   landed = copy flight
   flight.snip()
@@ -144,7 +194,7 @@ test "a flight that's over can't be snipped" {
 
 test "when a run cuts the carpet in two, the part behind the rider stops counting" {
   var flight = open_sky()
-  flight.trail.catch_on(:spire(0), spire_run(:left, 14 * 19))
+  start_run(edit flight, :left, stitch_at(0, 14))
   while flight.trail.yards() < 89 { flight.advance(north) }
   joined = flight.lift()
   while flight.trail.yards() < 90 { flight.advance(north) }
@@ -176,14 +226,14 @@ test "a rider who's marooned on a scrap leaps clear" {
 
 test "a rider on a piece that's too weak, but not a scrap, stays on it and sinks" {
   var flight = open_sky()
-  flight.trail.catch_on(:spire(0), spire_run(:left, 7 * 19))
-  flight.fly(north, 20.0)
+  start_run(edit flight, :left, stitch_at(0, 7))
+  fly(edit flight, north, 20.0)
   expect flight.ending == some(:in_the_streets) and flight.lift().stitches == 5 * 19
 }
 
 test "backing past a spire holds its thread until the carpet is clear, and then lets go once" {
   var flight = over("T...\n....\n.O..\n....\n....\n..G.")
-  flight.fly(north, 3.0)
+  fly(edit flight, north, 3.0)
   var counts: List<Int> = [flight.trail.threads.size]
   while flight.trail.yards() > 0 {
     flight.advance(south)
@@ -196,69 +246,29 @@ test "backing past a spire holds its thread until the carpet is clear, and then 
 test "a carpet that's pressed against a spire slides off it, and isn't held by its own notch" {
   var flight = over("T...\no...\n...G")
   while flight.trail.threads.size == 1 { flight.advance(:shuffle(Vector { x: -1.0 })) }
-  flight.fly(south, 5.0)
+  fly(edit flight, south, 5.0)
   expect flight.trail.threads.size == 2 and flight.place().y > 20.0
 }
 
 test "a row of spires is a wall, wherever it's flown into" {
   var flight = over("T......\nooooooo\n.......\n.......\n...G...")
-  flight.position += Vector { x: each(0.0, 1.0, 2.0, 2.5) }
-  flight.fly(north, 8.0)
+  shift(edit flight, Vector { x: each(0.0, 1.0, 2.0, 2.5) })
+  fly(edit flight, north, 8.0)
   expect flight.place().y > 5.0
 }
 
-// A carpet that has flown north for this many yards, with a run from `edge` since it took off.
-// Rows are counted from 1 at the nose.
-pub fn with_run(edge: Edge, row: Int, yards: Int) -> Flight {
-  var flight = open_sky()
-  start_run(edit flight, edge, (row - 1) * 19 + if edge == :right { 18 } else { 0 })
-  fly_until_out(edit flight, yards)
-  flight
-}
-
-// It's as if a new spire had brushed this stitch.
-pub fn start_run(edit flight: Flight, edge: Edge, start: Cell) {
-  var index = 0
-  while flight.trail.is_caught_on(:spire(index)) or flight.trail.snipped == some(:spire(index)) {
-    index += 1
-  }
-
-  flight.trail.catch_on(:spire(index), spire_run(edge, start))
-}
-
-// Holds Up, or points south, until this many yards are out.
-pub fn fly_until_out(edit flight: Flight, yards: Int) {
-  while flight.trail.yards() < yards { flight.advance(north) }
-  while flight.trail.yards() > yards {
-    flight.advance(:head_for(flight.seat_toward(Vector { y: 200.0 })))
-  }
-}
-
-pub fn seat_at(edit flight: Flight, cell: Cell) { flight.trail.sit(cell) }
-
-// Takes an ordinary step with no steering, from far enough on to pay out a yard, and from too high
-// to come down.
-pub fn drift_a_yard(edit flight: Flight) {
-  yards = flight.trail.yards()
-  flight.position += flight.trail.last_knot() + Vector { y: -slack - 0.5 } - flight.place()
-  (flight.velocity, flight.altitude) = (Vector {}, 1.0)
-  flight.advance(:sit_still)
-  expect flight.trail.yards() == yards + 1
-}
-
 test "a cut pays out no thread, since the threads follow all the cloth" {
-  var flight = with_run(:left, 7, 89)
+  var flight = with_run(:left, 6, 89)
   while flight.lift().stitches > 200 { flight.advance(north) }
   expect flight.trail.yards() == 90 and flight.lift().stitches == 76
   for _ in 0..6 { flight.advance(north) }
   expect flight.trail.yards() == 90
 }
 
-fn Flight.ring(self) -> Vector { center_of(@lift()) }
-fn Flight.is_on_ring(self) -> Bool { @rider().distance_to(@ring()) < 0.001 }
+fn Flight.is_on_ring(self) -> Bool { @rider().distance_to(ring_of(self)) < 0.001 }
 
-// Steers for three seconds, and lists the columns in which he was as he passed row 7.
-fn Flight.walk_past_row_seven(edit self, steer: fn(Flight) -> Steering) -> List<Int> {
+// Steers for three seconds, and lists the columns in which he was as he passed row 6.
+fn Flight.walk_past_row_six(edit self, steer: fn(Flight) -> Steering) -> List<Int> {
   var passed = List<Int>()
   for _ in 0..180 {
     @advance(steer(self))
@@ -269,24 +279,23 @@ fn Flight.walk_past_row_seven(edit self, steer: fn(Flight) -> Steering) -> List<
 }
 
 test "leveling out goes round the right end of a gap from the left edge" {
-  var flight = with_run(:left, 7, 50)
-  passed = flight.walk_past_row_seven(_ => Steering.level_out)
+  var flight = with_run(:left, 6, 50)
+  passed = flight.walk_past_row_six(_ => Steering.level_out)
   expect flight.is_on_ring() and flight.velocity.length() < 0.5 and flight.trail.yards() <= 65
   expect not passed.is_empty() and passed.all(column => column > 9)
 }
 
 test "leveling out goes round the left end of a gap from the right edge" {
-  var flight = with_run(:right, 7, 60)
-  passed = flight.walk_past_row_seven(_ => Steering.level_out)
+  var flight = with_run(:right, 6, 60)
+  passed = flight.walk_past_row_six(_ => Steering.level_out)
   expect flight.is_on_ring() and flight.trail.yards() <= 75
   expect not passed.is_empty() and passed.all(column => column < 9)
 }
 
 test "pointing south takes him round the end of a gap, and the carpet flies back" {
   edge = each(Edge.left, Edge.right)
-  var flight = with_run(edge, 7, 50)
-  passed =
-    flight.walk_past_row_seven(now => Steering.head_for(now.seat_toward(Vector { y: 200.0 })))
+  var flight = with_run(edge, 6, 50)
+  passed = flight.walk_past_row_six(now => Steering.head_for(now.seat_toward(Vector { y: 200.0 })))
   expect flight.velocity.y > 8.0 and flight.trail.yards() <= 45
   expect not passed.is_empty()
   expect passed.all(column => if edge == :left { column > 9 } else { column < 9 })
@@ -295,37 +304,37 @@ test "pointing south takes him round the end of a gap, and the carpet flies back
 test "pointing out through a gap's open end takes him to the nearest place, at its mouth" {
   (edge, side, column) = each((Edge.left, -1.0, 0), (Edge.right, 1.0, 18))
 
-  // The gap takes rows 11 to 15, and the ring is over row 12.
-  var flight = with_run(edge, 13, 60)
-  pointer = spot_of(11 * 19 + 9) + Vector { x: 60.0 * side }
+  // The gap takes rows 10 to 14, and the ring is over row 11.
+  var flight = with_run(edge, 12, 60)
+  pointer = spot_of(stitch_at(9, 11)) + Vector { x: 60.0 * side }
   for _ in 0..120 { flight.advance(:head_for(flight.seat_toward(pointer))) }
-  expect flight.trail.carpet.seat == 9 * 19 + column and flight.velocity.x * side > 8.0
+  expect flight.trail.carpet.seat == stitch_at(column, 9) and flight.velocity.x * side > 8.0
 }
 
 test "a key stops him at a gap, though cloth leads round it" {
-  var flight = with_run(each(Edge.left, Edge.right), 7, 50)
-  flight.fly(south, 3.0)
-  expect flight.trail.carpet.seat == 3 * 19 + 9 and flight.velocity.y < 0.0
+  var flight = with_run(each(Edge.left, Edge.right), 6, 50)
+  fly(edit flight, south, 3.0)
+  expect flight.trail.carpet.seat == stitch_at(9, 3) and flight.velocity.y < 0.0
   expect not flight.cannot_level_out
 }
 
 test "with the ring over a gap, he goes to its nearer side, and the carpet creeps on" {
-  // The gap takes rows 11 to 15, and the ring is over row 12.
-  var flight = with_run(:left, 13, 60)
-  expect (flight.ring().y - spot_of(11 * 19).y).abs() < 0.5
-  flight.fly(:level_out, 0.5)
+  // The gap takes rows 10 to 14, and the ring is over row 11.
+  var flight = with_run(:left, 12, 60)
+  expect (ring_of(flight).y - spot_of(stitch_at(0, 11)).y).abs() < 0.5
+  fly(edit flight, :level_out, 0.5)
   for _ in 0..300 {
     flight.advance(:level_out)
     expect row_of(flight.trail.carpet.seat) == 9 and flight.velocity.y < 0.0
   }
 
-  // The edge of row 10 is 1.4 stitches from the ring, which is an eighth of a full lean.
-  expect flight.rider().distance_to(Vector { x: flight.ring().x, y: -3.5 }) < 0.1
-  expect flight.velocity.length().is_near(top_speed / 8.0, 0.1)
+  // The edge of row 9 is 1.4 stitches from the ring, which is an eighth of a full lean.
+  expect flight.rider().distance_to(Vector { x: ring_of(flight).x, y: -3.5 }) < 0.1
+  expect flight.velocity.length().is_near(8.5 / 8.0, 0.1)
 }
 
 test "he can't level out from when he gets to the gap's side until the carpet is level" {
-  var flight = with_run(:left, 14, 50)
+  var flight = with_run(:left, 13, 50)
   while flight.rider().y < -2.6 {
     expect not flight.cannot_level_out
     flight.advance(:level_out)
@@ -343,8 +352,8 @@ test "he can't level out from when he gets to the gap's side until the carpet is
 }
 
 test "he can level out again once a cut puts the ring on his own piece" {
-  var flight = with_run(:left, 13, 60)
-  flight.fly(:level_out, 0.5)
+  var flight = with_run(:left, 12, 60)
+  fly(edit flight, :level_out, 0.5)
   while flight.lift().stitches > 200 {
     expect flight.cannot_level_out
     flight.advance(:level_out)
@@ -355,8 +364,8 @@ test "he can level out again once a cut puts the ring on his own piece" {
 }
 
 test "any steering ends the finding that he can't level out" {
-  var flight = with_run(:left, 13, 60)
-  flight.fly(:level_out, 2.0)
+  var flight = with_run(:left, 12, 60)
+  fly(edit flight, :level_out, 2.0)
   expect flight.cannot_level_out
   flight.advance(each(south, Steering.sit_still, Steering.head_for(flight.rider())))
   expect not flight.cannot_level_out
@@ -364,13 +373,13 @@ test "any steering ends the finding that he can't level out" {
 
 test "he still can't level out while he follows the ring to the gap's other side" {
   slit = all_cells.filter(cell => 12 <= row_of(cell) <= 14 and column_of(cell) < 16)
-  var flight = Flight { ..open_sky(), trail: trail.with_holes(0, slit) }
+  var flight = with_holes(0, slit)
   for _ in 0..120 {
-    flight.move_rider(:level_out, Vector { y: -0.1 }, shuffle_speed * tick)
+    walk(edit flight, :level_out, Vector { y: -0.1 }, usual_stride)
   }
 
   for _ in 0..120 {
-    flight.move_rider(:level_out, Vector { y: 0.1 }, shuffle_speed * tick)
+    walk(edit flight, :level_out, Vector { y: 0.1 }, usual_stride)
     expect flight.cannot_level_out
   }
 
@@ -378,16 +387,16 @@ test "he still can't level out while he follows the ring to the gap's other side
 }
 
 test "a key ends the walk round a gap, and he sits still once it's let go" {
-  var flight = with_run(:left, 7, 50)
-  flight.fly(:level_out, 0.2)
+  var flight = with_run(:left, 6, 50)
+  fly(edit flight, :level_out, 0.2)
   turned = flight.rider()
-  flight.fly(:shuffle(Vector { x: -1.0 }), 0.05)
-  flight.fly(:sit_still, 1.0)
+  fly(edit flight, :shuffle(Vector { x: -1.0 }), 0.05)
+  fly(edit flight, :sit_still, 1.0)
   expect flight.rider().distance_to(turned - Vector { x: 1.0 }) < 1e-9
 }
 
 test "after a cut, he levels out on his own piece, and never sets foot on the larger one" {
-  var flight = with_run(:left, 7, 50)
+  var flight = with_run(:left, 6, 50)
   while flight.lift().stitches > 200 { flight.advance(north) }
   for _ in 0..120 {
     flight.advance(:level_out)
@@ -406,7 +415,7 @@ fn ring_for(steering: Steering, goal: Vector) -> Vector {
 fn Flight.expect_straight_to(edit self, goal: Vector, steering: Steering, stride: F64) {
   start = @rider()
   for step in 1..=(start.distance_to(goal) / stride).to_int_clamped() + 1 {
-    @move_rider(steering, ring_for(steering, goal), stride)
+    walk(edit self, steering, ring_for(steering, goal), stride)
     expect @rider().distance_to(start + (goal - start).at_most(F64(step) * stride)) < 0.001
     expect not @cannot_level_out
   }
@@ -414,99 +423,14 @@ fn Flight.expect_straight_to(edit self, goal: Vector, steering: Steering, stride
 
 test "from a corner of a whole carpet, he goes straight to the ring" {
   var flight = open_sky()
-  flight.trail.sit(each(0, 18, 494, 512))
-  flight.expect_straight_to(flight.ring(), :level_out, shuffle_speed * tick)
-}
-
-pub fn with_holes(seat: Cell, holes: [Cell]) -> Flight {
-  Flight { ..open_sky(), trail: trail.with_holes(seat, holes) }
-}
-
-// A rider anywhere on a carpet that's riddled with holes and slits. These make dead ends, winding
-// ways, stitches that meet only at a corner, and pieces that are cut off.
-pub fn tattered(edit rng: random.Rng) -> Flight {
-  var holes = List.filled_by(rng.below(200), _ => Cell(rng.below(513)))
-  for _ in 0..rng.below(10) {
-    (column, row) = (rng.below(columns), rng.below(rows))
-    (across, down) = (rng.below(3) - 1, rng.below(3) - 1)
-    for step in 0..rng.below(rows) {
-      if cell_at(column + across * step, row + down * step) is some(cell) { holes.push(cell) }
-    }
-  }
-
-  seat = Cell(rng.below(513))
-  perch = spot_in(seat, edit rng) - spot_of(seat)
-  Flight { ..open_sky(), trail: trail.with_holes(seat, holes), perch }
-}
-
-// A carpet of any design, whole or tattered, with up to ten threads out, some way into its flight.
-pub fn snagged(edit rng: random.Rng) -> Flight {
-  design = level.Level.all[rng.below(6)].design()
-  var flight = if rng.chance(0.3) { tattered(edit rng) } else { Flight(open_sky().course, design) }
-  for _ in 0..if rng.chance(0.5) { rng.below(4) } else { rng.below(10) } {
-    (edge, column, row) = (Edge.all[rng.below(4)], rng.below(columns), rng.below(rows))
-    start = match edge {
-      _ if rng.chance(0.2) => row * columns + column
-      :nose => column
-      :tail => (rows - 1) * columns + column
-      :left => row * columns
-      :right => row * columns + columns - 1
-    }
-
-    start_run(edit flight, edge, start)
-    for _ in 0..rng.below(8) { drift_a_yard(edit flight) }
-  }
-
-  for _ in 0..rng.below(120) / flight.trail.threads.size { drift_a_yard(edit flight) }
-  flight.trail.sit(rng.below(513))
-  flight.perch = spot_in(0, edit rng) - spot_of(0)
-  leap_off_scrap(edit flight.trail, flight.perch)
-  flight
-}
-
-// Half of these are at the middle, an edge or a corner of a stitch, which makes for ties.
-fn spot_in(cell: Cell, edit rng: random.Rng) -> Vector {
-  spot_of(cell)
-    + if rng.chance(0.5) {
-      Vector { x: F64(rng.below(3) - 1), y: F64(rng.below(3) - 1) } / 2.0
-    } else {
-      Vector { x: rng.float() - 0.5, y: rng.float() - 0.5 }
-    }
-}
-
-// It's never at the very edge of a stitch, which may count as the hole beside it.
-pub fn place_on_piece(flight: Flight, edit rng: random.Rng) -> Vector {
-  own = steps_from_seat(flight.trail.carpet).keys()
-  cell = own[rng.below(own.size)]
-  spot_of(cell).toward(spot_in(cell, edit rng), 0.999)
-}
-
-// The fewest steps, side by side over cloth, from the seat to each stitch that can be reached.
-fn steps_from_seat(carpet: Carpet) -> Map<Cell, Int> {
-  var steps = Map<Cell, Int>(), front: List<Cell> = [carpet.seat], count = 0
-  while not front.is_empty() {
-    for cell in front { steps[cell] = count }
-    front = all_cells.filter(cell => {
-      carpet.is_woven(cell)
-        and not steps.has(cell)
-        and grid.neighbors(cell).any(it => steps.has(it))
-    })
-
-    count += 1
-  }
-
-  steps
-}
-
-fn distance_to_stitch(spot: Vector, cell: Cell) -> F64 {
-  away = spot - spot_of(cell)
-  Vector { x: max(away.x.abs() - 0.5, 0.0), y: max(away.y.abs() - 0.5, 0.0) }.length()
+  seat_at(edit flight, each(0, 18, 494, 512))
+  flight.expect_straight_to(ring_of(flight), :level_out, usual_stride)
 }
 
 // Takes one step toward `goal`, which has to be over cloth and no longer than `stride`.
 fn Flight.take_fair_step(edit self, goal: Vector, steering: Steering, stride: F64) {
   (seat, from) = (@trail.carpet.seat, @rider())
-  @move_rider(steering, ring_for(steering, goal), stride)
+  walk(edit self, steering, ring_for(steering, goal), stride)
   expect from.distance_to(@rider()) <= stride + 1e-9
   for tenth in 1..=10 {
     passed = balance.cell_under(from.toward(@rider(), F64(tenth) / 10.0))
@@ -550,7 +474,7 @@ fn Flight.expect_to_level_out(edit self, ring: Vector, stride: F64) {
 
 // These are his strides at 144, 80, 60 and 40 frames a second. The last is the longest there is.
 fn any_stride(edit rng: random.Rng) -> F64 {
-  shuffle_speed / [144.0, 80.0, 60.0, 40.0][rng.below(4)]
+  usual_stride * 60.0 / [144.0, 80.0, 60.0, 40.0][rng.below(4)]
 }
 
 test "leveling out reaches a ring on his own piece, whatever its shape" (seed: u64) {
@@ -569,39 +493,33 @@ test "leveling out ends as near to the ring as his piece allows, wherever that i
 test "he gets to any place on his own piece that's pointed at, whatever its shape" (seed: u64) {
   var rng = random.new(seed)
   var flight = tattered(edit rng)
-  spot = place_on_piece(flight, edit rng)
+  spot = place_on_piece(flight.trail.carpet, edit rng)
   flight.expect_to_reach(spot, :head_for(flight.seat_toward(spot)), any_stride(edit rng))
-}
-
-// A tattered carpet that also has a gap, from a little behind its middle and out in this direction.
-fn tattered_and_slit(direction: Vector, edit rng: random.Rng) -> Flight {
-  flight = tattered(edit rng)
-  (carpet, across) = (flight.trail.carpet, Vector { x: -direction.y, y: direction.x })
-  holes = all_cells.filter(cell => {
-    not carpet.is_woven(cell)
-      or (spot_of(cell).dot(across).abs() < 2.5 and spot_of(cell).dot(direction) > -4.0)
-  })
-
-  Flight { ..flight, trail: trail.with_holes(carpet.seat, holes) }
 }
 
 test "pointing picks the last of his piece on the way, or else the nearest place on it" (
   seed: u64,
 ) {
   var rng = random.new(seed)
-  direction = Vector { x: rng.normal(), y: rng.normal() }.unit()
-  flight = tattered_and_slit(direction, edit rng)
+  direction = any_direction(edit rng)
+  across = Vector { x: -direction.y, y: direction.x }
+
+  // It has a gap too, from a little behind its middle and out in that direction.
+  flight = without(tattered(edit rng), cell => {
+    spot_of(cell).dot(across).abs() < 2.5 and spot_of(cell).dot(direction) > -4.0
+  })
+
   own = steps_from_seat(flight.trail.carpet).keys()
   for _ in 0..5 {
     pointer = direction * 25.0 * rng.float() + Vector { x: rng.normal(), y: rng.normal() } * 2.0
     picked = flight.seat_toward(pointer)
     expect is_on(own, picked)
 
-    way = List.filled_by(1001, step => flight.ring().toward(pointer, F64(step) / 1000.0))
+    way = List.filled_by(1001, step => ring_of(flight).toward(pointer, F64(step) / 1000.0))
     least = own.map(cell => distance_to_stitch(pointer, cell)).min() else panic("he has a seat")
     is_nearest = picked.distance_to(pointer).is_near(least, 0.001)
-    detour = flight.ring().distance_to(picked) + picked.distance_to(pointer)
-    is_on_the_way = detour.is_near(flight.ring().distance_to(pointer), 1e-9)
+    detour = ring_of(flight).distance_to(picked) + picked.distance_to(pointer)
+    is_on_the_way = detour.is_near(ring_of(flight).distance_to(pointer), 1e-9)
 
     // The way is looked at in a hundred steps, so a sliver of a stitch on it may not count.
     last_solid = way.chunks(13).list().last_where(places => places.all(place => is_on(own, place)))
@@ -622,10 +540,8 @@ test "if his goal unravels or is cut off on the way, he goes to the nearest plac
   for _ in 0..rng.below(10) { flight.take_fair_step(goal, :head_for(goal), stride) }
 
   // It loses the goal's own row, or one between that and the rider's.
-  carpet = copy flight.trail.carpet
-  lost = (row_of(target) + row_of(if rng.chance(0.5) { target } else { carpet.seat })) / 2
-  holes = all_cells.filter(cell => not carpet.is_woven(cell) or row_of(cell) == lost)
-  flight.trail = trail.with_holes(carpet.seat, holes)
+  other = if rng.chance(0.5) { target } else { flight.trail.carpet.seat }
+  flight = without(flight, cell => row_of(cell) == (row_of(target) + row_of(other)) / 2)
   flight.expect_to_reach(goal, :head_for(goal), stride)
 }
 
@@ -638,7 +554,7 @@ test "no mix of steering takes him off his piece, or faster than the keys do" (s
     steering = [Steering.sit_still, :level_out, :shuffle(spot), :head_for(spot)][rng.below(4)]
     for _ in 0..rng.below(12) {
       from = flight.rider()
-      flight.move_rider(steering, spot, stride)
+      walk(edit flight, steering, spot, stride)
       expect from.distance_to(flight.rider()) <= stride + 1e-9 and own.has(flight.trail.carpet.seat)
     }
   }
@@ -654,7 +570,7 @@ test "holes that aren't in his way don't turn him from the straight line" (seed:
   })
 
   for steering in [Steering.level_out, :head_for(goal)] {
-    var flight = Flight { ..open_sky(), trail: trail.with_holes(seat, holes) }
+    var flight = with_holes(seat, holes)
     flight.expect_straight_to(goal, steering, any_stride(edit rng))
   }
 }
@@ -662,19 +578,15 @@ test "holes that aren't in his way don't turn him from the straight line" (seed:
 test "of two places that are equally near the ring, he picks one and stays there" {
   // The ring is in the middle of a slit, which he has to go round to change sides.
   slit = all_cells.filter(cell => row_of(cell) == 13 and column_of(cell) < 16)
-  var flight = Flight { ..open_sky(), trail: trail.with_holes(each(0, 265, 494), slit) }
-  flight.expect_to_level_out(Vector {}, shuffle_speed * tick)
+  var flight = with_holes(each(0, 265, 494), slit)
+  flight.expect_to_level_out(Vector {}, usual_stride)
 }
 
 test "a rider on the very edge of a stitch doesn't hop across its corner" {
   // Stitches 1 and 19 are gone, so the first one meets the rest only at a corner.
-  var flight = Flight {
-    ..open_sky(),
-    trail: trail.with_holes(0, [1, 19]),
-    perch: each(Vector { x: 0.5, y: 0.4 }, Vector { x: 0.4, y: 0.5 }, Vector { x: 0.5, y: 0.5 }),
-  }
-
-  flight.move_rider(each(south, east, Steering.level_out), flight.ring(), shuffle_speed * tick)
+  (x, y) = each((0.5, 0.4), (0.4, 0.5), (0.5, 0.5))
+  var flight = with_perch(with_holes(0, [1, 19]), Vector { x, y })
+  walk(edit flight, each(south, east, Steering.level_out), ring_of(flight), usual_stride)
   expect flight.trail.carpet.seat == 0
 }
 
@@ -683,32 +595,8 @@ test "leveling out follows a way that winds to and fro down the whole carpet" {
     row_of(cell) % 2 == 1 and column_of(cell) != if row_of(cell) % 4 == 1 { 18 } else { 0 }
   })
 
-  var flight = Flight { ..open_sky(), trail: trail.with_holes(0, walls) }
-  flight.expect_to_level_out(spot_of(494), shuffle_speed * tick)
-}
-
-// A flight whose carpet has lost the whole of one row. Rows and columns are counted from 0.
-fn cut_across(row: Int, seat: Cell) -> Flight {
-  Flight {
-    ..open_sky(),
-    trail: trail.with_holes(seat, all_cells.filter(cell => row_of(cell) == row)),
-  }
-}
-
-// The first four rows have 76 stitches, and six in row 1 are gold. So they lift 88, and their
-// center of lift is 126 / 88 rows from the nose.
-const nose_center = Vector { y: 126.0 / 88.0 - 13.0 }
-
-// He's this many stitches to the right of that center, and the other 418 stitches are cut off.
-fn on_cut_nose(stitches: Int) -> Flight {
-  Flight { ..cut_across(4, 19 + 9 + stitches), perch: Vector { y: nose_center.y + 12.0 } }
-}
-
-// These two are for other files' tests.
-pub fn on_cut_tail() -> Flight { cut_across(24, 25 * 19 + 9) }
-
-pub fn landed_on_cut_nose() -> Flight {
-  Flight { ..on_cut_nose(0), altitude: 0.0, ending: :on_terrace }
+  var flight = with_holes(0, walls)
+  flight.expect_to_level_out(spot_of(494), usual_stride)
 }
 
 test "after a cut, a rider on his own piece's center of lift doesn't lean" {
@@ -744,7 +632,7 @@ test "pointing across a cut leans the carpet that way, and not along the cut" {
   var flight = on_cut_nose(0)
   pointer = nose_center + Vector { x: 1.0, y: 1.0 } * each(8.0, 200.0)
   for _ in 0..60 {
-    flight.move_rider(:head_for(flight.seat_toward(pointer)), nose_center, shuffle_speed * tick)
+    walk(edit flight, :head_for(flight.seat_toward(pointer)), nose_center, usual_stride)
   }
 
   lean = balance.lean(flight.lift(), flight.rider())
@@ -755,17 +643,8 @@ test "a piece that's cut off touches no spire" {
   // The spire overlaps the last two rows, and nothing else.
   (nose, tail) = (cut_across(4, 0).trail.carpet, cut_across(4, 512).trail.carpet)
   spire = course.Spire { place: Vector { y: 4.4 }, radius: 1.5 }
-  expect Contact.between(tail, Vector {}, spire)?.cell == some(26 * 19 + 9)
+  expect Contact.between(tail, Vector {}, spire)?.cell == some(stitch_at(9, 26))
   expect Contact.between(nose, Vector {}, spire) is none
-}
-
-// A tattered carpet that has also lost a whole row, so that much of it is usually cut off.
-fn tattered_and_cut(edit rng: random.Rng) -> Flight {
-  flight = tattered(edit rng)
-  carpet = flight.trail.carpet
-  cut = (row_of(carpet.seat) + 1 + rng.below(rows - 1)) % rows
-  holes = all_cells.filter(cell => not carpet.is_woven(cell) or row_of(cell) == cut)
-  Flight { ..flight, trail: trail.with_holes(carpet.seat, holes) }
 }
 
 test "the lean agrees with a plain model that knows only the rider's piece" (seed: u64) {
@@ -816,14 +695,13 @@ test "so does a step among lanterns and winds, beside the terrace" (seed: u64) {
   }
 
   // A rider on a scrap has a use for what's cut off, so he takes his leap first.
-  leap_off_scrap(edit flight.trail, flight.perch)
+  leap(edit flight)
   flight.expect_step_to_ignore_cut_off(edit rng)
 }
 
 fn Flight.expect_step_to_ignore_cut_off(edit self, edit rng: random.Rng) {
   own = steps_from_seat(@trail.carpet)
-  holes = all_cells.filter(cell => not own.has(cell))
-  var bare = Flight { ..self, trail: trail.with_holes(@trail.carpet.seat, holes) }
+  var bare = without(self, cell => not own.has(cell))
 
   spot = spot_in(rng.below(513), edit rng)
   expect @seat_toward(spot) == bare.seat_toward(spot)
@@ -836,30 +714,22 @@ fn Flight.expect_step_to_ignore_cut_off(edit self, edit rng: random.Rng) {
 }
 
 // The rider is on the first of this many stitches, and the rest of the first three rows are gone.
-fn on_scrap(stitches: Int) -> Flight {
-  Flight { ..open_sky(), trail: trail.with_holes(0, all_cells[stitches..3 * 19]) }
-}
-
-// It hovers at the gate, so that nothing unravels.
-fn Flight.hover(edit self) {
-  @position = middle_of_cloth(@trail.carpet) * -stitch_size
-  @advance(:sit_still)
-}
+fn on_scrap(stitches: Int) -> Flight { with_holes(0, all_cells[stitches..3 * 19]) }
 
 test "he leaps from 29 stitches to the nearest stitch of the larger piece, but stays on 30" {
   var small = on_scrap(29), large = on_scrap(30)
-  small.hover()
-  large.hover()
-  expect small.trail.carpet.seat == 3 * 19 and large.trail.carpet.seat == 0
+  hover(edit small)
+  hover(edit large)
+  expect small.trail.carpet.seat == stitch_at(0, 3) and large.trail.carpet.seat == 0
 }
 
 test "he leaps past another scrap, and stays where he is if there are only scraps" {
   holes = all_cells.filter(cell => row_of(cell) % 2 == 1)
-  var striped = Flight { ..open_sky(), trail: trail.with_holes(4, holes) }
-  var based = Flight { ..open_sky(), trail: trail.with_holes(4, holes[..3 * 19]) }
-  striped.hover()
-  based.hover()
-  expect striped.trail.carpet.seat == 4 and based.trail.carpet.seat == 6 * 19 + 4
+  var striped = with_holes(4, holes)
+  var based = with_holes(4, holes[..3 * 19])
+  hover(edit striped)
+  hover(edit based)
+  expect striped.trail.carpet.seat == 4 and based.trail.carpet.seat == stitch_at(4, 6)
 }
 
 test "each spire that's brushed holds a thread of its own, from the stitch that touched it" {
@@ -868,9 +738,11 @@ test "each spire that's brushed holds a thread of its own, from the stitch that 
     place => course.Spire { place, radius: 1.5 }
   )
   var flight = Flight(Course { ..open_sky().course, gate: Vector {}, spires }, pattern.medallion)
-  flight.hover()
-  expect flight.trail.threads[1..].map(thread => (thread.snag, thread.run))
-    == [(:spire(0), spire_run(:left, 9 * 19)), (:spire(2), spire_run(:right, 17 * 19 + 18))]
+  hover(edit flight)
+  expect flight.trail.threads[1..].map(thread => (thread.snag, thread.run)) == [
+    (:spire(0), spire_run(:left, stitch_at(0, 9))),
+    (:spire(2), spire_run(:right, stitch_at(18, 17))),
+  ]
 }
 
 // A whole carpet that's this far east of the terrace's middle, and about to touch down.
@@ -897,14 +769,11 @@ test "a spire that brushes the edge of a cut starts its run there, and not beyon
   // Rows 12 to 16 are gone, and the spire touches the middle of row 11, on the rider's side.
   gap = all_cells.filter(cell => 12 <= row_of(cell) <= 16)
   spires = [course.Spire { place: Vector { y: 0.9 }, radius: 1.5 }]
-  var flight = Flight {
-    ..Flight(Course { ..open_sky().course, spires }, pattern.medallion),
-    trail: trail.with_holes(0, gap),
-  }
-
-  flight.hover()
+  var flight =
+    with_carpet(Flight(Course { ..open_sky().course, spires }, pattern.medallion), 0, gap)
+  hover(edit flight)
   expect edges_running(flight) == ["tail", "tail"]
-  expect flight.trail.carpet.loose.last()?.cell == some(11 * 19 + 11)
+  expect flight.trail.carpet.loose.last()?.cell == some(stitch_at(11, 11))
 }
 
 test "a spire's thread comes from where it touched the carpet, whatever its shape" (seed: u64) {
@@ -917,9 +786,8 @@ test "a spire's thread comes from where it touched the carpet, whatever its shap
   aside = Vector { x: rng.float() - 0.5, y: rng.float() - 0.5 }.unit() * 1.4
   touched = flight.place_of(spot_of(own[rng.below(own.size)]))
   spire = course.Spire { place: touched + aside, radius: 1.5 }
-  flight.course.spires = [spire]
   before = copy flight
-  flight.brush_spires()
+  brush(edit flight, spire)
 
   // Two stitches each way from one that it touches is under three quarters of a yard.
   [taken] = flight.trail.carpet.loose[before.trail.carpet.loose.size..] else panic("it takes one")

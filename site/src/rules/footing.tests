@@ -1,9 +1,6 @@
 import random
 import ./grid { all_cells }
-import ./trail
-import ./flight
-
-fn carpet_with_holes(seat: Cell, holes: [Cell]) -> Carpet { trail.with_holes(seat, holes).carpet }
+import ./helpers { tattered, with_holes }
 
 test "a footing that says it's whole is the rider's piece, whatever is round the new hole" {
   // The hole is in the middle, at an edge or in a corner, and nothing is left but what's round it.
@@ -14,7 +11,8 @@ test "a footing that says it's whole is the rider's piece, whatever is round the
 
   for shape in 1..1 << round.size {
     kept = round.filter(cell => (shape >> (round.find(cell) else 0)) & 1 == 1)
-    var carpet = carpet_with_holes(kept[0], all_cells.filter(it => it != hole and not kept.has(it)))
+    holes = all_cells.filter(cell => cell != hole and not kept.has(cell))
+    var carpet = copy with_holes(kept[0], holes).trail.carpet
     var footing = Footing.of(carpet)
     carpet.pull(hole, 0, 0)
     is_whole = footing.lose(hole)
@@ -24,7 +22,7 @@ test "a footing that says it's whole is the rider's piece, whatever is round the
 
 test "a footing keeps up with a carpet of any shape as it unravels" (seed: u64) {
   var rng = random.new(seed)
-  var carpet = copy flight.tattered(edit rng).trail.carpet
+  var carpet = copy tattered(edit rng).trail.carpet
   var footing = Footing.of(carpet)
   for _ in 0..100 {
     cell = Cell(rng.below(cell_count))

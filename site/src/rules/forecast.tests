@@ -1,17 +1,14 @@
 import random
-import ./flight {
-  Flight, drift_a_yard, fly_until_out, open_sky, seat_at, snagged, start_run, with_holes, with_run,
-}
+import ./flight { Flight, drift_a_yard, seat_at, start_run }
 import ./grid { all_cells, row_of }
+import ./helpers { fly_until_out, open_sky, snagged, stitch_at, with_holes, with_run }
 import ./level { Level }
 import ./piece { seat_piece }
 
-// The ticket's cases are on the first carpet. They count rows and columns from 1.
+// The sample flights are on the first flight's carpet, so they go by its par.
 fn forecast(flight: Flight) -> Forecast {
   Forecast.of(flight.trail, flight.perch, Level.palace_gate.par)
 }
-
-fn stitch(row: Int, column: Int) -> Cell { (row - 1) * 19 + column - 1 }
 
 fn counts(flight: Flight) -> (Int, Int) {
   (forecast(flight).sinks_in, forecast(flight).under_par_in)
@@ -30,8 +27,8 @@ test "the counts fall as yards go out, and rise as they come in" {
 }
 
 test "a run from the left edge sinks him on the yard that cuts the carpet" {
-  var flight = with_run(:left, 7, 59)
-  expect flight.trail.carpet.seat == stitch(1, 10) and counts(flight) == (31, 5)
+  var flight = with_run(:left, 6, 59)
+  expect flight.trail.carpet.seat == stitch_at(9, 0) and counts(flight) == (31, 5)
   for (yards, expected) in [
     (60, (30, 4)), (63, (27, 1)), (64, (26, 0)), (89, (1, 0)), (90, (0, 0)),
   ] {
@@ -41,19 +38,19 @@ test "a run from the left edge sinks him on the yard that cuts the carpet" {
 }
 
 test "sitting across the gap gives him 52 more yards" {
-  var flight = with_run(:left, 7, 60)
-  seat_at(edit flight, stitch(12, 10))
+  var flight = with_run(:left, 6, 60)
+  seat_at(edit flight, stitch_at(9, 11))
   expect counts(flight) == (82, 4)
 }
 
 test "a yard that leaves him on a scrap is judged after his leap" {
-  expect forecast(with_run(:left, 4, 60)).sinks_in == 115
+  expect forecast(with_run(:left, 3, 60)).sinks_in == 115
 }
 
 test "a second spire changes the forecast at once" {
-  var flight = with_run(:left, 7, 40)
+  var flight = with_run(:left, 6, 40)
   expect counts(flight) == (50, 24)
-  start_run(edit flight, :right, stitch(7, 19))
+  start_run(edit flight, :right, stitch_at(18, 6))
   expect counts(flight) == (25, 16)
 }
 
@@ -62,14 +59,14 @@ fn cut_of(flight: Flight) -> Cut { forecast(flight).cut else panic("no cut is co
 
 test "the gate's next ten stitches are frayed, and it never makes a cut" {
   var flight = open_sky()
-  expect frayed(flight) == all_cells[stitch(27, 1)..=stitch(27, 10)]
+  expect frayed(flight) == all_cells[stitch_at(0, 26)..=stitch_at(9, 26)]
   expect forecast(flight).cut is none
   fly_until_out(edit flight, 40)
-  expect frayed(flight) == all_cells[stitch(25, 3)..=stitch(25, 12)]
+  expect frayed(flight) == all_cells[stitch_at(2, 24)..=stitch_at(11, 24)]
 }
 
 test "a cut is foreseen from 30 yards, and winding one in takes the warning away" {
-  var flight = with_run(:left, 7, 59)
+  var flight = with_run(:left, 6, 59)
   expect frayed(flight).size == 20 and forecast(flight).cut is none
   fly_until_out(edit flight, 60)
   cut = cut_of(flight)
@@ -80,7 +77,7 @@ test "a cut is foreseen from 30 yards, and winding one in takes the warning away
 }
 
 test "the shaded stitches are cut off on the yard that was said, and then fray there" {
-  var flight = with_run(:left, 7, 60)
+  var flight = with_run(:left, 6, 60)
   shaded = cut_of(flight).stitches
   fly_until_out(edit flight, 89)
   expect cut_of(flight).yards == 1 and cut_of(flight).stitches == shaded
@@ -90,31 +87,31 @@ test "the shaded stitches are cut off on the yard that was said, and then fray t
 }
 
 test "from across the gap, it's the nose that will be cut off" {
-  var flight = with_run(:left, 7, 60)
-  seat_at(edit flight, stitch(12, 10))
+  var flight = with_run(:left, 6, 60)
+  seat_at(edit flight, stitch_at(9, 11))
   expect cut_of(flight) == Cut { yards: 30, stitches: all_cells[..76], takes_stronger_part: false }
 }
 
 test "the scrap that he'll leap from is shaded, though he's on it" {
-  flight = with_run(:left, 4, 60)
-  expect flight.trail.carpet.seat == stitch(1, 10)
+  flight = with_run(:left, 3, 60)
+  expect flight.trail.carpet.seat == stitch_at(9, 0)
   expect cut_of(flight) == Cut { yards: 30, stitches: all_cells[..19], takes_stronger_part: false }
 }
 
 test "a second spire frays its own stitches, and brings the cut nearer" {
-  var flight = with_run(:left, 7, 40)
-  start_run(edit flight, :right, stitch(7, 19))
+  var flight = with_run(:left, 6, 40)
+  start_run(edit flight, :right, stitch_at(18, 6))
   expect frayed(flight).size == 30
   expect cut_of(flight).yards == 25 and cut_of(flight).stitches.size == 277
 }
 
 test "a snip takes the cut away at once, and nothing is cut off when it was due" {
-  var flight = with_run(:left, 7, 60)
+  var flight = with_run(:left, 6, 60)
   expect flight.lift().stitches == 392 and counts(flight) == (30, 4) and cut_of(flight).yards == 30
   flight.snip()
   expect flight.lift().stitches == 392 and flight.lift().strength * 100 / 190 == 245
   expect counts(flight) == (231, 8) and forecast(flight).cut is none
-  expect frayed(flight) == all_cells[stitch(24, 7)..=stitch(24, 16)]
+  expect frayed(flight) == all_cells[stitch_at(6, 23)..=stitch_at(15, 23)]
 
   fly_until_out(edit flight, 90)
   expect flight.lift().stitches == 362 and forecast(flight).sinks_in == 201
@@ -122,7 +119,7 @@ test "a snip takes the cut away at once, and nothing is cut off when it was due"
 }
 
 test "a snip is in time on the last yard before a cut" {
-  var flight = with_run(:left, 7, 89)
+  var flight = with_run(:left, 6, 89)
   expect cut_of(flight).yards == 1 and forecast(flight).sinks_in == 1
   flight.snip()
   expect forecast(flight).sinks_in == 177
@@ -131,8 +128,8 @@ test "a snip is in time on the last yard before a cut" {
 }
 
 test "with two spires, a snip stops the second one's run, and the first one's cut still comes" {
-  var flight = with_run(:left, 7, 40)
-  start_run(edit flight, :right, stitch(7, 19))
+  var flight = with_run(:left, 6, 40)
+  start_run(edit flight, :right, stitch_at(18, 6))
   fly_until_out(edit flight, 45)
   expect flight.lift().stitches == 416 and cut_of(flight).yards == 20
   flight.snip()
@@ -149,25 +146,25 @@ test "with two spires, a snip stops the second one's run, and the first one's cu
 // All that's left is three stitches of the last row, and a strip that goes up from each end of
 // them. The gate's next yard takes the left end, which cuts that strip off. He's on the right.
 fn two_strips(column: Int, left: Int, right: Int) -> Flight {
-  cloth = all_cells[stitch(27, column)..=stitch(27, column + 2)]
-    + List.filled_by(left, up => stitch(26 - up, column))
-    + List.filled_by(right, up => stitch(26 - up, column + 2))
-  with_holes(stitch(27, column + 2), all_cells.filter(cell => not cloth.has(cell)))
+  cloth = all_cells[stitch_at(column, 26)..=stitch_at(column + 2, 26)]
+    + List.filled_by(left, up => stitch_at(column, 25 - up))
+    + List.filled_by(right, up => stitch_at(column + 2, 25 - up))
+  with_holes(stitch_at(column + 2, 26), all_cells.filter(cell => not cloth.has(cell)))
 }
 
 test "eight stitches are a cut, and seven aren't" {
-  expect cut_of(two_strips(1, 8, 3)).yards == 1 and cut_of(two_strips(1, 8, 3)).stitches.size == 8
-  expect forecast(two_strips(1, 7, 3)).cut is none
+  expect cut_of(two_strips(0, 8, 3)).yards == 1 and cut_of(two_strips(0, 8, 3)).stitches.size == 8
+  expect forecast(two_strips(0, 7, 3)).cut is none
 }
 
 test "the stronger part goes by lift and not by size, and he keeps it in a tie" {
-  // Columns 1 and 3 have no gold, and he keeps two stitches of the last row as well as his strip.
-  expect not cut_of(two_strips(1, 10, 8)).takes_stronger_part
-  expect cut_of(two_strips(1, 11, 8)).takes_stronger_part
+  // Columns 0 and 2 have no gold, and he keeps two stitches of the last row as well as his strip.
+  expect not cut_of(two_strips(0, 10, 8)).takes_stronger_part
+  expect cut_of(two_strips(0, 11, 8)).takes_stronger_part
 
-  // These eight of column 2 have three of gold, so they lift 14.
-  expect cut_of(two_strips(2, 8, 11)).takes_stronger_part
-  expect not cut_of(two_strips(2, 8, 12)).takes_stronger_part
+  // These eight of column 1 have three of gold, so they lift 14.
+  expect cut_of(two_strips(1, 8, 11)).takes_stronger_part
+  expect not cut_of(two_strips(1, 8, 12)).takes_stronger_part
 }
 
 fn cut_off(flight: Flight) -> List<Cell> {

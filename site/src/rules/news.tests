@@ -1,4 +1,5 @@
-import ./vector { Vector }
+import ./flight { start_run }
+import ./helpers { cut_across, east, fly_until_out, stitch_at, with_run }
 import ./run { gate_run, spire_run }
 
 const snag = spire_run(:right, 18)
@@ -41,10 +42,10 @@ test "a brush names its run, and comes before a lantern" {
 
 test "a leap to a piece that was cut off earlier isn't a mend" {
   // The gate's run whittles his two rows down to a scrap.
-  var flown = flight.on_cut_tail()
+  var flown = cut_across(24, stitch_at(9, 25))
   while flown.lift().stitches <= 38 and flown.ending is none {
     before = Reading.of(flown)
-    flown.advance(:shuffle(Vector { x: 1.0 }))
+    flown.advance(east)
     expect not news_between(before, Reading.of(flown)).any(news => news is :mended(_))
   }
 
@@ -52,19 +53,19 @@ test "a leap to a piece that was cut off earlier isn't a mend" {
 }
 
 test "a snip is news, and isn't told as an unhooking, then or when its thread is woven in" {
-  var flown = flight.with_run(:left, 7, 10)
-  flight.start_run(edit flown, :right, 18)
+  var flown = with_run(:left, 6, 10)
+  start_run(edit flown, :right, 18)
   caught = Reading.of(flown)
   flown.snip()
   snipped = Reading.of(flown)
   expect news_between(caught, snipped) == [News.snipped] and snipped.threads == 3
 
-  flight.fly_until_out(edit flown, 9)
+  fly_until_out(edit flown, 9)
   mended = Reading.of(flown)
   expect not news_between(snipped, mended).any(it => it.is_headline()) and mended.threads == 2
 
   // The next spire's brush and unhooking are told as ever.
-  flight.start_run(edit flown, :right, 18)
+  start_run(edit flown, :right, 18)
   expect news_between(mended, Reading.of(flown))[0] == :brushed(snag)
   expect news_between(Reading.of(flown), mended)[0] == :freed
 }

@@ -1,7 +1,5 @@
 import ./dye { Dye }
-import ./grid { cell_at }
-
-fn at(column: Int, row: Int) -> Cell { cell_at(column, row) else panic("that's off the carpet") }
+import ./helpers { stitch_at }
 
 // The column and row of each stitch that the run takes, in order.
 fn taken(run: Run, count: Int, seat: Cell = 0) -> List<(Int, Int)> {
@@ -21,28 +19,28 @@ test "the gate takes the last row, and comes back along the one before it" {
 }
 
 test "a spire's run starts on the edge that was brushed" {
-  expect taken(spire_run(:left, at(0, 10)), 6)
+  expect taken(spire_run(:left, stitch_at(0, 10)), 6)
     == [(0, 8), (0, 9), (0, 10), (0, 11), (0, 12), (1, 12)]
-  expect taken(spire_run(:right, at(18, 10)), 2) == [(18, 8), (18, 9)]
-  expect taken(spire_run(:nose, at(6, 0)), 2) == [(4, 0), (5, 0)]
-  expect taken(spire_run(:tail, at(6, 26)), 2) == [(4, 26), (5, 26)]
+  expect taken(spire_run(:right, stitch_at(18, 10)), 2) == [(18, 8), (18, 9)]
+  expect taken(spire_run(:nose, stitch_at(6, 0)), 2) == [(4, 0), (5, 0)]
+  expect taken(spire_run(:tail, stitch_at(6, 26)), 2) == [(4, 26), (5, 26)]
 }
 
 test "a spire's run cuts right across before it widens" {
-  cells = taken(spire_run(:left, at(0, 10)), 96)
+  cells = taken(spire_run(:left, stitch_at(0, 10)), 96)
   expect cells[..95].all(((_, row)) => 8 <= row <= 12)
   expect cells[95] == (0, 13)
 }
 
 test "a run that starts far in from its edge leaves what's behind it until last" {
-  cells = taken(spire_run(:tail, at(9, 11)), 512)
+  cells = taken(spire_run(:tail, stitch_at(9, 11)), 512)
 
   // Rows 0 to 13 have 266 stitches, and the rider holds one down.
   expect cells[0] == (11, 13) and cells[..265].all(((_, row)) => row <= 13)
 }
 
 test "a run takes everything in the end, but for the seat" {
-  expect taken(gate_run, 600, seat: at(3, 26)).size == 512
+  expect taken(gate_run, 600, seat: stitch_at(3, 26)).size == 512
 }
 
 test "no two stitches tie in a run, so its next one is never in doubt" (edge: Edge, start: Cell) {

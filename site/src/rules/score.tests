@@ -1,12 +1,11 @@
-import ./course { Course }
-import ./pattern
-import ./vector { Vector }
+import ./flight { landed_on_terrace }
+import ./helpers { north, on_cut_nose, over }
 
 // Flies north, and levels out if it comes to the terrace.
 fn landed(chart: Str) -> Flight {
-  var flight = Flight(Course.from_chart(chart), pattern.medallion)
+  var flight = over(chart)
   while flight.ending is none {
-    flight.advance(if flight.is_over_terrace() { :level_out } else { :shuffle(Vector { y: -1.0 }) })
+    flight.advance(if flight.is_over_terrace() { :level_out } else { north })
   }
 
   flight
@@ -28,6 +27,6 @@ test "coming down in the streets earns nothing, even with every lantern" {
 }
 
 test "stitches that are cut off don't count toward par" {
-  landed = flight.landed_on_cut_nose()
+  landed = landed_on_terrace(on_cut_nose(0))
   expect Score.of(landed, 76).meets_par and not Score.of(landed, 77).meets_par
 }
