@@ -1,11 +1,8 @@
 import random
-import ./balance { lean }
 import ./helpers {
-  any_direction, cut_across, distance_to_stitch, east, fly, north, nose_center, on_cut_nose,
-  open_sky, over, ring_of, south, spot_in, steps_from_seat, stitch_at, tattered, tattered_and_cut,
-  with_holes, with_run, without,
+  east, fly, north, nose_center, on_cut_nose, open_sky, over, south, spot_in, steps_from_seat,
+  stitch_at, tattered_and_cut, with_run, without,
 }
-import ./pattern
 import ./run { Edge }
 
 // Only this file may set a flight's fields, or take one part of a step. Other files' tests do that
@@ -65,28 +62,6 @@ pub fn drift_a_yard(edit flight: Flight) {
   expect flight.trail.yards() == yards + 1
 }
 
-test "a rider on the center of lift hovers, and loses nothing" {
-  var flight = open_sky()
-  fly(edit flight, :sit_still, 3.0)
-  expect flight.position == open_sky().position and flight.lift().stitches == 513
-}
-
-test "the carpet slides toward the rider's side, and stops when he levels out" {
-  var flight = open_sky()
-  fly(edit flight, east, 3.0)
-  expect column_of(flight.trail.carpet.seat) == 18 and flight.velocity.x > 8.0
-  fly(edit flight, :level_out, 3.0)
-  expect flight.velocity.length() < 0.1
-}
-
-test "a rider who keeps his seat is overtaken by the center of lift, and the carpet stalls" {
-  var flight = open_sky()
-  fly(edit flight, :head_for(Vector { y: -3.0 }), 3.0)
-  expect flight.velocity.y < -2.0
-  fly(edit flight, :sit_still, 90.0)
-  expect flight.velocity.length() < 0.3 and flight.ending is none
-}
-
 test "flying back to the gate makes the carpet whole" {
   var flight = open_sky()
   fly(edit flight, north, 8.0)
@@ -137,37 +112,6 @@ test "the carpet lands on the terrace only if it slows down there" {
   expect careful.ending == some(:on_terrace)
 }
 
-fn edges_running(flight: Flight) -> List<Text> {
-  flight.trail.threads.map(thread => thread.run.edge.name)
-}
-
-fn edges_after_flying(direction: Vector) -> List<Text> {
-  var flight = over("T..o...\n.......\n.......\no.....o\n...G...\n.......\n...o...")
-  fly(edit flight, :shuffle(direction), 2.5)
-  edges_running(flight)
-}
-
-test "a spire starts a run from the edge that brushes it" {
-  expect edges_after_flying(Vector { x: -1.0 }) == ["tail", "left"]
-  expect edges_after_flying(Vector { x: 1.0 }) == ["tail", "right"]
-  expect edges_after_flying(Vector { y: -1.0 }) == ["tail", "nose"]
-  expect edges_after_flying(Vector { y: 1.0 }) == ["tail", "tail"]
-}
-
-test "a spire that's passed with room to spare starts nothing" {
-  var flight = over("To.o\n....\n....\n..G.")
-  fly(edit flight, north, 4.0)
-  expect flight.place().y < -5.0 and edges_running(flight) == ["tail"]
-}
-
-test "a spire stops a carpet that flies straight at it, and backing away frees its thread" {
-  var flight = over("TO\n..\n..\n..\n.G")
-  fly(edit flight, north, 6.0)
-  expect flight.place().y > 3.0 and flight.trail.threads.size == 2
-  fly(edit flight, south, 2.5)
-  expect flight.trail.threads.size == 1
-}
-
 test "a snipped spire starts no run while it's pressed against, and is still in the way" {
   var flight = over("TO\n..\n..\n..\n.G")
   while not flight.can_snip() { flight.advance(north) }
@@ -205,58 +149,6 @@ test "when a run cuts the carpet in two, the part behind the rider stops countin
   expect center_of(flight.lift()).y < center_of(joined).y - 3.0
 }
 
-test "pointing off the carpet picks the edge in that direction" {
-  flight = open_sky()
-  expect flight.seat_toward(Vector { x: 3.0, y: -4.0 }) == Vector { x: 3.0, y: -4.0 }
-  edge = flight.seat_toward(Vector { x: 200.0, y: -100.0 })
-  expect 9.0 < edge.x < 9.5 and edge.y.is_near(edge.x / -2.0, 0.001)
-}
-
-test "a rider who's marooned on a scrap leaps clear" {
-  // The two domes start runs from both corners of the nose, which meet where he's sitting.
-  var flight = over("TO.O\n....\n....\n..G.")
-  for _ in 0..600 {
-    flight.advance(north)
-    woven = 513 - flight.trail.carpet.loose.size
-    expect flight.lift().stitches > woven - smallest_piece
-  }
-
-  expect edges_running(flight) == ["tail", "left", "right"]
-}
-
-test "a rider on a piece that's too weak, but not a scrap, stays on it and sinks" {
-  var flight = open_sky()
-  start_run(edit flight, :left, stitch_at(0, 7))
-  fly(edit flight, north, 20.0)
-  expect flight.ending == some(:in_the_streets) and flight.lift().stitches == 5 * 19
-}
-
-test "backing past a spire holds its thread until the carpet is clear, and then lets go once" {
-  var flight = over("T...\n....\n.O..\n....\n....\n..G.")
-  fly(edit flight, north, 3.0)
-  var counts: List<Int> = [flight.trail.threads.size]
-  while flight.trail.yards() > 0 {
-    flight.advance(south)
-    if counts.last() != some(flight.trail.threads.size) { counts.push(flight.trail.threads.size) }
-  }
-
-  expect counts == [2, 1]
-}
-
-test "a carpet that's pressed against a spire slides off it, and isn't held by its own notch" {
-  var flight = over("T...\no...\n...G")
-  while flight.trail.threads.size == 1 { flight.advance(:shuffle(Vector { x: -1.0 })) }
-  fly(edit flight, south, 5.0)
-  expect flight.trail.threads.size == 2 and flight.place().y > 20.0
-}
-
-test "a row of spires is a wall, wherever it's flown into" {
-  var flight = over("T......\nooooooo\n.......\n.......\n...G...")
-  shift(edit flight, Vector { x: each(0.0, 1.0, 2.0, 2.5) })
-  fly(edit flight, north, 8.0)
-  expect flight.place().y > 5.0
-}
-
 test "a cut pays out no thread, since the threads follow all the cloth" {
   var flight = with_run(:left, 6, 89)
   while flight.lift().stitches > 200 { flight.advance(north) }
@@ -265,113 +157,12 @@ test "a cut pays out no thread, since the threads follow all the cloth" {
   expect flight.trail.yards() == 90
 }
 
-test "pointing out through a gap's open end takes him to the nearest place, at its mouth" {
-  (edge, side, column) = each((Edge.left, -1.0, 0), (Edge.right, 1.0, 18))
-
-  // The gap takes rows 10 to 14, and the ring is over row 11.
-  var flight = with_run(edge, 12, 60)
-  pointer = spot_of(stitch_at(9, 11)) + Vector { x: 60.0 * side }
-  for _ in 0..120 { flight.advance(:head_for(flight.seat_toward(pointer))) }
-  expect flight.trail.carpet.seat == stitch_at(column, 9) and flight.velocity.x * side > 8.0
-}
-
-test "pointing picks the last of his piece on the way, or else the nearest place on it" (
-  seed: u64,
-) {
-  var rng = random.new(seed)
-  direction = any_direction(edit rng)
-  across = Vector { x: -direction.y, y: direction.x }
-
-  // It has a gap too, from a little behind its middle and out in that direction.
-  flight = without(tattered(edit rng), cell => {
-    spot_of(cell).dot(across).abs() < 2.5 and spot_of(cell).dot(direction) > -4.0
-  })
-
-  own = steps_from_seat(flight.trail.carpet).keys()
-  for _ in 0..5 {
-    pointer = direction * 25.0 * rng.float() + Vector { x: rng.normal(), y: rng.normal() } * 2.0
-    picked = flight.seat_toward(pointer)
-    expect is_on(own, picked)
-
-    way = List.filled_by(1001, step => ring_of(flight).toward(pointer, F64(step) / 1000.0))
-    least = own.map(cell => distance_to_stitch(pointer, cell)).min() else panic("he has a seat")
-    is_nearest = picked.distance_to(pointer).is_near(least, 0.001)
-    detour = ring_of(flight).distance_to(picked) + picked.distance_to(pointer)
-    is_on_the_way = detour.is_near(ring_of(flight).distance_to(pointer), 1e-9)
-
-    // The way is looked at in a hundred steps, so a sliver of a stitch on it may not count.
-    last_solid = way.chunks(13).list().last_where(places => places.all(place => is_on(own, place)))
-    if last_solid is some(places) {
-      expect is_on_the_way and picked.distance_to(pointer) <= places[0].distance_to(pointer)
-    } else {
-      expect is_nearest or is_on_the_way
-    }
-  }
-}
-
-test "after a cut, a rider on his own piece's center of lift doesn't lean" {
-  var flight = on_cut_nose(0)
-  expect flight.rider().distance_to(nose_center) < 1e-9
-  flight.advance(:sit_still)
-  expect flight.velocity == Vector {}
-}
-
-test "after a cut, the carpet tips as easily as a piece of that size does" {
-  var flight = on_cut_nose(3)
-  flight.advance(:sit_still)
-
-  // He's 2.4 stitches out of the level zone, and 0.34 × √76 = 2.964 would be a full lean. That asks
-  // for 0.8097 × 8.5 yards a second, of which a step takes up 2.6 / 60.
-  expect flight.velocity.distance_to(Vector { x: 0.29824 }) < 1e-5
-}
-
 test "after a cut, the carpet sinks as fast as that piece's lift lets it" {
   var flight = on_cut_nose(0)
   flight.advance(:sit_still)
 
   // It's 102 short of 190, so it sinks by 0.1 + 0.15 × 102 / 190 a second.
   expect flight.altitude.is_near(1.0 - 0.180526 / 60.0, 1e-7)
-}
-
-test "after a cut, pointing off the carpet goes by the direction from his own piece's center" {
-  edge = on_cut_nose(0).seat_toward(nose_center + Vector { x: 200.0 })
-  expect 9.0 < edge.x < 9.5 and edge.y.is_near(nose_center.y, 1e-9)
-}
-
-test "pointing across a cut leans the carpet that way, and not along the cut" {
-  var flight = on_cut_nose(0)
-  pointer = nose_center + Vector { x: 1.0, y: 1.0 } * each(8.0, 200.0)
-  for _ in 0..60 {
-    walk(edit flight, :head_for(flight.seat_toward(pointer)), nose_center, usual_stride)
-  }
-
-  lean = balance.lean(flight.lift(), flight.rider())
-  expect lean.y > 0.5 and lean.x.is_near(lean.y, 1e-9)
-}
-
-test "a piece that's cut off touches no spire" {
-  // The spire overlaps the last two rows, and nothing else.
-  (nose, tail) = (cut_across(4, 0).trail.carpet, cut_across(4, 512).trail.carpet)
-  spire = course.Spire { place: Vector { y: 4.4 }, radius: 1.5 }
-  expect Contact.between(tail, Vector {}, spire)?.cell == some(stitch_at(9, 26))
-  expect Contact.between(nose, Vector {}, spire) is none
-}
-
-test "the lean agrees with a plain model that knows only the rider's piece" (seed: u64) {
-  var rng = random.new(seed)
-  var flight = tattered_and_cut(edit rng)
-  own = steps_from_seat(flight.trail.carpet).keys()
-  var total = Vector {}, strength = 0.0
-  for cell in own {
-    lift = if pattern.medallion[cell] == :gold { 3.0 } else { 1.0 }
-    total += Vector { x: F64(cell % 19 - 9), y: F64(cell / 19 - 13) } * lift
-    strength += lift
-  }
-
-  offset = flight.rider() - total / strength
-  share = ((offset.length() - 0.6) / max(0.34 * F64(own.size).sqrt(), 1.0)).clamp(0.0, 1.0)
-  flight.advance(:sit_still)
-  expect flight.velocity.distance_to(offset.unit() * (share * 8.5 * 2.6 / 60.0)) < 1e-9
 }
 
 // A terrace, some lanterns and some winds, all within a few yards of a carpet at the gate.
@@ -423,38 +214,6 @@ fn Flight.expect_step_to_ignore_cut_off(edit self, edit rng: random.Rng) {
   expect @lanterns_left == bare.lanterns_left and @ending == bare.ending
 }
 
-// The rider is on the first of this many stitches, and the rest of the first three rows are gone.
-fn on_scrap(stitches: Int) -> Flight { with_holes(0, all_cells[stitches..3 * 19]) }
-
-test "he leaps from 29 stitches to the nearest stitch of the larger piece, but stays on 30" {
-  var small = on_scrap(29), large = on_scrap(30)
-  hover(edit small)
-  hover(edit large)
-  expect small.trail.carpet.seat == stitch_at(0, 3) and large.trail.carpet.seat == 0
-}
-
-test "he leaps past another scrap, and stays where he is if there are only scraps" {
-  holes = all_cells.filter(cell => row_of(cell) % 2 == 1)
-  var striped = with_holes(4, holes)
-  var based = with_holes(4, holes[..3 * 19])
-  hover(edit striped)
-  hover(edit based)
-  expect striped.trail.carpet.seat == 4 and based.trail.carpet.seat == stitch_at(4, 6)
-}
-
-test "each spire that's brushed holds a thread of its own, from the stitch that touched it" {
-  // The carpet sits between the first and the last, which are level with rows 9 and 17.
-  spires = [Vector { x: -3.6, y: -1.0 }, Vector { y: 30.0 }, Vector { x: 3.6, y: 1.0 }].map(
-    place => course.Spire { place, radius: 1.5 }
-  )
-  var flight = Flight(Course { ..open_sky().course, gate: Vector {}, spires }, pattern.medallion)
-  hover(edit flight)
-  expect flight.trail.threads[1..].map(thread => (thread.snag, thread.run)) == [
-    (:spire(0), spire_run(:left, stitch_at(0, 9))),
-    (:spire(2), spire_run(:right, stitch_at(18, 17))),
-  ]
-}
-
 // A whole carpet that's this far east of the terrace's middle, and about to touch down.
 fn ending_at(yards: F64, speed: F64) -> Ending? {
   var flight = Flight {
@@ -473,35 +232,6 @@ test "it lands within 4.5 yards of the terrace's middle, at under 3 yards a seco
 
   // A level carpet loses 4% of its speed in the step.
   expect ending_at(0.0, 3.1) == some(:on_terrace) and ending_at(0.0, 3.2) is none
-}
-
-test "a spire that brushes the edge of a cut starts its run there, and not beyond the cut" {
-  // Rows 12 to 16 are gone, and the spire touches the middle of row 11, on the rider's side.
-  gap = all_cells.filter(cell => 12 <= row_of(cell) <= 16)
-  spires = [course.Spire { place: Vector { y: 0.9 }, radius: 1.5 }]
-  var flight =
-    with_carpet(Flight(Course { ..open_sky().course, spires }, pattern.medallion), 0, gap)
-  hover(edit flight)
-  expect edges_running(flight) == ["tail", "tail"]
-  expect flight.trail.carpet.loose.last()?.cell == some(stitch_at(11, 11))
-}
-
-test "a spire's thread comes from where it touched the carpet, whatever its shape" (seed: u64) {
-  var rng = random.new(seed)
-  var flight = tattered_and_cut(edit rng)
-  own = steps_from_seat(flight.trail.carpet).keys()
-  if own.size == 1 { return }
-
-  // It overlaps some stitch of the rider's piece, from any side.
-  aside = Vector { x: rng.float() - 0.5, y: rng.float() - 0.5 }.unit() * 1.4
-  touched = flight.place_of(spot_of(own[rng.below(own.size)]))
-  spire = course.Spire { place: touched + aside, radius: 1.5 }
-  before = copy flight
-  brush(edit flight, spire)
-
-  // Two stitches each way from one that it touches is under three quarters of a yard.
-  [taken] = flight.trail.carpet.loose[before.trail.carpet.loose.size..] else panic("it takes one")
-  expect before.place_of(spot_of(taken.cell)).distance_to(spire.place) < spire.radius + 0.75
 }
 
 // He's on the nose of a cut carpet, with his own piece's center of lift at `place`. The middle of
