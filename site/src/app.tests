@@ -1,7 +1,7 @@
 import test_tabs { BrowserTab, TestColor, css, open_tab, wait }
 import ./helpers {
-  brush_first_spire, color_near_carpet, frayed_in_row, gauge, gauges, is_frayed_between, gold, hold,
-  hold_until, indigo, ivory, madder, open_game, stitches_under_rider, walnut,
+  Gauges, brush_first_spire, color_near_carpet, frayed_in_row, gauges, gold, hold, hold_until,
+  indigo, is_frayed_between, ivory, madder, open_game, walnut,
 }
 
 with test_tabs
@@ -41,7 +41,7 @@ test "cloth that's cut off frays too" {
   set_time_limit(120s)
   tab = open_game()
   brush_first_spire(tab)
-  hold_until(tab, "up", () => stitches_under_rider(tab) < 100)
+  hold_until(tab, "up", () => gauges(tab).under_you < 100)
 
   // He's on the nose, and the gate's run is at the far end of what's cut off.
   expect is_frayed_between(tab, 3, 9)
@@ -50,10 +50,10 @@ test "cloth that's cut off frays too" {
 test "flying away takes the tail off the carpet, and flying back draws it in again" {
   set_time_limit(120s)
   tab = open_game()
-  hold_until(tab, "up", () => stitches_under_rider(tab) < 470)
+  hold_until(tab, "up", () => gauges(tab).under_you < 470)
   expect color_near_carpet(tab, -8.0, 13.0) != gold
   expect color_near_carpet(tab, -8.0, 13.0) != walnut
-  hold_until(tab, "down", () => stitches_under_rider(tab) == 513)
+  hold_until(tab, "down", () => gauges(tab).under_you == 513)
   expect color_near_carpet(tab, -8.0, 12.0) == gold
   expect color_near_carpet(tab, -8.0, 13.0) == walnut
 }
@@ -79,9 +79,9 @@ test "a lantern hangs in the sky until it's picked up" {
   tab = open_game()
 
   // It's 30 yards from the gate, so it's 10 yards ahead at first, and then 7 behind.
-  hold_until(tab, "up", () => stitches_under_rider(tab) <= 496)
+  hold_until(tab, "up", () => gauges(tab).under_you <= 496)
   expect is_lantern_between(tab, -46, -30)
-  hold_until(tab, "up", () => stitches_under_rider(tab) <= 479)
+  hold_until(tab, "up", () => gauges(tab).under_you <= 479)
   expect not is_lantern_between(tab, 18, 40)
 }
 
@@ -95,9 +95,9 @@ test "the thread has the colors of the stitches that it took" {
   tab = open_game()
 
   // The last row is all walnut, and the third from last is ivory between its borders.
-  hold_until(tab, "up", () => stitches_under_rider(tab) <= 500)
+  hold_until(tab, "up", () => gauges(tab).under_you <= 500)
   expect is_thread(tab, walnut) and not is_thread(tab, ivory)
-  hold_until(tab, "up", () => stitches_under_rider(tab) <= 463)
+  hold_until(tab, "up", () => gauges(tab).under_you <= 463)
   expect is_thread(tab, ivory) and not is_thread(tab, walnut)
 }
 
@@ -105,7 +105,7 @@ test "a spire's thread trails beside the gate's, in the colors that its own run 
   set_time_limit(120s)
   tab = open_game()
   brush_first_spire(tab)
-  hold_until(tab, "down", () => stitches_under_rider(tab) < 455)
+  hold_until(tab, "down", () => gauges(tab).under_you < 455)
 
   // Six yards north of the carpet, the spire's thread has come to the madder field, and the gate's,
   // which is east of it, is still in the border of indigo and gold.
@@ -171,34 +171,30 @@ fn is_ring_between(tab: BrowserTab, from: Int, to: Int) -> Bool {
   any pixel in from * 6..to * 6 { color_near_carpet(tab, 1.2, F64(pixel) / 6.0).b > 240 }
 }
 
-fn number_in(gauge: Str) -> Int {
-  digits = gauge.split(' ').list().last() else ""
-  digits.replace("%", "").to_int() else panic("that gauge has no number")
-}
-
 test "a piece that's cut off is counted apart, fades, and takes its lift with it" {
   set_time_limit(120s)
   tab = open_game()
   brush_first_spire(tab)
-  hold_until(tab, "down", () => stitches_under_rider(tab) < 385)
-  expect gauge(tab, "Cut in") is none and is_nose_bright(tab) and not is_striped(tab, -10.0)
+  hold_until(tab, "down", () => gauges(tab).under_you < 385)
+  expect gauges(tab).cut_in is none and is_nose_bright(tab) and not is_striped(tab, -10.0)
 
   // The nose is shaded once its cut is near, and the rider's end isn't.
-  hold_until(tab, "down", () => stitches_under_rider(tab) < 350)
-  lift_before = number_in(gauges(tab)[2])
+  hold_until(tab, "down", () => gauges(tab).under_you < 350)
+  lift_before = gauges(tab).lift
+  expect gauges(tab).cut_off is none
   expect not is_nose_bright(tab) and is_striped(tab, -9.0) and not is_striped(tab, 6.0)
 
-  hold_until(tab, "down", () => gauges(tab)[1].starts_with("Cut off"))
-  [under, cut_off, in_threads, lift, _] =
-    gauges(tab)[..5].map(number_in) else panic("a gauge is missing")
-  expect cut_off > 150 and under + cut_off + in_threads == 513
+  hold_until(tab, "down", () => gauges(tab).cut_off is not none)
+  Gauges { under_you, cut_off: some(cut_off), in_threads, lift, .. } =
+    gauges(tab) else panic("nothing is cut off")
+  expect cut_off > 150 and under_you + cut_off + in_threads == 513
   expect lift < lift_before / 2
-  expect not is_nose_bright(tab) and not is_striped(tab, -7.0) and gauge(tab, "Cut in") is none
+  expect not is_nose_bright(tab) and not is_striped(tab, -7.0) and gauges(tab).cut_in is none
 
   // The ring has gone to the middle of the tail piece, and the bar has the gauges' proportions.
   expect is_ring_between(tab, 4, 8) and not is_ring_between(tab, -2, 3)
   widths = tab.bounding_boxes(css(".tally span")).map(part => part.width)
-  for index, stitches in [under, cut_off, in_threads] {
+  for index, stitches in [under_you, cut_off, in_threads] {
     expect (widths[index] / widths.sum() * 513.0).is_near(F64(stitches), 3.0)
   }
 }

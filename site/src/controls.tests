@@ -1,16 +1,14 @@
 import random
 import test_tabs { BrowserTab, becomes_true, css, wait }
-import ./helpers {
-  brush_first_spire, gauges, hold, hold_until, is_rider_at, open_game, stitches_under_rider,
-}
+import ./helpers { Gauges, brush_first_spire, gauges, hold, hold_until, is_rider_at, open_game }
 
 with test_tabs
 
 fn is_hovering(tab: BrowserTab) -> Bool {
   wait(3s)
-  before = stitches_under_rider(tab)
+  before = gauges(tab).under_you
   wait(3s)
-  stitches_under_rider(tab) == before
+  gauges(tab).under_you == before
 }
 
 // The middle of the cloth moves as the tail unravels, so this looks up and down for him.
@@ -53,7 +51,7 @@ test "Level out takes over from a key that's still down, until that's pressed af
     wait(500ms)
   }
 
-  expect stitches_under_rider(tab) > 495 and is_rider_at(tab, 0.0, 0.0)
+  expect gauges(tab).under_you > 495 and is_rider_at(tab, 0.0, 0.0)
   tab.key_up("up")
   hold(tab, "up", 300ms)
   expect is_rider_at(tab, 0.0, -6.0)
@@ -65,7 +63,7 @@ test "Space levels out with Shift held" {
   hold(tab, "up", 1s)
   tab.press("shift+space")
   wait(5s)
-  expect stitches_under_rider(tab) > 495
+  expect gauges(tab).under_you > 495
 }
 
 type Move = press | press_while_paused | repeat | release | space | button | shift | pause
@@ -295,10 +293,10 @@ test "Level out takes over from a mouse or a finger that's still down" {
   }
 
   wait(1s)
-  expect stitches_under_rider(tab) < 513
+  expect gauges(tab).under_you < 513
   tab.press("space")
   wait(5s)
-  expect stitches_under_rider(tab) > 495
+  expect gauges(tab).under_you > 495
 }
 
 test "a key takes over from a held mouse, whose order doesn't come back" {
@@ -308,10 +306,10 @@ test "a key takes over from a held mouse, whose order doesn't come back" {
   tab.point_at(css(".sky"), 456.0, 211.0)
   tab.pointer_down()
   wait(2s)
-  expect 498 <= stitches_under_rider(tab) <= 502
+  expect 498 <= gauges(tab).under_you <= 502
   tab.key_down("down")
   wait(3s)
-  expect 507 <= stitches_under_rider(tab) <= 511
+  expect 507 <= gauges(tab).under_you <= 511
   if is_mouse_up_first { tab.pointer_up() }
   tab.key_up("down")
   if not is_mouse_up_first { tab.pointer_up() }
@@ -332,7 +330,7 @@ test "a click takes over from a held key, until that's pressed afresh" {
     wait(500ms)
   }
 
-  expect 507 <= stitches_under_rider(tab) <= 511
+  expect 507 <= gauges(tab).under_you <= 511
   tab.key_up("up")
   hold(tab, "up", 1500ms)
 
@@ -382,10 +380,8 @@ fn open_gap_behind_rider(tab: BrowserTab) {
   brush_first_spire(tab)
   tab.press("space")
   wait(2s)
-  hold_until(tab, "up", () => stitches_under_rider(tab) < 400)
+  hold_until(tab, "up", () => gauges(tab).under_you < 400)
 }
-
-fn is_cut(tab: BrowserTab) -> Bool { gauges(tab).any(gauge => gauge.starts_with("Cut off")) }
 
 test "Space stops the carpet when a gap lies between the rider and the ring" {
   set_time_limit(120s)
@@ -393,8 +389,8 @@ test "Space stops the carpet when a gap lies between the rider and the ring" {
   open_gap_behind_rider(tab)
   tab.press("space")
   wait(8s)
-  expect stitches_under_rider(tab) > 360
-  expect tab.is_visible("Level out") and not is_cut(tab)
+  expect gauges(tab).under_you > 360
+  expect tab.is_visible("Level out") and gauges(tab).cut_off is none
 }
 
 test "pointing back across a gap flies back, with the mouse held or with one click" {
@@ -406,7 +402,7 @@ test "pointing back across a gap flies back, with the mouse held or with one cli
   tab.pointer_down()
   if is_click { tab.pointer_up() }
   wait(6s)
-  expect gauges(tab)[1].starts_with("In 2 threads") and stitches_under_rider(tab) > 440
+  expect gauges(tab) is Gauges { threads: 2, cut_off: none, .. } and gauges(tab).under_you > 440
 }
 
 test "pointing along a gap, or to either side of it, misses the dome ahead" {
@@ -417,10 +413,10 @@ test "pointing along a gap, or to either side of it, misses the dome ahead" {
   tab.point_at(css(".sky"), 100.0, down)
   tab.pointer_down()
   wait(3s)
-  expect gauges(tab).any(gauge => gauge.starts_with("In 2 threads"))
+  expect gauges(tab).threads == 2
 
   // There's cloth on the way to this one, behind the gap, so he goes to that.
-  if down == 560.0 { expect stitches_under_rider(tab) == 365 }
+  if down == 560.0 { expect gauges(tab).under_you == 365 }
 }
 
 // Puts a finger down, and slides it this far down the screen in equal parts.
@@ -437,7 +433,7 @@ test "dragging back across a gap flies back, in one slide or in forty" {
   open_gap_behind_rider(tab)
   slide_finger(tab, 200.0, each(1, 40))
   wait(6s)
-  expect not is_cut(tab) and stitches_under_rider(tab) > 440
+  expect gauges(tab).cut_off is none and gauges(tab).under_you > 440
 }
 
 test "if the place that a finger is holding unravels, he keeps to the nearest that's left" {
@@ -447,6 +443,6 @@ test "if the place that a finger is holding unravels, he keeps to the nearest th
   tab.finger_move(css(".sky"), 200.0 + 9.0 * 7.0, 450.0 + 13.0 * 7.0)
 
   // He was sent to the tail's right corner, and now six rows have gone.
-  expect becomes_true(30s, () => stitches_under_rider(tab) <= 513 - 6 * 19)
+  expect becomes_true(30s, () => gauges(tab).under_you <= 513 - 6 * 19)
   expect is_rider_in_rows(tab, 10.0, 8, 11)
 }

@@ -21,7 +21,8 @@ test "each card starts its own flight" {
     tab.click("All flights")
     tab.click(css("nav strong", text: level.title))
     expect tab.texts(css("h1")) == [level.title]
-    expect gauges(tab)[3] == "Lanterns: 0 of {[3, 3, 4, 4, 5, 4][Int(level)]}"
+    expect gauges(tab).lanterns == "0 of {[3, 3, 4, 4, 5, 4][Int(level)]}"
+    expect gauges(tab).cut_off is none
   }
 }
 

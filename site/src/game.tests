@@ -1,8 +1,7 @@
-import test_tabs { BrowserTab, becomes_true, css, wait }
+import test_tabs { css, wait }
 import ./helpers {
-  brush_first_spire, fly_until_cut_is_near, gauge, gauges, gauges_at_takeoff, hint, hold,
-  is_rider_at, land_on_terrace, open_game, press_against_first_spire, stitches_under_rider,
-  yards_on,
+  Gauges, brush_first_spire, fly_until_cut_is_near, gauges, gauges_at_takeoff, hint, hold,
+  is_rider_at, land_on_terrace, open_game, press_against_first_spire,
 }
 
 with test_tabs
@@ -18,19 +17,23 @@ test "X does nothing until a spire has caught the carpet, and then stops its run
 
   press_against_first_spire(tab)
   expect not tab.is_disabled("Snip")
-  (before, sinks_in) = (gauges(tab), yards_on(tab, "Sinks in"))
+  before = gauges(tab)
   tab.press("x")
   expect hint(tab) == snipped and tab.is_disabled("Snip")
-  expect yards_on(tab, "Sinks in") > sinks_in and gauges(tab)[..4] == before[..4]
+
+  // Only the forecast changes.
+  Gauges { sinks_in, under_par_in, cut_in, .. } = gauges(tab)
+  expect sinks_in > before.sinks_in
+  expect gauges(tab) == Gauges { ..before, sinks_in, under_par_in, cut_in }
 
   // With one run, each stitch that goes is a yard less to fly.
-  spare = stitches_under_rider(tab) - yards_on(tab, "Sinks in")
+  spare = gauges(tab).under_you - gauges(tab).sinks_in
   always(
-    () => stitches_under_rider(tab) - yards_on(tab, "Sinks in") == spare and hint(tab) == snipped,
+    () => gauges(tab).under_you - gauges(tab).sinks_in == spare and hint(tab) == snipped,
     () => wait(1s),
   )
 
-  expect gauges(tab)[1].starts_with("In 2 threads") and tab.is_disabled("Snip")
+  expect gauges(tab) is Gauges { threads: 2, cut_off: none, .. } and tab.is_disabled("Snip")
   wait(3100ms)
   expect hint(tab) != snipped
 }
@@ -53,19 +56,19 @@ test "starting over gives the snip back, a pause doesn't spend it, and a tap sni
   tab.click("Resume")
   expect not tab.is_disabled("Snip")
 
-  sinks_in = yards_on(tab, "Sinks in")
+  sinks_in = gauges(tab).sinks_in
   tab.tap("Snip")
-  expect hint(tab) == snipped and tab.is_disabled("Snip") and yards_on(tab, "Sinks in") > sinks_in
+  expect hint(tab) == snipped and tab.is_disabled("Snip") and gauges(tab).sinks_in > sinks_in
 }
 
 test "more presses snip nothing, so the first of three spires still makes its cut" {
   set_time_limit(120s)
   tab = open_game()
   fly_until_cut_is_near(tab)
-  expect gauges(tab)[1].starts_with("In 4 threads")
+  expect gauges(tab) is Gauges { threads: 4, cut_off: none, .. }
   for _ in 0..3 {
     tab.press("x")
-    expect tab.is_disabled("Snip") and gauge(tab, "Cut in") == "30 yd"
+    expect tab.is_disabled("Snip") and gauges(tab).cut_in == 30
   }
 }
 

@@ -57,33 +57,66 @@ pub fn hold_until(tab: BrowserTab, key: Str, has_happened: fn() -> Bool) {
   tab.key_up(key)
 }
 
-pub fn gauges(tab: BrowserTab) -> List<Text> {
-  (names, values) = (tab.texts(css(".gauges dt")), tab.texts(css(".gauges dd")))
-  List.filled_by(names.size, i => "{names[i]}: {values[i]}")
+// What the gauges say. Those that come and go are none while they aren't shown.
+pub data Gauges {
+  under_you: Int,
+  cut_off: Int? = none,
+  threads: Int,
+  in_threads: Int,
+  lift: Int,
+  lanterns: Text,
+  sinks_in: Int,
+  under_par_in: Int,
+  cut_in: Int? = none,
 }
+
+// The yards of a countdown that says "Now".
+pub const now = 0
 
 // The first design has 46 gold stitches, so it lifts 513 + 2 × 46 = 605, and the rider is 190.
-pub const gauges_at_takeoff: List<Text> = [
-  "Under you: 513",
-  "In 1 thread: 0",
-  "Lift: 318%",
-  "Lanterns: 0 of 3",
-  "Sinks in: 346 yd",
-  "Under par in: 129 yd",
-]
-
-// What a gauge reads, if it's there.
-pub fn gauge(tab: BrowserTab, name: Str) -> Text? {
-  at = try tab.texts(css(".gauges dt")).find_where(it => it == name)
-  tab.texts(css(".gauges dd"))[at]
+pub const gauges_at_takeoff = Gauges {
+  under_you: 513,
+  threads: 1,
+  in_threads: 0,
+  lift: 318,
+  lanterns: "0 of 3",
+  sinks_in: 346,
+  under_par_in: 129,
 }
 
-pub fn yards_on(tab: BrowserTab, name: Str) -> Int {
-  gauge(tab, name)?.strip_suffix(" yd")?.to_int() else panic("that gauge has no yards")
+// This fails the test unless each gauge is in its place, with its own name and unit.
+pub fn gauges(tab: BrowserTab) -> Gauges {
+  var unread = tab.texts(css(".gauges dt, .gauges dd"))
+  under_you = number(read_gauge(edit unread, "Under you"))
+  cut_off = if unread[0] == "Cut off" { number(read_gauge(edit unread, "Cut off")) } else { none }
+  threads = number(unread[0].split(' ').list()[1])
+  threads_name = if threads == 1 { "In 1 thread" } else { "In {threads} threads" }
+  in_threads = number(read_gauge(edit unread, threads_name))
+  lift = number(read_gauge(edit unread, "Lift"), unit: "%")
+  lanterns = read_gauge(edit unread, "Lanterns")
+  sinks_in = yards(read_gauge(edit unread, "Sinks in"))
+  under_par_in = yards(read_gauge(edit unread, "Under par in"))
+  cut_in = if unread.is_empty() { none } else { yards(read_gauge(edit unread, "Cut in")) }
+  expect unread.is_empty()
+  Gauges { under_you, cut_off, threads, in_threads, lift, lanterns, sinks_in, under_par_in, cut_in }
 }
 
-pub fn stitches_under_rider(tab: BrowserTab) -> Int {
-  tab.texts(css(".gauges dd"))[0].to_int() else panic("the first gauge isn't a number")
+// Takes a gauge's name and figure off the front of the list.
+fn read_gauge(edit unread: List<Text>, name: Str) -> Text {
+  expect unread.remove(0) == name
+  unread.remove(0)
+}
+
+fn number(figure: Str, unit: Str = "") -> Int {
+  value = figure.strip_suffix(unit)?.to_int() else panic("that isn't a number with its unit")
+  expect figure == "{value}{unit}"
+  value
+}
+
+fn yards(figure: Str) -> Int {
+  if figure == "Now" { return now }
+  expect figure != "0 yd"
+  number(figure, unit: " yd")
 }
 
 pub fn hint(tab: BrowserTab) -> Text { tab.texts(role(:status)).join("") }
@@ -113,13 +146,13 @@ pub fn press_against_first_spire(tab: BrowserTab) {
   tab.press("space")
   wait(3s)
   tab.key_down("left")
-  expect becomes_true(60s, () => gauges(tab)[1].starts_with("In 2 threads"))
+  expect becomes_true(60s, () => gauges(tab) is Gauges { threads: 2, cut_off: none, .. })
 }
 
 // Goes north from the first spire, and brushes two more on the way.
 pub fn fly_until_cut_is_near(tab: BrowserTab) {
   brush_first_spire(tab)
-  hold_until(tab, "up", () => gauge(tab, "Cut in") is not none)
+  hold_until(tab, "up", () => gauges(tab).cut_in is not none)
 }
 
 // Brushes the first spire, and flies on to the terrace east of the dome. The spire's run cuts the
@@ -129,7 +162,7 @@ pub fn land_on_cut_carpet(tab: BrowserTab) {
   tab.key_down("up")
   wait(700ms)
   hold(tab, "right", 800ms)
-  expect becomes_true(20s, () => stitches_under_rider(tab) < 350)
+  expect becomes_true(20s, () => gauges(tab).under_you < 350)
   hold(tab, "left", 200ms)
   tab.key_up("up")
   land_on_terrace(tab)

@@ -1,7 +1,7 @@
 import test_tabs { BoundingBox, BrowserTab, TestColor, becomes_true, css, role, wait }
 import ./helpers {
-  brush_first_spire, fly_until_cut_is_near, frayed_in_row, yards_on, gauge, gauges,
-  gauges_at_takeoff, hint, hold, hold_until, is_rider_at, open_game, stitches_under_rider,
+  Gauges, brush_first_spire, fly_until_cut_is_near, frayed_in_row, gauges, gauges_at_takeoff, hint,
+  hold, hold_until, is_rider_at, now, open_game,
 }
 import ./rules/level { Level }
 
@@ -20,11 +20,12 @@ test "what the carpet loses shows up in the thread, and a lantern is counted" {
   set_time_limit(120s)
   tab = open_game()
   hold_until(tab, "up", () => hint(tab) == "A lantern! 2 to go.")
-  left = stitches_under_rider(tab)
+  left = gauges(tab).under_you
 
   // The lantern is 30 yards from the gate and is picked up from 3.8, and 4 yards are slack.
   expect 489 <= left <= 490
-  expect gauges(tab)[1] == "In 1 thread: {513 - left}" and gauges(tab)[3] == "Lanterns: 1 of 3"
+  expect gauges(tab) is Gauges { threads: 1, cut_off: none, lanterns: "1 of 3", .. }
+  expect gauges(tab).in_threads == 513 - left
 }
 
 test "a brush is reported, and flying back unhooks it as the hint says" {
@@ -33,9 +34,9 @@ test "a brush is reported, and flying back unhooks it as the hint says" {
 
   // Due north of the gate, the way passes just east of a great dome.
   hold_until(tab, "up", () => hint(tab).starts_with("A spire has caught the left edge."))
-  expect gauges(tab)[1].starts_with("In 2 threads")
+  expect gauges(tab) is Gauges { threads: 2, cut_off: none, .. }
   hold_until(tab, "down", () => hint(tab) == "The thread is off the spire.")
-  expect gauges(tab)[1].starts_with("In 1 thread:")
+  expect gauges(tab) is Gauges { threads: 1, cut_off: none, .. }
   tab.press("space")
   wait(5s)
   expect hint(tab) == ""
@@ -45,8 +46,8 @@ test "the warning comes as lift falls under 100%" {
   set_time_limit(120s)
   tab = open_game()
   hold_until(tab, "left", () => hint(tab).starts_with("You're sinking!"))
-  expect gauges(tab)[2] is "Lift: 99%" | "Lift: 98%"
-  expect gauge(tab, "Sinks in") == "Now"
+  expect gauges(tab) is Gauges { lift: 98 | 99, cut_off: none, .. }
+  expect gauges(tab).sinks_in == now
 }
 
 const over_a_hole = "The ring is over a hole, so you can't level out. Fly back to mend it."
@@ -55,15 +56,15 @@ test "the advice says when the ring is over a hole, until the player steers agai
   set_time_limit(120s)
   tab = open_game()
   brush_first_spire(tab)
-  hold_until(tab, "down", () => stitches_under_rider(tab) < 400)
+  hold_until(tab, "down", () => gauges(tab).under_you < 400)
   expect hint(tab) == ""
   tab.click("Level out")
   wait(2s)
 
   // The carpet creeps on and the ring moves, but the line stays.
-  before = stitches_under_rider(tab)
+  before = gauges(tab).under_you
   always(() => hint(tab) == over_a_hole, () => wait(2s))
-  expect stitches_under_rider(tab) < before
+  expect gauges(tab).under_you < before
 
   tab.press("left")
   wait(200ms)
@@ -119,9 +120,11 @@ test "the map shows the carpet, the thread and the lanterns that are left" {
 
 // With only the gate's thread, each stitch that's out is a yard.
 fn counts_down_from_takeoff(tab: BrowserTab) -> Bool {
-  yards = 513 - stitches_under_rider(tab)
-  under_par = if yards < 129 { "{129 - yards} yd" } else { "Now" }
-  gauges(tab)[4..] == ["Sinks in: {346 - yards} yd", "Under par in: {under_par}"]
+  shown = gauges(tab)
+  yards = 513 - shown.under_you
+  shown is Gauges { cut_off: none, cut_in: none, .. }
+    and shown.sinks_in == 346 - yards
+    and shown.under_par_in == if yards < 129 { 129 - yards } else { now }
 }
 
 test "the counts follow every yard, out past par and back in" {
@@ -130,9 +133,9 @@ test "the counts follow every yard, out past par and back in" {
   always(
     () => counts_down_from_takeoff(tab),
     () => {
-      hold_until(tab, "down", () => stitches_under_rider(tab) < 382)
-      expect gauge(tab, "Under par in") == "Now"
-      hold_until(tab, "up", () => stitches_under_rider(tab) > 390)
+      hold_until(tab, "down", () => gauges(tab).under_you < 382)
+      expect gauges(tab).under_par_in == now
+      hold_until(tab, "up", () => gauges(tab).under_you > 390)
     },
   )
 }
@@ -143,7 +146,7 @@ test "each flight counts down to its own par" {
   tab.click("Pause")
   tab.click("All flights")
   tab.click(css("nav strong", text: "The Needle's Eye"))
-  expect gauge(tab, "Under par in") == "{513 - 260 + 1} yd"
+  expect gauges(tab).under_par_in == 513 - 260 + 1
 }
 
 // How far down the map this color is, on a line through the carpet once it has left the first
@@ -161,11 +164,11 @@ test "the map's circle is as far from the carpet as he can fly, and goes when he
   (middle, circle) = (carpet.sum() / F64(carpet.size), rows_on_map(tab, pink))
 
   // A yard is still 222 / 127 pixels.
-  radius = F64(yards_on(tab, "Sinks in")) * 222.0 / 127.0
+  radius = F64(gauges(tab).sinks_in) * 222.0 / 127.0
   expect circle.any(y => y < middle) and circle.any(y => y > middle)
   expect circle.all(y => (y - middle).abs().is_near(radius, 1.5))
 
-  hold_until(tab, "up", () => gauge(tab, "Sinks in") == "Now")
+  hold_until(tab, "up", () => gauges(tab).sinks_in == now)
   expect rows_on_map(tab, pink).is_empty()
 }
 
@@ -179,18 +182,18 @@ test "the warning comes and goes with its gauge, and its words don't change with
   tab = open_game()
   expect tab.attribute(css(".cut-warning"), "role") == "alert"
   always(
-    () => warning(tab) == if gauge(tab, "Cut in") is none { "" } else { move_across },
+    () => warning(tab) == if gauges(tab).cut_in is none { "" } else { move_across },
     () => {
       fly_until_cut_is_near(tab)
-      expect gauge(tab, "Cut in") == "30 yd" and tab.texts(role(:alert)).has(move_across)
+      expect gauges(tab).cut_in == 30 and tab.texts(role(:alert)).has(move_across)
       expect hint(tab) == "A spire has caught the nose. Fly back to unhook it."
-      hold_until(tab, "up", () => gauge(tab, "Cut in") == "1 yd")
-      expect gauge(tab, "Sinks in") == "1 yd"
-      hold_until(tab, "up", () => gauge(tab, "Cut in") != "1 yd")
+      hold_until(tab, "up", () => gauges(tab).cut_in == 1)
+      expect gauges(tab).sinks_in == 1
+      hold_until(tab, "up", () => gauges(tab).cut_in != 1)
     },
   )
 
-  expect hint(tab).starts_with("You're sinking!") and gauge(tab, "Sinks in") == "Now"
+  expect hint(tab).starts_with("You're sinking!") and gauges(tab).sinks_in == now
   expect warning(tab) == ""
 }
 
@@ -204,7 +207,7 @@ test "moving across changes the warning, and flying back takes it away" {
   tab.pointer_down()
   expect becomes_true(3s, () => warning(tab) == keep_stronger)
   expect becomes_true(10s, () => warning(tab) == "")
-  expect gauge(tab, "Cut in") is none and stitches_under_rider(tab) > 317
+  expect gauges(tab).cut_in is none and gauges(tab).under_you > 317
 }
 
 test "the forecast stands still in a pause, and starting over begins it afresh" {

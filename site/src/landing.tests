@@ -48,7 +48,7 @@ test "the landing shows the rug that's left, and accounts for every stitch" {
   expect tab.downloads().map(file => file.name) == ["what-was-left.png"]
 
   tab.click("Next flight")
-  expect tab.is_visible("Lamp Sellers' Alleys") and gauges(tab)[0] == "Under you: 513"
+  expect tab.is_visible("Lamp Sellers' Alleys") and gauges(tab).under_you == 513
 }
 
 test "the marks go at the landing, from the sky and from the rug's picture" {
@@ -79,7 +79,7 @@ test "a fall earns nothing, and the next try starts whole and still, whatever ke
 
   tab.click("Fly again")
   wait(1s)
-  expect is_rider_at(tab, 0.0, 0.0) and gauges(tab)[0] == "Under you: 513"
+  expect is_rider_at(tab, 0.0, 0.0) and gauges(tab).under_you == 513
 }
 
 test "a straight flight through the alleys makes par, but misses the lanterns" {

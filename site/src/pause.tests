@@ -1,5 +1,5 @@
 import test_tabs { BrowserTab, css, wait }
-import ./helpers { gauges, gauges_at_takeoff, hold, is_rider_at, open_game, stitches_under_rider }
+import ./helpers { Gauges, gauges, gauges_at_takeoff, hold, is_rider_at, open_game }
 
 with test_tabs
 
@@ -7,14 +7,14 @@ test "nothing unravels while the game is paused" {
   set_time_limit(120s)
   tab = open_game()
   hold(tab, "up", 3s)
-  before = stitches_under_rider(tab)
+  before = gauges(tab).under_you
   tab.press("escape")
   wait(5s)
   expect tab.is_visible("Paused")
   tab.press("escape")
-  expect stitches_under_rider(tab) == before
+  expect gauges(tab).under_you == before
   wait(1s)
-  expect stitches_under_rider(tab) < before
+  expect gauges(tab).under_you < before
 }
 
 test "the game stays paused when Escape is held down" {
@@ -59,7 +59,7 @@ test "Level out still stops the carpet after a pause" {
   tab.press("escape")
   tab.click("Resume")
   wait(4s)
-  expect stitches_under_rider(tab) > 490
+  expect gauges(tab).under_you > 490
 }
 
 type Order = space | level_out_button | click
@@ -143,7 +143,7 @@ test "starting over gives a whole carpet, and puts the lanterns back" {
   set_time_limit(120s)
   tab = open_game()
   hold(tab, "up", 5s)
-  expect gauges(tab)[3] == "Lanterns: 1 of 3"
+  expect gauges(tab) is Gauges { lanterns: "1 of 3", cut_off: none, .. }
   tab.click("Pause")
   tab.click("Start over")
   expect gauges(tab) == gauges_at_takeoff

@@ -1,7 +1,6 @@
 import test_tabs { BrowserTab, becomes_true, css, wait }
 import ./helpers {
   brush_first_spire, gauges, gauges_at_takeoff, hold, is_rider_at, land_on_terrace, open_game,
-  stitches_under_rider,
 }
 
 with test_tabs
@@ -24,12 +23,12 @@ test "a second finger's tap on Level out stops the carpet, whatever the first do
   steer_north(tab)
   tap_with_second_finger(tab, "Level out")
   wait(2s)
-  expect 500 <= stitches_under_rider(tab) <= 504
+  expect 500 <= gauges(tab).under_you <= 504
   tab.finger_move(css(".sky"), 400.0, 200.0)
   wait(1s)
   tab.finger_up()
   wait(2s)
-  expect 500 <= stitches_under_rider(tab) <= 504
+  expect 500 <= gauges(tab).under_you <= 504
 }
 
 test "a second finger switches the sound and pauses, and a lone one still switches it once" {
