@@ -1,7 +1,7 @@
 import test_tabs { BrowserTab, TestColor, css, open_tab, wait }
 import ./helpers {
   Gauges, brush_first_spire, color_near_carpet, frayed_in_row, gauges, gold, hold, hold_until,
-  indigo, is_frayed_between, ivory, madder, open_game, walnut,
+  indigo, is_frayed_between, ivory, madder, open_game, sky, walnut,
 }
 
 with test_tabs
@@ -18,12 +18,12 @@ test "the carpet is drawn in its own colors" {
 test "at takeoff the first ten stitches of the last row are frayed, and keep their color" {
   set_time_limit(120s)
   tab = open_game()
-  expect frayed_in_row(tab, 27) == [1, 2, 3, 4, 5, 6, 7, 8, 9, 10]
+  expect frayed_in_row(tab, 26) == [0, 1, 2, 3, 4, 5, 6, 7, 8, 9]
   expect every x in -9..=9 { color_near_carpet(tab, F64(x), 13.0) == walnut }
 
   // The rider and the ring are over the rows between these.
-  expect (every row in 1..=7 { frayed_in_row(tab, row).is_empty() })
-  expect (every row in 17..=26 { frayed_in_row(tab, row).is_empty() })
+  expect (every row in 0..=6 { frayed_in_row(tab, row).is_empty() })
+  expect (every row in 16..=25 { frayed_in_row(tab, row).is_empty() })
 }
 
 test "the marks stay in a pause, and the flight behind the title has none" {
@@ -31,10 +31,10 @@ test "the marks stay in a pause, and the flight behind the title has none" {
   tab = open_game()
   tab.click("Pause")
   wait(300ms)
-  expect frayed_in_row(tab, 27).size == 10
+  expect frayed_in_row(tab, 26).size == 10
   tab.click("All flights")
   wait(300ms)
-  expect color_near_carpet(tab, -9.0, 13.0) == walnut and frayed_in_row(tab, 27).is_empty()
+  expect color_near_carpet(tab, -9.0, 13.0) == walnut and frayed_in_row(tab, 26).is_empty()
 }
 
 test "cloth that's cut off frays too" {
@@ -117,7 +117,7 @@ test "a spire's thread trails beside the gate's, in the colors that its own run 
 
 // The sky's colors along a row of pixels.
 fn colors_across(tab: BrowserTab, y: Int, from: Int, to: Int) -> List<TestColor> {
-  List.filled_by(to - from, x => tab.color_at(css(".sky"), F64(from + x), F64(y)))
+  List.filled_by(to - from, x => tab.color_at(sky, F64(from + x), F64(y)))
 }
 
 // How many pixels there are from the first thread's pale strand to the last's. Its edges are
@@ -136,11 +136,11 @@ test "a snipped spire loses its glow and its thread, which is left behind in its
   wait(3s)
 
   // The dome is at 607 across and 107 down, and its thread hangs in front of the tower.
-  glow = tab.color_at(css(".sky"), 651.0, 107.0)
+  glow = tab.color_at(sky, 651.0, 107.0)
   expect colors_across(tab, 230, 575, 610).has(indigo)
   tab.press("x")
   wait(200ms)
-  expect tab.color_at(css(".sky"), 651.0, 107.0).r < glow.r - 30
+  expect tab.color_at(sky, 651.0, 107.0).r < glow.r - 30
   expect not colors_across(tab, 230, 575, 610).has(indigo)
   expect colors_across(tab, 400, 500, 600).has(madder)
   expect spread_of_threads(colors_across(tab, 380, 500, 600)) > 10

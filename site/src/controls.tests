@@ -1,6 +1,9 @@
 import random
-import test_tabs { BrowserTab, becomes_true, css, wait }
-import ./helpers { Gauges, brush_first_spire, gauges, hold, hold_until, is_rider_at, open_game }
+import test_tabs { BrowserTab, becomes_true, wait }
+import ./helpers {
+  Gauges, brush_first_spire, click_sky, gauges, hold, hold_mouse, hold_until, is_rider_at,
+  move_mouse, open_game, sky, start_over, stitch_pixels,
+}
 
 with test_tabs
 
@@ -149,13 +152,10 @@ type Control = key | mouse | finger | space
 fn Control.press(self, tab: BrowserTab, side: F64) {
   match self {
     :key => tab.key_down(key_toward(side))
-    :mouse => {
-      tab.point_at(css(".sky"), 456.0 + 300.0 * side, 511.0)
-      tab.pointer_down()
-    }
+    :mouse => hold_mouse(tab, 300.0 * side, 0.0)
     :finger => {
-      tab.finger_down(css(".sky"), 456.0, 700.0)
-      tab.finger_move(css(".sky"), 456.0 + 200.0 * side, 700.0)
+      tab.finger_down(sky, 456.0, 700.0)
+      tab.finger_move(sky, 456.0 + 200.0 * side, 700.0)
     }
     :space => tab.key_down("space")
   }
@@ -165,8 +165,8 @@ fn Control.press(self, tab: BrowserTab, side: F64) {
 fn Control.stir(self, tab: BrowserTab, side: F64) {
   match self {
     :key => tab.key_repeat(key_toward(side))
-    :mouse => tab.point_at(css(".sky"), 456.0 + 400.0 * side, 511.0)
-    :finger => tab.finger_move(css(".sky"), 456.0 + 400.0 * side, 700.0)
+    :mouse => move_mouse(tab, 400.0 * side, 0.0)
+    :finger => tab.finger_move(sky, 456.0 + 400.0 * side, 700.0)
     :space => tab.key_repeat("space")
   }
 }
@@ -210,8 +210,7 @@ test "of two controls that are held, the later is in charge, and the earlier nev
 
     wait(300ms)
     expect is_rider_in_rows(tab, place, 0, 1)
-    tab.click("Pause")
-    tab.click("Start over")
+    start_over(tab)
   }
 }
 
@@ -219,8 +218,7 @@ test "a key that a click took over from doesn't combine with fresh ones, which s
   set_time_limit(120s)
   tab = open_game()
   tab.key_down("up")
-  tab.point_at(css(".sky"), 456.0, 511.0)
-  tab.pointer_down()
+  hold_mouse(tab, 0.0, 0.0)
   tab.key_down("right")
   tab.key_repeat("up")
   wait(500ms)
@@ -240,8 +238,7 @@ test "the rider stops at the carpet's edge at any frame rate" {
     tab.set_frame_rate(rate)
     hold(tab, "right", 1s)
     expect is_rider_at(tab, 9.0, 0.0)
-    tab.click("Pause")
-    tab.click("Start over")
+    start_over(tab)
   }
 }
 
@@ -259,7 +256,7 @@ test "opposite keys cancel, and a browser shortcut doesn't steer" {
 test "a click sends the rider to that stitch, and the button levels him out" {
   set_time_limit(120s)
   tab = open_game()
-  tab.point_at(css(".sky"), 456.0 - 5.0 * 6.0, 511.0 - 4.0 * 6.0)
+  move_mouse(tab, -5.0 * stitch_pixels, -4.0 * stitch_pixels)
   wait(500ms)
   expect is_rider_at(tab, 0.0, 0.0)
   tab.pointer_down()
@@ -273,9 +270,8 @@ test "a click sends the rider to that stitch, and the button levels him out" {
 test "the rider follows a held mouse as far as the carpet's edge" {
   set_time_limit(120s)
   tab = open_game()
-  tab.point_at(css(".sky"), 456.0, 511.0)
-  tab.pointer_down()
-  tab.point_at(css(".sky"), 850.0, 511.0)
+  hold_mouse(tab, 0.0, 0.0)
+  move_mouse(tab, 394.0, 0.0)
   wait(600ms)
   expect is_rider_at(tab, 9.0, 0.0)
 }
@@ -285,11 +281,10 @@ test "Level out takes over from a mouse or a finger that's still down" {
   is_finger = each(false, true)
   tab = open_game(has_touch: is_finger)
   if is_finger {
-    tab.finger_down(css(".sky"), 456.0, 511.0)
-    tab.finger_move(css(".sky"), 456.0, 511.0 - 300.0)
+    tab.finger_down(sky, 456.0, 511.0)
+    tab.finger_move(sky, 456.0, 511.0 - 300.0)
   } else {
-    tab.point_at(css(".sky"), 456.0, 511.0 - 300.0)
-    tab.pointer_down()
+    hold_mouse(tab, 0.0, -300.0)
   }
 
   wait(1s)
@@ -303,8 +298,7 @@ test "a key takes over from a held mouse, whose order doesn't come back" {
   set_time_limit(120s)
   is_mouse_up_first = each(false, true)
   tab = open_game()
-  tab.point_at(css(".sky"), 456.0, 211.0)
-  tab.pointer_down()
+  hold_mouse(tab, 0.0, -300.0)
   wait(2s)
   expect 498 <= gauges(tab).under_you <= 502
   tab.key_down("down")
@@ -322,9 +316,7 @@ test "a click takes over from a held key, until that's pressed afresh" {
   tab = open_game()
   tab.key_down("up")
   wait(2s)
-  tab.point_at(css(".sky"), 456.0, 800.0)
-  tab.pointer_down()
-  tab.pointer_up()
+  click_sky(tab, 0.0, 289.0)
   for _ in 0..6 {
     tab.key_repeat("up")
     wait(500ms)
@@ -341,13 +333,13 @@ test "a click takes over from a held key, until that's pressed afresh" {
 test "a finger drags the rider from anywhere, and a second finger is ignored" {
   set_time_limit(120s)
   tab = open_game(has_touch: true)
-  tab.finger_down(css(".sky"), 200.0, 700.0)
+  tab.finger_down(sky, 200.0, 700.0)
   wait(300ms)
   expect is_rider_at(tab, 0.0, 0.0)
-  tab.finger_down(css(".sky"), 700.0, 700.0, finger: 2)
-  tab.finger_move(css(".sky"), 700.0, 600.0, finger: 2)
+  tab.finger_down(sky, 700.0, 700.0, finger: 2)
+  tab.finger_move(sky, 700.0, 600.0, finger: 2)
   tab.finger_up(finger: 2)
-  tab.finger_move(css(".sky"), 235.0, 700.0)
+  tab.finger_move(sky, 235.0, 700.0)
   wait(400ms)
   expect is_rider_at(tab, 5.0, 0.0)
 }
@@ -355,11 +347,11 @@ test "a finger drags the rider from anywhere, and a second finger is ignored" {
 test "a drag past the carpet's edge stores nothing up, so he answers as soon as it turns back" {
   set_time_limit(120s)
   tab = open_game(has_touch: true)
-  tab.finger_down(css(".sky"), 200.0, 700.0)
-  tab.finger_move(css(".sky"), 500.0, 700.0)
+  tab.finger_down(sky, 200.0, 700.0)
+  tab.finger_move(sky, 500.0, 700.0)
   wait(500ms)
   expect is_rider_at(tab, 9.0, 0.0) and not is_rider_at(tab, 4.0, 0.0)
-  tab.finger_move(css(".sky"), 465.0, 700.0)
+  tab.finger_move(sky, 465.0, 700.0)
   wait(500ms)
   expect is_rider_at(tab, 4.0, 0.0) and not is_rider_at(tab, 9.0, 0.0)
 }
@@ -367,10 +359,10 @@ test "a drag past the carpet's edge stores nothing up, so he answers as soon as 
 test "a touch that's interrupted doesn't keep the next one out" {
   set_time_limit(120s)
   tab = open_game(has_touch: true)
-  tab.finger_down(css(".sky"), 200.0, 700.0)
+  tab.finger_down(sky, 200.0, 700.0)
   tab.cancel_touch()
-  tab.finger_down(css(".sky"), 600.0, 700.0)
-  tab.finger_move(css(".sky"), 565.0, 700.0)
+  tab.finger_down(sky, 600.0, 700.0)
+  tab.finger_move(sky, 565.0, 700.0)
   wait(400ms)
   expect is_rider_at(tab, -5.0, 0.0)
 }
@@ -398,8 +390,7 @@ test "pointing back across a gap flies back, with the mouse held or with one cli
   is_click = each(false, true)
   tab = open_game()
   open_gap_behind_rider(tab)
-  tab.point_at(css(".sky"), 456.0, 511.0 + 250.0)
-  tab.pointer_down()
+  hold_mouse(tab, 0.0, 250.0)
   if is_click { tab.pointer_up() }
   wait(6s)
   expect gauges(tab) is Gauges { threads: 2, cut_off: none, .. } and gauges(tab).under_you > 440
@@ -409,21 +400,20 @@ test "pointing along a gap, or to either side of it, misses the dome ahead" {
   set_time_limit(4m)
   tab = open_game()
   open_gap_behind_rider(tab)
-  down = each(511.0, 400.0, 560.0)
-  tab.point_at(css(".sky"), 100.0, down)
-  tab.pointer_down()
+  down = each(0.0, -111.0, 49.0)
+  hold_mouse(tab, -356.0, down)
   wait(3s)
   expect gauges(tab).threads == 2
 
   // There's cloth on the way to this one, behind the gap, so he goes to that.
-  if down == 560.0 { expect gauges(tab).under_you == 365 }
+  if down == 49.0 { expect gauges(tab).under_you == 365 }
 }
 
 // Puts a finger down, and slides it this far down the screen in equal parts.
 fn slide_finger(tab: BrowserTab, pixels: F64, slides: Int) {
-  tab.finger_down(css(".sky"), 200.0, 450.0)
+  tab.finger_down(sky, 200.0, 450.0)
   for slide in 1..=slides {
-    tab.finger_move(css(".sky"), 200.0, 450.0 + pixels * F64(slide) / F64(slides))
+    tab.finger_move(sky, 200.0, 450.0 + pixels * F64(slide) / F64(slides))
   }
 }
 
@@ -439,8 +429,8 @@ test "dragging back across a gap flies back, in one slide or in forty" {
 test "if the place that a finger is holding unravels, he keeps to the nearest that's left" {
   set_time_limit(120s)
   tab = open_game(has_touch: true)
-  tab.finger_down(css(".sky"), 200.0, 450.0)
-  tab.finger_move(css(".sky"), 200.0 + 9.0 * 7.0, 450.0 + 13.0 * 7.0)
+  tab.finger_down(sky, 200.0, 450.0)
+  tab.finger_move(sky, 200.0 + 9.0 * 7.0, 450.0 + 13.0 * 7.0)
 
   // He was sent to the tail's right corner, and now six rows have gone.
   expect becomes_true(30s, () => gauges(tab).under_you <= 513 - 6 * 19)

@@ -1,6 +1,6 @@
 import json
 import test_tabs { BrowserTab, css, open_tab, role, wait }
-import ./helpers { gauges, land_on_terrace, open_game, walnut }
+import ./helpers { choose_flight, gauges, go_to_title, land_on_terrace, open_game, walnut }
 import ./rules/gallery { Gallery }
 
 with test_tabs
@@ -17,9 +17,7 @@ test "each card starts its own flight" {
   set_time_limit(120s)
   tab = open_game()
   for level in Level.all {
-    tab.click("Pause")
-    tab.click("All flights")
-    tab.click(css("nav strong", text: level.title))
+    choose_flight(tab, level.title)
     expect tab.texts(css("h1")) == [level.title]
     expect gauges(tab).lanterns == "0 of {[3, 3, 4, 4, 5, 4][Int(level)]}"
     expect gauges(tab).cut_off is none
@@ -49,8 +47,7 @@ test "a worse landing leaves the gallery as it was, even if another tab has just
 test "a rug that's landed in another tab is shown, with just the stitches that it kept" {
   set_time_limit(120s)
   tab = open_game()
-  tab.click("Pause")
-  tab.click("All flights")
+  go_to_title(tab)
   first_rug = css("nav button:first-child canvas")
   stitch = tab.bounding_box(first_rug).width / 26.0
   expect tab.color_at(first_rug, 4.0 * stitch, 25.8 * stitch) == walnut

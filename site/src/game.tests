@@ -1,7 +1,7 @@
-import test_tabs { css, wait }
+import test_tabs { wait }
 import ./helpers {
   Gauges, brush_first_spire, fly_until_cut_is_near, gauges, gauges_at_takeoff, hint, hold,
-  is_rider_at, land_on_terrace, open_game, press_against_first_spire,
+  is_rider_at, land_on_terrace, open_game, press_against_first_spire, sky, start_over,
 }
 
 with test_tabs
@@ -43,8 +43,7 @@ test "starting over gives the snip back, a pause doesn't spend it, and a tap sni
   tab = open_game(has_touch: true)
   brush_first_spire(tab)
   tab.press("x")
-  tab.click("Pause")
-  tab.click("Start over")
+  start_over(tab)
   expect tab.is_disabled("Snip") and hint(tab) != snipped
   brush_first_spire(tab)
   expect not tab.is_disabled("Snip")
@@ -113,10 +112,10 @@ test "a second finger can tap Snip while the first goes on steering" {
   set_time_limit(120s)
   tab = open_game(has_touch: true)
   brush_first_spire(tab)
-  tab.finger_down(css(".sky"), 200.0, 700.0)
+  tab.finger_down(sky, 200.0, 700.0)
 
   // One that slides off the button, or starts on the sky and ends over it, isn't a tap.
-  for (from, to) in [("Snip", css(".sky")), (css(".sky"), "Snip")] {
+  for (from, to) in [("Snip", sky), (sky, "Snip")] {
     tab.finger_down(from, 20.0, 20.0, finger: 2)
     tab.finger_move(to, 20.0, 20.0, finger: 2)
     tab.finger_up(finger: 2)
@@ -126,7 +125,7 @@ test "a second finger can tap Snip while the first goes on steering" {
   tab.finger_down("Snip", 20.0, 20.0, finger: 2)
   tab.finger_up(finger: 2)
   expect hint(tab) == snipped
-  tab.finger_move(css(".sky"), 500.0, 700.0)
+  tab.finger_move(sky, 500.0, 700.0)
   wait(1s)
   expect is_rider_at(tab, 9.0, 0.0)
 }

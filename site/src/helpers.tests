@@ -7,8 +7,15 @@ pub const ivory = TestColor { r: 0xf6, g: 0xea, b: 0xd0, a: 255 }
 pub const madder = TestColor { r: 0xb3, g: 0x26, b: 0x3a, a: 255 }
 pub const indigo = TestColor { r: 0x27, g: 0x40, b: 0x8f, a: 255 }
 
-// In this window a yard is 24 pixels and a stitch is 6, the middle of the cloth is at 456 across
-// and 511 down, and nothing ripples.
+pub const sky = css(".sky")
+
+// In the window that `open_game` makes, the middle of the cloth is at this pixel, and a stitch is
+// this many pixels wide. A yard is four stitches.
+const middle_x = 456.0
+const middle_y = 511.0
+pub const stitch_pixels = 6.0
+
+// Takes off on the first flight, in a window where nothing ripples.
 pub fn open_game(has_touch: Bool = false) -> BrowserTab {
   tab = open_blank_tab()
   if has_touch { tab.add_touch_screen() }
@@ -21,19 +28,49 @@ pub fn open_game(has_touch: Bool = false) -> BrowserTab {
   tab
 }
 
+pub fn start_over(tab: BrowserTab) {
+  tab.click("Pause")
+  tab.click("Start over")
+}
+
+pub fn go_to_title(tab: BrowserTab) {
+  tab.click("Pause")
+  tab.click("All flights")
+}
+
+pub fn choose_flight(tab: BrowserTab, title: Str) {
+  go_to_title(tab)
+  tab.click(css("nav strong", text: title))
+}
+
+// These three point at the sky, this many pixels right of the middle of the cloth and below it.
+pub fn move_mouse(tab: BrowserTab, right: F64, down: F64) {
+  tab.point_at(sky, middle_x + right, middle_y + down)
+}
+
+pub fn hold_mouse(tab: BrowserTab, right: F64, down: F64) {
+  move_mouse(tab, right, down)
+  tab.pointer_down()
+}
+
+pub fn click_sky(tab: BrowserTab, right: F64, down: F64) {
+  hold_mouse(tab, right, down)
+  tab.pointer_up()
+}
+
 // The sky's color at this many stitches from the middle of the cloth. It looks just above that
 // point, where a stitch has no shading.
 pub fn color_near_carpet(tab: BrowserTab, x: F64, y: F64) -> TestColor {
-  tab.color_at(css(".sky"), 456.0 + x * 6.0, 510.0 + y * 6.0)
+  tab.color_at(sky, middle_x + x * stitch_pixels, middle_y - 1.0 + y * stitch_pixels)
 }
 
 // Only the white ring is as white as a frayed stitch's wisp.
 pub fn is_wisp(color: TestColor) -> Bool { color.g > 215 and color.b >= color.g and color.r > 215 }
 
-// The columns of a whole carpet that are frayed in this row. Both are counted from 1.
+// The columns of a whole carpet that are frayed in this row. Both are counted from 0.
 pub fn frayed_in_row(tab: BrowserTab, row: Int) -> List<Int> {
-  List.filled_by(19, column => column + 1).filter(column => {
-    is_wisp(color_near_carpet(tab, F64(column - 10) - 2.0 / 6.0, F64(row - 14)))
+  List.filled_by(19, column => column).filter(column => {
+    is_wisp(color_near_carpet(tab, F64(column - 9) - 2.0 / stitch_pixels, F64(row - 13)))
   })
 }
 
@@ -125,6 +162,18 @@ pub fn hint(tab: BrowserTab) -> Text { tab.texts(role(:status)).join("") }
 // purple trousers.
 pub fn is_rider_at(tab: BrowserTab, x: F64, y: F64) -> Bool {
   color_near_carpet(tab, x, y + 0.7) == TestColor { r: 0x7b, g: 0x3f, b: 0xa0, a: 255 }
+}
+
+// Resizes the window. The dialog has to be within its height, with all these parts whole inside it.
+pub fn expect_dialog_to_fit(tab: BrowserTab, width: Int, height: Int, parts: Str, count: Int) {
+  tab.resize(width, height)
+  wait(500ms)
+  (dialog, boxes) = (tab.bounding_box(css("dialog")), tab.bounding_boxes(parts))
+  expect boxes.size == count and dialog.y >= 0.0 and dialog.y + dialog.height <= F64(height)
+  for part in boxes {
+    expect part.x > dialog.x and part.x + part.width < dialog.x + dialog.width
+    expect part.y > dialog.y and part.y + part.height < dialog.y + dialog.height
+  }
 }
 
 // Flies due north. On the first course, that picks up one lantern and brushes one dome.

@@ -1,7 +1,7 @@
 import test_tabs { BoundingBox, BrowserTab, TestColor, becomes_true, css, role, wait }
 import ./helpers {
-  Gauges, brush_first_spire, fly_until_cut_is_near, frayed_in_row, gauges, gauges_at_takeoff, hint,
-  hold, hold_until, is_rider_at, now, open_game,
+  Gauges, brush_first_spire, choose_flight, fly_until_cut_is_near, frayed_in_row, gauges,
+  gauges_at_takeoff, hint, hold, hold_mouse, hold_until, is_rider_at, now, open_game,
 }
 import ./rules/level { Level }
 
@@ -72,8 +72,7 @@ test "the advice says when the ring is over a hole, until the player steers agai
   tab.press("space")
   wait(200ms)
   expect hint(tab) == over_a_hole
-  tab.point_at(css(".sky"), 456.0, 560.0)
-  tab.pointer_down()
+  hold_mouse(tab, 0.0, 49.0)
   wait(200ms)
   expect hint(tab) == ""
 }
@@ -143,9 +142,7 @@ test "the counts follow every yard, out past par and back in" {
 test "each flight counts down to its own par" {
   set_time_limit(120s)
   tab = open_game()
-  tab.click("Pause")
-  tab.click("All flights")
-  tab.click(css("nav strong", text: "The Needle's Eye"))
+  choose_flight(tab, "The Needle's Eye")
   expect gauges(tab).under_par_in == 513 - 260 + 1
 }
 
@@ -203,8 +200,7 @@ test "moving across changes the warning, and flying back takes it away" {
   fly_until_cut_is_near(tab)
 
   // The thread trails a little west of south.
-  tab.point_at(css(".sky"), 340.0, 900.0)
-  tab.pointer_down()
+  hold_mouse(tab, -116.0, 389.0)
   expect becomes_true(3s, () => warning(tab) == keep_stronger)
   expect becomes_true(10s, () => warning(tab) == "")
   expect gauges(tab).cut_in is none and gauges(tab).under_you > 317
@@ -221,7 +217,7 @@ test "the forecast stands still in a pause, and starting over begins it afresh" 
   tab.click("Start over")
   wait(300ms)
   expect gauges(tab) == gauges_at_takeoff and warning(tab) == ""
-  expect frayed_in_row(tab, 27) == [1, 2, 3, 4, 5, 6, 7, 8, 9, 10]
+  expect frayed_in_row(tab, 26) == [0, 1, 2, 3, 4, 5, 6, 7, 8, 9]
 }
 
 // All that a carpet of any shape could cover. The camera follows the middle of the cloth, which may
@@ -270,9 +266,7 @@ test "on a phone, either warning and every gauge are whole, and clear of the car
 test "so are the longest title and the longest advice" {
   set_time_limit(120s)
   tab = open_game(has_touch: each(false, true))
-  tab.click("Pause")
-  tab.click("All flights")
-  tab.click(css("nav strong", text: "Lamp Sellers' Alleys"))
+  choose_flight(tab, "Lamp Sellers' Alleys")
   expect_all_in_the_clear(tab)
 }
 

@@ -1,8 +1,9 @@
 import json
 import test_tabs { BrowserTab, TestColor, becomes_true, css, wait }
 import ./helpers {
-  brush_first_spire, gauges, gold, hint, hold_until, is_frayed_between, is_rider_at, is_wisp,
-  land_on_cut_carpet, land_on_terrace, madder, open_game, walnut,
+  brush_first_spire, choose_flight, expect_dialog_to_fit, gauges, gold, hint, hold_until,
+  is_frayed_between, is_rider_at, is_wisp, land_on_cut_carpet, land_on_terrace, madder, open_game,
+  walnut,
 }
 import ./rules/gallery { Gallery }
 import ./rules/grid { all_cells }
@@ -85,9 +86,7 @@ test "a fall earns nothing, and the next try starts whole and still, whatever ke
 test "a straight flight through the alleys makes par, but misses the lanterns" {
   set_time_limit(4m)
   tab = open_game()
-  tab.click("Pause")
-  tab.click("All flights")
-  tab.click(css("nav strong", text: "Lamp Sellers' Alleys"))
+  choose_flight(tab, "Lamp Sellers' Alleys")
   land_on_terrace(tab)
   expect tab.texts(css(".landing li.met")) == ["Reach the terrace", "Keep 380 stitches under you"]
   tab.press("escape")
@@ -147,13 +146,6 @@ test "on a phone that's on its side, all four buttons are whole without scrollin
   set_time_limit(120s)
   tab = open_game(has_touch: each(false, true))
   land_on_terrace(tab)
-  tab.resize(800, 360)
-  wait(500ms)
-  (dialog, buttons) =
-    (tab.bounding_box(css(".landing")), tab.bounding_boxes(css(".landing button")))
-  expect buttons.size == 4 and dialog.y >= 0.0 and dialog.y + dialog.height <= 360.0
-  for part in buttons + tab.bounding_boxes(css(".landing .eyebrow, #rug")) {
-    expect part.x > dialog.x and part.x + part.width < dialog.x + dialog.width
-    expect part.y > dialog.y and part.y + part.height < dialog.y + dialog.height
-  }
+  expect tab.count(css(".landing button")) == 4
+  expect_dialog_to_fit(tab, 800, 360, css(".landing :is(button, .eyebrow, #rug)"), 6)
 }

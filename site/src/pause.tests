@@ -1,5 +1,8 @@
 import test_tabs { BrowserTab, css, wait }
-import ./helpers { Gauges, gauges, gauges_at_takeoff, hold, is_rider_at, open_game }
+import ./helpers {
+  Gauges, choose_flight, click_sky, expect_dialog_to_fit, gauges, gauges_at_takeoff, go_to_title,
+  hint, hold, hold_mouse, is_rider_at, open_game, start_over, stitch_pixels,
+}
 
 with test_tabs
 
@@ -82,11 +85,7 @@ fn give(tab: BrowserTab, order: Order) {
   match order {
     :space => tab.press("space")
     :level_out_button => tab.click("Level out")
-    :click => {
-      tab.point_at(css(".sky"), 456.0 - 5.0 * 6.0, 511.0)
-      tab.pointer_down()
-      tab.pointer_up()
-    }
+    :click => click_sky(tab, -5.0 * stitch_pixels, 0.0)
   }
 }
 
@@ -100,8 +99,7 @@ test "the rider goes on to where he was sent, however the game is paused on the 
       pause_and_resume(tab, interruption)
       wait(600ms)
       expect is_rider_at(tab, if order == :click { -5.0 } else { 0.0 }, 0.0)
-      tab.click("Pause")
-      tab.click("Start over")
+      start_over(tab)
     }
   }
 }
@@ -110,8 +108,7 @@ test "a pause doesn't bring back an order that the mouse had taken over from" {
   set_time_limit(120s)
   tab = open_game()
   tab.press("space")
-  tab.point_at(css(".sky"), 456.0, 511.0 + 5.0 * 6.0)
-  tab.pointer_down()
+  hold_mouse(tab, 0.0, 5.0 * stitch_pixels)
   wait(500ms)
   tab.press("escape")
   tab.pointer_up()
@@ -144,18 +141,16 @@ test "starting over gives a whole carpet, and puts the lanterns back" {
   tab = open_game()
   hold(tab, "up", 5s)
   expect gauges(tab) is Gauges { lanterns: "1 of 3", cut_off: none, .. }
-  tab.click("Pause")
-  tab.click("Start over")
+  start_over(tab)
   expect gauges(tab) == gauges_at_takeoff
-  expect tab.texts(css(".hint"))[0].starts_with("Move the rider")
+  expect hint(tab).starts_with("Move the rider")
 }
 
 test "starting over forgets where the rider was sent" {
   set_time_limit(120s)
   tab = open_game()
   give(tab, :click)
-  tab.click("Pause")
-  tab.click("Start over")
+  start_over(tab)
   wait(500ms)
   expect is_rider_at(tab, 0.0, 0.0)
 }
@@ -163,8 +158,7 @@ test "starting over forgets where the rider was sent" {
 test "the flight behind the title leaves nothing in the player's, and Space takes off" {
   set_time_limit(120s)
   tab = open_game()
-  tab.click("Pause")
-  tab.click("All flights")
+  go_to_title(tab)
   wait(9s)
   tab.press("space")
   expect gauges(tab) == gauges_at_takeoff
@@ -216,23 +210,13 @@ test "each press of M switches the sound and nothing else, on any button, paused
 test "the pause lists X, and on a phone its keys and buttons are whole without scrolling" {
   set_time_limit(120s)
   tab = open_game(has_touch: each(false, true))
-  tab.click("Pause")
-  tab.click("All flights")
 
   // This flight has the longest advice.
-  tab.click(css("nav strong", text: "Lamp Sellers' Alleys"))
+  choose_flight(tab, "Lamp Sellers' Alleys")
   tab.click("Pause")
   expect tab.texts(css("dialog dt"))[1] == "Snip a spire's thread"
   expect tab.texts(css("dialog dd"))[1] == "X"
   for (width, height) in [(360, 640), (800, 360)] {
-    tab.resize(width, height)
-    wait(500ms)
-    dialog = tab.bounding_box(css("dialog"))
-    parts = tab.bounding_boxes(css("dialog h2, dialog dt, dialog dd, dialog button"))
-    expect parts.size == 12 and dialog.y >= 0.0 and dialog.y + dialog.height <= F64(height)
-    for part in parts {
-      expect part.x > dialog.x and part.x + part.width < dialog.x + dialog.width
-      expect part.y > dialog.y and part.y + part.height < dialog.y + dialog.height
-    }
+    expect_dialog_to_fit(tab, width, height, css("dialog :is(h2, dt, dd, button)"), 12)
   }
 }
