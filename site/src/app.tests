@@ -1,8 +1,5 @@
 import test_tabs { BrowserTab, TestColor, css, open_tab, wait }
-import ./helpers {
-  Gauges, brush_first_spire, color_near_carpet, frayed_in_row, gauges, gold, hold, hold_until,
-  indigo, is_frayed_between, ivory, madder, open_game, sky, walnut,
-}
+import ./helpers { Gauges, brush_first_spire, color_near_carpet, frayed_in_row, gauges, gold, hold, hold_until, indigo, is_frayed_between, ivory, madder, open_game, sky, walnut }
 
 with test_tabs
 

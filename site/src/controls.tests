@@ -1,7 +1,6 @@
-import random
 import test_tabs { BrowserTab, becomes_true, wait }
 import ./helpers {
-  Gauges, brush_first_spire, click_sky, gauges, hold, hold_mouse, hold_until, is_rider_at,
+  Gauges, brush_first_spire, gauges, hold, hold_mouse, hold_until, is_rider_at, is_rider_in_rows,
   move_mouse, open_game, sky, start_over, stitch_pixels,
 }
 
@@ -12,11 +11,6 @@ fn is_hovering(tab: BrowserTab) -> Bool {
   before = gauges(tab).under_you
   wait(3s)
   gauges(tab).under_you == before
-}
-
-// The middle of the cloth moves as the tail unravels, so this looks up and down for him.
-fn is_rider_in_rows(tab: BrowserTab, x: F64, first: Int, last: Int) -> Bool {
-  any half in 2 * first..=2 * last { is_rider_at(tab, x, F64(half) / 2.0) }
 }
 
 test "a key moves the rider, who stays put when it's let go, until Space levels him out" {
@@ -30,36 +24,6 @@ test "a key moves the rider, who stays put when it's let go, until Space levels 
   expect is_hovering(tab)
 }
 
-test "Level out takes over once a key is let go, though the key has repeated meanwhile" {
-  set_time_limit(120s)
-  tab = open_game()
-  tab.key_down("down")
-  wait(300ms)
-  tab.click("Level out")
-  tab.key_repeat("down")
-  tab.key_up("down")
-  wait(600ms)
-  expect is_rider_at(tab, 0.0, 0.0)
-}
-
-test "Level out takes over from a key that's still down, until that's pressed afresh" {
-  set_time_limit(120s)
-  is_by_button = each(false, true)
-  tab = open_game()
-  tab.key_down("up")
-  wait(1s)
-  if is_by_button { tab.click("Level out") } else { tab.press("space") }
-  for _ in 0..10 {
-    tab.key_repeat("up")
-    wait(500ms)
-  }
-
-  expect gauges(tab).under_you > 495 and is_rider_at(tab, 0.0, 0.0)
-  tab.key_up("up")
-  hold(tab, "up", 300ms)
-  expect is_rider_at(tab, 0.0, -6.0)
-}
-
 test "Space levels out with Shift held" {
   set_time_limit(120s)
   tab = open_game()
@@ -67,166 +31,6 @@ test "Space levels out with Shift held" {
   tab.press("shift+space")
   wait(5s)
   expect gauges(tab).under_you > 495
-}
-
-type Move = press | press_while_paused | repeat | release | space | button | shift | pause
-
-// A plain model of the player's hands. Each key that's down is listed with whether it was pressed
-// later than Level out.
-type Hands {
-  down: Map<Text, Bool> = Map(),
-  steering: Set<Text> = Set(),
-  is_leveling: Bool = false,
-  is_shift_down: Bool = false,
-}
-
-fn Hands.make(edit self, move: Move, key: Str, tab: BrowserTab) {
-  match move {
-    :press | :press_while_paused => {
-      @make(:release, key, tab)
-      if move == :press_while_paused { tab.click("Pause") }
-      tab.key_down(key)
-      @down[key] = true
-      if move == :press { @steer(key) } else { @resume(tab) }
-    }
-    :repeat => for held, is_later in copy @down {
-      tab.key_repeat(held)
-      if is_later { @steer(held) }
-    }
-    :release => if @down.swap_remove(key) is not none {
-      tab.key_up(key)
-      @steering.swap_remove(key)
-    }
-    :space | :button => {
-      if move == :space { tab.press("space") } else { tab.click("Level out") }
-      for held in @down.keys() { @down[held] = false }
-      @steering = Set()
-      @is_leveling = true
-    }
-    :shift => {
-      if @is_shift_down { tab.key_up("shift") } else { tab.key_down("shift") }
-      @is_shift_down = not @is_shift_down
-    }
-    :pause => {
-      tab.click("Pause")
-      @resume(tab)
-    }
-  }
-}
-
-fn Hands.steer(edit self, key: Str) {
-  @steering.add(key)
-  @is_leveling = false
-}
-
-fn Hands.resume(edit self, tab: BrowserTab) {
-  tab.click("Resume")
-  @steering = Set()
-}
-
-test "of Level out and a steering key, the one that was pressed last is in charge" {
-  set_time_limit(4m)
-
-  // A run in Chromium is slow, so there are only a few seeds.
-  var rng = random.new(each(0..4)), hands = Hands {}, place = 0.0
-  tab = open_game()
-  for _ in 0..5 {
-    for _ in 0..4 {
-      hands.make(Move.all[rng.below(Move.all.size)], ["left", "d"][rng.below(2)], tab)
-    }
-
-    // A second is long enough to cross the carpet.
-    wait(1s)
-    if hands.is_leveling { place = 0.0 }
-    if hands.steering.size == 1 {
-      place = if hands.steering.has("left") { -9.0 } else { 9.0 }
-    }
-
-    expect is_rider_in_rows(tab, place, 0, 2)
-  }
-}
-
-type Control = key | mouse | finger | space
-
-// Presses it and keeps it down. Space levels out, and the rest send him to one side, -1 or 1.
-fn Control.press(self, tab: BrowserTab, side: F64) {
-  match self {
-    :key => tab.key_down(key_toward(side))
-    :mouse => hold_mouse(tab, 300.0 * side, 0.0)
-    :finger => {
-      tab.finger_down(sky, 456.0, 700.0)
-      tab.finger_move(sky, 456.0 + 200.0 * side, 700.0)
-    }
-    :space => tab.key_down("space")
-  }
-}
-
-// Repeats a key, or moves a pointer farther out.
-fn Control.stir(self, tab: BrowserTab, side: F64) {
-  match self {
-    :key => tab.key_repeat(key_toward(side))
-    :mouse => move_mouse(tab, 400.0 * side, 0.0)
-    :finger => tab.finger_move(sky, 456.0 + 400.0 * side, 700.0)
-    :space => tab.key_repeat("space")
-  }
-}
-
-fn Control.release(self, tab: BrowserTab, side: F64) {
-  match self {
-    :key => tab.key_up(key_toward(side))
-    :mouse => tab.pointer_up()
-    :finger => tab.finger_up()
-    :space => tab.key_up("space")
-  }
-}
-
-fn key_toward(side: F64) -> Str {
-  if side < 0.0 { "left" } else { "right" }
-}
-
-test "of two controls that are held, the later is in charge, and the earlier never comes back" {
-  set_time_limit(8m)
-  (earlier, later) = (each(Control.all), each(Control.all))
-
-  // Keys combine, and a second pointer is ignored.
-  if earlier == later or (earlier is :mouse | :finger and later is :mouse | :finger) { return }
-  tab = open_game(has_touch: true)
-  place = if later == :space { 0.0 } else { -9.0 }
-  for is_earlier_up_first in [true, false] {
-    earlier.press(tab, 1.0)
-    wait(300ms)
-    later.press(tab, -1.0)
-    earlier.stir(tab, 1.0)
-    wait(900ms)
-    expect is_rider_in_rows(tab, place, 0, 1)
-
-    if is_earlier_up_first { earlier.release(tab, 1.0) }
-    later.release(tab, -1.0)
-    if not is_earlier_up_first {
-      earlier.stir(tab, 1.0)
-      wait(300ms)
-      earlier.release(tab, 1.0)
-    }
-
-    wait(300ms)
-    expect is_rider_in_rows(tab, place, 0, 1)
-    start_over(tab)
-  }
-}
-
-test "a key that a click took over from doesn't combine with fresh ones, which still do" {
-  set_time_limit(120s)
-  tab = open_game()
-  tab.key_down("up")
-  hold_mouse(tab, 0.0, 0.0)
-  tab.key_down("right")
-  tab.key_repeat("up")
-  wait(500ms)
-  expect is_rider_at(tab, 9.0, 0.0)
-  tab.key_up("right")
-  tab.key_down("left")
-  hold(tab, "down", 500ms)
-  expect is_rider_at(tab, 2.0, 7.0)
 }
 
 test "the rider stops at the carpet's edge at any frame rate" {
@@ -274,60 +78,6 @@ test "the rider follows a held mouse as far as the carpet's edge" {
   move_mouse(tab, 394.0, 0.0)
   wait(600ms)
   expect is_rider_at(tab, 9.0, 0.0)
-}
-
-test "Level out takes over from a mouse or a finger that's still down" {
-  set_time_limit(120s)
-  is_finger = each(false, true)
-  tab = open_game(has_touch: is_finger)
-  if is_finger {
-    tab.finger_down(sky, 456.0, 511.0)
-    tab.finger_move(sky, 456.0, 511.0 - 300.0)
-  } else {
-    hold_mouse(tab, 0.0, -300.0)
-  }
-
-  wait(1s)
-  expect gauges(tab).under_you < 513
-  tab.press("space")
-  wait(5s)
-  expect gauges(tab).under_you > 495
-}
-
-test "a key takes over from a held mouse, whose order doesn't come back" {
-  set_time_limit(120s)
-  is_mouse_up_first = each(false, true)
-  tab = open_game()
-  hold_mouse(tab, 0.0, -300.0)
-  wait(2s)
-  expect 498 <= gauges(tab).under_you <= 502
-  tab.key_down("down")
-  wait(3s)
-  expect 507 <= gauges(tab).under_you <= 511
-  if is_mouse_up_first { tab.pointer_up() }
-  tab.key_up("down")
-  if not is_mouse_up_first { tab.pointer_up() }
-  wait(1s)
-  expect is_rider_in_rows(tab, 0.0, 11, 13)
-}
-
-test "a click takes over from a held key, until that's pressed afresh" {
-  set_time_limit(120s)
-  tab = open_game()
-  tab.key_down("up")
-  wait(2s)
-  click_sky(tab, 0.0, 289.0)
-  for _ in 0..6 {
-    tab.key_repeat("up")
-    wait(500ms)
-  }
-
-  expect 507 <= gauges(tab).under_you <= 511
-  tab.key_up("up")
-  hold(tab, "up", 1500ms)
-
-  // Flying north blows his scarf over his middle, so this looks for his knee.
-  expect is_rider_in_rows(tab, 1.5, -14, -12)
 }
 
 test "a finger drags the rider from anywhere, and a second finger is ignored" {

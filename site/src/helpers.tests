@@ -164,6 +164,11 @@ pub fn is_rider_at(tab: BrowserTab, x: F64, y: F64) -> Bool {
   color_near_carpet(tab, x, y + 0.7) == TestColor { r: 0x7b, g: 0x3f, b: 0xa0, a: 255 }
 }
 
+// The middle of the cloth moves as the tail unravels, so this looks up and down for him.
+pub fn is_rider_in_rows(tab: BrowserTab, x: F64, first: Int, last: Int) -> Bool {
+  any half in 2 * first..=2 * last { is_rider_at(tab, x, F64(half) / 2.0) }
+}
+
 // Resizes the window. The dialog has to be within its height, with all these parts whole inside it.
 pub fn expect_dialog_to_fit(tab: BrowserTab, width: Int, height: Int, parts: Str, count: Int) {
   tab.resize(width, height)

@@ -1,8 +1,5 @@
 import test_tabs { BoundingBox, BrowserTab, TestColor, becomes_true, css, role, wait }
-import ./helpers {
-  Gauges, brush_first_spire, choose_flight, fly_until_cut_is_near, frayed_in_row, gauges,
-  gauges_at_takeoff, hint, hold, hold_mouse, hold_until, is_rider_at, now, open_game,
-}
+import ./helpers { Gauges, brush_first_spire, choose_flight, fly_until_cut_is_near, frayed_in_row, gauges, gauges_at_takeoff, hint, hold, hold_mouse, hold_until, is_rider_at, now, open_game }
 import ./rules/level { Level }
 
 with test_tabs

@@ -1,10 +1,6 @@
 import json
 import test_tabs { BrowserTab, TestColor, becomes_true, css, wait }
-import ./helpers {
-  brush_first_spire, choose_flight, expect_dialog_to_fit, gauges, gold, hint, hold_until,
-  is_frayed_between, is_rider_at, is_wisp, land_on_cut_carpet, land_on_terrace, madder, open_game,
-  walnut,
-}
+import ./helpers { brush_first_spire, choose_flight, expect_dialog_to_fit, gauges, gold, hint, hold_until, is_frayed_between, is_rider_at, is_wisp, land_on_cut_carpet, land_on_terrace, madder, open_game, walnut }
 import ./rules/gallery { Gallery }
 import ./rules/grid { all_cells }
 

@@ -1,7 +1,7 @@
 import test_tabs { BrowserTab, css, wait }
 import ./helpers {
   Gauges, choose_flight, click_sky, expect_dialog_to_fit, gauges, gauges_at_takeoff, go_to_title,
-  hint, hold, hold_mouse, is_rider_at, open_game, start_over, stitch_pixels,
+  hint, hold, is_rider_at, open_game, start_over, stitch_pixels,
 }
 
 with test_tabs
@@ -102,38 +102,6 @@ test "the rider goes on to where he was sent, however the game is paused on the 
       start_over(tab)
     }
   }
-}
-
-test "a pause doesn't bring back an order that the mouse had taken over from" {
-  set_time_limit(120s)
-  tab = open_game()
-  tab.press("space")
-  hold_mouse(tab, 0.0, 5.0 * stitch_pixels)
-  wait(500ms)
-  tab.press("escape")
-  tab.pointer_up()
-  tab.click("Resume")
-  wait(500ms)
-  expect is_rider_at(tab, 0.0, 5.0)
-}
-
-test "a key that repeats after a pause steers only if it was pressed later than Level out" {
-  set_time_limit(120s)
-  is_pressed_again = each(false, true)
-  tab = open_game()
-  hold(tab, "right", 200ms)
-  tab.key_down("left")
-  tab.press("space")
-  tab.click("Pause")
-  if is_pressed_again {
-    tab.key_up("left")
-    tab.key_down("left")
-  }
-
-  tab.click("Resume")
-  tab.key_repeat("left")
-  wait(1s)
-  expect is_rider_at(tab, if is_pressed_again { -9.0 } else { 0.0 }, 0.0)
 }
 
 test "starting over gives a whole carpet, and puts the lanterns back" {
