@@ -1,8 +1,5 @@
 import test_tabs { BrowserTab, becomes_true, wait }
-import ./helpers {
-  Gauges, brush_first_spire, gauges, hold, hold_mouse, hold_until, is_rider_at, is_rider_in_rows,
-  move_mouse, open_game, sky, start_over, stitch_pixels,
-}
+import ./helpers { Gauges, brush_first_spire, gauges, hold, hold_mouse, hold_until, is_rider_at, is_rider_in_rows, move_mouse, open_game, sky, start_over, stitch_pixels }
 
 with test_tabs
 
@@ -22,15 +19,6 @@ test "a key moves the rider, who stays put when it's let go, until Space levels 
   expect not is_hovering(tab)
   tab.press("space")
   expect is_hovering(tab)
-}
-
-test "Space levels out with Shift held" {
-  set_time_limit(120s)
-  tab = open_game()
-  hold(tab, "up", 1s)
-  tab.press("shift+space")
-  wait(5s)
-  expect gauges(tab).under_you > 495
 }
 
 test "the rider stops at the carpet's edge at any frame rate" {

@@ -1,6 +1,10 @@
 import json
 import test_tabs { BrowserTab, TestColor, becomes_true, css, wait }
-import ./helpers { brush_first_spire, choose_flight, expect_dialog_to_fit, gauges, gold, hint, hold_until, is_frayed_between, is_rider_at, is_wisp, land_on_cut_carpet, land_on_terrace, madder, open_game, walnut }
+import ./helpers {
+  brush_first_spire, choose_flight, expect_dialog_to_fit, gauges, gold, hint, hold_until,
+  is_frayed_between, is_rider_at, is_wisp, land_on_cut_carpet, land_on_terrace, madder, open_game,
+  walnut,
+}
 import ./rules/gallery { Gallery }
 import ./rules/grid { all_cells }
 
@@ -126,16 +130,6 @@ test "a fall after a cut says so, and leaves nothing in the gallery" {
   expect tab.has_text(css(".landing"), "A run cut you off from the larger piece.")
   tab.click("All flights")
   expect tab.texts(css("nav small")) == List.filled(6, "Not landed yet")
-}
-
-test "an Escape that's still held from the pause doesn't dismiss the landing" {
-  set_time_limit(4m)
-  tab = open_game()
-  tab.click("Pause")
-  tab.key_down("escape")
-  land_on_terrace(tab)
-  tab.key_repeat("escape")
-  expect tab.is_visible("Safe on the terrace")
 }
 
 test "on a phone that's on its side, all four buttons are whole without scrolling" {

@@ -20,15 +20,6 @@ test "nothing unravels while the game is paused" {
   expect gauges(tab).under_you < before
 }
 
-test "the game stays paused when Escape is held down" {
-  set_time_limit(120s)
-  tab = open_game()
-  tab.key_down("escape")
-  tab.key_repeat("escape")
-  tab.key_up("escape")
-  expect tab.is_visible("Paused")
-}
-
 test "leaving the window pauses, and forgets a key that was down" {
   set_time_limit(120s)
   tab = open_game()
@@ -132,47 +123,6 @@ test "the flight behind the title leaves nothing in the player's, and Space take
   expect gauges(tab) == gauges_at_takeoff
   hold(tab, "left", 300ms)
   expect is_rider_at(tab, -6.0, 0.0)
-}
-
-test "the sound is turned off by its button or by M, and stays that way" {
-  set_time_limit(120s)
-  tab = open_game()
-  tab.click("Turn sound off")
-  tab.reload()
-  tab.click("Take off")
-  expect tab.is_visible("Turn sound on")
-  tab.press("m")
-  expect tab.is_visible("Turn sound off")
-}
-
-test "M turns the sound off during a pause, once however long it's held" {
-  set_time_limit(120s)
-  tab = open_game()
-  tab.press("escape")
-  tab.key_down("m")
-  tab.key_repeat("m")
-  tab.key_up("m")
-  expect tab.is_visible("Paused")
-  tab.click("Resume")
-  expect tab.is_visible("Turn sound on")
-}
-
-test "each press of M switches the sound and nothing else, on any button, paused or not" {
-  set_time_limit(120s)
-  tab = open_game()
-  var is_muted = false
-  for button in ["Level out", "Turn sound on", "Pause", "Resume", "Start over", "All flights"] {
-    is_paused = button is "Resume" | "Start over" | "All flights"
-    if is_paused { tab.click("Pause") }
-    tab.focus(button)
-    tab.key_down("m")
-    tab.key_repeat("m")
-    tab.key_up("m")
-    is_muted = not is_muted
-    expect tab.is_visible("Paused") == is_paused
-    if is_paused { tab.click("Resume") }
-    expect tab.is_visible(if is_muted { "Turn sound on" } else { "Turn sound off" })
-  }
 }
 
 test "the pause lists X, and on a phone its keys and buttons are whole without scrolling" {

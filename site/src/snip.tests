@@ -1,5 +1,9 @@
+// The snip, by key, click and tap.
 import test_tabs { wait }
-import ./helpers { Gauges, brush_first_spire, fly_until_cut_is_near, gauges, gauges_at_takeoff, hint, hold, is_rider_at, land_on_terrace, open_game, press_against_first_spire, sky, start_over }
+import ./helpers {
+  Gauges, brush_first_spire, fly_until_cut_is_near, gauges, gauges_at_takeoff, hint, hold,
+  is_rider_at, land_on_terrace, open_game, press_against_first_spire, sky, start_over,
+}
 
 with test_tabs
 
