@@ -2,17 +2,10 @@
 // Leaving the page pauses the flight. A page test's Forward loads the page anew, where a browser
 // brings it back as it was.
 import { withTab } from "./support/chromium.mjs"
-import { expectRiderAt } from "./support/rider.mjs"
+import { expectRiderAt, expectStitches } from "./support/rider.mjs"
 
 function stitches(tab) {
   return tab.ask(() => Number(document.querySelector(".gauges dd").textContent))
-}
-
-function expectStitches(tab, least, most) {
-  return tab.until(`${least} to ${most} stitches are under him`, (least, most) => {
-    const count = Number(document.querySelector(".gauges dd").textContent)
-    return least <= count && count <= most
-  }, least, most)
 }
 
 async function goTo(tab, path) {

@@ -1,7 +1,7 @@
 #!/usr/bin/env node
 // A flight is whole on the screen after a pinch. A page test's zoom ends when its fingers lift.
 import { withTab } from "./support/chromium.mjs"
-import { expectRiderAt } from "./support/rider.mjs"
+import { expectRiderAt, expectStitches } from "./support/rider.mjs"
 
 function expectZoom(tab) { return tab.until("the page is zoomed", () => visualViewport.scale > 1.05) }
 
@@ -74,3 +74,19 @@ for (const [reach, button] of screens) {
     await tab.placeOf("Turn sound on")
   })
 }
+
+// The mouse points at the stitch that's seen under it, which is 6 pixels wide in this window.
+await withTab(async tab => {
+  await tab.resize(912, 912)
+  await tab.visit("/")
+  await tab.placeOf("Take off")
+  await tab.send("Emulation.setPageScaleFactor", { pageScaleFactor: 2 })
+  await tab.until("the page is twice its size", () => visualViewport.scale == 2)
+  await tab.click("Take off")
+  await expectWholeFlight(tab)
+  await tab.clickAt([456 - 5 * 6, 511 - 4 * 6])
+
+  // By then he's had time to go past it, if he was sent too far.
+  await expectStitches(tab, 0, 510)
+  await expectRiderAt(tab, -5, -4)
+})

@@ -1,5 +1,8 @@
 import test_tabs { BrowserTab, becomes_true, wait }
-import ./helpers { Gauges, brush_first_spire, gauges, hold, hold_mouse, hold_until, is_rider_at, is_rider_in_rows, move_mouse, open_game, sky, start_over, stitch_pixels }
+import ./helpers {
+  Gauges, brush_first_spire, gauges, go_to_title, hold, hold_mouse, hold_until, is_rider_at,
+  is_rider_in_rows, land_on_terrace, move_mouse, open_game, sky, start_over, stitch_pixels,
+}
 
 with test_tabs
 
@@ -19,6 +22,18 @@ test "a key moves the rider, who stays put when it's let go, until Space levels 
   expect not is_hovering(tab)
   tab.press("space")
   expect is_hovering(tab)
+}
+
+test "two keys move him on a diagonal, and no faster than one" {
+  set_time_limit(120s)
+  (first, second, side) = each(("w", "d", 1.0), ("s", "a", -1.0))
+  tab = open_game()
+  tab.key_down(first)
+  hold(tab, second, 500ms)
+
+  // That's long enough for ten stitches.
+  expect is_rider_at(tab, 7.0 * side, -7.0 * side)
+  expect not is_rider_at(tab, 9.0 * side, -10.0 * side)
 }
 
 test "the rider stops at the carpet's edge at any frame rate" {
@@ -45,6 +60,39 @@ test "opposite keys cancel, and a browser shortcut doesn't steer" {
   expect is_rider_at(tab, 0.0, 0.0)
 }
 
+test "nor does a key with Alt or Meta held" {
+  set_time_limit(120s)
+  tab = open_game()
+  tab.key_down(each("alt", "meta"))
+  hold(tab, "d", 1s)
+  expect is_rider_at(tab, 0.0, 0.0) and gauges(tab).under_you == 513
+}
+
+// Left is down from before the click on this button.
+fn expect_left_to_wait_for_its_repeat(tab: BrowserTab, button: Str) {
+  tab.key_down("left")
+  tab.click(button)
+  wait(1s)
+  expect is_rider_at(tab, 0.0, 0.0)
+  tab.key_repeat("left")
+  wait(600ms)
+  expect is_rider_at(tab, -9.0, 0.0)
+}
+
+test "a key that's pressed on the title steers only once it repeats in the flight" {
+  set_time_limit(120s)
+  tab = open_game()
+  go_to_title(tab)
+  expect_left_to_wait_for_its_repeat(tab, "Take off")
+}
+
+test "so does one that's pressed at a landing" {
+  set_time_limit(120s)
+  tab = open_game()
+  land_on_terrace(tab)
+  expect_left_to_wait_for_its_repeat(tab, "Fly again")
+}
+
 test "a click sends the rider to that stitch, and the button levels him out" {
   set_time_limit(120s)
   tab = open_game()
@@ -57,6 +105,16 @@ test "a click sends the rider to that stitch, and the button levels him out" {
   expect is_rider_at(tab, -5.0, -4.0)
   tab.click("Level out")
   expect is_hovering(tab)
+}
+
+test "a click with the right button doesn't steer" {
+  set_time_limit(120s)
+  tab = open_game()
+
+  // The middle of the sky is over the carpet, nine stitches toward its nose.
+  tab.right_click(sky)
+  wait(1s)
+  expect is_rider_at(tab, 0.0, 0.0) and gauges(tab).under_you == 513
 }
 
 test "the rider follows a held mouse as far as the carpet's edge" {

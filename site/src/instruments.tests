@@ -1,5 +1,8 @@
 import test_tabs { BoundingBox, BrowserTab, TestColor, becomes_true, css, role, wait }
-import ./helpers { Gauges, brush_first_spire, choose_flight, fly_until_cut_is_near, frayed_in_row, gauges, gauges_at_takeoff, hint, hold, hold_mouse, hold_until, is_rider_at, now, open_game }
+import ./helpers {
+  Gauges, brush_first_spire, choose_flight, click_sky, fly_until_cut_is_near, frayed_in_row, gauges,
+  gauges_at_takeoff, hint, hold, hold_mouse, hold_until, is_rider_at, now, open_game,
+}
 import ./rules/level { Level }
 
 with test_tabs
@@ -25,6 +28,18 @@ test "what the carpet loses shows up in the thread, and a lantern is counted" {
   expect gauges(tab).in_threads == 513 - left
 }
 
+test "the advice counts the lanterns down, and then sends him to the terrace" {
+  set_time_limit(120s)
+  tab = open_game()
+  hold_until(tab, "up", () => gauges(tab).lanterns == "1 of 3")
+  click_sky(tab, -110.0, -300.0)
+  expect becomes_true(20s, () => gauges(tab).lanterns == "2 of 3")
+  expect hint(tab) == "A lantern! 1 to go."
+  click_sky(tab, 200.0, -300.0)
+  expect becomes_true(20s, () => gauges(tab).lanterns == "3 of 3")
+  expect hint(tab) == "That's every lantern. Now for the terrace." and gauges(tab).threads == 1
+}
+
 test "a brush is reported, and flying back unhooks it as the hint says" {
   set_time_limit(120s)
   tab = open_game()
@@ -37,6 +52,17 @@ test "a brush is reported, and flying back unhooks it as the hint says" {
   tab.press("space")
   wait(5s)
   expect hint(tab) == ""
+}
+
+fn pink_figures(tab: BrowserTab) -> List<Text> { tab.texts(css(".gauges dd.low")) }
+
+test "the lift turns as pink as Now when it's under 150%" {
+  set_time_limit(120s)
+  tab = open_game()
+  hold_until(tab, "left", () => gauges(tab).under_you == 243)
+  expect gauges(tab).lift == 150 and pink_figures(tab) == ["Now"]
+  hold_until(tab, "left", () => gauges(tab).under_you == 242)
+  expect gauges(tab).lift == 149 and pink_figures(tab) == ["149%", "Now"]
 }
 
 test "the warning comes as lift falls under 100%" {
@@ -98,20 +124,30 @@ test "leveling out from a corner of a whole carpet says nothing of a hole" {
   expect is_rider_at(tab, 0.0, 0.0)
 }
 
+const carpet_red = TestColor { r: 0xe0, g: 0x31, b: 0x4b, a: 255 }
+
 test "the map shows the carpet, the thread and the lanterns that are left" {
   set_time_limit(120s)
   tab = open_game()
 
   // The chart is 50 yards by 115, so a yard is 222 / 127 pixels, and its middle is at (84, 112).
   orange = TestColor { r: 0xff, g: 0xb0, b: 0x3c, a: 255 }
-  red = TestColor { r: 0xe0, g: 0x31, b: 0x4b, a: 255 }
-  expect tab.color_at(css(".map"), 84.0, 206.0) == red
+  expect tab.color_at(css(".map"), 84.0, 206.0) == carpet_red
   expect tab.color_at(css(".map"), 87.0, 160.0) == orange
   expect tab.color_at(css(".map"), 84.0, 180.0).a == 0
 
   hold(tab, "up", 6s)
   expect tab.color_at(css(".map"), 87.0, 160.0).a == 0
   expect tab.color_at(css(".map"), 84.0, 180.0).a > 100
+}
+
+test "the map keeps both the course and a carpet that strays far from it in sight" {
+  set_time_limit(120s)
+  tab = open_game()
+  hold_until(tab, "left", () => gauges(tab).under_you == 413)
+  terrace_green = TestColor { r: 0x1c, g: 0x7a, b: 0x58, a: 255 }
+  expect tab.color_at(css(".map"), 8.0, 185.0) == carpet_red
+  expect tab.color_at(css(".map"), 130.0, 44.0) == terrace_green
 }
 
 // With only the gate's thread, each stitch that's out is a yard.
@@ -154,7 +190,7 @@ test "the map's circle is as far from the carpet as he can fly, and goes when he
   tab = open_game()
   fly_until_cut_is_near(tab)
   pink = TestColor { r: 0xff, g: 0x9a, b: 0x8c, a: 255 }
-  carpet = rows_on_map(tab, TestColor { r: 0xe0, g: 0x31, b: 0x4b, a: 255 })
+  carpet = rows_on_map(tab, carpet_red)
   (middle, circle) = (carpet.sum() / F64(carpet.size), rows_on_map(tab, pink))
 
   // A yard is still 222 / 127 pixels.

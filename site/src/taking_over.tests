@@ -2,7 +2,10 @@
 // controls, the next ones follow a pair through a flight or a pause, and the last has a model.
 import random
 import test_tabs { BrowserTab, wait }
-import ./helpers { click_sky, gauges, hold, hold_mouse, is_rider_at, is_rider_in_rows, move_mouse, open_game, sky, start_over, stitch_pixels }
+import ./helpers {
+  click_sky, gauges, hold, hold_mouse, is_rider_at, is_rider_in_rows, move_mouse, open_game, sky,
+  start_over, stitch_pixels,
+}
 
 with test_tabs
 

@@ -1,5 +1,8 @@
 import test_tabs { BrowserTab, becomes_true, css, wait }
-import ./helpers { brush_first_spire, gauges, gauges_at_takeoff, hold, is_rider_at, land_on_terrace, open_game, sky, start_over }
+import ./helpers {
+  brush_first_spire, gauges, gauges_at_takeoff, hold, is_rider_at, land_on_terrace, open_game, sky,
+  start_over,
+}
 
 with test_tabs
 

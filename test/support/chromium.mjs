@@ -101,9 +101,13 @@ class Tab {
     }, label)
   }
 
+  resize(width, height, mobile = false) {
+    const screen = { width, height, deviceScaleFactor: 1, mobile }
+    return this.send("Emulation.setDeviceMetricsOverride", screen)
+  }
+
   async addTouchScreen(width, height) {
-    const screen = { width, height, deviceScaleFactor: 1, mobile: true }
-    await this.send("Emulation.setDeviceMetricsOverride", screen)
+    await this.resize(width, height, true)
     await this.send("Emulation.setTouchEmulationEnabled", { enabled: true, maxTouchPoints: 5 })
   }
 
@@ -130,16 +134,15 @@ class Tab {
 
   async tap(label) { await this.touch(await this.placeOf(label)) }
 
-  // The type is "mousePressed" or "mouseReleased".
-  mouse(type, [x, y]) {
-    return this.send("Input.dispatchMouseEvent", { type, x, y, button: "left", clickCount: 1 })
+  // The place is in pixels of the screen, and Chromium multiplies what it's sent by the zoom.
+  async clickAt([x, y]) {
+    const scale = await this.ask(() => visualViewport.scale)
+    const click = { x: x / scale, y: y / scale, button: "left", clickCount: 1 }
+    await this.send("Input.dispatchMouseEvent", { type: "mousePressed", ...click })
+    await this.send("Input.dispatchMouseEvent", { type: "mouseReleased", ...click })
   }
 
-  async click(label) {
-    const place = await this.placeOf(label)
-    await this.mouse("mousePressed", place)
-    await this.mouse("mouseReleased", place)
-  }
+  async click(label) { await this.clickAt(await this.placeOf(label)) }
 
   // The type is "keyDown" or "keyUp".
   key(type, code) { return this.send("Input.dispatchKeyEvent", { type, code, key: code }) }

@@ -15,3 +15,11 @@ export function expectRiderAt(tab, x, y) {
     return Math.hypot(across / count / stitch - x, down / count / stitch - y) < 1.2
   }, x, y)
 }
+
+// Waits until "Under you" is within these bounds.
+export function expectStitches(tab, least, most) {
+  return tab.until(`${least} to ${most} stitches are under him`, (least, most) => {
+    const count = Number(document.querySelector(".gauges dd").textContent)
+    return least <= count && count <= most
+  }, least, most)
+}

@@ -51,6 +51,19 @@ test "each flight can be finished with every lantern, and above par" {
   expect flight.lift().stitches >= level.par
 }
 
+test "the flights come one after another, and none comes after the last" {
+  var level = Level.palace_gate, titles: List<Text> = [Level.palace_gate.title]
+  while level.next() is some(next) {
+    level = next
+    titles.push(next.title)
+  }
+
+  expect titles == [
+    "The Palace Gate", "Lamp Sellers' Alleys", "The Needle's Eye", "The Simoom",
+    "The Vizier's Maze", "The Road to Dawn",
+  ]
+}
+
 test "each carpet starts whole, balanced and clear of the spires" {
   level = each(Level.all)
   var flight = level.take_off()
