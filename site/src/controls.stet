@@ -43,18 +43,14 @@ fn direction_of(code: Str) -> Vector? {
   }
 }
 
-pub fn press(key: KeyEvent) {
-  if key.ctrl or key.meta or key.alt or direction_of(key.code) is none { return }
+// This hears a key's repeats too, on every screen. One that's pressed outside a flight, or with
+// Ctrl, Meta or Alt, is still noted as fresh, so it steers if it repeats once that's over.
+pub fn press(key: KeyEvent, is_flying: Bool) {
+  if direction_of(key.code) is none { return }
+  if not key.repeat { @helm.freshen(key.code) }
+  if not is_flying or key.ctrl or key.meta or key.alt { return }
   key.prevent_default()
   @helm.hold_key(key.code)
-}
-
-// Tells a press from its repeats. A dialog hears its own keys, so each one has to call this too.
-pub fn notice(key: KeyEvent) {
-  if not key.repeat { @helm.freshen(key.code) }
-
-  // The browser would act on each repeat of these, and so undo what the press did.
-  if key.repeat and key.key is "Escape" | "Enter" { key.prevent_default() }
 }
 
 pub fn release(key: KeyEvent) { @helm.release_key(key.code) }

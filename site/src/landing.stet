@@ -1,8 +1,7 @@
 // What's shown when the carpet is down: the rug that's left, and how the flight went.
 import browser
 import icons { Icon }
-import widgets/dialog
-import ./controls
+import ./dialogs { AlertDialog }
 import ./game
 import ./paint/portrait { paint_portrait }
 import ./paint/rug { Cloth }
@@ -14,12 +13,7 @@ pub view Landing() {
   carpet = game.flight.trail.carpet
   score = game.score
 
-  <dialog.AlertDialog
-    class="landing"
-    aria-labelledby="verdict"
-    on.close={game.go_to_title()}
-    on.keydown={controls.notice(event)}
-  >
+  <AlertDialog class="landing" aria-labelledby="verdict" on.close={game.go_to_title()}>
     <canvas
       id="rug"
       width="780"
@@ -48,7 +42,7 @@ pub view Landing() {
       }
       <Choices is_home={score.is_home}/>
     </div>
-  </dialog.AlertDialog>
+  </AlertDialog>
 }
 
 view Account() {

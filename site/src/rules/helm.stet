@@ -33,7 +33,8 @@ pub fn Helm.freshen(edit self, code: Str) {
   @fresh_keys.add(code)
 }
 
-// This is called for a key's repeats too.
+// This is called for a key's repeats too. A key that isn't fresh has been taken over from, so its
+// repeats do nothing.
 pub fn Helm.hold_key(edit self, code: Str) {
   claim if (old @fresh_keys).has(code) {
     every key: Text {
