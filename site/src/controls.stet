@@ -4,6 +4,7 @@ import ./rules/balance { stitch_size }
 import ./rules/drag { Drag }
 import ./rules/flight { Flight, Steering }
 import ./rules/helm { Aim, Grip, Helm }
+import ./rules/pointing { seat_toward }
 import ./rules/vector { Vector }
 
 // A finger slides this many pixels to move the rider by a stitch.
@@ -24,7 +25,7 @@ fn goal_of(aim: Aim, flight: Flight) -> Vector {
     :finger(finger) => finger.goal
     :mouse(pixel, screen) => {
       place = Camera { focus: flight.place(), screen }.to_place(pixel)
-      flight.seat_toward((place - flight.position) / stitch_size)
+      seat_toward(flight.trail.carpet, (place - flight.position) / stitch_size)
     }
   }
 }

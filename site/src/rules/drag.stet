@@ -4,7 +4,9 @@ import ./balance { is_on, spot_of }
 import ./flight { Flight }
 import ./grid { Cell }
 import ./piece { seat_piece }
+import ./pointing { last_toward, seat_toward }
 import ./vector { Vector }
+import ./way { nearest_on_piece }
 
 // `spot` is where the finger has got to. That's the rider's goal too, unless it's over a gap.
 pub type Drag { spot: Vector, pub readonly goal: Vector }
@@ -15,18 +17,22 @@ pub fn Drag.new(from: Vector) -> Drag { Drag { spot: from, goal: from } }
 pub fn Drag.after(self, slide: Vector, flight: Flight) -> Drag {
   (piece, wanted) = (seat_piece(flight.trail.carpet), @spot + slide)
   if is_crossing(piece, wanted, slide) {
-    return Drag { spot: wanted, goal: flight.seat_toward(wanted) }
+    return Drag { spot: wanted, goal: seat_toward(flight.trail.carpet, wanted) }
   }
 
   // Along a gap or past the outer edge, he takes what he can of the slide from where he was sent.
-  goal = flight.seat_toward(@goal + slide)
+  goal = seat_toward(flight.trail.carpet, @goal + slide)
 
   // So a finger that comes back in from a gap's open end, on his side, finds him ahead of it.
   is_on_his_side = is_on(piece, wanted) and is_on(piece, wanted.toward(goal, 0.5))
   if is_on_his_side and not is_crossing(piece, @spot, slide) { return Drag(goal) }
 
   // A finger that strays in a gap is still partway across it, and may come out on the far side.
-  spot = flight.last_toward(wanted, place => is_on(piece, place) or is_over_gap(piece, place))
+  spot = last_toward(
+    flight.trail.carpet,
+    wanted,
+    place => is_on(piece, place) or is_over_gap(piece, place),
+  ) else nearest_on_piece(flight.trail.carpet, wanted)
   if is_on(piece, spot) { Drag(spot) } else { Drag { spot, goal } }
 }
 

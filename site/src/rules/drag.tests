@@ -2,6 +2,7 @@ import random
 import ./balance { cell_under, spot_of }
 import ./grid { all_cells, column_of, row_of }
 import ./helpers { any_direction, place_on_piece, tattered, with_holes }
+import ./pointing { seat_toward }
 
 const pixel = 1.0 / 7.0
 
@@ -26,7 +27,7 @@ test "a slide to a hole, or off his piece, picks the place that the mouse would"
   flight = tattered(edit rng)
   (from, slide) =
     (place_on_piece(flight.trail.carpet, edit rng), any_direction(edit rng) * 30.0 * rng.float())
-  expect Drag(from).after(slide, flight).goal == flight.seat_toward(from + slide)
+  expect Drag(from).after(slide, flight).goal == seat_toward(flight.trail.carpet, from + slide)
 }
 
 // A gap five rows wide, from the left edge. From row 4 it's north of the ring, from row 11 it's

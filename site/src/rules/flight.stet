@@ -1,16 +1,16 @@
 // One flight, from the gate to wherever it comes down. It knows nothing about the page.
 import ./balance {
-  center_of, is_on, level_zone, middle_cell, middle_of_cloth, rider_weight, spot_of, stitch_size,
+  center_of, level_zone, middle_cell, middle_of_cloth, rider_weight, spot_of, stitch_size,
 }
 import ./carpet { Carpet, Pattern }
 import ./contact { Contact }
 import ./course { Course, terrace_radius }
-import ./grid { Cell, all_cells, cell_at, column_of, row_of, rows, touches }
-import ./piece { Lift, has_same_piece, lift_of, only_the_piece_lifts, seat_piece }
+import ./grid { Cell, all_cells, cell_at, column_of, row_of, touches }
+import ./piece { Lift, has_same_piece, lift_of, only_the_piece_lifts }
 import ./run { spire_run }
 import ./trail { Trail, slack }
 import ./vector { Vector }
-import ./way { Way, nearest_on_piece }
+import ./way { Way }
 
 // A flight should be moved on by about this many seconds at a time, or fewer.
 pub const tick = 1.0 / 60.0
@@ -111,31 +111,6 @@ pub proof fn only_the_piece_meets_the_course(flight: Flight, other: Flight) {
   claim identical(other.lanterns_out_of_reach(), flight.lanterns_out_of_reach())
 
   only_the_piece_lifts(flight.trail.carpet, other.trail.carpet)
-}
-
-// The spot itself if it's on the rider's piece. Otherwise it's the last of that piece on the way to
-// it from the center of lift, so that pointing far off still leans the carpet in just that
-// direction. With none of the piece on that way, it's the place on it that's nearest the spot.
-pub fn Flight.seat_toward(self, spot: Vector) -> Vector {
-  claim if is_on(seat_piece(@trail.carpet), spot) { identical(result, spot) }
-  claim if spot.is_number() { is_on(seat_piece(@trail.carpet), result) }
-
-  piece = seat_piece(@trail.carpet)
-  @last_toward(spot, place => is_on(piece, place))
-}
-
-// The last place that's allowed on the way from the center of lift to the spot. If there's none,
-// it's the place on his piece that's nearest the spot.
-pub fn Flight.last_toward(self, spot: Vector, is_allowed: fn(Vector) -> Bool) -> Vector {
-  if is_allowed(spot) { return spot }
-  center = center_of(@lift())
-  reach = (spot - center).at_most(F64(rows))
-  for step in reverse 1..=100 {
-    candidate = center + reach * (F64(step) / 100.0)
-    if is_allowed(candidate) { return candidate }
-  }
-
-  nearest_on_piece(@trail.carpet, spot)
 }
 
 // All that a step may do to the stitches. It winds in a yard, pays one out or does neither, and

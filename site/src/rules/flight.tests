@@ -3,6 +3,7 @@ import ./helpers {
   east, fly, north, nose_center, on_cut_nose, open_sky, over, south, spot_in, steps_from_seat,
   stitch_at, tattered_and_cut, with_run, without,
 }
+import ./pointing { seat_toward }
 import ./run { Edge }
 
 // Only this file may set a flight's fields, or take one part of a step. Other files' tests do that
@@ -205,7 +206,7 @@ fn Flight.expect_step_to_ignore_cut_off(edit self, edit rng: random.Rng) {
   var bare = without(self, cell => not own.has(cell))
 
   spot = spot_in(rng.below(513), edit rng)
-  expect @seat_toward(spot) == bare.seat_toward(spot)
+  expect seat_toward(@trail.carpet, spot) == seat_toward(bare.trail.carpet, spot)
   steering = [Steering.sit_still, :level_out, :shuffle(spot), :head_for(spot)][rng.below(4)]
   @advance(steering)
   bare.advance(steering)

@@ -10,6 +10,7 @@ import ./flight {
 import ./grid { Cell, all_cells, cell_at, cell_count, column_of, columns, neighbors, row_of, rows }
 import ./level { Level }
 import ./pattern
+import ./pointing { seat_toward }
 import ./run { Edge }
 import ./vector { Vector }
 
@@ -30,12 +31,14 @@ pub fn fly(edit flight: Flight, steering: Steering, seconds: F64) {
   for _ in 0..(seconds * 60.0).to_int_clamped() { flight.advance(steering) }
 }
 
+pub fn pointing_at(flight: Flight, spot: Vector) -> Steering {
+  :head_for(seat_toward(flight.trail.carpet, spot))
+}
+
 // Holds Up, or points south, until this many yards are out.
 pub fn fly_until_out(edit flight: Flight, yards: Int) {
   while flight.trail.yards() < yards { flight.advance(north) }
-  while flight.trail.yards() > yards {
-    flight.advance(:head_for(flight.seat_toward(Vector { y: 200.0 })))
-  }
+  while flight.trail.yards() > yards { flight.advance(pointing_at(flight, Vector { y: 200.0 })) }
 }
 
 // A carpet that has flown north for this many yards, with a run from the left or right end of `row`

@@ -1,23 +1,21 @@
-// Which place on the rider's piece a pointer picks.
 import random
-import ./balance { is_on, lean, spot_of }
+import ./balance { lean, spot_of }
 import ./flight { usual_stride, walk }
 import ./helpers {
-  any_direction, distance_to_stitch, nose_center, on_cut_nose, open_sky, ring_of, steps_from_seat,
-  stitch_at, tattered, with_run, without,
+  any_direction, distance_to_stitch, nose_center, on_cut_nose, open_sky, pointing_at, ring_of,
+  steps_from_seat, stitch_at, tattered, with_run, without,
 }
 import ./run { Edge }
-import ./vector { Vector }
 
 test "pointing off the carpet picks the edge in that direction" {
-  flight = open_sky()
-  expect flight.seat_toward(Vector { x: 3.0, y: -4.0 }) == Vector { x: 3.0, y: -4.0 }
-  edge = flight.seat_toward(Vector { x: 200.0, y: -100.0 })
+  carpet = open_sky().trail.carpet
+  expect seat_toward(carpet, Vector { x: 3.0, y: -4.0 }) == Vector { x: 3.0, y: -4.0 }
+  edge = seat_toward(carpet, Vector { x: 200.0, y: -100.0 })
   expect 9.0 < edge.x < 9.5 and edge.y.is_near(edge.x / -2.0, 0.001)
 }
 
 test "after a cut, pointing off the carpet goes by the direction from his own piece's center" {
-  edge = on_cut_nose(0).seat_toward(nose_center + Vector { x: 200.0 })
+  edge = seat_toward(on_cut_nose(0).trail.carpet, nose_center + Vector { x: 200.0 })
   expect 9.0 < edge.x < 9.5 and edge.y.is_near(nose_center.y, 1e-9)
 }
 
@@ -25,7 +23,7 @@ test "pointing across a cut leans the carpet that way, and not along the cut" {
   var flight = on_cut_nose(0)
   pointer = nose_center + Vector { x: 1.0, y: 1.0 } * each(8.0, 200.0)
   for _ in 0..60 {
-    walk(edit flight, :head_for(flight.seat_toward(pointer)), nose_center, usual_stride)
+    walk(edit flight, pointing_at(flight, pointer), nose_center, usual_stride)
   }
 
   tip = lean(flight.lift(), flight.rider())
@@ -38,7 +36,7 @@ test "pointing out through a gap's open end takes him to the nearest place, at i
   // The gap takes rows 10 to 14, and the ring is over row 11.
   var flight = with_run(edge, 12, 60)
   pointer = spot_of(stitch_at(9, 11)) + Vector { x: 60.0 * side }
-  for _ in 0..120 { flight.advance(:head_for(flight.seat_toward(pointer))) }
+  for _ in 0..120 { flight.advance(pointing_at(flight, pointer)) }
   expect flight.trail.carpet.seat == stitch_at(column, 9) and flight.velocity.x * side > 8.0
 }
 
@@ -57,7 +55,7 @@ test "pointing picks the last of his piece on the way, or else the nearest place
   own = steps_from_seat(flight.trail.carpet).keys()
   for _ in 0..5 {
     pointer = direction * 25.0 * rng.float() + Vector { x: rng.normal(), y: rng.normal() } * 2.0
-    picked = flight.seat_toward(pointer)
+    picked = seat_toward(flight.trail.carpet, pointer)
     expect is_on(own, picked)
 
     way = List.filled_by(1001, step => ring_of(flight).toward(pointer, F64(step) / 1000.0))

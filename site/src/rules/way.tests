@@ -4,8 +4,8 @@ import ./balance { lean, level_zone }
 import ./flight { Flight, Steering, seat_at, usual_stride, walk, with_perch }
 import ./grid { all_cells }
 import ./helpers {
-  distance_to_stitch, east, fly, north, open_sky, place_on_piece, ring_of, south, spot_in,
-  steps_from_seat, stitch_at, tattered, with_holes, with_run, without,
+  distance_to_stitch, east, fly, north, open_sky, place_on_piece, pointing_at, ring_of, south,
+  spot_in, steps_from_seat, stitch_at, tattered, with_holes, with_run, without,
 }
 import ./run { Edge }
 
@@ -39,7 +39,7 @@ test "leveling out goes round the left end of a gap from the right edge" {
 test "pointing south takes him round the end of a gap, and the carpet flies back" {
   edge = each(Edge.left, Edge.right)
   var flight = with_run(edge, 6, 50)
-  passed = flight.walk_past_row_six(now => Steering.head_for(now.seat_toward(Vector { y: 200.0 })))
+  passed = flight.walk_past_row_six(now => pointing_at(now, Vector { y: 200.0 }))
   expect flight.velocity.y > 8.0 and flight.trail.yards() <= 45
   expect not passed.is_empty()
   expect passed.all(column => if edge == :left { column > 9 } else { column < 9 })
@@ -257,7 +257,7 @@ test "he gets to any place on his own piece that's pointed at, whatever its shap
   var rng = random.new(seed)
   var flight = tattered(edit rng)
   spot = place_on_piece(flight.trail.carpet, edit rng)
-  flight.expect_to_reach(spot, :head_for(flight.seat_toward(spot)), any_stride(edit rng))
+  flight.expect_to_reach(spot, pointing_at(flight, spot), any_stride(edit rng))
 }
 
 test "if his goal unravels or is cut off on the way, he goes to the nearest place" (seed: u64) {
