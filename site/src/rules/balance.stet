@@ -17,6 +17,9 @@ const middle = Vector { x: F64(columns - 1) / 2.0, y: F64(rows - 1) / 2.0 }
 // Within this many stitches of the center of lift, the carpet flies level.
 pub const level_zone = 0.6
 
+// Where the rider is within the stitch that he sits on.
+pub type Perch = Vector where it.x.abs() <= 0.5 and it.y.abs() <= 0.5
+
 pub fn spot_of(cell: Cell) -> Vector {
   Vector { x: F64(column_of(cell)), y: F64(row_of(cell)) } - middle
 }

@@ -1,11 +1,12 @@
 // One flight, from the gate to wherever it comes down. It knows nothing about the page.
 import ./balance {
-  center_of, level_zone, middle_cell, middle_of_cloth, rider_weight, spot_of, stitch_size,
+  Perch, center_of, level_zone, middle_cell, middle_of_cloth, rider_weight, spot_of, stitch_size,
 }
 import ./carpet { Carpet, Pattern }
 import ./contact { Contact }
 import ./course { Course, terrace_radius }
-import ./grid { Cell, all_cells, cell_at, column_of, row_of, touches }
+import ./grid { Cell, cell_at, column_of, row_of, touches }
+import ./leap { leap_off_scrap }
 import ./piece { Lift, has_same_piece, lift_of, only_the_piece_lifts }
 import ./run { spire_run }
 import ./trail { Trail, slack }
@@ -24,17 +25,11 @@ const agility = 2.6         // How quickly the carpet takes up the speed that it
 const shuffle_speed = 20.0  // In stitches a second.
 const lantern_reach = 3.8
 
-// On a piece with fewer stitches than this, there's no room to lean.
-pub const smallest_piece = 30
-
 // All that the player can do is to move the rider. A shuffle goes straight, and stops at a gap. To
 // head for a spot or level out, he goes round any gap, and as near as his own piece lets him.
 pub type Steering = sit_still | shuffle(direction: Vector) | head_for(spot: Vector) | level_out
 
 pub type Ending = on_terrace | in_the_streets
-
-// Where the rider is within the stitch that he sits on.
-pub type Perch = Vector where it.x.abs() <= 0.5 and it.y.abs() <= 0.5
 
 pub type Flight {
   pub readonly course: Course,
@@ -253,25 +248,6 @@ fn Flight.brush_spires(edit self) {
     @position -= contact.inward * overlap
     @velocity -= contact.inward * max(@velocity.dot(contact.inward), 0.0)
   }
-}
-
-// A rider who's marooned on a scrap couldn't steer back to mend it, so he leaps to the nearest
-// piece that's worth sitting on, if there is one.
-pub fn leap_off_scrap(edit trail: Trail, perch: Perch) {
-  claim trail.is_same_but_for_seat(old trail) and trail.carpet.pattern == old trail.carpet.pattern
-  claim trail.carpet.seat == old trail.carpet.seat
-    or lift_of(old trail.carpet).stitches < smallest_piece <= lift_of(trail.carpet).stitches
-
-  if lift_of(trail.carpet).stitches >= smallest_piece { return }
-  seat = trail.carpet.seat
-  rider = spot_of(seat) + perch
-  woven = all_cells.filter(cell => trail.carpet.is_woven(cell))
-  for cell in woven.sorted_by(cell => spot_of(cell).distance_to(rider).ordered_bits()) {
-    trail.sit(cell)
-    if lift_of(trail.carpet).stitches >= smallest_piece { return }
-  }
-
-  trail.sit(seat)
 }
 
 fn Flight.rise_or_sink(edit self, strength: Int, seconds: Step) {

@@ -21,7 +21,7 @@ pub fn landed_on_terrace(flight: Flight) -> Flight {
 
 pub fn shift(edit flight: Flight, yards: Vector) { flight.position += yards }
 pub fn seat_at(edit flight: Flight, cell: Cell) { flight.trail.sit(cell) }
-pub fn leap(edit flight: Flight) { leap_off_scrap(edit flight.trail, flight.perch) }
+pub fn leap_if_marooned(edit flight: Flight) { leap_off_scrap(edit flight.trail, flight.perch) }
 
 // The rider's stride in a usual step, in stitches.
 pub const usual_stride = shuffle_speed * tick
@@ -197,7 +197,7 @@ test "so does a step among lanterns and winds, beside the terrace" (seed: u64) {
   }
 
   // A rider on a scrap has a use for what's cut off, so he takes his leap first.
-  leap(edit flight)
+  leap_if_marooned(edit flight)
   flight.expect_step_to_ignore_cut_off(edit rng)
 }
 

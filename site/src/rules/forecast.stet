@@ -1,10 +1,10 @@
 // What would happen if yard after yard were paid out from now, with no new spire brushed, and the
 // rider left to scramble and leap by himself.
-import ./balance { rider_weight }
+import ./balance { Perch, rider_weight }
 import ./carpet { Carpet }
-import ./flight { Perch, leap_off_scrap, smallest_piece }
 import ./footing { Footing, lifts_as_the_piece, piece_is_one }
 import ./grid { Cell, cell_count, cells_where, has_no_repeats }
+import ./leap { leap_off_scrap, smallest_piece }
 import ./news { Tally, is_cut, tally_of }
 import ./piece { lift_of, seat_piece }
 import ./trail { Trail }

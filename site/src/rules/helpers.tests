@@ -5,7 +5,7 @@ import ./balance { center_of, spot_of }
 import ./carpet { Carpet }
 import ./course { Course }
 import ./flight {
-  Flight, Steering, drift_a_yard, leap, seat_at, start_run, with_carpet, with_perch,
+  Flight, Steering, drift_a_yard, leap_if_marooned, seat_at, start_run, with_carpet, with_perch,
 }
 import ./grid { Cell, all_cells, cell_at, cell_count, column_of, columns, neighbors, row_of, rows }
 import ./level { Level }
@@ -117,7 +117,7 @@ pub fn snagged(edit rng: random.Rng) -> Flight {
   for _ in 0..rng.below(120) / flight.trail.threads.size { drift_a_yard(edit flight) }
   seat_at(edit flight, rng.below(cell_count))
   flight = with_perch(flight, spot_in(0, edit rng) - spot_of(0))
-  leap(edit flight)
+  leap_if_marooned(edit flight)
   flight
 }
 

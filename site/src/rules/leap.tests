@@ -1,6 +1,5 @@
-// When the rider leaps from a scrap, and where he lands.
-import ./flight { Flight, hover, smallest_piece, start_run }
-import ./grid { all_cells, row_of }
+import ./flight { Flight, hover, start_run }
+import ./grid { row_of }
 import ./helpers { fly, north, open_sky, over, stitch_at, with_holes }
 import ./run { Edge }
 
