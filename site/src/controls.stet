@@ -66,7 +66,7 @@ pub fn drag(pointer: PointerEvent, flight: Flight) {
   slide = Vector { x: pointer.dx, y: pointer.dy } / pixels_per_stitch
   aim = match @helm.aim_of(pointer.id) {
     some(:mouse(_, _)) => mouse_at(pointer)
-    some(:finger(finger)) => Aim.finger(finger.after(slide, flight))
+    some(:finger(finger)) => Aim.finger(finger.after(slide, flight.trail.carpet))
     none => return
   }
 

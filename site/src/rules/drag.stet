@@ -1,7 +1,7 @@
 // Where a finger's drag sends the rider. It goes on across a gap, but stops at his piece's outer
 // edge.
 import ./balance { is_on, spot_of }
-import ./flight { Flight }
+import ./carpet { Carpet }
 import ./grid { Cell }
 import ./piece { seat_piece }
 import ./pointing { last_toward, seat_toward }
@@ -13,27 +13,40 @@ pub type Drag { spot: Vector, pub readonly goal: Vector }
 
 pub fn Drag.new(from: Vector) -> Drag { Drag { spot: from, goal: from } }
 
-// The slide is in stitches.
-pub fn Drag.after(self, slide: Vector, flight: Flight) -> Drag {
-  (piece, wanted) = (seat_piece(flight.trail.carpet), @spot + slide)
-  if is_crossing(piece, wanted, slide) {
-    return Drag { spot: wanted, goal: seat_toward(flight.trail.carpet, wanted) }
+// The slide is in stitches. It takes the finger across a gap, onto his piece, or off it.
+pub fn Drag.after(self, slide: Vector, carpet: Carpet) -> Drag {
+  (piece, finger) = (seat_piece(carpet), @spot + slide)
+  if is_crossing(piece, finger, slide) {
+    // The finger goes on ahead, and he waits where the mouse would put him.
+    Drag { spot: finger, goal: seat_toward(carpet, finger) }
+  } else if is_on(piece, finger) {
+    @onto_piece(slide, carpet, piece)
+  } else {
+    @off_piece(slide, carpet, piece)
   }
+}
 
-  // Along a gap or past the outer edge, he takes what he can of the slide from where he was sent.
-  goal = seat_toward(flight.trail.carpet, @goal + slide)
+// As much of the slide as he can take, from where he was last sent.
+fn Drag.goal_after(self, slide: Vector, carpet: Carpet) -> Vector {
+  seat_toward(carpet, @goal + slide)
+}
 
-  // So a finger that comes back in from a gap's open end, on his side, finds him ahead of it.
-  is_on_his_side = is_on(piece, wanted) and is_on(piece, wanted.toward(goal, 0.5))
-  if is_on_his_side and not is_crossing(piece, @spot, slide) { return Drag(goal) }
+// A finger that has come over a gap fetches him across. Otherwise it's on his side, and it joins
+// him, so he answers at once even when it comes back in from a gap's open end.
+fn Drag.onto_piece(self, slide: Vector, carpet: Carpet, piece: [Cell]) -> Drag {
+  (finger, goal) = (@spot + slide, @goal_after(slide, carpet))
+  is_gap_between = not is_on(piece, finger.toward(goal, 0.5))
+  has_come_over = is_gap_between or is_crossing(piece, @spot, slide)
+  Drag(if has_come_over { finger } else { goal })
+}
 
-  // A finger that strays in a gap is still partway across it, and may come out on the far side.
-  spot = last_toward(
-    flight.trail.carpet,
-    wanted,
-    place => is_on(piece, place) or is_over_gap(piece, place),
-  ) else nearest_on_piece(flight.trail.carpet, wanted)
-  if is_on(piece, spot) { Drag(spot) } else { Drag { spot, goal } }
+// The outer edge of his piece stops the finger, so that nothing is stored up beyond it. One that
+// strays along a gap keeps its place there, since it may yet come out on the far side.
+fn Drag.off_piece(self, slide: Vector, carpet: Carpet, piece: [Cell]) -> Drag {
+  finger = @spot + slide
+  within = last_toward(carpet, finger, place => is_on(piece, place) or is_over_gap(piece, place))
+  spot = within else nearest_on_piece(carpet, finger)
+  if is_on(piece, spot) { Drag(spot) } else { Drag { spot, goal: @goal_after(slide, carpet) } }
 }
 
 // Runs go along rows and columns, so a gap can be crossed in one of those directions.
