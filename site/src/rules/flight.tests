@@ -34,10 +34,7 @@ pub fn walk(edit flight: Flight, steering: Steering, ring: Vector, stride: F64) 
 // It's as if a new spire had brushed this stitch.
 pub fn start_run(edit flight: Flight, edge: Edge, start: Cell) {
   var index = 0
-  while flight.trail.is_caught_on(:spire(index)) or flight.trail.snipped == some(:spire(index)) {
-    index += 1
-  }
-
+  while not flight.trail.can_start_run(:spire(index)) { index += 1 }
   flight.trail.catch_on(:spire(index), spire_run(edge, start))
 }
 

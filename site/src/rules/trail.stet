@@ -146,8 +146,16 @@ pub fn Trail.last_knot(self) -> Vector { @knots[@yards()] }
 pub fn Trail.is_running(self, thread: Thread) -> Bool { @snipped != some(thread.snag) }
 pub fn Trail.can_snip(self) -> Bool { @snipped is none and @threads.size > 1 }
 
+// Whether it holds a thread that's running. A snipped spire has lost its hold.
 pub fn Trail.is_caught_on(self, snag: Snag) -> Bool {
   @threads.any(thread => thread.snag == snag and @is_running(thread))
+}
+
+// A spire holds only one thread, and none once it's been snipped.
+pub fn Trail.can_start_run(self, snag: Snag) -> Bool {
+  claim result == not (@is_caught_on(snag) or @snipped == some(snag))
+
+  @snipped != some(snag) and @threads.all(thread => thread.snag != snag)
 }
 
 // Stops the run of the spire that caught the carpet last, of those that hold a thread.
@@ -232,7 +240,7 @@ pub fn Trail.pay_out(edit self, knot: Vector) {
     invariant every at in kept..@carpet.loose.size {
       taker = @carpet.loose[at].thread
       0 <= taker < number
-        and @snipped != some(@threads[taker].snag)
+        and @is_running(@threads[taker])
         and running_before(@threads, @snipped, taker) == at - kept
         and @carpet.loose[at].yard == @knots.size - 1
     }
@@ -241,8 +249,7 @@ pub fn Trail.pay_out(edit self, knot: Vector) {
       was_next_in(@threads[@carpet.loose[at].thread].run, @carpet, at)
     }
 
-    if @snipped == some(thread.snag) { continue }
-    unravel(edit @carpet, thread.run, number, @knots.size - 1)
+    if @is_running(thread) { unravel(edit @carpet, thread.run, number, @knots.size - 1) }
   }
 }
 
@@ -268,15 +275,14 @@ fn Trail.wind_in(edit self) {
   @knots.truncate(last)
 }
 
-// Starts a new thread, which takes its first stitch at once. A spire holds only one, and none once
-// it's been snipped.
+// Starts a new thread, if this spire can. That takes its first stitch at once.
 pub fn Trail.catch_on(edit self, snag: Snag, run: Run) {
   claim @is_caught_on(snag) == (@snipped != some(snag))
   claim identical(@knots, old @knots) and @snipped == old @snipped
-  claim if old @is_caught_on(snag) or @snipped == some(snag) {
-    @threads == old @threads and @carpet == old @carpet
-  } else {
+  claim if old @can_start_run(snag) {
     @threads == old @threads + [Thread { snag, run, first_yard: @yards() }]
+  } else {
+    @threads == old @threads and @carpet == old @carpet
   }
 
   claim @has_dealt(old @carpet.loose, old @threads.size)
@@ -289,7 +295,7 @@ pub fn Trail.catch_on(edit self, snag: Snag, run: Run) {
     }
   }
 
-  if @is_caught_on(snag) or @snipped == some(snag) { return }
+  if not @can_start_run(snag) { return }
   yard = @yards()
   @threads.push(Thread { snag, run, first_yard: yard })
   unravel(edit @carpet, run, @threads.size - 1, yard)
