@@ -66,7 +66,7 @@ fn follow_on_map(canvas: HTMLCanvasElement) {
 
 view Gauges() {
   tally = game.reading.tally
-  threads = game.reading.threads
+  threads = game.reading.threads.count
 
   <section class="panel gauges" aria-label="Instruments">
     <h1>{game.level.title}</h1>

@@ -47,7 +47,7 @@ pub view Landing() {
 
 view Account() {
   tally = game.reading.tally
-  threads = game.reading.threads
+  threads = game.reading.threads.count
 
   <p class="share">
     <strong>"{percent_of_carpet(tally.connected)}%"</strong>" of the rug is still under you"

@@ -5,6 +5,7 @@ import ./flight { Flight }
 import ./grid { Cell, cell_count }
 import ./piece { lift_of }
 import ./run { Run }
+import ./trail { Trail }
 
 // Where the stitches are.
 pub data Tally { connected: Int, cut_off: Int, in_threads: Int }
@@ -20,13 +21,29 @@ pub fn tally_of(carpet: Carpet) -> Tally {
   Tally { connected, cut_off: woven - connected, in_threads: carpet.loose.size }
 }
 
+pub data Threads {
+  // All that trail behind the carpet. A snipped one counts until it's all woven in.
+  count: Int,
+  // The runs of those that are still taking stitches, with the gate's first.
+  running: List<Run>,
+  // This stays true once the snipped thread has gone.
+  is_snip_spent: Bool,
+}
+
+fn Threads.of(trail: Trail) -> Threads {
+  Threads {
+    count: trail.threads.size,
+    running: trail.threads.filter_map(thread => {
+      if trail.is_running(thread) { thread.run } else { none }
+    }),
+    is_snip_spent: trail.snipped is not none,
+  }
+}
+
 pub data Reading {
   tally: Tally,
   strength: Int,
-  threads: Int,
-  // There's one of these for each thread that hasn't been snipped, with the gate's first.
-  runs: List<Run>,
-  has_snipped: Bool,
+  threads: Threads,
   latest_hole: Cell?,
   lanterns: Int,
   is_over_terrace: Bool,
@@ -36,18 +53,16 @@ pub data Reading {
 pub fn Reading.of(flight: Flight) -> Reading {
   claim result.tally == tally_of(flight.trail.carpet)
   claim result.strength == lift_of(flight.trail.carpet).strength
-  claim result.threads == flight.trail.threads.size and result.lanterns == flight.lanterns_held()
-  claim result.runs.size == flight.trail.threads.count(thread => flight.trail.is_running(thread))
-  claim result.has_snipped == (flight.trail.snipped is not none)
+  claim result.threads.count == flight.trail.threads.size
+    and result.lanterns == flight.lanterns_held()
+  claim result.threads.running.size
+    == flight.trail.threads.count(thread => flight.trail.is_running(thread))
+  claim result.threads.is_snip_spent == (flight.trail.snipped is not none)
 
   Reading {
     tally: tally_of(flight.trail.carpet),
     strength: flight.lift().strength,
-    threads: flight.trail.threads.size,
-    runs: flight.trail.threads.filter_map(thread => {
-      if flight.trail.is_running(thread) { thread.run } else { none }
-    }),
-    has_snipped: flight.trail.snipped is not none,
+    threads: Threads.of(flight.trail),
     latest_hole: flight.trail.carpet.loose.last()?.cell,
     lanterns: flight.lanterns_held(),
     is_over_terrace: flight.is_over_terrace(),
@@ -85,9 +100,9 @@ pub fn news_between(before: Reading, after: Reading) -> List<News> {
       :mended(_) | :woven(_) => after.tally.in_threads < before.tally.in_threads
       :pulled(_) => after.tally.in_threads > before.tally.in_threads
       :cut(_) => after.tally.connected < before.tally.connected
-      :brushed(_) => after.runs.size > before.runs.size
-      :freed => after.runs.size < before.runs.size
-      :snipped => after.has_snipped and not before.has_snipped
+      :brushed(_) => after.threads.running.size > before.threads.running.size
+      :freed => after.threads.running.size < before.threads.running.size
+      :snipped => after.threads.is_snip_spent and not before.threads.is_snip_spent
       :lantern => after.lanterns > before.lanterns
     }
   }
@@ -101,16 +116,19 @@ pub fn news_between(before: Reading, after: Reading) -> List<News> {
   // A leap from a scrap gives him a larger piece too, but with nothing woven in.
   if pulled < 0 and min(-lost, -newly_cut) >= notable_stitches { news.push(:mended(-newly_cut)) }
 
-  new_runs = after.runs.size - before.runs.size
-  if new_runs > 0 and after.runs.last() is some(run) { news.push(:brushed(run)) }
-  is_snip = after.has_snipped and not before.has_snipped
-  if new_runs < 0 {
-    news.push(if is_snip { :snipped } else { :freed })
-  }
-
+  if news_of_threads(before.threads, after.threads) is some(item) { news.push(item) }
   if after.lanterns > before.lanterns { news.push(:lantern) }
 
   if pulled > 0 and after.latest_hole is some(cell) { news.push(:pulled(cell)) }
   if pulled < 0 and before.latest_hole is some(cell) { news.push(:woven(cell)) }
   news
+}
+
+// A snip stops a run just as unhooking a spire does, so it's looked for first. The rest goes by the
+// threads that are running, so there's no news when a snipped one is woven in.
+fn news_of_threads(before: Threads, after: Threads) -> News? {
+  if after.is_snip_spent and not before.is_snip_spent { return :snipped }
+  if after.running.size < before.running.size { return :freed }
+  if after.running.size > before.running.size { return :brushed(try after.running.last()) }
+  none
 }

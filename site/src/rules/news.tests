@@ -10,9 +10,7 @@ fn reading(connected: Int, cut_off: Int, runs: [Run], lanterns: Int = 0) -> Read
   Reading {
     tally: Tally { connected, cut_off, in_threads },
     strength: connected,
-    threads: runs.size,
-    runs,
-    has_snipped: false,
+    threads: Threads { count: runs.size, running: runs, is_snip_spent: false },
     latest_hole: Cell.of(in_threads),
     lanterns,
     is_over_terrace: false,
@@ -58,11 +56,11 @@ test "a snip is news, and isn't told as an unhooking, then or when its thread is
   caught = Reading.of(flown)
   flown.snip()
   snipped = Reading.of(flown)
-  expect news_between(caught, snipped) == [News.snipped] and snipped.threads == 3
+  expect news_between(caught, snipped) == [News.snipped] and snipped.threads.count == 3
 
   fly_until_out(edit flown, 9)
   mended = Reading.of(flown)
-  expect not news_between(snipped, mended).any(it => it.is_headline()) and mended.threads == 2
+  expect not news_between(snipped, mended).any(it => it.is_headline()) and mended.threads.count == 2
 
   // The next spire's brush and unhooking are told as ever.
   start_run(edit flown, :right, 18)
