@@ -25,9 +25,8 @@ pub Gallery is Json
 fn Rug.rank(self) -> (Int, Int) { (@stars, @cells.size) }
 
 pub fn Gallery.keep_if_best(edit self, level: Level, rug: Rug) {
-  claim if rug.stars > 0 { @rugs.get(level) is some(best) and best.rank() >= rug.rank() }
-
-  // It's kept just when it has a star and beats the one before. No other course gets a rug.
+  // It's kept just when it has a star and beats the one before, and nothing else changes. So a
+  // worse flight never costs the player a rug or a star, here or on another course.
   spec is_best = rug.stars > 0
     and if (old @rugs).get(level) is some(best) {
       rug.stars > best.stars or (rug.stars == best.stars and rug.cells.size > best.cells.size)
@@ -37,13 +36,6 @@ pub fn Gallery.keep_if_best(edit self, level: Level, rug: Rug) {
 
   claim every other: Level {
     @rugs.get(other) == if is_best and other == level { some(rug) } else { (old @rugs).get(other) }
-  }
-
-  // A worse flight never costs the player a rug or a star, here or on another course.
-  claim every other, before in old @rugs {
-    @rugs.get(other) is some(after)
-      and after.stars >= before.stars
-      and (after == before or (other == level and after == rug and rug.rank() > before.rank()))
   }
 
   if rug.stars == 0 { return }

@@ -1,6 +1,6 @@
 // The part of the carpet that's still connected to the rider's seat, and the lift that it gives.
 import ./carpet { Carpet }
-import ./grid { Cell, cell_count, column_of, neighbors, row_of, touches }
+import ./grid { Cell, cell_count, column_of, has_no_repeats, neighbors, row_of, touches }
 
 part proofs/piece
 
@@ -27,9 +27,7 @@ pub fn seat_piece(carpet: Carpet) -> List<Cell> {
     }
   }
 
-  claim every later in 0..result.size {
-    every earlier in 0..later { result[earlier] != result[later] }
-  }
+  claim has_no_repeats(result)
 
   var found: List<Cell> = [carpet.seat]
   var is_found = List.filled(cell_count, false)
