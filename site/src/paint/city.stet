@@ -1,25 +1,24 @@
 // Paints the city far below. As in a miniature, the ground is seen from above and the houses from
 // the front. It has no edge, since each lot is made up from its own position.
 import browser
-import math { pi }
 import random { Rng }
 import ../rules/vector { Vector }
 import ./camera { Camera }
 import ./light { Light }
-import ./pen { Pen, at, box, disc, oval }
+import ./palette { lamplight }
+import ./pen { Pen, arch, at, box, disc, oval }
 
 const lot_size = 3.0
-const lamplight = "#f3b55c"
 
 // `depth` is how large the ground looks beside the carpet. It slides by more slowly for the same
 // reason, which is what makes the carpet seem high.
 pub fn paint_city(pen: Pen, camera: Camera, light: Light, depth: F64) {
   box(pen, light.ground, 0.0, 0.0, camera.screen.x, camera.screen.y)
-  zoom = camera.zoom() * depth
-  first = (camera.focus - camera.focus_pixel() / zoom) / lot_size
-  last = first + camera.screen / (zoom * lot_size)
-  at(pen, camera.focus_pixel() - camera.focus * zoom, () => {
-    pen.scale(zoom, zoom)
+  scale = camera.pixels_per_yard() * depth
+  first = (camera.focus - camera.focus_pixel() / scale) / lot_size
+  last = first + camera.screen / (scale * lot_size)
+  at(pen, camera.focus_pixel() - camera.focus * scale, () => {
+    pen.scale(scale, scale)
     for row in whole(first.y)..=whole(last.y) + 2 {
       for column in whole(first.x) - 1..=whole(last.x) + 2 { paint_lot(pen, light, column, row) }
     }
@@ -78,14 +77,4 @@ fn paint_house(pen: Pen, light: Light, foot: Vector, edit dice: Rng) {
   arch(pen, light.ground, foot.x - width * 0.22, foot.y, 0.2, 0.4)
   glass = if dice.chance(0.4) { lamplight } else { light.ground }
   arch(pen, glass, foot.x + width * 0.22, eaves + 0.65, 0.12, 0.22)
-}
-
-// A round arch that stands on (x, y), with straight sides of the given height.
-pub fn arch(pen: Pen, color: Str, x: F64, y: F64, radius: F64, height: F64) {
-  pen.fill_style = color
-  pen.begin_path()
-  pen.move_to(x - radius, y)
-  pen.arc(x, y - height, radius, pi, 0)
-  pen.line_to(x + radius, y)
-  pen.fill()
 }

@@ -2,6 +2,7 @@
 import browser
 import ../rules/forecast { Forecast }
 import ../rules/grid { Cell, column_of, row_of }
+import ./palette { ink }
 import ./pen { Pen, stroke }
 import ./rug { Ripple, fill_cells }
 
@@ -37,6 +38,6 @@ fn paint_fraying(pen: Pen, cells: [Cell], ripple: Ripple) {
     pen.line_to(spot.x - 0.27 + slant, spot.y + 0.3)
   }
 
-  stroke(pen, "#1d0f24", 0.4)
+  stroke(pen, ink, 0.4)
   stroke(pen, "#ffffff", 0.24)
 }

@@ -1,6 +1,6 @@
 // Shapes that the rest of the painting is made of.
 import browser
-import math { tau }
+import math { pi, tau }
 import ../rules/vector { Vector }
 
 pub type Pen = CanvasRenderingContext2D
@@ -49,6 +49,16 @@ pub fn oval(pen: Pen, color: Str, x: F64, y: F64, x_radius: F64, y_radius: F64) 
 
 pub fn disc(pen: Pen, color: Str, x: F64, y: F64, radius: F64) {
   oval(pen, color, x, y, radius, radius)
+}
+
+// A round arch that stands on (x, y), with straight sides of the given height.
+pub fn arch(pen: Pen, color: Str, x: F64, y: F64, radius: F64, height: F64) {
+  pen.fill_style = color
+  pen.begin_path()
+  pen.move_to(x - radius, y)
+  pen.arc(x, y - height, radius, pi, 0)
+  pen.line_to(x + radius, y)
+  pen.fill()
 }
 
 pub fn ring(pen: Pen, color: Str, width: F64, center: Vector, radius: F64) {

@@ -4,6 +4,7 @@ import math { pi, tau }
 import ../rules/balance { spot_of }
 import ../rules/carpet { Loose }
 import ../rules/vector { Vector }
+import ./palette { undyed }
 import ./pen { Pen, at, box, line }
 import ./rug { Cloth, Ripple, fill_cells, paint_rug }
 
@@ -33,7 +34,7 @@ pub fn paint_portrait(canvas: HTMLCanvasElement, cloth: Cloth, loose: [Loose]) {
   // The thread's end goes under the rug, and the coil lies on top of the bare warp.
   coil = coil_points(cloth, loose.size)
   if loose.last() is some(latest) {
-    line(pen, "#e9d9b4", 0.14, [spot_of(latest.cell), coil[loose.size]])
+    line(pen, undyed, 0.14, [spot_of(latest.cell), coil[loose.size]])
   }
 
   paint_rug(pen, cloth, Ripple {})

@@ -1,9 +1,9 @@
 // Paints the rider, and the point that he balances on. The pen counts in stitches.
 import browser
 import ../rules/vector { Vector }
+import ./palette { ink }
 import ./pen { Pen, at, disc, line, oval, ring, stroke }
 
-const ink = "#1d0f24"
 const skin = "#c98a5b"
 
 pub fn paint_center_of_lift(pen: Pen, center: Vector, rider: Vector) {

@@ -6,9 +6,8 @@ import ../rules/dye { Dye }
 import ../rules/grid { Cell, cell_at, cell_count, column_of, columns, row_of, rows }
 import ../rules/piece { seat_piece }
 import ../rules/vector { Vector }
+import ./palette { undyed }
 import ./pen { Pen, stroke }
-
-const undyed = "#e9d9b4"
 
 // A wave that travels down the carpet. Its height is in stitches.
 pub data Ripple { phase: F64 = 0.0, height: F64 = 0.0 }
@@ -31,7 +30,7 @@ pub fn Cloth.of(carpet: Carpet) -> Cloth {
   }
 
   connected = seat_piece(carpet)
-  is_connected = marks(connected)
+  is_connected = mask_of(connected)
   var cut_off = List<Cell>()
   for cell in 0..cell_count {
     if carpet.is_woven(cell) and not is_connected[cell] { cut_off.push(cell) }
@@ -40,12 +39,13 @@ pub fn Cloth.of(carpet: Carpet) -> Cloth {
   Cloth { pattern: carpet.pattern, connected, cut_off }
 }
 
-fn marks(cells: [Cell]) -> List<Bool> {
+// Says of each cell whether it's one of these, so that it needn't be searched for.
+fn mask_of(cells: [Cell]) -> List<Bool> {
   claim result.size == cell_count and every cell: Cell { result[cell] == cells.has(cell) }
 
-  var is_marked = List.filled(cell_count, false)
-  for cell in cells { is_marked[cell] = true }
-  is_marked
+  var mask = List.filled(cell_count, false)
+  for cell in cells { mask[cell] = true }
+  mask
 }
 
 // A piece that's been cut off still hangs from the warp, but its magic has gone out.
@@ -76,7 +76,7 @@ fn paint_warp(pen: Pen, ripple: Ripple) {
 }
 
 fn paint_fringe(pen: Pen, cells: [Cell], ripple: Ripple) {
-  is_woven = marks(cells)
+  is_woven = mask_of(cells)
   pen.begin_path()
   for cell in cells {
     for side in [-1, 1] {

@@ -31,7 +31,7 @@ pub fn paint_scene(
   time = clock else 0.0
   paint_city(pen, camera, light, 0.9 - 0.2 * flight.altitude)
   at(pen, camera.to_pixel(Vector {}), () => {
-    pen.scale(camera.zoom(), camera.zoom())
+    pen.scale(camera.pixels_per_yard(), camera.pixels_per_yard())
     paint_towers(pen, camera, flight, light, time)
     paint_air(pen, camera, flight, time)
     ripple = Ripple {

@@ -4,12 +4,10 @@ import browser
 import math { tau }
 import ../rules/course { Spire, terrace_radius }
 import ../rules/vector { Vector }
-import ./city { arch }
 import ./light { Light }
-import ./pen { Pen, at, box, disc, line, oval, ring, stroke }
+import ./palette { ink, lamplight, stone }
+import ./pen { Pen, arch, at, box, disc, line, oval, ring, stroke }
 
-const ink = "#1d0f24"
-const stone = "#d9b48f"
 const gilt = "#f5c451"
 const tower_height = 8.0
 
@@ -109,7 +107,7 @@ fn paint_portal(pen: Pen) {
   arch(pen, "#23aeb4", 0.0, 8.0, 2.6, 3.7)
   arch(pen, gilt, 0.0, 8.0, 2.15, 3.6)
   arch(pen, "#2b1433", 0.0, 8.0, 2.0, 3.6)
-  arch(pen, "#f3b55c", 0.0, 8.0, 1.0, 1.8)
+  arch(pen, lamplight, 0.0, 8.0, 1.0, 1.8)
 }
 
 // The terrace is a round roof garden, with a star to land on.
@@ -117,7 +115,7 @@ pub fn paint_terrace(pen: Pen, place: Vector, outlook: Outlook, time: F64) {
   rim = terrace_radius + 0.7
   at(pen, place, () => {
     paint_wall(pen, outlook, rim - 0.5, tower_height + rim, () => {
-      for bay in -2..=2 { arch(pen, "#f3b55c", F64(bay) * 1.7, rim + 2.6, 0.4, 1.1) }
+      for bay in -2..=2 { arch(pen, lamplight, F64(bay) * 1.7, rim + 2.6, 0.4, 1.1) }
     })
 
     oval(pen, "#8a5f58", 0.0, 0.5, rim, rim)
