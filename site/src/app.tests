@@ -1,7 +1,24 @@
-import test_tabs { css, open_tab }
-import ./helpers { open_game }
+import test_tabs { becomes_true, css, open_tab, wait }
+import ./helpers { Gauges, choose_flight, gauges, open_game }
 
 with test_tabs
+
+test "the first flight in README.md lands, even for a player who's slow to press Space" {
+  set_time_limit(4m)
+  tab = open_game()
+  choose_flight(tab, "The Palace Gate")
+  expect gauges(tab).under_you == 513
+  tab.key_down("up")
+  wait(11s)
+  expect gauges(tab).under_you > 390
+  expect becomes_true(2s, () => gauges(tab).under_you < 390)
+  expect gauges(tab) is Gauges { threads: 2, lanterns: "1 of 3", .. }
+  wait(each(0ms, 600ms))
+  tab.key_up("up")
+  tab.press("space")
+  expect becomes_true(10s, () => tab.is_visible("Safe on the terrace"))
+  expect tab.texts(css(".landing li.met")) == ["Reach the terrace"]
+}
 
 test "the title and the instruments fit a phone" {
   set_time_limit(120s)
