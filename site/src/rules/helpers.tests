@@ -7,7 +7,7 @@ import ./course { Course }
 import ./flight {
   Flight, Steering, drift_a_yard, leap_if_marooned, seat_at, start_run, with_carpet, with_perch,
 }
-import ./grid { Cell, all_cells, cell_at, cell_count, column_of, columns, neighbors, row_of, rows }
+import ./grid { Cell, all_cells, cell_at, cell_count, columns, neighbors, row_of, rows }
 import ./level { Level }
 import ./pattern
 import ./pointing { seat_toward }
